@@ -1,0 +1,37 @@
+// The units that the rules count in. They are all whole numbers, so every sum is exact.
+
+pub const gram = 1000
+pub const kilogram = 1000 * gram
+pub const max_weight = 1000 * kilogram
+
+// A weight in milligrams.
+pub type Weight = Int where 0 <= it <= max_weight
+
+// A weight that can't be nothing, such as that of one egg or one step of a scale.
+pub type Step = Int where 1 <= it <= max_weight
+
+pub const percent = 10_000
+pub const whole = 100 * percent
+pub const max_share = 10 * whole
+
+// A percentage, in millionths of the whole.
+pub type Share = Int where 0 <= it <= max_share
+
+// How much of an ingredient is flour or water, in thousandths. A weight times a Content is in
+// micrograms, and the flour and water in a dough are counted in those.
+pub type Content = Int where 0 <= it <= pure
+
+pub const pure = 1000
+
+// Returns `share` of `weight`, rounded down to a milligram.
+pub fn share_of(weight: Weight, share: Share) -> Int { weight * share / whole }
+
+// Returns `part` as a share of `all`, to the nearest millionth, or none if `all` is nothing.
+pub fn as_share(part: Int, all: Int) -> Int? {
+  if all <= 0 { return none }
+  part.mul_div(whole, all, :half_up)
+}
+
+expect share_of(2 * kilogram, 18_500) == 37 * gram
+expect as_share(1, 3) == 333_333 and as_share(2, 3) == 666_667
+expect as_share(5, 0) is none
