@@ -1,0 +1,127 @@
+// A formula as the chef typed it. Nothing that follows from it is stored here.
+import ./steps { nearest }
+import ./units { Content, Share, Step, Weight, gram, percent, pure }
+
+pub const max_ingredients = 30
+pub const max_preferments = 5
+pub const max_pieces = 10_000
+
+pub type Pieces = Int where 1 <= it <= max_pieces
+pub type Loss = Share where it <= 50 * percent
+
+// What was typed in a cell: a weight, or a percentage of all the flour in the dough.
+pub type Amount = weight(Weight) | share(Share)
+
+pub const nothing = Amount.weight(0)
+
+// A row has one figure too many to type them all. This is the one that was typed, and the others
+// follow from it and from the earlier stages.
+pub type Closing =
+  | total(Amount)     // The final mix takes what the earlier stages leave.
+  | final(Amount)     // The total is the sum of the stages.
+  | hydration(Share)  // The total is whatever brings the water in the whole dough up to this.
+
+// A culture is ripe starter from the jar, so whatever in it isn't water is flour.
+pub type Kind = flour | culture | other
+
+pub type Weighing = main_scale | fine_scale | whole_units(noun: Text, each: Step)
+
+pub data Ingredient {
+  name: Text,
+  kind: Kind = :other,
+  water: Content = 0,
+  weighing: Weighing = :main_scale,
+  // What it adds to each of the stages before the final mix.
+  early: List<Amount> = [],
+  closing: Closing = :final(nothing),
+}
+
+pub fn Ingredient.flour_content(self) -> Content {
+  match @kind {
+    :flour => pure
+    :culture => pure - @water
+    :other => 0
+  }
+}
+
+// By bakers' custom, flour counts as dry.
+pub fn Ingredient.water_content(self) -> Content {
+  claim result + @flour_content() <= pure
+
+  if @kind == :flour { 0 } else { @water }
+}
+
+// A stage before the final mix goes into the next stage, unless it skips to the final mix.
+pub data Stage { name: Text, notes: Text = "", skips_to_final: Bool = false }
+
+// The one figure that sets how much is made.
+pub type Batch =
+  | pieces(Pieces)
+  | scarce(row: Size, on_hand: Weight)
+  | flour_in_total(Weight)  // A weight that was typed for the main flour.
+  | flour_in_final(Weight)
+
+// The first ingredient is the main flour. It makes the flour up to 100%, so its closing is unused.
+// The first stage is the starter, if there is any stage before the final mix.
+pub data Formula {
+  name: Text,
+  stages: List<Stage>,
+  ingredients: List<Ingredient>,
+  batch: Batch,
+  piece_weight: Step = 100 * gram,
+  kept_back: Weight = 0,
+  bowl_loss: Loss = 0,
+} where is_well_formed(stages, ingredients, batch)
+
+fn is_well_formed(stages: [Stage], ingredients: [Ingredient], batch: Batch) -> Bool {
+  1 <= stages.size <= max_preferments + 1
+    and 1 <= ingredients.size <= max_ingredients
+    and ingredients[0].kind == :flour
+    and ingredients.all(it => it.early.size == stages.size - 1)
+    and ingredients.count(it => it.closing is :hydration(_)) <= 1
+    and (if batch is :scarce(row, _) { row < ingredients.size } else { true })
+}
+
+pub fn Formula.final_stage(self) -> Size { @stages.size - 1 }
+
+pub const fine_step = gram / 10
+
+// What the main scale reads to.
+pub table Scale | step: Step | label: Str {
+  tenth         | 100        | "0.1 g"
+  half          | 500        | "0.5 g"
+  one           | 1000       | "1 g"
+  two           | 2000       | "2 g"
+  five          | 5000       | "5 g"
+  ten           | 10_000     | "10 g"
+}
+
+// The step of the scale that this is weighed on.
+pub fn Ingredient.scale_step(self, scale: Scale) -> Step {
+  if @weighing == :fine_scale { fine_step } else { scale.step }
+}
+
+// The least amount by which this can change. One egg is taken to weigh a whole number of scale
+// steps, so that whole eggs are whole steps too.
+pub fn Ingredient.step(self, scale: Scale) -> Step {
+  claim result % @scale_step(scale) == 0
+
+  :whole_units(_, each) = @weighing else return @scale_step(scale)
+  max(scale.step, nearest(each, scale.step))
+}
+
+test "an egg weighs a whole number of scale steps, and at least one" {
+  egg = Ingredient { name: "Eggs", weighing: :whole_units("egg", 53 * gram) }
+  expect egg.step(:one) == 53 * gram and egg.step(:five) == 55 * gram
+
+  pip = Ingredient { name: "Pips", weighing: :whole_units("pip", gram) }
+  expect pip.step(:ten) == 10 * gram
+}
+
+test "a culture is flour and water, and flour is dry" {
+  stiff = Ingredient { name: "Stiff starter", kind: :culture, water: 375 }
+  expect (stiff.flour_content(), stiff.water_content()) == (625, 375)
+
+  rye = Ingredient { name: "Rye", kind: :flour, water: 140 }
+  expect (rye.flour_content(), rye.water_content()) == (1000, 0)
+}
