@@ -1,6 +1,6 @@
 // A formula as the chef typed it. Nothing that follows from it is stored here.
 import ./steps { nearest }
-import ./units { Content, Share, Step, Weight, gram, percent, pure }
+import ./units { Content, Share, Step, Weight, gram, percent, pure, share_of }
 
 pub const max_ingredients = 30
 pub const max_preferments = 5
@@ -13,6 +13,13 @@ pub type Loss = Share where it <= 50 * percent
 pub type Amount = weight(Weight) | share(Share)
 
 pub const nothing = Amount.weight(0)
+
+pub fn Amount.weight_at(self, all_flour: Weight) -> Int {
+  match self {
+    :weight(weight) => weight
+    :share(share) => share_of(all_flour, share)
+  }
+}
 
 // A row has one figure too many to type them all. This is the one that was typed, and the others
 // follow from it and from the earlier stages.
@@ -51,6 +58,9 @@ pub fn Ingredient.water_content(self) -> Content {
   if @kind == :flour { 0 } else { @water }
 }
 
+// Whether this is wet enough to bring a dough up to a hydration, as water and milk are.
+pub fn Ingredient.is_liquid(self) -> Bool { @kind == :other and @water >= pure / 2 }
+
 // A stage before the final mix goes into the next stage, unless it skips to the final mix.
 pub data Stage { name: Text, notes: Text = "", skips_to_final: Bool = false }
 
@@ -78,11 +88,20 @@ fn is_well_formed(stages: [Stage], ingredients: [Ingredient], batch: Batch) -> B
     and 1 <= ingredients.size <= max_ingredients
     and ingredients[0].kind == :flour
     and ingredients.all(it => it.early.size == stages.size - 1)
+    and ingredients.all(it => it.is_liquid() or it.closing is not :hydration(_))
     and ingredients.count(it => it.closing is :hydration(_)) <= 1
     and (if batch is :scarce(row, _) { row < ingredients.size } else { true })
 }
 
 pub fn Formula.final_stage(self) -> Size { @stages.size - 1 }
+
+// The stage that this one is mixed into.
+pub fn Formula.goes_into(self, stage: Size) -> Size {
+  require stage < @final_stage()
+  claim stage < result <= @final_stage()
+
+  if @stages[stage].skips_to_final { @final_stage() } else { stage + 1 }
+}
 
 pub const fine_step = gram / 10
 

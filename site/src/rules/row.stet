@@ -13,22 +13,30 @@ pub type Row {
   pub readonly stages: List<Int>,
   // What the starter needs on top of its share of the dough, to have some to keep back.
   pub readonly kept: Int = 0,
+  // The flour and the water in the total, in micrograms.
+  pub readonly flour: Int,
+  pub readonly water: Int,
 }
   // The stage weights add up to the total.
-  claim @stages.size > 0 and @stages.sum() == @total
+  claim @stages.size == @ingredient.early.size + 1 and @stages.sum() == @total
   // The total is the nearest to what was asked for that can be weighed, or counted out in eggs.
   claim @total == nearest(@asked, @ingredient.step(@scale))
   claim every weight in @stages { weight % @ingredient.step(@scale) == 0 }
   claim @kept >= 0 and @kept % @ingredient.step(@scale) == 0
+  claim @flour == @total * @ingredient.flour_content()
+  claim @water == @total * @ingredient.water_content()
 
 // The final mix gets whatever the `early` stages leave of the total that is `asked` for.
 pub fn Row.new(ingredient: Ingredient, scale: Scale, early: [Int], asked: Int) -> Row {
+  require early.size == ingredient.early.size
   claim result.ingredient == ingredient and result.scale == scale and result.asked == asked
-  claim result.stages.size == early.size + 1 and result.kept == 0
+  claim result.kept == 0
 
   step = ingredient.step(scale)
   stages = in_steps(early + [asked - early.sum()], step)
-  Row { ingredient, scale, asked, total: nearest(asked, step), stages }
+  total = nearest(asked, step)
+  (flour, water) = (total * ingredient.flour_content(), total * ingredient.water_content())
+  Row { ingredient, scale, asked, total, stages, flour, water }
 }
 
 pub fn Row.step(self) -> Step { @ingredient.step(@scale) }
@@ -56,21 +64,4 @@ pub proof fn weights_are_whole_scale_steps(row: Row, stage: Size) {
   spec step = row.ingredient.scale_step(row.scale)
   claim row.stages[stage] % step == 0 and row.weighed_in(stage) % step == 0
   claim row.total % step == 0 and row.to_weigh() % step == 0
-}
-
-test "the final mix takes what the earlier stages leave" {
-  row = Row(Ingredient { name: "Water" }, :five, [52_000, 101_000], 301_000)
-  expect row.stages == [50_000, 105_000, 145_000] and row.total == 300_000
-}
-
-test "eggs are whole in every stage" {
-  eggs = Ingredient { name: "Eggs", weighing: :whole_units("egg", 50_000) }
-  expect Row(eggs, :one, [0, 130_000], 520_000).stages == [0, 150_000, 350_000]
-}
-
-test "what is kept back is weighed into the starter alone" {
-  var row = Row(Ingredient { name: "Flour" }, :one, [100_000, 300_000], 1_000_000)
-  row.keep(24_100)
-  expect [0, 1, 2].map(stage => row.weighed_in(stage)) == [125_000, 300_000, 600_000]
-  expect row.to_weigh() == 1_025_000
 }

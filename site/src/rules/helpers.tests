@@ -1,0 +1,54 @@
+// Short ways to write the formulas that the rules' tests use.
+import ./formula { Amount, Batch, Formula, Ingredient, Stage, nothing }
+import ./row { Row }
+import ./units { gram, percent }
+
+pub fn g(grams: Int) -> Amount { :weight(grams * gram) }
+
+pub fn pct(percentage: Int) -> Amount { :share(percentage * percent) }
+
+pub fn in_grams(weights: [Int]) -> List<F64> { weights.map(weight => F64(weight) / 1000.0) }
+
+pub fn totals(rows: [Row]) -> List<F64> { in_grams(rows.map(row => row.total)) }
+
+pub const flour_row = 0
+pub const water_row = 2
+pub const milk_row = 3
+pub const egg_row = 4
+pub const butter_row = 5
+
+// A brioche whose figures are easy to work out by hand. For 1,000 g of flour, the water that comes
+// from elsewhere is 10 + 180 + 300 + 80 = 570 g, so 130 g more makes 70%.
+pub fn brioche(batch: Batch) -> Formula {
+  Formula {
+    name: "Brioche",
+    stages: [Stage { name: "Starter" }, Stage { name: "Sponge" }, Stage { name: "Final mix" }],
+    ingredients: [
+      Ingredient { name: "Flour", kind: :flour, early: [pct(5), pct(25)] },
+      Ingredient { name: "Seed", kind: :culture, water: 500, early: [pct(2), nothing] },
+      Ingredient {
+        name: "Water",
+        water: 1000,
+        early: [pct(5), pct(3)],
+        closing: :hydration(70 * percent),
+      },
+      Ingredient { name: "Milk", water: 900, early: [nothing, pct(15)], closing: :total(pct(20)) },
+      Ingredient {
+        name: "Eggs",
+        water: 750,
+        weighing: :whole_units("egg", 50 * gram),
+        early: [nothing, nothing],
+        closing: :total(pct(40)),
+      },
+      Ingredient {
+        name: "Butter",
+        water: 160,
+        early: [nothing, nothing],
+        closing: :total(pct(50)),
+      },
+    ],
+    batch,
+  }
+}
+
+pub fn kilo_brioche() -> Formula { brioche(:flour_in_total(1000 * gram)) }

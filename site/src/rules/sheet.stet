@@ -1,0 +1,112 @@
+// A formula worked out for a given weight of flour. A sheet may have a negative addition in it, so
+// that the page can show what is wrong. Only a Plan is fit to weigh from.
+import ./formula { Formula, Ingredient, Scale }
+import ./row { Row }
+import ./units { Weight, pure, share_of, whole }
+
+pub type Sheet {
+  pub readonly formula: Formula,
+  // The weight of all the flour that the typed percentages were taken of.
+  pub readonly basis: Weight,
+  pub readonly rows: List<Row>,
+}
+  claim @rows.size == @formula.ingredients.size
+  claim every row in @rows { row.stages.size == @formula.stages.size }
+
+// The main flour and the water are worked out last, from weights that are already rounded. So the
+// flour stays at 100%, and the hydration holds when the eggs are rounded.
+pub fn Sheet.at(formula: Formula, scale: Scale, basis: Weight) -> Sheet {
+  claim result.formula == formula and result.basis == basis
+  claim are_rows_of(result.rows, formula, scale)
+
+  // All the flour, wherever it comes from, is what the percentages were taken of, to within a step.
+  claim (result.rows.sum(row => row.flour) - basis * pure).abs()
+    <= formula.ingredients[0].step(scale) * pure
+
+  var rows = List<Row>()
+  for ingredient in formula.ingredients {
+    rows.push(row_for(ingredient, scale, basis, typed_total(ingredient, basis)))
+  }
+
+  make_up_flour(edit rows, basis)
+  make_up_water(edit rows, basis)
+  if formula.final_stage() > 0 { build_extra_starter(edit rows, formula.kept_back) }
+  Sheet { formula, basis, rows }
+}
+
+spec fn are_rows_of(rows: [Row], formula: Formula, scale: Scale) -> Bool {
+  rows.size == formula.ingredients.size and every i, row in rows {
+    row.ingredient == formula.ingredients[i] and row.scale == scale
+  }
+}
+
+fn row_for(ingredient: Ingredient, scale: Scale, basis: Weight, total: Int) -> Row {
+  Row(ingredient, scale, ingredient.early.map(amount => amount.weight_at(basis)), total)
+}
+
+fn make_up_flour(edit rows: List<Row>, basis: Weight) {
+  require rows.size > 0 and rows[0].ingredient.kind == :flour
+  claim (rows.sum(row => row.flour) - basis * pure).abs() <= rows[0].step() * pure
+
+  lacking = basis * pure - rows[1..].sum(row => row.flour)
+  rows[0] = row_for(rows[0].ingredient, rows[0].scale, basis, lacking.floor_div(pure))
+}
+
+fn make_up_water(edit rows: List<Row>, basis: Weight) {
+  at = rows.find_where(row => row.ingredient.closing is :hydration(_)) else return
+  liquid = rows[at].ingredient
+  :hydration(hydration) = liquid.closing else return
+
+  lacking = share_of(basis, hydration) * pure - rows.sum(row => row.water)
+  rows[at] = row_for(liquid, rows[at].scale, basis, lacking.floor_div(liquid.water))
+}
+
+// A liquid that follows the hydration is nothing until the other water is known.
+fn typed_total(ingredient: Ingredient, basis: Weight) -> Int {
+  match ingredient.closing {
+    :total(amount) => amount.weight_at(basis)
+    :final(amount) => amount.weight_at(basis) + ingredient.early.sum(it => it.weight_at(basis))
+    :hydration(_) => 0
+  }
+}
+
+// What is kept back never reaches the dough, so it is built on top, in the starter's proportions.
+fn build_extra_starter(edit rows: List<Row>, kept_back: Weight) {
+  claim if old rows.sum(row => row.stages[0]) > 0 { rows.sum(row => row.kept) >= kept_back }
+  claim rows.sum(row => row.flour) == old rows.sum(row => row.flour)
+
+  starter = rows.sum(row => row.stages[0])
+  if starter <= 0 { return }
+
+  spec before = rows
+  for at in 0..rows.size {
+    invariant rows[..at].sum(row => row.kept) * starter
+      >= before[..at].sum(row => row.stages[0]) * kept_back
+
+    rows[at].keep(Size((i128(rows[at].stages[0]) * kept_back + starter - 1) / starter))
+  }
+}
+
+// A weight of dough, and the flour and the water in it. Those two are in micrograms.
+pub data Dough { weight: Int, flour: Int, water: Int }
+
+// The whole dough, from each ingredient's total.
+pub fn Sheet.dough(self) -> Dough {
+  Dough {
+    weight: @rows.sum(row => row.total),
+    flour: @rows.sum(row => row.flour),
+    water: @rows.sum(row => row.water),
+  }
+}
+
+pub fn Sheet.kept_back(self) -> Int { @rows.sum(row => row.kept) }
+
+pub fn Sheet.lost_in_bowl(self) -> Int { (@dough().weight * @formula.bowl_loss).ceil_div(whole) }
+
+// The dough that reaches the bench.
+pub fn Sheet.to_divide(self) -> Int { @dough().weight - @lost_in_bowl() }
+
+pub fn Sheet.pieces(self) -> Int { @to_divide() / @formula.piece_weight }
+
+// The dough that is left once the last whole piece has been cut.
+pub fn Sheet.spare(self) -> Int { @to_divide() % @formula.piece_weight }
