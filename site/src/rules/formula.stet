@@ -58,6 +58,14 @@ pub fn Ingredient.water_content(self) -> Content {
   if @kind == :flour { 0 } else { @water }
 }
 
+// Every weight and percentage that was typed in this row.
+pub fn Ingredient.amounts(self) -> List<Amount> {
+  match @closing {
+    :total(amount) | :final(amount) => @early + [amount]
+    :hydration(_) => @early
+  }
+}
+
 // Whether this is wet enough to bring a dough up to a hydration, as water and milk are.
 pub fn Ingredient.is_liquid(self) -> Bool { @kind == :other and @water >= pure / 2 }
 

@@ -53,6 +53,12 @@ fn make_up_flour(edit rows: List<Row>, basis: Weight) {
 }
 
 fn make_up_water(edit rows: List<Row>, basis: Weight) {
+  proved require every row in rows {
+    row.ingredient.is_liquid() or row.ingredient.closing is not :hydration(_)
+  }
+
+  claim rows.sum(row => row.flour) == old rows.sum(row => row.flour)
+
   at = rows.find_where(row => row.ingredient.closing is :hydration(_)) else return
   liquid = rows[at].ingredient
   :hydration(hydration) = liquid.closing else return
@@ -97,6 +103,11 @@ pub fn Sheet.dough(self) -> Dough {
     flour: @rows.sum(row => row.flour),
     water: @rows.sum(row => row.water),
   }
+}
+
+// The first ingredient that some stage would have to take away.
+pub fn Sheet.negative_row(self) -> Size? {
+  @rows.find_where(row => row.stages.any(weight => weight < 0))
 }
 
 pub fn Sheet.kept_back(self) -> Int { @rows.sum(row => row.kept) }

@@ -1,0 +1,67 @@
+import ./formula { Ingredient, nothing }
+import ./helpers { brioche, butter_row, egg_row, flour_row, g, kilo_brioche, pct, totals }
+import ./units { gram, percent }
+
+test "a typed weight of flour is the weight that is used" {
+  expect totals(size_batch(brioche(:flour_in_total(990 * gram)), :one).rows)
+    == [990.0, 20.0, 130.0, 200.0, 400.0, 500.0]
+
+  sheet = size_batch(brioche(:flour_in_final(690 * gram)), :one)
+  expect sheet.rows[flour_row].stages == [50 * gram, 250 * gram, 690 * gram]
+}
+
+test "pieces get their dough, and what the bowl keeps as well" {
+  // 2,240 g less 5% is 2,128 g, which is 28 pieces of 76 g.
+  formula = Formula { ..brioche(:pieces(28)), piece_weight: 76 * gram, bowl_loss: 5 * percent }
+  sheet = size_batch(formula, :one)
+  expect (sheet.basis, sheet.pieces(), sheet.spare()) == (1000 * gram, 28, 0)
+}
+
+test "scarce butter sets the flour" {
+  expect size_batch(brioche(:scarce(butter_row, 750 * gram)), :one).basis == 1500 * gram
+}
+
+test "part of an egg is no use, and twelve eggs aren't stretched" {
+  sheet = size_batch(brioche(:scarce(egg_row, 640 * gram)), :one)
+  expect (sheet.basis, sheet.rows[egg_row].total) == (1500 * gram, 600 * gram)
+}
+
+test "scarce flour has to cover the starter that is kept back" {
+  formula = Formula { ..brioche(:scarce(flour_row, 1015 * gram)), kept_back: 60 * gram }
+  flour = size_batch(formula, :one).rows[flour_row]
+  expect (flour.total, flour.kept) == (990 * gram, 25 * gram)
+}
+
+test "less than one egg makes nothing" {
+  expect size_batch(brioche(:scarce(egg_row, 49 * gram)), :one) fails :too_scarce(egg_row)
+}
+
+test "an ingredient that isn't used can't set the batch" {
+  var formula = brioche(:scarce(butter_row, 500 * gram))
+  formula.ingredients[butter_row].closing = :total(nothing)
+  expect size_batch(formula, :one) fails :out_of_reach
+}
+
+test "more than a tonne of flour is refused" {
+  formula = Formula { ..brioche(:pieces(10_000)), piece_weight: 1000 * gram }
+  expect size_batch(formula, :one) fails :out_of_reach
+}
+
+test "a typed weight that is more than all the pieces is refused" {
+  var formula = brioche(:pieces(10))
+  formula.ingredients[butter_row].closing = :total(g(5000))
+  expect size_batch(formula, :one) fails :outweighs_flour(butter_row)
+}
+
+test "other flours that pass 100% are shown as a negative main flour" {
+  var formula = kilo_brioche()
+  rye = Ingredient {
+    name: "Rye",
+    kind: :flour,
+    early: [nothing, nothing],
+    closing: :total(pct(110)),
+  }
+
+  formula.ingredients.push(rye)
+  expect size_batch(formula, :one).rows[flour_row].total == -110 * gram
+}
