@@ -1,0 +1,42 @@
+import ./formula { Formula }
+import ./helpers { egg_row, in_grams, kilo_brioche }
+import ./units { gram, kilogram }
+
+fn plan(flour: Int, kept_back: Int = 0) -> Plan {
+  Plan.of(Sheet.at(Formula { ..kilo_brioche(), kept_back: kept_back * gram }, :one, flour * gram))
+}
+
+fn parts(loads: Loads) -> List<List<F64>> { loads.lines.map(line => in_grams(line.parts)) }
+
+test "a stage that just fits is one load" {
+  loads = Loads.of(plan(1000), 2, 2240 * gram)
+  expect loads.lines.map(line => line.addition.item) == [
+    :earlier_stage(1), :ingredient(0), :ingredient(2), :ingredient(3), :ingredient(4),
+    :ingredient(5),
+  ]
+  expect parts(loads) == [[550.0], [690.0], [50.0], [50.0], [400.0], [500.0]]
+}
+
+test "a gram too much makes two loads" {
+  expect parts(Loads.of(plan(1000), 2, 2239 * gram))
+    == [[275.0, 275.0], [345.0, 345.0], [25.0, 25.0], [25.0, 25.0], [200.0, 200.0], [250.0, 250.0]]
+}
+
+test "loads are sized to whole eggs, so each is the same dough" {
+  loads = Loads.of(plan(1000), 2, 900 * gram)
+  expect parts(loads)[4] == [100.0, 150.0, 150.0]
+  expect parts(loads)[5] == [125.0, 187.0, 188.0]
+}
+
+test "eggs are beaten and weighed if that saves a load" {
+  expect parts(Loads.of(plan(1000), 2, 800 * gram))[4] == [133.0, 133.0, 134.0]
+}
+
+test "the starter's card has what is kept back, and the sponge's doesn't" {
+  expect Loads.of(plan(1000, kept_back: 60), 0, kilogram).weight_of(0) == 180 * gram
+  expect parts(Loads.of(plan(1000, kept_back: 60), 1, kilogram))[0] == [120.0]
+}
+
+test "a mixer that would need over forty loads is refused" {
+  expect Loads.of(plan(1000), 2, 50 * gram) fails MixerTooSmall { stage: 2 }
+}
