@@ -1,0 +1,122 @@
+// Reads the figures that a chef types, and writes the ones that she reads.
+import ./formula { Amount, Pieces, max_pieces }
+import ./units { Share, Step, Weight, gram, kilogram, max_share, max_weight, percent }
+
+// Why typed text wasn't taken, as a sentence for whoever typed it.
+pub data Declined { reason: Text }
+
+pub type Unit = grams | percentage
+
+// A unit in the text, as in "1.2 kg" or "55%", overrides the cell's own. If the ingredient is
+// counted out, and one weighs `each`, then "6 eggs" and "6x" work too.
+pub fn read_amount(text: Str, unit: Unit, noun: Str = "", each: Step = gram) -> Amount
+    fails Declined {
+  (number, suffix) = split_suffix(text)
+  is_count = not noun.is_empty() and (suffix == "x" or suffix == noun or suffix == plural(noun))
+  match suffix {
+    "%" => :share(as_share(number, text))
+    "" if unit == :percentage => :share(as_share(number, text))
+    "" | "g" => :weight(as_weight(number, gram, text))
+    "kg" => :weight(as_weight(number, kilogram, text))
+    _ if is_count => :weight(as_weight(number, each, text))
+    else => fail not_a_number(text)
+  }
+}
+
+pub fn read_weight(text: Str) -> Weight fails Declined {
+  :weight(weight) = read_amount(text, :grams) else fail Declined { reason: "Type this in grams." }
+  weight
+}
+
+pub fn read_share(text: Str) -> Share fails Declined {
+  :share(share) = read_amount(text, :percentage)
+    else fail Declined { reason: "Type this as a percentage." }
+
+  share
+}
+
+pub fn read_pieces(text: Str) -> Pieces fails Declined {
+  count = with_plain_marks(text.trim()).to_int() else 0
+  Pieces.of(count) else fail Declined {
+    reason: "Type a whole number of pieces, from 1 to {max_pieces.with_commas()}.",
+  }
+}
+
+fn split_suffix(text: Str) -> (Text, Text) {
+  lower = text.trim().lower_ascii()
+  end = lower.bytes.skip(0, number_characters)
+  (lower[..end], lower[end..].trim())
+}
+
+const number_characters = ascii_set("0123456789.,-")
+
+fn as_weight(number: Str, unit: Step, text: Str) -> Weight fails Declined {
+  Weight.of(times(number, unit, text))
+    else fail Declined { reason: "A weight can be at most {grams(max_weight / 1000)} kg." }
+}
+
+fn as_share(number: Str, text: Str) -> Share fails Declined {
+  Share.of(times(number, percent, text))
+    else fail Declined { reason: "A percentage can be at most {exact_percentage(max_share)}%." }
+}
+
+// Returns `number` times `unit`, or more than any limit if that is too large to hold.
+fn times(number: Str, unit: Step, text: Str) -> Int fails Declined {
+  if number.starts_with("-") { fail Declined { reason: "An amount can't be negative." } }
+
+  (units, decimals) = with_plain_marks(number).cut('.')
+  places = decimals else ""
+  digits = "{units}{places}"
+  if digits.is_empty() or not digits.bytes.all(c => c.is_digit()) { fail not_a_number(text) }
+
+  kept_places = places.first_bytes(6)
+  scaled = "0{units}{kept_places}".to_int() else return Int.max_value()
+  scaled.mul_div(unit, 10.pow(kept_places.size), :half_up) else Int.max_value()
+}
+
+// The page writes 1,250 for over a thousand, so that reads back. Any other comma is a decimal mark.
+fn with_plain_marks(number: Str) -> Text {
+  groups = number.cut('.').0.split(',').list()
+  is_grouped = 1 <= groups[0].size <= 3
+    and not groups[0].starts_with("0")
+    and groups[1..].all(group => group.size == 3)
+
+  (units, decimals) = number.cut('.')
+  if not is_grouped { return number.replace(",", ".") }
+  units.replace(",", "") + if decimals is some(places) { ".{places}" } else { "" }
+}
+
+fn not_a_number(text: Str) -> Declined {
+  Declined { reason: "“{text.trim()}” isn't an amount. Try 250, 1.2 kg or 55%." }
+}
+
+pub fn plural(noun: Str) -> Text { "{noun}s" }
+
+// A weight in grams, with only the decimals that it needs.
+pub fn grams(weight: Int) -> Text { trimmed(weight, 3) }
+
+// A percentage just as it was typed.
+pub fn exact_percentage(share: Int) -> Text { trimmed(share, 4) }
+
+// Salt and yeast need a second decimal, and larger amounts don't.
+pub fn percentage(share: Int) -> Text {
+  hundredths = (share.abs() + 50) / 100
+  shown = if hundredths < 1000 {
+    fixed(hundredths, 2)
+  } else {
+    fixed((share.abs() + 500) / 1000, 1)
+  }
+
+  if share < 0 { "−{shown}" } else { shown }
+}
+
+fn fixed(count: Int, places: Size) -> Text {
+  unit = 10.pow(places)
+  "{(count / unit).with_commas()}.{(count % unit).zero_pad(places)}"
+}
+
+fn trimmed(count: Int, places: Size) -> Text {
+  if count < 0 { return "−{trimmed(-count, places)}" }
+  if count % 10.pow(places) == 0 { return (count / 10.pow(places)).with_commas() }
+  if count % 10 == 0 { trimmed(count / 10, places - 1) } else { fixed(count, places) }
+}
