@@ -1,6 +1,8 @@
 // Short ways to write the formulas that the rules' tests use.
 import ./formula { Amount, Batch, Formula, Ingredient, Stage, nothing }
 import ./row { Row }
+import ./sheet { Sheet }
+import ./sizing { size_batch }
 import ./units { gram, percent }
 
 pub fn g(grams: Int) -> Amount { :weight(grams * gram) }
@@ -52,3 +54,10 @@ pub fn brioche(batch: Batch) -> Formula {
 }
 
 pub fn kilo_brioche() -> Formula { brioche(:flour_in_total(1000 * gram)) }
+
+// The sheet that the page would show on a scale that reads to a gram.
+pub fn shown(formula: Formula) -> Sheet? {
+  size_batch(formula, :one) catch _ { none }
+}
+
+pub fn shown_totals(formula: Formula) -> List<F64> { totals(size_batch(formula, :one).rows) }

@@ -1,0 +1,149 @@
+// What happens to a formula when a figure is typed. A weight that is typed in the grid is used as
+// it is, and it's only scaled when the batch is fixed again.
+import ./figures { Declined }
+import ./formula { Amount, Batch, Closing, Formula, Ingredient, nothing }
+import ./sheet { Sheet }
+import ./units { Share, Step, Weight, kilogram, whole }
+
+pub type Column = total | stage(Size)
+
+// What was typed in a cell, or none if the cell follows from others.
+pub fn typed_in(formula: Formula, row: Size, column: Column) -> Amount? {
+  ingredient = formula.ingredients[row]
+  if column is :stage(stage) and stage < formula.final_stage() { return ingredient.early[stage] }
+
+  if row == 0 {
+    return match (formula.batch, column) {
+      (:flour_in_total(weight), :total) | (:flour_in_final(weight), :stage(_)) => :weight(weight)
+      else => none
+    }
+  }
+
+  match (ingredient.closing, column) {
+    (:total(amount), :total) | (:final(amount), :stage(_)) => amount
+    else => none
+  }
+}
+
+// `shown` is the sheet that the chef is looking at, if there is one.
+pub fn enter(edit formula: Formula, row: Size, column: Column, amount: Amount, shown: Sheet?) {
+  if column == :total and amount is :weight(weight) and is_scarce(formula, row) {
+    // Typing over the total of what is scarce says that there is more of it, or less.
+    kept = if shown is some(sheet) { sheet.rows[row].kept } else { 0 }
+    return fix_batch(edit formula, :scarce(row, Weight.of(weight + kept) else weight), shown)
+  }
+
+  match column {
+    :stage(stage) if stage < formula.final_stage() => formula.ingredients[row].early[stage] = amount
+    _ if row == 0 => formula.batch = flour_batch(formula, column, amount)
+    :stage(_) => formula.ingredients[row].closing = :final(amount)
+    :total => formula.ingredients[row].closing = :total(amount)
+  }
+
+  if is_scarce(formula, row) and is_sum_of_typed_weight(formula, row, amount) {
+    release_batch(edit formula, shown)
+  }
+}
+
+// An emptied total is the sum of the earlier stages, and an emptied stage adds nothing.
+pub fn clear(edit formula: Formula, row: Size, column: Column, shown: Sheet?) {
+  stage = if column is :stage(named) { named } else { formula.final_stage() }
+  enter(edit formula, row, :stage(stage), nothing, shown)
+}
+
+fn flour_batch(formula: Formula, column: Column, amount: Amount) -> Batch fails Declined {
+  :weight(weight) = amount else {
+    name = formula.ingredients[0].name
+    fail Declined { reason: "{name} makes the flour up to 100%, so type a weight for it here." }
+  }
+
+  if column == :total { :flour_in_total(weight) } else { :flour_in_final(weight) }
+}
+
+pub fn is_scarce(formula: Formula, row: Size) -> Bool {
+  formula.batch is :scarce(scarce, _) and scarce == row
+}
+
+// A total that rests on a typed weight can't grow with the flour, so it can't set the batch.
+fn is_sum_of_typed_weight(formula: Formula, row: Size, amount: Amount) -> Bool {
+  ingredient = formula.ingredients[row]
+  if row == 0 or ingredient.closing is not :final(_) { return false }
+
+  (amount is :weight(weight) and weight > 0) or ingredient.amounts().all(it => it is not :share(_))
+}
+
+// Lets the main flour set the batch, at the weight that it has now.
+pub fn release_batch(edit formula: Formula, shown: Sheet?) {
+  flour = if shown is some(sheet) { sheet.rows[0].total } else { kilogram }
+  formula.batch = :flour_in_total(Weight.of(flour) else kilogram)
+}
+
+pub fn fix_batch(edit formula: Formula, batch: Batch, shown: Sheet?) {
+  if shown is some(sheet) { weights_to_shares(edit formula, sheet.basis) }
+  formula.batch = batch
+}
+
+// If the number of pieces is fixed, larger pieces mean more of everything.
+pub fn set_piece_weight(edit formula: Formula, weight: Step, shown: Sheet?) {
+  if formula.batch is :pieces(count) { fix_batch(edit formula, :pieces(count), shown) }
+  formula.piece_weight = weight
+}
+
+// Typed weights become percentages of `flour`, so that they scale. Stages round down and totals
+// round up, so that a row which added up still does.
+fn weights_to_shares(edit formula: Formula, flour: Weight) {
+  var ingredients = formula.ingredients
+  for edit ingredient in ingredients {
+    ingredient.early = ingredient.early.map(amount => to_share(amount, flour, :floor))
+    ingredient.closing = match ingredient.closing {
+      :total(amount) => :total(to_share(amount, flour, :ceiling))
+      :final(amount) => :final(to_share(amount, flour, :ceiling))
+      :hydration(share) => :hydration(share)
+    }
+  }
+
+  formula.ingredients = ingredients
+}
+
+fn to_share(amount: Amount, flour: Weight, rounding: Round) -> Amount {
+  :weight(weight) = amount else return amount
+  if weight == 0 { return nothing }
+
+  share = weight.mul_div(whole, flour, rounding) else return amount
+  :share(Share.of(share) else return amount)
+}
+
+// The row that follows the hydration, and the hydration that was typed.
+pub fn typed_hydration(formula: Formula) -> (Size, Share)? {
+  for row, ingredient in formula.ingredients {
+    if ingredient.closing is :hydration(share) { return (row, share) }
+  }
+
+  none
+}
+
+// The liquid that already follows the hydration goes on doing so. Otherwise the wettest one does.
+pub fn set_hydration(edit formula: Formula, hydration: Share) {
+  row = typed_hydration(formula)?.0
+    else wettest_liquid(formula.ingredients)
+    else fail Declined { reason: "Add water or milk first, so that there is something to adjust." }
+
+  formula.ingredients[row].closing = :hydration(hydration)
+}
+
+fn wettest_liquid(ingredients: [Ingredient]) -> Size? {
+  most = try ingredients.filter(it => it.is_liquid()).map(it => it.water).max()
+  ingredients.find_where(it => it.is_liquid() and it.water == most)
+}
+
+// Lets the hydration follow again. Its liquid stays at the percentage that it has now.
+pub fn release_hydration(edit formula: Formula, shown: Sheet?) {
+  (row, _) = typed_hydration(formula) else return
+  formula.ingredients[row].closing = closing_as_shown(row, shown)
+}
+
+fn closing_as_shown(row: Size, shown: Sheet?) -> Closing {
+  sheet = shown else return :final(nothing)
+  total = Weight.of(sheet.rows[row].total) else return :final(nothing)
+  :total(to_share(:weight(total), sheet.basis, :ceiling))
+}

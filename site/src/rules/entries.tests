@@ -1,0 +1,89 @@
+import ./helpers { brioche, butter_row, egg_row, flour_row, g, milk_row, pct }
+import ./helpers { shown, shown_totals, water_row }
+import ./units { gram, percent }
+
+// This has 1,000 g of flour in all.
+fn written() -> Formula { brioche(:flour_in_total(990 * gram)) }
+
+fn type_in(edit formula: Formula, row: Size, column: Column, amount: Amount) {
+  enter(edit formula, row, column, amount, shown(formula))
+}
+
+fn fix(edit formula: Formula, batch: Batch) { fix_batch(edit formula, batch, shown(formula)) }
+
+test "typing the final mix lets the total follow, and typing the total does the reverse" {
+  var formula = written()
+  type_in(edit formula, milk_row, :stage(2), g(20))
+  expect shown_totals(formula)[milk_row] == 170.0 and typed_in(formula, milk_row, :total) is none
+
+  type_in(edit formula, milk_row, :total, g(180))
+  expect shown(formula)?.rows[milk_row].stages == [0, 150 * gram, 30 * gram]
+  expect typed_in(formula, milk_row, :stage(2)) is none
+}
+
+test "correcting the flour leaves typed weights alone, but fixing the batch scales them" {
+  var formula = written()
+  type_in(edit formula, butter_row, :total, g(300))
+  type_in(edit formula, flour_row, :total, g(1188))
+  expect shown_totals(formula)[butter_row] == 300.0
+
+  fix(edit formula, :scarce(flour_row, 2376 * gram))
+  expect shown_totals(formula)[butter_row] == 600.0
+  expect typed_in(formula, butter_row, :total) == pct(25)
+}
+
+test "a weight typed while the pieces are fixed holds, and so do the pieces" {
+  var formula = brioche(:pieces(30))
+  type_in(edit formula, butter_row, :total, g(500))
+  expect shown_totals(formula)[butter_row] == 500.0 and shown(formula)?.pieces() == 30
+
+  set_piece_weight(edit formula, 200 * gram, shown(formula))
+  expect (shown_totals(formula)[butter_row] - 1000.0).abs() < 10.0
+}
+
+test "a row of thirds that adds up still does once it's scaled" {
+  var formula = brioche(:flour_in_total(2970 * gram))
+  for stage in 0..2 { type_in(edit formula, milk_row, :stage(stage), g(200)) }
+  type_in(edit formula, milk_row, :total, g(400))
+  fix(edit formula, :pieces(9000))
+  sheet = shown(formula) else panic("the batch is within reach")
+  expect sheet.negative_row() is none
+}
+
+test "the main flour takes no percentage for its total" {
+  var formula = written()
+  expect type_in(edit formula, flour_row, :total, pct(80)) fails Declined { .. }
+  expect formula == written()
+}
+
+test "typing over what is scarce changes how much there is" {
+  var formula = brioche(:scarce(butter_row, 500 * gram))
+  type_in(edit formula, butter_row, :total, g(1000))
+  expect shown_totals(formula) == [1980.0, 40.0, 260.0, 400.0, 800.0, 1000.0]
+}
+
+test "a weight in the final mix of what is scarce hands the batch to the flour" {
+  var formula = brioche(:scarce(butter_row, 500 * gram))
+  type_in(edit formula, butter_row, :stage(2), g(400))
+  expect formula.batch == :flour_in_total(990 * gram) and shown_totals(formula)[butter_row] == 400.0
+}
+
+test "an emptied total is the sum of the earlier stages" {
+  var formula = written()
+  clear(edit formula, milk_row, :total, shown(formula))
+  expect shown_totals(formula)[milk_row] == 150.0
+}
+
+test "the hydration is taken up by the wettest liquid, and can be let go" {
+  var formula = written()
+  release_hydration(edit formula, shown(formula))
+  expect typed_in(formula, water_row, :total) == pct(13) and typed_hydration(formula) is none
+
+  set_hydration(edit formula, 75 * percent)
+  expect shown_totals(formula)[water_row] == 180.0
+}
+
+test "a hydration needs a liquid" {
+  var formula = Formula { ..written(), ingredients: written().ingredients[..2] }
+  expect set_hydration(edit formula, 70 * percent) fails Declined { .. }
+}
