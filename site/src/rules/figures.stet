@@ -101,11 +101,7 @@ pub fn exact_percentage(share: Int) -> Text { trimmed(share, 4) }
 // Salt and yeast need a second decimal, and larger amounts don't.
 pub fn percentage(share: Int) -> Text {
   hundredths = (share.abs() + 50) / 100
-  shown = if hundredths < 1000 {
-    fixed(hundredths, 2)
-  } else {
-    fixed((share.abs() + 500) / 1000, 1)
-  }
+  shown = if hundredths < 300 { fixed(hundredths, 2) } else { fixed((share.abs() + 500) / 1000, 1) }
 
   if share < 0 { "−{shown}" } else { shown }
 }

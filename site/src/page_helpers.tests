@@ -1,0 +1,35 @@
+// Steps that many of the page's tests share.
+import json
+import test_tabs { BrowserTab, css, open_blank_tab }
+import ./rules/book { Book }
+import ./rules/formula { Formula }
+import ./rules/helpers { brioche }
+import ./rules/units { gram }
+
+pub fn open_with(formula: Formula) -> BrowserTab {
+  tab = open_blank_tab()
+  tab.visit("/")
+  tab.store(:local, "book", json.encode(Book { formulas: [formula] }))
+  tab.reload()
+  tab
+}
+
+// The brioche of rules/helpers.tests, with 1,000 g of flour in all.
+pub fn easy_brioche() -> Formula { brioche(:flour_in_total(990 * gram)) }
+
+pub fn enter(tab: BrowserTab, field: Str, text: Str) {
+  tab.type(field, text)
+  tab.press("enter")
+}
+
+// An ingredient's figures in one unit, for the whole dough and then for each stage.
+pub fn across(tab: BrowserTab, name: Str, unit: Str = "grams") -> List<Text> {
+  var figures = List<Text>()
+  for column in ["whole dough", "Starter", "Sponge", "Final mix"] {
+    figures.push(tab.value("{name}, {column}, {unit}"))
+  }
+
+  figures
+}
+
+pub fn toasts(tab: BrowserTab) -> Text { tab.texts(css(".toast")).join(" ") }

@@ -1,0 +1,28 @@
+// The book that is open, and the only ways to change it.
+import storage
+import widgets/toasts
+import ./rules/book { Book, first_book }
+import ./rules/figures { Declined }
+import ./rules/formula { Formula }
+import ./rules/outcome { work_out }
+import ./rules/sheet { Sheet }
+
+live store = storage.slot("book", first_book())
+
+pub live book = @store.value
+pub live formula = @book.formula()
+pub live outcome = work_out(@formula, @book.scale)
+pub live sheet = @outcome.sheet()
+
+// If the change is declined, the book stays as it was and the reason is shown.
+pub fn change_book(make_change: fn(edit Book) fails Declined) {
+  var changed = copy @book
+  make_change(edit changed) catch declined { return toasts.show(declined.reason, kind: :error) }
+  @store.set(changed)
+}
+
+// Changes the open formula. The closure is also given the sheet that is on the screen.
+pub fn change(make_change: fn(edit Formula, Sheet?) fails Declined) {
+  shown = copy @sheet
+  change_book(it => make_change(edit it.formulas[it.open], shown))
+}

@@ -1,0 +1,96 @@
+.grid-scroller {
+  overflow-x: auto;
+  background: var(--paper);
+  border: 1px solid var(--strong-rule);
+  border-radius: 0.75rem;
+}
+
+.grid {
+  width: 100%;
+  margin: 0;
+  border-collapse: separate;
+  border-spacing: 0;
+  font-variant-numeric: tabular-nums;
+}
+
+.grid :global(:is(th, td)) {
+  height: auto;
+  padding: 0.2rem;
+  border: 0;
+  border-bottom: 1px solid var(--rule);
+  vertical-align: top;
+  text-align: end;
+  white-space: nowrap;
+}
+
+/* Each stage begins with its percentages, so a line there parts the stages. */
+.grid :global(:is(.share, .group)) { border-inline-start: 1px solid var(--strong-rule) }
+.grid :global(.total) { background: var(--shaded) }
+
+.grid :global(.name) {
+  position: sticky;
+  inset-inline-start: 0;
+  z-index: 1;
+  padding: 0.45rem 0.75rem 0.2rem;
+  background: var(--paper);
+  color: var(--foreground);
+  font-size: inherit;
+  font-weight: 500;
+  text-align: start;
+}
+
+.grid thead .name { vertical-align: middle }
+
+.grid thead :is(.name, .group) {
+  color: var(--foreground);
+  font: 600 1.05rem var(--font-heading);
+}
+
+.grid .group {
+  padding: 0.6rem 0.25rem 0.1rem;
+  border-bottom: 0;
+  text-align: center;
+  vertical-align: middle;
+}
+
+.grid .units th {
+  padding: 0 0.6rem 0.3rem;
+  color: var(--muted-foreground);
+  font-size: 0.75rem;
+  font-weight: 400;
+}
+
+.grid .units th, .grid thead .name { border-bottom-color: var(--strong-rule) }
+
+.grid :global(.plain) { padding: 0.45rem 0.6rem 0.2rem }
+.kept { color: var(--muted-foreground) }
+.to-weigh { font-weight: 600 }
+
+.grid :global(.figure) {
+  width: 100%;
+  min-width: 4.4rem;
+  height: 1.9rem;
+  min-height: 0;
+  padding: 0 0.35rem;
+  border: 1px solid transparent;
+  border-radius: 0.3rem;
+  box-shadow: none;
+}
+
+.grid :global(.share .figure) { min-width: 3.6rem }
+.grid :global(.figure:not(.typed)) { background: none }
+.grid :global(.figure:not([readonly]):hover) { border-color: var(--strong-rule) }
+
+.grid :global(small) {
+  display: block;
+  margin-top: -0.1rem;
+  color: var(--muted-foreground);
+  font-size: 0.7rem;
+  font-weight: 400;
+  line-height: 1.4;
+}
+
+.grid :global(td small) { padding-inline-end: 0.4rem }
+
+.grid .negative { background: var(--alarm-wash) }
+.grid .negative :global(.figure) { color: var(--alarm); font-weight: 700 }
