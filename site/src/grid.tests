@@ -47,6 +47,8 @@ test "starter that is kept back has a column, and is in what there is to weigh" 
   tab = open_with(Formula { ..easy_brioche(), kept_back: 60_000 })
   expect tab.texts(css("tbody .kept")) == ["+25", "+10", "+25", "", "", ""]
   expect tab.texts(css("tbody .to-weigh")) == ["1,015", "30", "155", "200", "400", "500"]
+  expect tab.texts(css(".sum-dough td"))
+    == ["224.0", "2,240", "12.0", "120", "+60", "55.0", "550", "224.0", "2,240", "2,300"]
 }
 
 test "text that isn't an amount is explained, and the figure comes back" {
@@ -69,4 +71,26 @@ test "what was typed is still there after a reload" {
   enter(tab, "Butter, whole dough, grams", "0.45 kg")
   tab.reload()
   expect across(tab, "Butter") == ["450", "", "", "450"]
+}
+
+test "the foot of the grid follows each stage into the next" {
+  tab = open_with(easy_brioche())
+  expect tab.texts(css(".sum-carried td")) == ["", "", "", "", "12.0", "120", "55.0", "550"]
+  expect tab.texts(css(".sum-dough td"))
+    == ["224.0", "2,240", "12.0", "120", "55.0", "550", "224.0", "2,240"]
+  expect tab.texts(css(".sum-flour td"))
+    == ["100.0", "1,000", "6.0", "60", "31.0", "310", "100.0", "1,000"]
+  expect tab.texts(css(".sum-water .plain")) == ["700", "100.0", "60", "72.6", "225", "70.0", "700"]
+  expect tab.value("Hydration, percent") == "70.0"
+}
+
+test "a typed hydration sets the water, until it's emptied" {
+  tab = open_with(easy_brioche())
+  enter(tab, "Hydration, percent", "72")
+  expect across(tab, "Water") == ["150", "50", "30", "70"]
+
+  enter(tab, "Hydration, percent", "")
+  enter(tab, "Milk, whole dough, grams", "300")
+  expect across(tab, "Water") == ["150", "50", "30", "70"]
+  expect tab.value("Hydration, percent") == "81.0"
 }

@@ -112,6 +112,9 @@ pub fn Sheet.negative_row(self) -> Size? {
 
 pub fn Sheet.kept_back(self) -> Int { @rows.sum(row => row.kept) }
 
+// All that comes out of the store.
+pub fn Sheet.to_weigh(self) -> Int { @dough().weight + @kept_back() }
+
 pub fn Sheet.lost_in_bowl(self) -> Int { (@dough().weight * @formula.bowl_loss).ceil_div(whole) }
 
 // The dough that reaches the bench.

@@ -94,3 +94,9 @@
 
 .grid .negative { background: var(--alarm-wash) }
 .grid .negative :global(.figure) { color: var(--alarm); font-weight: 700 }
+
+.grid :global(.sum > *) { background: var(--shaded) }
+.grid tfoot :global(tr:first-child > *) { border-top: 1px solid var(--strong-rule) }
+.grid tfoot :global(tr:last-child > *) { border-bottom: 0 }
+.grid :global(.sum td) { font-weight: 400 }
+.grid :global(.sum-dough > :is(th, td)) { font-weight: 700 }

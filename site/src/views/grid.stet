@@ -5,6 +5,7 @@ import ../rules/formula { Ingredient }
 import ../rules/readout { readout }
 import ../state
 import ./figure { Figure }
+import ./totals { Totals }
 
 // The columns for what is kept back only show while there is some.
 pub live shows_kept = state.formula.final_stage() > 0 and state.formula.kept_back > 0
@@ -18,6 +19,7 @@ pub view Grid() {
           <IngredientRow row={row} ingredient={ingredient}/>
         }
       </tbody>
+      <tfoot><Totals/></tfoot>
     </table>
   </div>
 }
