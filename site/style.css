@@ -32,3 +32,42 @@
   background: var(--ink-wash);
   font-weight: 600;
 }
+
+h2 { margin: 0; font: 600 1.1rem var(--font-heading) }
+
+/* A label and its field, side by side. */
+.setting {
+  grid-template-columns: minmax(0, 1fr) 7.5rem;
+  align-items: center;
+  gap: 0.5rem;
+  font-weight: 400;
+}
+
+.setting :is(input, select) { width: 100%; min-width: 0; height: 2rem; min-height: 0; padding-block: 0 }
+.with-unit { position: relative }
+.with-unit .figure { padding-inline-end: 1.6rem }
+.with-unit:has(.wordy) .figure { padding-inline-end: 3.4rem }
+
+.unit {
+  position: absolute;
+  inset: 0 0.55rem 0 auto;
+  align-content: center;
+  color: var(--muted-foreground);
+  font-size: 0.85rem;
+  pointer-events: none;
+}
+
+.page { max-width: 92rem; margin-inline: auto; padding: 1rem 1.25rem 3rem }
+
+.workbench {
+  display: grid;
+  grid-template-columns: minmax(0, 1fr) 18rem;
+  gap: 1rem;
+  align-items: start;
+}
+
+.worksheet { display: grid; grid-template-columns: minmax(0, 1fr); gap: 0.75rem }
+
+@media (max-width: 72rem) {
+  .workbench { grid-template-columns: minmax(0, 1fr) }
+}

@@ -1,11 +1,15 @@
 import widgets/toasts
 import ./state
+import ./views/batch { BatchPanel }
 import ./views/grid { Grid }
 
 view Page() {
-  <main>
+  <main class="page">
     <h1>{state.formula.name}</h1>
-    <Grid/>
+    <div class="workbench">
+      <div class="worksheet"><Grid/></div>
+      <BatchPanel/>
+    </div>
   </main>
   <toasts.ToastList/>
 }

@@ -5,6 +5,7 @@ import ./rules/book { Book, first_book }
 import ./rules/figures { Declined }
 import ./rules/formula { Formula }
 import ./rules/outcome { work_out }
+import ./rules/plan { Plan }
 import ./rules/sheet { Sheet }
 
 live store = storage.slot("book", first_book())
@@ -13,6 +14,7 @@ pub live book = @store.value
 pub live formula = @book.formula()
 pub live outcome = work_out(@formula, @book.scale)
 pub live sheet = @outcome.sheet()
+pub live plan: Plan? = if @outcome is :ready(ready) { ready } else { none }
 
 // If the change is declined, the book stays as it was and the reason is shown.
 pub fn change_book(make_change: fn(edit Book) fails Declined) {

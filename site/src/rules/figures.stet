@@ -1,5 +1,5 @@
 // Reads the figures that a chef types, and writes the ones that she reads.
-import ./formula { Amount, Pieces, max_pieces }
+import ./formula { Amount, Ingredient, Loss, Pieces, Scale, max_pieces }
 import ./units { Share, Step, Weight, gram, kilogram, max_share, max_weight, percent }
 
 // Why typed text wasn't taken, as a sentence for whoever typed it.
@@ -23,9 +23,29 @@ pub fn read_amount(text: Str, unit: Unit, noun: Str = "", each: Step = gram) -> 
   }
 }
 
-pub fn read_weight(text: Str) -> Weight fails Declined {
-  :weight(weight) = read_amount(text, :grams) else fail Declined { reason: "Type this in grams." }
+pub fn read_weight(text: Str) -> Weight fails Declined { as_grams(read_amount(text, :grams)) }
+
+fn as_grams(amount: Amount) -> Weight fails Declined {
+  :weight(weight) = amount else fail Declined { reason: "Type this in grams." }
   weight
+}
+
+// If `is_count`, a bare number is so many eggs, and otherwise it's in grams.
+pub fn read_on_hand(text: Str, ingredient: Ingredient, scale: Scale, is_count: Bool) -> Weight
+    fails Declined {
+  (number, suffix) = split_suffix(text)
+  with_unit = if is_count and suffix.is_empty() { "{number}x" } else { "{text}" }
+  as_grams(
+    read_amount(with_unit, :grams, noun: ingredient.noun() else "", each: ingredient.step(scale))
+  )
+}
+
+pub fn read_some_weight(text: Str) -> Step fails Declined {
+  Step.of(read_weight(text)) else fail Declined { reason: "This has to be more than 0 g." }
+}
+
+pub fn read_loss(text: Str) -> Loss fails Declined {
+  Loss.of(read_share(text)) else fail Declined { reason: "At most 50% can be lost in the bowl." }
 }
 
 pub fn read_share(text: Str) -> Share fails Declined {

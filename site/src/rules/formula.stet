@@ -58,6 +58,11 @@ pub fn Ingredient.water_content(self) -> Content {
   if @kind == :flour { 0 } else { @water }
 }
 
+// What one of it is called, if it's counted out.
+pub fn Ingredient.noun(self) -> Text? {
+  if @weighing is :whole_units(noun, _) { noun } else { none }
+}
+
 // Every weight and percentage that was typed in this row.
 pub fn Ingredient.amounts(self) -> List<Amount> {
   match @closing {

@@ -46,7 +46,7 @@ pub fn share_of_flour(micrograms: Int, sheet: Sheet) -> Int {
 // Returns "3 eggs", or nothing if this isn't counted out or the weight isn't a whole number of
 // them.
 pub fn count_of(ingredient: Ingredient, weight: Int, each: Step) -> Text {
-  :whole_units(noun, _) = ingredient.weighing else return ""
+  noun = ingredient.noun() else return ""
   if weight <= 0 or weight % each != 0 { return "" }
   (weight / each).with_noun(noun, plural(noun))
 }

@@ -2,7 +2,7 @@
 // that the page can show what is wrong. Only a Plan is fit to weigh from.
 import ./formula { Formula, Ingredient, Scale }
 import ./row { Row }
-import ./units { Weight, pure, share_of, whole }
+import ./units { Weight, gram, pure, share_of, whole }
 
 pub type Sheet {
   pub readonly formula: Formula,
@@ -115,12 +115,18 @@ pub fn Sheet.kept_back(self) -> Int { @rows.sum(row => row.kept) }
 // All that comes out of the store.
 pub fn Sheet.to_weigh(self) -> Int { @dough().weight + @kept_back() }
 
-pub fn Sheet.lost_in_bowl(self) -> Int { (@dough().weight * @formula.bowl_loss).ceil_div(whole) }
+// This is rounded up to a gram, so that the page's account of the dough adds up as it's shown.
+pub fn Sheet.lost_in_bowl(self) -> Int {
+  (@dough().weight * @formula.bowl_loss).ceil_div(whole).round_up(gram)
+}
 
 // The dough that reaches the bench.
 pub fn Sheet.to_divide(self) -> Int { @dough().weight - @lost_in_bowl() }
 
-pub fn Sheet.pieces(self) -> Int { @to_divide() / @formula.piece_weight }
+// Rounding may leave dough for more pieces than were asked for, and that counts as spare.
+pub fn Sheet.pieces(self) -> Int {
+  possible = @to_divide() / @formula.piece_weight
+  if @formula.batch is :pieces(count) { min(count, possible) } else { possible }
+}
 
-// The dough that is left once the last whole piece has been cut.
-pub fn Sheet.spare(self) -> Int { @to_divide() % @formula.piece_weight }
+pub fn Sheet.spare(self) -> Int { @to_divide() - @pieces() * @formula.piece_weight }

@@ -24,3 +24,14 @@ fn revert(field: HTMLInputElement, text: Str) {
   field.value = text
   field.select()
 }
+
+// A figure with its label and its unit, for use outside the grid.
+pub view Setting(label: Str, unit: Str, text: Str, is_typed: Bool = true, on.enter: Text) {
+  <label class="setting">
+    <span>{label}</span>
+    <span class="with-unit">
+      <Figure aria-label={label} text={text} is_typed={is_typed} on.enter={on.enter(value)}/>
+      <span class="unit" class.wordy={unit.size > 1} aria-hidden="true">{unit}</span>
+    </span>
+  </label>
+}

@@ -105,8 +105,7 @@ fn type_amount(row: Size, column: Column, unit: Unit, text: Str) {
     if text.is_blank() { return clear(edit formula, row, column, shown) }
 
     ingredient = formula.ingredients[row]
-    noun = if ingredient.weighing is :whole_units(word, _) { word } else { "" }
-    amount = read_amount(text, unit, noun: noun, each: ingredient.step(scale))
+    amount = read_amount(text, unit, noun: ingredient.noun() else "", each: ingredient.step(scale))
     enter(edit formula, row, column, amount, shown)
   })
 }

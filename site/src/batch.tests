@@ -1,0 +1,86 @@
+import test_tabs { BrowserTab, css }
+import ./page_helpers { across, easy_brioche, enter, open_with, toasts }
+
+with test_tabs
+
+fn account(tab: BrowserTab) -> List<Text> { tab.texts(css(".account :is(dt, dd)")) }
+
+test "the pieces follow from the flour" {
+  tab = open_with(easy_brioche())
+  expect tab.value("Pieces") == "22" and tab.count(css(".bun")) == 22
+  expect account(tab)
+    == ["22 pieces of 100 g", "2,200 g", "Spare dough", "40 g", "Weighed in all", "2,240 g"]
+}
+
+test "fixing the pieces scales everything, even a weight that was typed" {
+  tab = open_with(easy_brioche())
+
+  // The extra butter holds 16 g of water, so the dough is 2,324 g, or 28 pieces of 83 g.
+  enter(tab, "Butter, whole dough, grams", "600")
+  enter(tab, "Each piece", "83")
+  enter(tab, "Pieces", "56")
+  expect across(tab, "Flour") == ["1,980", "100", "500", "1,380"]
+  expect across(tab, "Butter") == ["1,200", "", "", "1,200"]
+  expect tab.count(css(".bun")) == 56
+}
+
+test "the starter that is kept and the dough that is lost are accounted for" {
+  tab = open_with(easy_brioche())
+  enter(tab, "Each piece", "76")
+  enter(tab, "Pieces", "28")
+  enter(tab, "Lost in the bowl", "5")
+  enter(tab, "Starter kept back", "60")
+  expect tab.texts(css(".account dd")) == ["2,128 g", "60 g", "112 g", "0 g", "2,300 g"]
+  expect across(tab, "Flour") == ["990", "50", "250", "690"]
+}
+
+test "scarce butter sets the batch, and the pieces follow" {
+  tab = open_with(easy_brioche())
+  tab.type("Short of", "Butter")
+  expect tab.value("All I have is") == "500"
+  enter(tab, "All I have is", "750")
+  expect across(tab, "Flour") == ["1,485", "75", "375", "1,035"] and tab.value("Pieces") == "33"
+
+  tab.type("Short of", "nothing")
+  expect across(tab, "Flour") == ["1,485", "75", "375", "1,035"]
+  expect not tab.is_visible("All I have is")
+}
+
+test "scarce eggs are counted, and typing the pieces takes over again" {
+  tab = open_with(easy_brioche())
+  tab.type("Short of", "Eggs")
+  expect tab.value("All I have is") == "8"
+  enter(tab, "All I have is", "4")
+  expect across(tab, "Butter") == ["250", "", "", "250"]
+
+  enter(tab, "Pieces", "20")
+  expect tab.value("Short of") == ""
+}
+
+test "a coarser scale rounds every weight to its steps" {
+  tab = open_with(easy_brioche())
+  enter(tab, "Milk, Sponge, percent", "14.3")
+  enter(tab, "Milk, whole dough, percent", "18.8")
+  tab.type("Scale reads to", "5 g")
+  expect across(tab, "Milk") == ["190", "", "145", "45"]
+  expect across(tab, "Milk", "percent") == ["19.0", "", "14.5", "4.5"]
+}
+
+test "mistakes in the batch are explained and change nothing" {
+  (field, text, reason) = each(
+    ("Pieces", "2.5", "whole number"),
+    ("Each piece", "0", "more than 0 g"),
+    ("Lost in the bowl", "80", "At most 50%"),
+    ("Starter kept back", "-5", "can't be negative"),
+  )
+  tab = open_with(easy_brioche())
+  before = (tab.value(field), account(tab))
+  enter(tab, field, text)
+  expect toasts(tab).contains(reason) and (tab.value(field), account(tab)) == before
+}
+
+test "a large batch draws one tray, and counts the rest" {
+  tab = open_with(easy_brioche())
+  enter(tab, "Pieces", "1,200")
+  expect tab.count(css(".bun")) == 150 and tab.is_visible("and 1,050 more")
+}

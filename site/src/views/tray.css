@@ -1,0 +1,26 @@
+.tray {
+  margin: 0.25rem 0;
+  padding: 0.45rem;
+  background: #4a4540;
+  border: 3px solid #6d665e;
+  border-radius: 0.6rem;
+}
+
+svg { display: block; width: 100%; height: auto }
+
+figcaption {
+  margin: 0.25rem 0 0;
+  color: #f1e8d8;
+  font-size: 0.8rem;
+  text-align: center;
+}
+
+.crust { fill: #a5560f }
+.crumb { fill: #dc9433 }
+.head { fill: #f2bd62 }
+
+@media (prefers-reduced-motion: no-preference) {
+  circle { transform-box: fill-box; transform-origin: center; animation: rise 0.35s ease-out }
+}
+
+@keyframes rise { from { scale: 0.3 } }
