@@ -1,6 +1,7 @@
 // Reads the figures that a chef types, and writes the ones that she reads.
 import ./formula { Amount, Ingredient, Loss, Pieces, Scale, max_pieces }
-import ./units { Share, Step, Weight, gram, kilogram, max_share, max_weight, percent }
+import ./steps { nearest }
+import ./units { Share, Step, Weight, gram, kilogram, max_share, max_weight, percent, pure }
 
 // Why typed text wasn't taken, as a sentence for whoever typed it.
 pub data Declined { reason: Text }
@@ -114,6 +115,9 @@ pub fn plural(noun: Str) -> Text { "{noun}s" }
 
 // A weight in grams, with only the decimals that it needs.
 pub fn grams(weight: Int) -> Text { trimmed(weight, 3) }
+
+// The flour or the water in a dough, to the nearest gram.
+pub fn whole_grams(micrograms: Int) -> Text { grams(nearest(micrograms / pure, gram)) }
 
 // A percentage just as it was typed.
 pub fn exact_percentage(share: Int) -> Text { trimmed(share, 4) }

@@ -1,11 +1,10 @@
 // The foot of the grid, which says what each stage comes to with the earlier ones mixed in.
 import ../rules/entries { release_hydration, set_hydration, typed_hydration }
-import ../rules/figures { exact_percentage, grams, percentage, read_share }
+import ../rules/figures { exact_percentage, grams, percentage, read_share, whole_grams }
 import ../rules/mixes { dough_after, sources }
 import ../rules/readout { share_of_flour }
 import ../rules/sheet { Dough, Sheet }
-import ../rules/steps { nearest }
-import ../rules/units { as_share, gram, pure }
+import ../rules/units { as_share, pure }
 import ../state
 import ./figure { Figure }
 import ./grid
@@ -104,5 +103,3 @@ fn figures(total: Total, dough: Dough, sheet: Sheet) -> (Text, Text) {
     :water => (as_share(dough.water, dough.flour).map(percentage) else "", whole_grams(dough.water))
   }
 }
-
-fn whole_grams(micrograms: Int) -> Text { grams(nearest(micrograms / pure, gram)) }

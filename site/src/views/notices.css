@@ -1,0 +1,17 @@
+.notice {
+  display: flex;
+  flex-wrap: wrap;
+  gap: 0.5rem 0.75rem;
+  align-items: center;
+  padding: 0.7rem 1rem;
+  border: 1px solid var(--tone);
+  border-radius: 0.75rem;
+}
+
+.notice > div { flex: 1 1 16rem }
+.notice > :global(svg) { flex: none; width: 1.5rem; height: 1.5rem; color: var(--tone) }
+strong { color: var(--tone) }
+p { margin: 0.1rem 0 0 }
+
+.refusal { --tone: var(--alarm); background: var(--alarm-wash) }
+.caution { --tone: light-dark(#7a5600, #f0c765); background: light-dark(#fff5d6, #3a3015) }

@@ -1,0 +1,48 @@
+// What is wrong with the formula, if anything.
+import icons { Icon }
+import ../rules/causes { Remedy, cause_of, listed, rounded_away }
+import ../rules/entries { clear }
+import ../state
+
+pub view Notices() {
+  if cause_of(state.formula, state.outcome) is some(cause) {
+    <div class="notice refusal" role="alert">
+      <Icon name={icons.octagon_x}/>
+      <div>
+        <strong>"Refused: {cause.title}"</strong>
+        <p>{cause.detail}</p>
+      </div>
+      if cause.remedy is some(remedy) {
+        <button on.click={apply(remedy)}>{label_of(remedy)}</button>
+      }
+    </div>
+  }
+  if state.plan is some(plan) {
+    lost = rounded_away(plan.sheet)
+    if not lost.is_empty() {
+      <div class="notice caution" role="status">
+        <Icon name={icons.triangle_alert}/>
+        <div>
+          <strong>"Rounded down to nothing: {listed(lost)}"</strong>
+          <p>"Make a larger batch, or weigh on a finer scale."</p>
+        </div>
+      </div>
+    }
+  }
+}
+
+fn label_of(remedy: Remedy) -> Str {
+  match remedy {
+    :add_none(_) => "Raise the total to fit"
+    :keep_none => "Keep nothing back"
+  }
+}
+
+fn apply(remedy: Remedy) {
+  state.change((formula, shown) => {
+    match remedy {
+      :add_none(row) => clear(edit formula, row, :total, shown)
+      :keep_none => formula.kept_back = 0
+    }
+  })
+}
