@@ -1,5 +1,6 @@
 // The book that is open, and the only ways to change it.
 import storage
+import extra/undo { History }
 import widgets/toasts
 import ./rules/book { Book, first_book }
 import ./rules/figures { Declined }
@@ -8,7 +9,10 @@ import ./rules/outcome { work_out }
 import ./rules/plan { Plan }
 import ./rules/sheet { Sheet }
 
-live store = storage.slot("book", first_book())
+var history = History<Book>.new(max_steps: 200)
+
+// Once another tab has changed the book, an undo here would wipe out its work.
+live store = storage.slot("book", first_book(), on.outside_change: @history.clear())
 
 pub live book = @store.value
 pub live formula = @book.formula()
@@ -16,10 +20,16 @@ pub live outcome = work_out(@formula, @book.scale)
 pub live sheet = @outcome.sheet()
 pub live plan: Plan? = if @outcome is :ready(ready) { ready } else { none }
 
+pub live can_undo = @history.can_undo()
+pub live can_redo = @history.can_redo()
+
 // If the change is declined, the book stays as it was and the reason is shown.
 pub fn change_book(make_change: fn(edit Book) fails Declined) {
   var changed = copy @book
   make_change(edit changed) catch declined { return toasts.show(declined.reason, kind: :error) }
+  if changed == @book { return }
+
+  @history.record(@book)
   @store.set(changed)
 }
 
@@ -27,4 +37,14 @@ pub fn change_book(make_change: fn(edit Book) fails Declined) {
 pub fn change(make_change: fn(edit Formula, Sheet?) fails Declined) {
   shown = copy @sheet
   change_book(it => make_change(edit it.formulas[it.open], shown))
+}
+
+pub fn undo() {
+  var restored = copy @book
+  if @history.undo(edit restored) { @store.set(restored) }
+}
+
+pub fn redo() {
+  var restored = copy @book
+  if @history.redo(edit restored) { @store.set(restored) }
 }

@@ -1,7 +1,19 @@
 // A field for one figure. It shows what the page has worked out until something is typed over it.
 import browser
+import ../commands
 
 pub view Figure(text: Str, is_typed: Bool = false, on.enter: Text, ...input) {
+  var focused: HTMLInputElement? = none
+
+  // A figure stays selected while it has the focus, so that typing replaces it. That has to hold
+  // when it changes just after the focus arrives, as it does when the last cell's entry is kept.
+  task keep_selected {
+    restart on text, @focused
+
+    await next_draw()
+    @focused?.select()
+  }
+
   <input
     class="figure"
     class.typed={is_typed}
@@ -10,19 +22,27 @@ pub view Figure(text: Str, is_typed: Bool = false, on.enter: Text, ...input) {
     spellcheck="false"
     value={text}
     on.change={on.enter(value)}
-    on.focus={field_of(event.handle)?.select()}
-    on.keydown.escape={if field_of(event.handle) is some(field) { revert(field, text) }}
+    on.focus={@focused = field_of(event.handle)}
+    on.blur={@focused = none}
+    on.keydown={press(event, text)}
     ...
   />
 }
 
-fn field_of(handle: EventHandle) -> HTMLInputElement? {
+pub fn field_of(handle: EventHandle) -> HTMLInputElement? {
   browser.event_of(handle)?.target?.as<HTMLInputElement>()
 }
 
-fn revert(field: HTMLInputElement, text: Str) {
-  field.value = text
-  field.select()
+// Escape puts the figure back. Undo is the field's own while there is typing in it to take back,
+// and is otherwise the page's.
+fn press(event: KeyEvent, text: Str) {
+  field = field_of(event.handle) else return
+  if event.key == "Escape" {
+    field.value = text
+    field.select()
+  } else if field.value == text and (event.ctrl or event.meta) {
+    commands.press(KeyEvent { ..event, in_text_field: false })
+  }
 }
 
 // A figure with its label and its unit, for use outside the grid.

@@ -4,6 +4,7 @@ import ../rules/figures { Unit, grams, read_amount }
 import ../rules/formula { Ingredient }
 import ../rules/readout { readout }
 import ../state
+import ./cursor { cell_at, id_of, move_from }
 import ./figure { Figure }
 import ./totals { Totals }
 
@@ -73,10 +74,14 @@ view IngredientRow(row: Size, ingredient: Ingredient) {
 view Cells(row: Size, column: Column, label: Str) {
   live cell = readout(state.formula, state.sheet, row, column)
   live is_early = column is :stage(stage) and stage < state.formula.final_stage()
+  live share_cell = cell_at(row, column, :percentage)
+  live weight_cell = cell_at(row, column, :grams)
 
   <td class="share" class.total={column == :total} class.negative={@cell.is_negative}>
     <Figure
+      id={id_of(@share_cell)}
       aria-label="{label}, percent"
+      on.keydown={move_from(@share_cell, event)}
       readonly={row == 0 and not @is_early}
       text={@cell.share}
       is_typed={@cell.typed == :percentage}
@@ -86,7 +91,9 @@ view Cells(row: Size, column: Column, label: Str) {
   </td>
   <td class.total={column == :total} class.negative={@cell.is_negative}>
     <Figure
+      id={id_of(@weight_cell)}
       aria-label="{label}, grams"
+      on.keydown={move_from(@weight_cell, event)}
       text={@cell.weight}
       is_typed={@cell.typed == :grams}
       on.enter={type_amount(row, column, :grams, value)}

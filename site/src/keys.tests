@@ -1,0 +1,74 @@
+import test_tabs { browser_only, open_tab }
+import ./page_helpers { across, easy_brioche, enter, open_with }
+
+with test_tabs
+
+test "Enter keeps a figure and moves down, and the arrows move about" {
+  tab = open_with(easy_brioche())
+  enter(tab, "Milk, Sponge, grams", "100")
+  expect tab.is_focused("Eggs, Sponge, grams")
+  expect across(tab, "Milk") == ["200", "", "100", "100"]
+
+  tab.press("right")
+  expect tab.is_focused("Eggs, Final mix, percent")
+  tab.press("up")
+  tab.press("left")
+  expect tab.is_focused("Milk, Sponge, grams")
+}
+
+test "Enter in the last row keeps the figure and stays there" {
+  tab = open_with(easy_brioche())
+  enter(tab, "Butter, whole dough, grams", "400")
+  expect tab.is_focused("Butter, whole dough, grams")
+  expect tab.value("Butter, whole dough, percent") == "40.0"
+}
+
+test "undo and redo go a figure at a time, by button or by key" {
+  tab = open_with(easy_brioche())
+  expect tab.is_disabled("Undo")
+  enter(tab, "Milk, Sponge, grams", "100")
+  enter(tab, "Milk, Sponge, grams", "50")
+
+  tab.press("ctrl+z")
+  expect across(tab, "Milk") == ["200", "", "100", "100"]
+  tab.click("Undo")
+  expect across(tab, "Milk") == ["200", "", "150", "50"] and tab.is_disabled("Undo")
+  tab.click("Redo")
+  tab.press("ctrl+shift+z")
+  expect across(tab, "Milk") == ["200", "", "50", "150"] and tab.is_disabled("Redo")
+}
+
+test "the undo key leaves the formula alone while a figure is half typed" {
+  tab = open_with(easy_brioche())
+  enter(tab, "Milk, Sponge, grams", "100")
+  tab.type("Butter, whole dough, grams", "4")
+  tab.press("ctrl+z")
+  expect across(tab, "Milk") == ["200", "", "100", "100"]
+}
+
+test "two tabs build on each other's changes, and neither can undo the other's" {
+  first = open_with(easy_brioche())
+  second = open_tab("/")
+  enter(first, "Milk, Sponge, grams", "100")
+  enter(second, "Butter, whole dough, grams", "400")
+  expect across(second, "Milk")[2] == "100" and across(first, "Butter")[0] == "400"
+  expect first.is_disabled("Undo")
+}
+
+test "typing replaces a figure that changed as the focus came to it" {
+  browser_only()
+  tab = open_with(easy_brioche())
+  tab.type("Butter, whole dough, percent", "40")
+  for key in ["tab", "3", "0", "0", "enter"] { tab.press(key) }
+  expect across(tab, "Butter") == ["300", "", "", "300"]
+}
+
+test "a click selects the figure, and Escape takes back what was typed over it" {
+  browser_only()
+  tab = open_with(easy_brioche())
+  tab.click("Butter, whole dough, grams")
+  tab.press("7")
+  expect tab.value("Butter, whole dough, grams") == "7"
+  for key in ["escape", "tab"] { tab.press(key) }
+  expect across(tab, "Butter") == ["500", "", "", "500"] and tab.is_disabled("Undo")
+}

@@ -1,0 +1,29 @@
+// The bar along the top of the page.
+import icons { Icon }
+import ../state
+
+pub view TopBar() {
+  <header class="top-bar">
+    <span class="wordmark"><Icon name={icons.wheat}/>"Layered Dough"</span>
+    <div class="history">
+      <button
+        class="ghost icon"
+        aria-label="Undo"
+        data-tip="Undo"
+        disabled={not state.can_undo}
+        on.click={state.undo()}
+      >
+        <Icon name={icons.undo_2}/>
+      </button>
+      <button
+        class="ghost icon"
+        aria-label="Redo"
+        data-tip="Redo"
+        disabled={not state.can_redo}
+        on.click={state.redo()}
+      >
+        <Icon name={icons.redo_2}/>
+      </button>
+    </div>
+  </header>
+}
