@@ -1,4 +1,4 @@
-import test_tabs { browser_only, open_tab }
+import test_tabs { BrowserTab, css, open_tab }
 import ./page_helpers { across, easy_brioche, enter, open_with }
 
 with test_tabs
@@ -55,17 +55,20 @@ test "two tabs build on each other's changes, and neither can undo the other's" 
   expect first.is_disabled("Undo")
 }
 
+// Only a real browser selects text, and a question about the layout moves a test to one.
+fn move_to_chromium(tab: BrowserTab) { _ = tab.bounding_box(css(".grid")) }
+
 test "typing replaces a figure that changed as the focus came to it" {
-  browser_only()
   tab = open_with(easy_brioche())
+  move_to_chromium(tab)
   tab.type("Butter, whole dough, percent", "40")
   for key in ["tab", "3", "0", "0", "enter"] { tab.press(key) }
   expect across(tab, "Butter") == ["300", "", "", "300"]
 }
 
 test "a click selects the figure, and Escape takes back what was typed over it" {
-  browser_only()
   tab = open_with(easy_brioche())
+  move_to_chromium(tab)
   tab.click("Butter, whole dough, grams")
   tab.press("7")
   expect tab.value("Butter, whole dough, grams") == "7"

@@ -11,7 +11,9 @@ pub view Figure(text: Str, is_typed: Bool = false, on.enter: Text, ...input) {
     restart on text, @focused
 
     await next_draw()
-    @focused?.select()
+
+    // Selecting takes the focus, so it mustn't happen while the focus is on its way out.
+    if @focused is some(field) and field.matches(":focus") { field.select() }
   }
 
   <input
