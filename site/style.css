@@ -19,7 +19,7 @@
 }
 
 @media screen {
-  body { background: var(--bench) }
+  html, body { background: var(--bench) }
 }
 
 .figure {
@@ -43,6 +43,7 @@ h2 { margin: 0; font: 600 1.1rem var(--font-heading) }
   font-weight: 400;
 }
 
+.setting > * { grid-column: auto }
 .setting :is(input, select) { width: 100%; min-width: 0; height: 2rem; min-height: 0; padding-block: 0 }
 .with-unit { position: relative }
 .with-unit .figure { padding-inline-end: 1.6rem }
@@ -71,3 +72,5 @@ h2 { margin: 0; font: 600 1.1rem var(--font-heading) }
 @media (max-width: 72rem) {
   .workbench { grid-template-columns: minmax(0, 1fr) }
 }
+
+@media print { .page { padding: 0 } }

@@ -6,16 +6,11 @@ import ../state
 
 pub view Notices() {
   if cause_of(state.formula, state.outcome) is some(cause) {
-    <div class="notice refusal" role="alert">
-      <Icon name={icons.octagon_x}/>
-      <div>
-        <strong>"Refused: {cause.title}"</strong>
-        <p>{cause.detail}</p>
-      </div>
+    <Refusal title={cause.title} detail={cause.detail}>
       if cause.remedy is some(remedy) {
         <button on.click={apply(remedy)}>{label_of(remedy)}</button>
       }
-    </div>
+    </Refusal>
   }
   if state.plan is some(plan) {
     lost = rounded_away(plan.sheet)
@@ -29,6 +24,17 @@ pub view Notices() {
       </div>
     }
   }
+}
+
+pub view Refusal(title: Str, detail: Str, children: view()) {
+  <div class="notice refusal" role="alert">
+    <Icon name={icons.octagon_x}/>
+    <div>
+      <strong>"Refused: {title}"</strong>
+      <p>{detail}</p>
+    </div>
+    children()
+  </div>
 }
 
 fn label_of(remedy: Remedy) -> Str {

@@ -1,0 +1,87 @@
+import test_tabs { BrowserTab, css }
+import ./page_helpers { easy_brioche, enter, open_with }
+import ./rules/formula { Formula }
+
+with test_tabs
+
+// The words of the card that has this number, line by line.
+fn card(tab: BrowserTab, number: Int) -> List<Text> {
+  parts = "h2, .load, li :is(.what, small:not(:empty), b), .in-bowl b, .next"
+  tab.texts(css(".weighing-card:nth-child({number}) :is({parts})"))
+}
+
+fn open_cards() -> BrowserTab {
+  tab = open_with(Formula { ..easy_brioche(), kept_back: 60_000 })
+  tab.click("Weighing cards")
+  tab
+}
+
+test "each stage has a card, and the starter's includes what is kept back" {
+  tab = open_cards()
+  expect tab.count(css(".weighing-card")) == 3
+  expect card(tab, 1).join(" | ")
+    == "Starter | Flour | 75 g | Seed | 30 g | Water | 75 g | 180 g"
+      + " | Keep back 60 g. 120 g goes into Sponge."
+  expect card(tab, 2).join(" | ")
+    == "Sponge | Starter | the rest | 120 g | Flour | 250 g"
+      + " | Water | 30 g | Milk | 150 g | 550 g | 550 g goes into Final mix."
+  expect card(tab, 3).join(" | ")
+    == "Final mix | Sponge | all of it | 550 g | Flour | 690 g"
+      + " | Water | 50 g | Milk | 50 g | Eggs | 8 eggs | 400 g | Butter | 500 g | 2,240 g"
+      + " | Divide into 22 pieces of 100 g."
+}
+
+test "a smaller mixer divides the final mix into loads of whole eggs" {
+  tab = open_cards()
+  enter(tab, "The mixer takes", "0.9 kg")
+  expect tab.texts(css(".load")) == ["Load 1 of 3", "Load 2 of 3", "Load 3 of 3"]
+  expect tab.texts(css(".in-bowl b")) == ["180 g", "550 g", "558 g", "840 g", "842 g"]
+  expect card(tab, 3).join(" | ")
+    == "Final mix | Load 1 of 3 | Sponge | 137 g | Flour | 172 g"
+      + " | Water | 12 g | Milk | 12 g | Eggs | 2 eggs | 100 g | Butter | 125 g | 558 g"
+      + " | Put the 3 loads together. Divide into 22 pieces of 100 g."
+  expect card(tab, 5)[2..5] == ["Sponge", "the rest", "207 g"]
+
+  enter(tab, "The mixer takes", "800")
+  expect card(tab, 3)[10..13] == ["Eggs", "beaten", "133 g"]
+}
+
+test "a mixer that is far too small is refused" {
+  tab = open_cards()
+  enter(tab, "The mixer takes", "20")
+  expect tab.is_visible("Refused: The mixer is too small for Final mix")
+  expect tab.count(css(".weighing-card")) == 0 and tab.is_disabled("Print the cards")
+}
+
+test "a refused formula has no cards" {
+  tab = open_with(easy_brioche())
+  enter(tab, "Milk, Sponge, grams", "230")
+  tab.click("Weighing cards")
+  expect tab.is_visible("Refused: Final mix would need −30 g of Milk")
+  expect tab.count(css(".weighing-card")) == 0 and tab.is_disabled("Print the cards")
+
+  tab.click("Undo")
+  expect tab.count(css(".weighing-card")) == 3 and tab.is_enabled("Print the cards")
+}
+
+test "a tick lasts until its weight changes or the ticks are cleared" {
+  tab = open_cards()
+  butter = css(".weighing-card:nth-child(3) li:last-child input")
+  seed = css(".weighing-card:nth-child(1) li:nth-child(2) input")
+  for line in [butter, seed] { tab.click(line) }
+
+  tab.click("Formula")
+  enter(tab, "Butter, whole dough, grams", "450")
+  tab.click("Weighing cards")
+  expect tab.is_checked(seed) and not tab.is_checked(butter)
+  tab.click("Clear the ticks")
+  expect not tab.is_checked(seed)
+}
+
+test "paper has the cards and none of the controls" {
+  tab = open_cards()
+  expect tab.is_visible("Print the cards") and tab.is_visible("Undo")
+  tab.set_printing(true)
+  expect not tab.is_visible("Print the cards") and not tab.is_visible("Undo")
+  expect tab.count(css(".weighing-card")) == 3
+}

@@ -1,0 +1,100 @@
+// The weighing cards, to tick off on a screen or to print.
+import icons { Icon }
+import ../rules/cards { Card, CardLine, cards_for }
+import ../rules/figures { grams, read_some_weight }
+import ../rules/loads { max_loads }
+import ../rules/plan { Plan }
+import ../rules/units { Weight }
+import ../state
+import ./figure { Setting }
+import ./notices { Notices, Refusal }
+
+// A tick is for one weight in one load, so it doesn't carry over to a line that has changed.
+data Tick { formula: Size, stage: Size, load: Int, line: Size, weight: Int }
+
+var ticks = Set<Tick>()
+
+type Deck = cards(List<Card>) | mixer_too_small(stage: Size) | refused
+
+fn deck_for(planned: Plan?, mixer: Weight) -> Deck {
+  plan = planned else return :refused
+  :cards(cards_for(plan, mixer) catch too_small { return :mixer_too_small(too_small.stage) })
+}
+
+pub view Cards() {
+  live deck = deck_for(state.plan, state.book.mixer)
+
+  <div class="controls">
+    <Setting
+      label="The mixer takes"
+      unit="g"
+      text={grams(state.book.mixer)}
+      on.enter={state.change_book(it => it.mixer = read_some_weight(value))}
+    />
+    <p class="muted">"of dough. A stage that is any larger is divided into loads."</p>
+    <button class="ghost" disabled={@ticks.size == 0} on.click={@ticks = Set()}>
+      "Clear the ticks"
+    </button>
+    <button class="primary" disabled={@deck is not :cards(_)} on.click={Window.print()}>
+      <Icon name={icons.printer}/>"Print the cards"
+    </button>
+  </div>
+  <Notices/>
+  match @deck {
+    :cards(cards) => <div class="deck">
+      for at, card in cards key at { <WeighingCard card={card} number={at + 1}/> }
+    </div>
+    :mixer_too_small(stage) => <Refusal
+      title="The mixer is too small for {state.formula.stages[stage].name}"
+      detail="It would take over {max_loads} loads of {grams(state.book.mixer)} g."
+    />
+    :refused => <p class="empty">"There are no cards until the formula is put right."</p>
+  }
+}
+
+view WeighingCard(card: Card, number: Int) {
+  live stage = state.formula.stages.get(card.stage)
+
+  <article class="weighing-card">
+    <header>
+      <span class="ordinal" aria-hidden="true">"{number}"</span>
+      <div>
+        <h2>{@stage?.name else ""}</h2>
+        <small>{state.formula.name}</small>
+      </div>
+      if card.loads > 1 { <span class="load">"Load {card.load} of {card.loads}"</span> }
+    </header>
+    <ul>
+      for at, line in card.lines key at {
+        tick = Tick {
+          formula: state.book.open,
+          stage: card.stage,
+          load: card.load,
+          line: at,
+          weight: line.weight,
+        }
+        <li><Line line={line} tick={tick}/></li>
+      }
+    </ul>
+    <p class="in-bowl"><span>"In the bowl"</span><b>"{grams(card.weight)} g"</b></p>
+    <footer>
+      if @stage is some(named) and not named.notes.is_blank() {
+        <p class="method">{named.notes}</p>
+      }
+      <p class="next">{card.next}</p>
+    </footer>
+  </article>
+}
+
+view Line(line: CardLine, tick: Tick) {
+  <label>
+    <input
+      type="checkbox"
+      checked={@ticks.has(tick)}
+      on.change={if checked { _ = @ticks.add(tick) } else { _ = @ticks.swap_remove(tick) }}
+    />
+    <span class="what">{line.name}</span>
+    <small>{line.note}</small>
+    <b>"{grams(line.weight)} g"</b>
+  </label>
+}
