@@ -105,7 +105,7 @@ fn weights_to_shares(edit formula: Formula, flour: Weight) {
   formula.ingredients = ingredients
 }
 
-fn to_share(amount: Amount, flour: Weight, rounding: Round) -> Amount {
+pub fn to_share(amount: Amount, flour: Weight, rounding: Round) -> Amount {
   :weight(weight) = amount else return amount
   if weight == 0 { return nothing }
 

@@ -1,0 +1,139 @@
+// Adds, changes and removes the grid's rows and columns.
+import unicode
+import ./entries { is_scarce, release_batch, release_hydration, to_share }
+import ./figures { Declined }
+import ./formula { Amount, Batch, Formula, Ingredient, Stage, max_ingredients, max_preferments }
+import ./formula { nothing }
+import ./sheet { Sheet }
+import ./units { Share, Weight, kilogram }
+
+const max_name_length = 40
+
+pub fn read_name(text: Str) -> Text fails Declined {
+  name = unicode.trim(text)
+  if name.is_empty() { fail Declined { reason: "It needs a name." } }
+  if name.char_count() > max_name_length {
+    fail Declined { reason: "A name can have at most {max_name_length} characters." }
+  }
+
+  name
+}
+
+// Two lines with the same name couldn't be told apart on a card, so a second gets a number.
+pub fn distinct_name(name: Str, taken: [Text]) -> Text {
+  var candidate: Text = name, number = 1
+  while taken.any(other => unicode.name_key(other) == unicode.name_key(candidate)) {
+    number += 1
+    candidate = "{name} {number}"
+  }
+
+  candidate
+}
+
+fn names_apart_from(at: Size, take names: List<Text>) -> List<Text> {
+  _ = names.remove(at)
+  names
+}
+
+pub fn add_ingredient(edit formula: Formula, ingredient: Ingredient) {
+  if formula.ingredients.size == max_ingredients {
+    fail Declined { reason: "A formula can have at most {max_ingredients} ingredients." }
+  }
+
+  name = distinct_name(read_name(ingredient.name), formula.ingredients.map(it => it.name))
+  early = List.filled(formula.final_stage(), nothing)
+  formula.ingredients.push(Ingredient { ..ingredient, name, early, closing: :final(nothing) })
+}
+
+// Takes the name, the make-up and the way of weighing from `details`, and keeps the row's amounts.
+pub fn describe_ingredient(edit formula: Formula, row: Size, details: Ingredient, shown: Sheet?) {
+  others = names_apart_from(row, formula.ingredients.map(it => it.name))
+  name = distinct_name(read_name(details.name), others)
+  if formula.ingredients[row].closing is :hydration(_) and not details.is_liquid() {
+    release_hydration(edit formula, shown)
+  }
+
+  formula.ingredients[row] = Ingredient {
+    ..formula.ingredients[row],
+    name,
+    kind: if row == 0 { :flour } else { details.kind },
+    water: details.water,
+    weighing: details.weighing,
+  }
+}
+
+// The main flour stays in the first row, so `row` can't be that.
+pub fn remove_ingredient(edit formula: Formula, row: Size, shown: Sheet?) {
+  require row > 0
+
+  if is_scarce(formula, row) { release_batch(edit formula, shown) }
+  var ingredients = formula.ingredients
+  _ = ingredients.remove(row)
+  batch = renumbered(formula.batch, at => if at > row { at - 1 } else { at })
+  formula = Formula { ..formula, ingredients, batch }
+}
+
+pub fn swap_ingredients(edit formula: Formula, a: Size, b: Size) {
+  require a > 0 and b > 0
+
+  var ingredients = formula.ingredients
+  ingredients.swap(a, b)
+  batch = renumbered(formula.batch, at => if at == a { b } else if at == b { a } else { at })
+  formula = Formula { ..formula, ingredients, batch }
+}
+
+fn renumbered(batch: Batch, new_row: fn(Size) -> Size) -> Batch {
+  if batch is :scarce(row, on_hand) { :scarce(new_row(row), on_hand) } else { batch }
+}
+
+// Puts an empty stage before the one at `before`. A new first stage has nothing to keep back yet.
+pub fn add_stage(edit formula: Formula, before: Size) {
+  if formula.final_stage() == max_preferments {
+    fail Declined { reason: "A formula can have at most {max_preferments + 1} stages." }
+  }
+
+  var stages = formula.stages, ingredients = formula.ingredients
+  stages.insert(before, Stage { name: distinct_name("New stage", stages.map(it => it.name)) })
+  for edit ingredient in ingredients { ingredient.early.insert(before, nothing) }
+  kept_back = if before == 0 { 0 } else { formula.kept_back }
+  formula = Formula { ..formula, stages, ingredients, kept_back }
+}
+
+pub fn describe_stage(edit formula: Formula, at: Size, details: Stage) {
+  others = names_apart_from(at, formula.stages.map(it => it.name))
+  formula.stages[at] = Stage { ..details, name: distinct_name(read_name(details.name), others) }
+}
+
+// What the stage added goes into the final mix instead, so the whole dough stays the same.
+pub fn remove_stage(edit formula: Formula, at: Size, shown: Sheet?) {
+  require at < formula.final_stage()
+
+  if formula.batch is :flour_in_final(_) { release_batch(edit formula, shown) }
+  var stages = formula.stages, ingredients = formula.ingredients
+  if stages.remove(at).skips_to_final and at > 0 { stages[at - 1].skips_to_final = true }
+
+  for edit ingredient in ingredients {
+    moved = ingredient.early.remove(at)
+    if ingredient.closing is :final(amount) {
+      ingredient.closing = :final(combined(amount, moved, shown?.basis else kilogram))
+    }
+  }
+
+  kept_back = if at == 0 { 0 } else { formula.kept_back }
+  formula = Formula { ..formula, stages, ingredients, kept_back }
+}
+
+// Two weights make a weight, and anything else makes a percentage.
+fn combined(a: Amount, b: Amount, flour: Weight) -> Amount fails Declined {
+  too_much = Declined { reason: "That would put too much of one ingredient in the final mix." }
+  if (a, b) is (:weight(x), :weight(y)) { return :weight(Weight.of(x + y) else fail too_much) }
+
+  var sum = 0
+  for amount in [a, b] {
+    if amount == nothing { continue }
+    :share(share) = to_share(amount, flour, :half_up) else fail too_much
+    sum += share
+  }
+
+  :share(Share.of(sum) else fail too_much)
+}

@@ -1,0 +1,53 @@
+import ./entries { typed_hydration }
+import ./helpers { brioche, butter_row, egg_row, g, milk_row, shown, shown_totals, water_row }
+import ./units { gram }
+
+fn written() -> Formula { brioche(:flour_in_total(990 * gram)) }
+
+test "a new ingredient starts empty, and a second of the same name gets a number" {
+  var formula = written()
+  add_ingredient(edit formula, Ingredient { name: " water ", water: 1000 })
+  expect formula.ingredients[6].name == "water 2" and shown_totals(formula)[6] == 0.0
+  expect add_ingredient(edit formula, Ingredient { name: " " }) fails Declined { .. }
+}
+
+test "there is a limit to the rows and the columns" {
+  var formula = written()
+  for _ in 6..30 { add_ingredient(edit formula, Ingredient { name: "Spice" }) }
+  expect add_ingredient(edit formula, Ingredient { name: "Spice" }) fails Declined { .. }
+  for _ in 3..6 { add_stage(edit formula, 1) }
+  expect add_stage(edit formula, 1) fails Declined { .. }
+}
+
+test "what is scarce stays scarce as rows move and go" {
+  var formula = brioche(:scarce(butter_row, 500 * gram))
+  swap_ingredients(edit formula, egg_row, butter_row)
+  remove_ingredient(edit formula, milk_row, shown(formula))
+  expect formula.batch is :scarce(row, _) and formula.ingredients[row].name == "Butter"
+
+  remove_ingredient(edit formula, 3, shown(formula))
+  expect formula.batch == :flour_in_total(990 * gram)
+}
+
+test "a liquid that is no longer wet stops following the hydration" {
+  var formula = written()
+  describe_ingredient(edit formula, water_row, Ingredient { name: "Oil" }, shown(formula))
+  expect typed_hydration(formula) is none and shown_totals(formula)[water_row] == 130.0
+}
+
+test "removing a stage leaves the whole dough as it was" {
+  var formula = brioche(:flour_in_final(690 * gram))
+  formula.ingredients[milk_row].closing = :final(g(50))
+  remove_stage(edit formula, each(0, 1), shown(formula))
+  expect shown_totals(formula) == [990.0, 20.0, 130.0, 200.0, 400.0, 500.0]
+}
+
+test "a new stage is empty, and only a new starter resets what is kept back" {
+  var formula = Formula { ..written(), kept_back: 60 * gram }
+  add_stage(edit formula, 1)
+  expect shown(formula)?.rows[0].stages == [50 * gram, 0, 250 * gram, 690 * gram]
+  expect formula.kept_back == 60 * gram
+
+  add_stage(edit formula, 0)
+  expect formula.kept_back == 0 and formula.stages[0].name == "New stage 2"
+}
