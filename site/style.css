@@ -74,3 +74,6 @@ h2 { margin: 0; font: 600 1.1rem var(--font-heading) }
 }
 
 @media print { .page { padding: 0 } }
+
+.make-up { color: var(--muted-foreground); font-size: 0.7rem; font-weight: 400 }
+[role=option] .make-up { margin-inline-start: 0.5rem }

@@ -1,7 +1,8 @@
 // Reads the figures that a chef types, and writes the ones that she reads.
 import ./formula { Amount, Ingredient, Loss, Pieces, Scale, max_pieces }
 import ./steps { nearest }
-import ./units { Share, Step, Weight, gram, kilogram, max_share, max_weight, percent, pure }
+import ./units { Content, Share, Step, Weight }
+import ./units { gram, kilogram, max_share, max_weight, percent, pure, whole }
 
 // Why typed text wasn't taken, as a sentence for whoever typed it.
 pub data Declined { reason: Text }
@@ -13,7 +14,8 @@ pub type Unit = grams | percentage
 pub fn read_amount(text: Str, unit: Unit, noun: Str = "", each: Step = gram) -> Amount
     fails Declined {
   (number, suffix) = split_suffix(text)
-  is_count = not noun.is_empty() and (suffix == "x" or suffix == noun or suffix == plural(noun))
+  is_count = not noun.is_empty()
+    and (suffix == "x" or suffix == noun.lower_ascii() or suffix == plural(noun.lower_ascii()))
   match suffix {
     "%" => :share(as_share(number, text))
     "" if unit == :percentage => :share(as_share(number, text))
@@ -43,6 +45,11 @@ pub fn read_on_hand(text: Str, ingredient: Ingredient, scale: Scale, is_count: B
 
 pub fn read_some_weight(text: Str) -> Step fails Declined {
   Step.of(read_weight(text)) else fail Declined { reason: "This has to be more than 0 g." }
+}
+
+pub fn read_content(text: Str) -> Content fails Declined {
+  Content.of(nearest(read_share(text), whole / pure) / (whole / pure))
+    else fail Declined { reason: "Nothing is more than 100% water." }
 }
 
 pub fn read_loss(text: Str) -> Loss fails Declined {

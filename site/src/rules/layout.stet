@@ -3,7 +3,7 @@ import unicode
 import ./entries { is_scarce, release_batch, release_hydration, to_share }
 import ./figures { Declined }
 import ./formula { Amount, Batch, Formula, Ingredient, Stage, max_ingredients, max_preferments }
-import ./formula { nothing }
+import ./formula { Kind, nothing }
 import ./sheet { Sheet }
 import ./units { Share, Weight, kilogram }
 
@@ -53,13 +53,9 @@ pub fn describe_ingredient(edit formula: Formula, row: Size, details: Ingredient
     release_hydration(edit formula, shown)
   }
 
-  formula.ingredients[row] = Ingredient {
-    ..formula.ingredients[row],
-    name,
-    kind: if row == 0 { :flour } else { details.kind },
-    water: details.water,
-    weighing: details.weighing,
-  }
+  kind: Kind = if row == 0 { :flour } else { details.kind }
+  Ingredient { early, closing, .. } = copy formula.ingredients[row]
+  formula.ingredients[row] = Ingredient { ..details, name, kind, early, closing }
 }
 
 // The main flour stays in the first row, so `row` can't be that.

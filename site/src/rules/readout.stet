@@ -73,4 +73,6 @@ fn asked_note(typed: Amount?, share: Int, weight: Int) -> Text {
 }
 
 // A gram either way isn't worth a note, but half an egg is.
-fn is_visibly_off(share: Int, asked: Int) -> Bool { (share - asked).abs() * 200 > asked }
+fn is_visibly_off(share: Int, asked: Int) -> Bool {
+  (share - asked).abs() * 200 > asked and percentage(share) != percentage(asked)
+}

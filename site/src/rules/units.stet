@@ -23,6 +23,8 @@ pub type Content = Int where 0 <= it <= pure
 
 pub const pure = 1000
 
+pub fn content_as_share(content: Content) -> Share { content * (whole / pure) }
+
 // Returns `share` of `weight`, rounded down to a milligram.
 pub fn share_of(weight: Weight, share: Share) -> Int { weight * share / whole }
 

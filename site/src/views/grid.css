@@ -62,7 +62,7 @@
 
 .grid .units th, .grid thead .name { border-bottom-color: var(--strong-rule) }
 
-.grid :global(.plain) { padding: 0.45rem 0.6rem 0.2rem }
+.grid :global(td.plain) { padding: 0.45rem 0.6rem 0.2rem }
 .kept { color: var(--muted-foreground) }
 .to-weigh { font-weight: 600 }
 
@@ -100,3 +100,28 @@
 .grid tfoot :global(tr:last-child > *) { border-bottom: 0 }
 .grid :global(.sum td) { font-weight: 400 }
 .grid :global(.sum-dough > :is(th, td)) { font-weight: 700 }
+
+.grid tbody .name { padding: 0.2rem 0.35rem }
+
+/* A row's or a column's heading is also the button for its menu. */
+.grid :global(.heading-menu) {
+  display: flex;
+  gap: 0.4rem;
+  align-items: center;
+  width: 100%;
+  min-height: 1.9rem;
+  padding: 0 0.25rem 0 0.4rem;
+  border-radius: 0.3rem;
+  font: inherit;
+}
+
+.grid :global(.heading-menu:hover) { background: var(--rule) }
+.grid :global(.heading-menu .words) { max-width: 11rem; overflow: hidden; text-overflow: ellipsis }
+.grid :global(.heading-menu svg) { flex: none; width: 0.85rem; color: var(--muted-foreground) }
+.grid :global(.make-up) { flex: 1; text-align: start }
+.grid :global(.floating-panel) { font: 400 var(--font-size) var(--font-sans); text-align: start }
+
+.under-grid { display: flex; flex-wrap: wrap; gap: 0.5rem; align-items: center }
+.under-grid :global(input) { width: 14rem }
+.under-grid p { margin: 0; margin-inline-start: auto; font-size: 0.85rem }
+.ink { padding: 0.1rem 0.35rem; color: var(--ink); background: var(--ink-wash); border-radius: 0.3rem }

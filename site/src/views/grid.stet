@@ -6,6 +6,8 @@ import ../rules/readout { readout }
 import ../state
 import ./cursor { cell_at, id_of, move_from }
 import ./figure { Figure }
+import ./ingredient_dialog { IngredientDialog }
+import ./ingredients { AddIngredient, IngredientMenu }
 import ./totals { Totals }
 
 // The columns for what is kept back only show while there is some.
@@ -23,6 +25,14 @@ pub view Grid() {
       <tfoot><Totals/></tfoot>
     </table>
   </div>
+  <div class="under-grid">
+    <AddIngredient/>
+    <p class="muted">
+      <b class="ink">"Blue"</b>
+      " figures were typed, and the rest follow. Percentages are of all the flour."
+    </p>
+  </div>
+  <IngredientDialog/>
 }
 
 view Headings() {
@@ -52,7 +62,7 @@ view IngredientRow(row: Size, ingredient: Ingredient) {
   live weighed = state.sheet?.rows.get(row)
 
   <tr>
-    <th scope="row" class="name">{ingredient.name}</th>
+    <th scope="row" class="name"><IngredientMenu row={row} ingredient={ingredient}/></th>
     <Cells row={row} column={:total} label="{ingredient.name}, whole dough"/>
     for at, stage in state.formula.stages key at {
       <Cells row={row} column={:stage(at)} label="{ingredient.name}, {stage.name}"/>

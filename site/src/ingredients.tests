@@ -1,0 +1,78 @@
+import test_tabs { BrowserTab, css, open_tab, role }
+import ./page_helpers { across, easy_brioche, enter, open_with }
+
+with test_tabs
+
+fn names(tab: BrowserTab) -> List<Text> { tab.texts(css("tbody .words")) }
+
+fn describe(tab: BrowserTab, name: Str) {
+  tab.click("{name}, options")
+  tab.click("Name, water and weighing…")
+}
+
+test "a second flour from the pantry is a share of all the flour" {
+  tab = open_with(easy_brioche())
+  enter(tab, "Add an ingredient", "rye")
+  expect tab.is_focused("Rye flour, whole dough, percent") and tab.value("Add an ingredient") == ""
+
+  // The main flour's 990 g was typed, so that holds. With the seed at 1%, it is now 79%.
+  enter(tab, "Rye flour, whole dough, percent", "20")
+  expect across(tab, "Rye flour") == ["250", "", "", "250"]
+  expect across(tab, "Flour", "percent") == ["79.0", "5.0", "25.0", "49.0"]
+  expect not tab.texts(css("tbody td small")).has("asked 5.0") and tab.is_visible("asked 3.0")
+}
+
+test "an ingredient of her own is asked about, and its water counts" {
+  tab = open_with(easy_brioche())
+  enter(tab, "Add an ingredient", "Pumpkin")
+  tab.type("Water in it, %", "90")
+  tab.click("Save")
+  enter(tab, "Pumpkin, whole dough, grams", "50")
+  expect across(tab, "Water") == ["85", "50", "30", "5"]
+}
+
+test "larger eggs round differently" {
+  tab = open_with(easy_brioche())
+  describe(tab, "Eggs")
+  tab.type("One weighs, g", "60")
+  tab.click("Save")
+  expect across(tab, "Eggs") == ["420", "", "", "420"]
+  expect tab.value("Eggs, whole dough, percent") == "42.0"
+}
+
+test "a mistake keeps the dialog open, and canceling forgets it" {
+  tab = open_with(easy_brioche())
+  describe(tab, "Milk")
+  tab.type("Name", "Cream")
+  tab.type("Water in it, %", "120")
+  tab.click("Save")
+  expect tab.is_visible("Nothing is more than 100% water.")
+
+  tab.click("Cancel")
+  describe(tab, "Milk")
+  expect tab.value("Name") == "Milk" and tab.value("Water in it, %") == "90"
+}
+
+test "rows can be moved and removed, but not the main flour" {
+  tab = open_with(easy_brioche())
+  tab.click("Butter, options")
+  tab.click("Move up")
+  tab.click("Milk, options")
+  tab.click("Remove")
+  expect names(tab) == ["Flour", "Seed", "Water", "Butter", "Eggs"]
+  expect across(tab, "Water") == ["310", "50", "30", "230"]
+
+  tab.click("Flour, options")
+  expect tab.texts(role(:menuitem)) == ["Name, water and weighing…"]
+}
+
+test "the dialog closes if another tab changes the rows" {
+  first = open_with(easy_brioche())
+  second = open_tab("/")
+  describe(first, "Butter")
+  expect first.count(role(:dialog)) == 1
+
+  second.click("Milk, options")
+  second.click("Remove")
+  expect first.count(role(:dialog)) == 0
+}
