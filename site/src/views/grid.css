@@ -47,7 +47,7 @@
 }
 
 .grid .group {
-  padding: 0.6rem 0.25rem 0.1rem;
+  padding: 0.35rem 0.5rem 0;
   border-bottom: 0;
   text-align: center;
   vertical-align: middle;
@@ -62,13 +62,14 @@
 
 .grid .units th, .grid thead .name { border-bottom-color: var(--strong-rule) }
 
-.grid :global(td.plain) { padding: 0.45rem 0.6rem 0.2rem }
+.grid :global(td.plain) { padding: 0.2rem 0.6rem; line-height: 1.9rem }
 .kept { color: var(--muted-foreground) }
 .to-weigh { font-weight: 600 }
 
 .grid :global(.figure) {
   width: 100%;
-  min-width: 4.4rem;
+  min-width: 4.2rem;
+  field-sizing: content;
   height: 1.9rem;
   min-height: 0;
   padding: 0 0.35rem;
@@ -98,6 +99,7 @@
 .grid :global(.sum > *) { background: var(--shaded) }
 .grid tfoot :global(tr:first-child > *) { border-top: 1px solid var(--strong-rule) }
 .grid tfoot :global(tr:last-child > *) { border-bottom: 0 }
+.grid :global(.sum .figure:not(.typed)) { background: var(--paper); border-color: var(--strong-rule) }
 .grid :global(.sum td) { font-weight: 400 }
 .grid :global(.sum-dough > :is(th, td)) { font-weight: 700 }
 
@@ -118,6 +120,7 @@
 .grid :global(.heading-menu:hover) { background: var(--rule) }
 .grid :global(.heading-menu .words) { max-width: 11rem; overflow: hidden; text-overflow: ellipsis }
 .grid :global(.heading-menu svg) { flex: none; width: 0.85rem; color: var(--muted-foreground) }
+.grid .group :global(.heading-menu) { justify-content: center }
 .grid :global(.make-up) { flex: 1; text-align: start }
 .grid :global(.floating-panel) { font: 400 var(--font-size) var(--font-sans); text-align: start }
 

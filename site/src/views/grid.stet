@@ -8,6 +8,7 @@ import ./cursor { cell_at, id_of, move_from }
 import ./figure { Figure }
 import ./ingredient_dialog { IngredientDialog }
 import ./ingredients { AddIngredient, IngredientMenu }
+import ./stages { AddStage, StageDialog, StageMenu }
 import ./totals { Totals }
 
 // The columns for what is kept back only show while there is some.
@@ -27,12 +28,14 @@ pub view Grid() {
   </div>
   <div class="under-grid">
     <AddIngredient/>
+    <AddStage/>
     <p class="muted">
       <b class="ink">"Blue"</b>
       " figures were typed, and the rest follow. Percentages are of all the flour."
     </p>
   </div>
   <IngredientDialog/>
+  <StageDialog/>
 }
 
 view Headings() {
@@ -41,7 +44,7 @@ view Headings() {
     <th scope="colgroup" colspan="2" class="group total">"Whole dough"</th>
     for at, stage in state.formula.stages key at {
       <th scope="colgroup" colspan={if at == 0 and @shows_kept { 3 } else { 2 }} class="group">
-        {stage.name}
+        <StageMenu at={at} stage={stage}/>
       </th>
     }
     if @shows_kept { <th scope="col" class="group total">"To weigh"</th> }

@@ -1,0 +1,56 @@
+import test_tabs { BrowserTab, css, role }
+import ./page_helpers { across, easy_brioche, enter, open_with }
+
+with test_tabs
+
+fn stages(tab: BrowserTab) -> List<Text> { tab.texts(css("thead .words")) }
+
+test "a new stage is named, filled in and carried into the final mix" {
+  tab = open_with(easy_brioche())
+  tab.click("Add a stage")
+  tab.type("Name", "Scald")
+  tab.type("Method", "Cook to 65 °C.")
+  tab.click("Save")
+  expect stages(tab) == ["Starter", "Sponge", "Scald", "Final mix"]
+
+  enter(tab, "Flour, Scald, grams", "40")
+  expect across(tab, "Flour") == ["990", "50", "250", "650"]
+  tab.click("Weighing cards")
+  expect tab.texts(css(".method")) == ["Cook to 65 °C."]
+  expect tab.texts(css(".in-bowl b")) == ["120 g", "550 g", "590 g", "2,240 g"]
+}
+
+test "a stage that goes straight into the final mix is on that card" {
+  tab = open_with(easy_brioche())
+  tab.click("Starter, stage options")
+  tab.click("Name and method…")
+  tab.click("Goes straight into the final mix, and not into Sponge")
+  tab.click("Save")
+  expect tab.texts(css(".sum-carried td")) == ["", "", "", "", "", "", "55.0", "550"]
+
+  tab.click("Weighing cards")
+  expect tab.texts(css(".in-bowl b")) == ["120 g", "430 g", "2,240 g"]
+  expect tab.texts(css(".weighing-card:last-child .what"))[..2] == ["Starter", "Sponge"]
+}
+
+test "merging every stage leaves a straight dough of the same weight" {
+  tab = open_with(easy_brioche())
+  for name in ["Sponge", "Starter"] {
+    tab.click("{name}, stage options")
+    tab.click("Merge into the final mix")
+  }
+
+  expect stages(tab) == ["Final mix"] and tab.value("Seed, Final mix, grams") == "20"
+  expect tab.texts(css(".sum-dough td")) == ["224.0", "2,240", "224.0", "2,240"]
+}
+
+test "a stage needs a name, and Escape leaves it as it was" {
+  tab = open_with(easy_brioche())
+  tab.click("Sponge, stage options")
+  tab.click("Name and method…")
+  tab.type("Name", " ")
+  tab.click("Save")
+  expect tab.is_visible("It needs a name.")
+  tab.press("escape")
+  expect tab.count(role(:dialog)) == 0 and stages(tab) == ["Starter", "Sponge", "Final mix"]
+}
