@@ -77,3 +77,21 @@ h2 { margin: 0; font: 600 1.1rem var(--font-heading) }
 
 .make-up { color: var(--muted-foreground); font-size: 0.7rem; font-weight: 400 }
 [role=option] .make-up { margin-inline-start: 0.5rem }
+
+.formula-name { margin: 0 }
+
+.formula-name input {
+  width: auto;
+  min-width: 8rem;
+  max-width: 100%;
+  height: auto;
+  margin-inline-start: -0.4rem;
+  padding: 0 0.4rem;
+  background: none;
+  border-color: transparent;
+  box-shadow: none;
+  font: 700 1.8rem var(--font-heading);
+  field-sizing: content;
+}
+
+.formula-name input:is(:hover, :focus) { background: var(--paper); border-color: var(--strong-rule) }

@@ -1,9 +1,11 @@
+import widgets/dialog
 import widgets/tabs
 import widgets/toasts
 import widgets/tooltips
 import ./commands
 import ./state
 import ./views/batch { BatchPanel }
+import ./views/book { FormulaBook }
 import ./views/cards { Cards }
 import ./views/grid { Grid }
 import ./views/notices { Notices }
@@ -17,16 +19,27 @@ view Page() {
         match top_bar.screen {
           :formula => <Workbench/>
           :cards => <Cards/>
+          :book => <FormulaBook/>
         }
       </tabs.Panel>
     </main>
+    <dialog.ConfirmDialog/>
     <toasts.ToastList/>
     <tooltips.Tooltips/>
   </div>
 }
 
 view Workbench() {
-  <h1>{state.formula.name}</h1>
+  <h1 class="formula-name">
+    <input
+      id="formula-name"
+      aria-label="Formula's name"
+      autocomplete="off"
+      key={state.book.open}
+      value={state.formula.name}
+      on.change={state.change_book(it => it.rename(value))}
+    />
+  </h1>
   <div class="workbench">
     <div class="worksheet"><Notices/><Grid/></div>
     <BatchPanel/>

@@ -39,6 +39,9 @@ pub fn change(make_change: fn(edit Formula, Sheet?) fails Declined) {
   change_book(it => make_change(edit it.formulas[it.open], shown))
 }
 
+// Turning to another formula isn't a step to undo.
+pub fn open_formula(at: Size) { @store.set(Book { ..@book, open: at }) }
+
 pub fn undo() {
   var restored = copy @book
   if @history.undo(edit restored) { @store.set(restored) }

@@ -1,6 +1,8 @@
 // Everything that is saved: the formulas, and the kitchen that they are made in.
 import json { Json }
+import ./figures { Declined }
 import ./formula { Formula, Scale }
+import ./layout { distinct_name, read_name }
 import ./samples
 import ./units { Step, kilogram }
 
@@ -19,3 +21,40 @@ pub fn first_book() -> Book {
 }
 
 pub fn Book.formula(self) -> Formula { @formulas[@open] }
+
+// Adds a formula at the end, and opens it.
+pub fn Book.add(edit self, formula: Formula) {
+  name = distinct_name(formula.name, @formulas.map(it => it.name))
+  @formulas.push(Formula { ..formula, name })
+  @open = @formulas.size - 1
+}
+
+// The book is never empty, so removing the last formula leaves a blank one.
+pub fn Book.remove(edit self, at: Size) {
+  var formulas = @formulas
+  _ = formulas.remove(at)
+  if formulas.is_empty() { formulas.push(samples.blank()) }
+
+  open = if @open > at { @open - 1 } else { min(@open, formulas.size - 1) }
+  self = Book { ..self, formulas, open }
+}
+
+pub fn Book.rename(edit self, text: Str) {
+  var others = @formulas.map(it => it.name)
+  _ = others.remove(@open)
+  @formulas[@open].name = distinct_name(read_name(text), others)
+}
+
+// Adds the formulas of a book that was downloaded, apart from those that are here already. The
+// scale and the mixer stay as they are, since the file may come from another kitchen.
+pub fn Book.add_from(edit self, file: Str) {
+  other = json.try_decode<Book>(file)
+    else fail Declined { reason: "That file isn't a formula book from this page." }
+
+  new = other.formulas.filter(formula => not @formulas.has(formula))
+  if new.is_empty() {
+    fail Declined { reason: "Every formula in that file is already here." }
+  }
+
+  for formula in new { @add(formula) }
+}

@@ -10,7 +10,7 @@ import ./figure { Setting }
 import ./notices { Notices, Refusal }
 
 // A tick is for one weight in one load, so it doesn't carry over to a line that has changed.
-data Tick { formula: Size, stage: Size, load: Int, line: Size, weight: Int }
+data Tick { formula: Text, stage: Size, load: Int, line: Size, weight: Int }
 
 var ticks = Set<Tick>()
 
@@ -67,7 +67,7 @@ view WeighingCard(card: Card, number: Int) {
     <ul>
       for at, line in card.lines key at {
         tick = Tick {
-          formula: state.book.open,
+          formula: state.formula.name,
           stage: card.stage,
           load: card.load,
           line: at,

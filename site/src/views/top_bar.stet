@@ -6,6 +6,7 @@ import ../state
 pub table Screen | label: Str {
   formula        | "Formula"
   cards          | "Weighing cards"
+  book           | "Formula book"
 }
 
 pub var screen = Screen.formula

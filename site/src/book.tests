@@ -1,0 +1,117 @@
+import test_tabs { BrowserTab, css, open_tab, role }
+import ./page_helpers { across, easy_brioche, enter, open_with, toasts }
+
+with test_tabs
+
+fn names(tab: BrowserTab) -> List<Text> { tab.texts(css(".book .link")) }
+
+fn add_file(tab: BrowserTab, contents: [u8]) {
+  tab.add_file("book.json", "application/json", contents)
+  tab.type(css("input[type=file]"), "book.json")
+}
+
+test "the book sums up each formula, and marks one that is refused" {
+  tab = open_with(easy_brioche())
+  tab.click("Formula book")
+  expect tab.texts(css(".book tbody td"))[..5]
+    == ["Brioche", "Starter, Sponge, Final mix", "22", "70.0%", "2,240 g"]
+
+  tab.click("Brioche")
+  enter(tab, "Hydration, percent", "40")
+  tab.click("Formula book")
+  expect tab.is_visible("Refused") and tab.texts(css(".book tbody td"))[2..5] == ["", "", ""]
+}
+
+test "a recipe is typed in grams from nothing, and then scaled to its pieces" {
+  tab = open_tab("/")
+  tab.click("Formula book")
+  tab.click("New formula")
+  enter(tab, "Formula's name", "Baguette")
+  for (cell, weight) in [
+    ("Bread flour, Starter", "100"), ("Water, Starter", "100"), ("Bread flour, Sponge", "150"),
+    ("Water, Sponge", "90"), ("Bread flour, Final mix", "250"), ("Water, Final mix", "150"),
+    ("Salt, Final mix", "10"),
+  ] {
+    enter(tab, "{cell}, grams", weight)
+  }
+
+  expect across(tab, "Bread flour") == ["500", "100", "150", "250"]
+  expect tab.value("Hydration, percent") == "68.0" and tab.value("Pieces") == "8"
+
+  enter(tab, "Each piece", "340")
+  enter(tab, "Pieces", "10")
+  expect across(tab, "Water") == ["1,360", "400", "360", "600"]
+  expect across(tab, "Salt") == ["40", "", "", "40"]
+
+  tab.click("Formula book")
+  expect names(tab) == ["House brioche", "Country sourdough", "Baguette"]
+}
+
+test "a copy is changed apart from its original" {
+  tab = open_with(easy_brioche())
+  tab.click("Formula book")
+  tab.click("Copy Brioche")
+  expect tab.value("Formula's name") == "Brioche 2"
+  enter(tab, "Butter, whole dough, grams", "300")
+
+  tab.click("Formula book")
+  tab.click("Brioche")
+  expect across(tab, "Butter")[0] == "500"
+}
+
+test "deleting asks first, keeps the open formula open, and can be undone" {
+  tab = open_tab("/")
+  tab.click("Formula book")
+  tab.click("Country sourdough")
+  tab.click("Formula book")
+  tab.click("Delete House brioche")
+  tab.click("Cancel")
+  expect names(tab).size == 2
+
+  tab.click("Delete House brioche")
+  tab.click("Delete")
+  expect names(tab) == ["Country sourdough"]
+  tab.click("Delete Country sourdough")
+  tab.click("Delete")
+  expect names(tab) == ["New formula"]
+
+  for _ in 0..2 { tab.click("Undo") }
+  tab.click(role(:tab, "Formula"))
+  expect tab.value("Formula's name") == "Country sourdough"
+}
+
+test "a delete that was asked about before another tab's change deletes nothing" {
+  (first, second) = (open_tab("/"), open_tab("/"))
+  for tab in [first, second] {
+    tab.click("Formula book")
+    tab.click("Delete House brioche")
+  }
+
+  for tab in [first, second] { tab.click("Delete") }
+  expect names(second) == ["Country sourdough"] and toasts(second).contains("nothing was deleted")
+}
+
+test "a downloaded book is added in another browser, but only once" {
+  tab = open_with(easy_brioche())
+  tab.click("Formula book")
+  tab.click("Download the book")
+
+  other = open_tab("/", browser: "bakery")
+  other.click("Formula book")
+  for _ in 0..2 { add_file(other, tab.downloads()[0].body) }
+  expect names(other) == ["House brioche", "Country sourdough", "Brioche"]
+  expect toasts(other).contains("already here")
+}
+
+test "a file that isn't a book is turned down" {
+  tab = open_tab("/")
+  tab.click("Formula book")
+  add_file(tab, each("flour, 500", `{"formulas": []}`).bytes)
+  expect toasts(tab).contains("isn't a formula book") and names(tab).size == 2
+}
+
+test "a formula keeps its name if the field is emptied" {
+  tab = open_tab("/")
+  enter(tab, "Formula's name", " ")
+  expect tab.value("Formula's name") == "House brioche" and toasts(tab).contains("needs a name")
+}
