@@ -8,6 +8,7 @@ import ./views/batch { BatchPanel }
 import ./views/book { FormulaBook }
 import ./views/cards { Cards }
 import ./views/grid { Grid }
+import ./views/layers { Layers }
 import ./views/notices { Notices }
 import ./views/top_bar { TopBar }
 
@@ -41,7 +42,11 @@ view Workbench() {
     />
   </h1>
   <div class="workbench">
-    <div class="worksheet"><Notices/><Grid/></div>
+    <div class="worksheet">
+      <Notices/>
+      <Grid/>
+      if state.plan is some(plan) { <Layers plan={plan}/> }
+    </div>
     <BatchPanel/>
   </div>
 }

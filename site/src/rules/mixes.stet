@@ -53,6 +53,6 @@ pub fn sources(formula: Formula, stage: Size) -> List<Size> {
 }
 
 // The flour that goes through a stage before the final mix, in micrograms.
-pub fn prefermented_flour(sheet: Sheet) -> Int {
+pub fn flour_before_final(sheet: Sheet) -> Int {
   sources(sheet.formula, sheet.formula.final_stage()).sum(stage => dough_after(sheet, stage).flour)
 }

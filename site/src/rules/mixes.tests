@@ -11,7 +11,7 @@ test "the starter goes through the sponge, and its flour is counted once" {
   expect dough_after(sheet, 1) == dough(550, 310, 225)
   expect dough_after(sheet, 2) == dough(2240, 1000, 700)
   expect sources(sheet.formula, 2) == [1]
-  expect prefermented_flour(sheet) == 310 * gram * pure
+  expect flour_before_final(sheet) == 310 * gram * pure
 }
 
 test "a stage can skip to the final mix" {
@@ -21,5 +21,5 @@ test "a stage can skip to the final mix" {
   expect dough_after(sheet, 1) == dough(430, 250, 165)
   expect dough_after(sheet, 2) == dough(2240, 1000, 700)
   expect sources(formula, 1) == [] and sources(formula, 2) == [0, 1]
-  expect prefermented_flour(sheet) == 310 * gram * pure
+  expect flour_before_final(sheet) == 310 * gram * pure
 }

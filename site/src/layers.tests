@@ -1,0 +1,33 @@
+import test_tabs { css, role }
+import ./page_helpers { easy_brioche, open_with }
+
+with test_tabs
+
+fn band(words: Str) -> Text { role(:img, words) }
+
+test "each band is as wide as its weight, and lies under the stage that it came from" {
+  tab = open_with(easy_brioche())
+  expect tab.is_visible("31.0% of the flour goes in before the final mix.")
+
+  whole = tab.bounding_box(css(".layer:nth-of-type(1) .bar"))
+  for (words, start, weight) in [
+    ("Flour, 60 g", 0, 60), ("Water, 60 g", 60, 60),
+    ("Starter, 120 g", 0, 120), ("Flour, 250 g", 120, 250), ("Water, 165 g", 370, 165),
+    ("Sponge, 550 g", 0, 550), ("Flour, 690 g", 550, 690), ("Water, 475 g", 1240, 475),
+    ("The rest, 525 g", 1715, 525), ("22 pieces, 2,200 g", 0, 2200),
+    ("Lost or spare, 40 g", 2200, 40),
+  ] {
+    box = tab.bounding_box(band(words))
+    expect (box.x - whole.x - whole.width * F64(start) / 2240.0).abs() < 1.0
+    expect (box.width - whole.width * F64(weight) / 2240.0).abs() < 1.0
+  }
+}
+
+test "a stage that stands apart starts where the one before it ends" {
+  var formula = easy_brioche()
+  formula.stages[0].skips_to_final = true
+  tab = open_with(formula)
+  expect (
+    tab.bounding_box(band("Flour, 250 g")).x - tab.bounding_box(band("Sponge, 430 g")).x
+  ).abs() < 1.0
+}
