@@ -75,3 +75,18 @@ test "a click selects the figure, and Escape takes back what was typed over it" 
   for key in ["escape", "tab"] { tab.press(key) }
   expect across(tab, "Butter") == ["500", "", "", "500"] and tab.is_disabled("Undo")
 }
+
+test "typing the number of pieces that already shows fixes it, and trims the spare dough" {
+  tab = open_with(easy_brioche())
+  move_to_chromium(tab)
+  tab.click("Pieces")
+  for key in ["2", "2", "enter"] { tab.press(key) }
+  expect tab.texts(css(".account dd")) == ["2,200 g", "0 g", "2,200 g"]
+}
+
+test "a figure that is left half typed is kept when another screen is chosen" {
+  tab = open_with(easy_brioche())
+  tab.type("Butter, whole dough, grams", "450")
+  tab.click("Weighing cards")
+  expect tab.texts(css(".weighing-card:last-child li:last-child b")) == ["450 g"]
+}

@@ -18,7 +18,12 @@ pub fn layers_of(plan: Plan) -> List<Layer> {
   for at, stage in sheet.formula.stages {
     added_so_far += sheet.rows.sum(row => row.stages[at])
     weight = dough_after(sheet, at).weight
-    layers.push(Layer { name: stage.name, start: added_so_far - weight, weight, bands: bands_of(sheet, at) })
+    layers.push(Layer {
+      name: stage.name,
+      start: added_so_far - weight,
+      weight,
+      bands: bands_of(sheet, at),
+    })
   }
 
   layers.push(on_the_bench(sheet))

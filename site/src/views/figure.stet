@@ -2,12 +2,17 @@
 import browser
 import ../commands
 
+// The browser's change event isn't used, since it misses a figure that is typed over itself, and
+// that is how one which follows is made to stay.
 pub view Figure(text: Str, is_typed: Bool = false, on.enter: Text, ...input) {
+  var draft: Text? = none
   var focused: HTMLInputElement? = none
+  live is_drafting = @draft is not none
 
   // A figure stays selected while it has the focus, so that typing replaces it. That has to hold
   // when it changes just after the focus arrives, as it does when the last cell's entry is kept.
   task keep_selected {
+    run while not @is_drafting
     restart on text, @focused
 
     await next_draw()
@@ -16,35 +21,43 @@ pub view Figure(text: Str, is_typed: Bool = false, on.enter: Text, ...input) {
     if @focused is some(field) and field.matches(":focus") { field.select() }
   }
 
+  fn keep() {
+    typed = replace(edit @draft, none) else return
+    if not (typed.is_blank() and text.is_empty()) { on.enter(typed) }
+  }
+
+  // Undo is the field's own while there is typing in it to take back, and is otherwise the page's.
+  fn press(event: KeyEvent) {
+    match event.key {
+      "Enter" => keep()
+      "Escape" => @draft = none
+      _ if not @is_drafting and (event.ctrl or event.meta) => {
+        commands.press(KeyEvent { ..event, in_text_field: false })
+      }
+      else => {}
+    }
+  }
+
   <input
     class="figure"
     class.typed={is_typed}
     inputmode="decimal"
     autocomplete="off"
     spellcheck="false"
-    value={text}
-    on.change={on.enter(value)}
+    value={@draft else text}
+    on.input={@draft = value}
     on.focus={@focused = field_of(event.handle)}
-    on.blur={@focused = none}
-    on.keydown={press(event, text)}
+    on.blur={
+      @focused = none
+      keep()
+    }
+    on.keydown={press(event)}
     ...
   />
 }
 
 pub fn field_of(handle: EventHandle) -> HTMLInputElement? {
   browser.event_of(handle)?.target?.as<HTMLInputElement>()
-}
-
-// Escape puts the figure back. Undo is the field's own while there is typing in it to take back,
-// and is otherwise the page's.
-fn press(event: KeyEvent, text: Str) {
-  field = field_of(event.handle) else return
-  if event.key == "Escape" {
-    field.value = text
-    field.select()
-  } else if field.value == text and (event.ctrl or event.meta) {
-    commands.press(KeyEvent { ..event, in_text_field: false })
-  }
 }
 
 // A figure with its label and its unit, for use outside the grid.

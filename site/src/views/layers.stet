@@ -14,7 +14,9 @@ pub view Layers(plan: Plan) {
     <header>
       <h2>"How the layers build up"</h2>
       if @early_flour > 0 {
-        <p class="muted">"{percentage(@early_flour)}% of the flour goes in before the final mix."</p>
+        <p class="muted">
+          "{percentage(@early_flour)}% of the flour goes in before the final mix."
+        </p>
       }
     </header>
     for at, layer in layers_of(plan) key at {
@@ -27,7 +29,9 @@ pub view Layers(plan: Plan) {
       </div>
     }
     <ul class="key">
-      for stuff in Stuff.all { <li><span class="swatch stuff-{stuff.name}"></span>{key_for(stuff)}</li> }
+      for stuff in Stuff.all {
+        <li><span class="swatch stuff-{stuff.name}"></span>{key_for(stuff)}</li>
+      }
     </ul>
   </section>
 }
@@ -51,9 +55,9 @@ fn width_of(weight: Int, all: Int) -> F64 { F64(weight * 10_000 / all) / 100.0 }
 
 table key_for(stuff: Stuff) -> Str {
   :earlier => "An earlier stage"
-  :flour => "Flour"
-  :water => "Water, from any source"
-  :rest => "The rest"
-  :pieces => "Pieces"
-  :lost => "Lost or spare"
+  :flour   => "Flour"
+  :water   => "Water, from any source"
+  :rest    => "The rest"
+  :pieces  => "Pieces"
+  :lost    => "Lost or spare"
 }
