@@ -108,9 +108,9 @@ pub fn remove_stage(edit formula: Formula, at: Size, shown: Sheet?) {
   var stages = formula.stages, ingredients = formula.ingredients
   if stages.remove(at).skips_to_final and at > 0 { stages[at - 1].skips_to_final = true }
 
-  for edit ingredient in ingredients {
+  for row, edit ingredient in ingredients {
     moved = ingredient.early.remove(at)
-    if ingredient.closing is :final(amount) {
+    if row > 0 and ingredient.closing is :final(amount) {
       ingredient.closing = :final(combined(amount, moved, shown?.basis else kilogram))
     }
   }

@@ -105,7 +105,7 @@ fn divide(addition: Addition, count: Size, portions: Size) -> Line {
     invariant if addition.weight % addition.step == 0 { left % addition.step == 0 }
 
     dealt = portions_left / (count - load)
-    part = (left * dealt / portions_left).round_down(addition.step)
+    part = Int(i128(left) * dealt / portions_left).round_down(addition.step)
     parts.push(part)
     left -= part
     portions_left -= dealt

@@ -1,6 +1,6 @@
 import ./formula { Formula }
 import ./helpers { egg_row, in_grams, kilo_brioche }
-import ./units { gram, kilogram }
+import ./units { gram, kilogram, max_share, max_weight }
 
 fn plan(flour: Int, kept_back: Int = 0) -> Plan {
   Plan.of(Sheet.at(Formula { ..kilo_brioche(), kept_back: kept_back * gram }, :one, flour * gram))
@@ -39,4 +39,19 @@ test "the starter's card has what is kept back, and the sponge's doesn't" {
 
 test "a mixer that would need over forty loads is refused" {
   expect Loads.of(plan(1000), 2, 50 * gram) fails MixerTooSmall { stage: 2 }
+}
+
+test "the largest batch, with the smallest eggs, is divided without overflow" {
+  var formula = kilo_brioche()
+  formula.ingredients[egg_row].weighing = :whole_units("egg", 1)
+  formula.ingredients[egg_row].water = 0
+  formula.ingredients[egg_row].closing = :total(:share(max_share))
+  loads = Loads.of(Plan.of(Sheet.at(formula, :tenth, max_weight)), 2, max_weight)
+  expect loads.count == 13
+
+  formula.ingredients[egg_row].early = [:share(max_share), :share(max_share)]
+  formula.ingredients[egg_row].closing = :final(:share(max_share))
+  for _ in 0..24 { formula.ingredients.push(formula.ingredients[egg_row]) }
+  largest = Plan.of(Sheet.at(formula, :tenth, max_weight))
+  expect Loads.of(largest, 2, max_weight) fails MixerTooSmall { .. }
 }

@@ -117,7 +117,8 @@ pub fn Sheet.to_weigh(self) -> Int { @dough().weight + @kept_back() }
 
 // This is rounded up to a gram, so that the page's account of the dough adds up as it's shown.
 pub fn Sheet.lost_in_bowl(self) -> Int {
-  (@dough().weight * @formula.bowl_loss).ceil_div(whole).round_up(gram)
+  dough = @dough().weight
+  min(dough, (dough * @formula.bowl_loss).ceil_div(whole).round_up(gram))
 }
 
 // The dough that reaches the bench.

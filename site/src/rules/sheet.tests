@@ -32,3 +32,9 @@ test "what is lost in the bowl isn't divided" {
   sheet = Sheet.at(Formula { ..kilo_brioche(), bowl_loss: 5 * percent }, :one, kilogram)
   expect (sheet.lost_in_bowl(), sheet.pieces(), sheet.spare()) == (112 * gram, 21, 28 * gram)
 }
+
+test "the bowl can't lose more dough than there is" {
+  formula = Formula { ..kilo_brioche(), bowl_loss: percent }
+  sheet = Sheet.at(formula, :tenth, 100)
+  expect sheet.dough().weight < gram and sheet.to_divide() == 0 and sheet.pieces() == 0
+}

@@ -1,0 +1,150 @@
+// Makes any run of changes that the page offers, and checks every result against the brief. The
+// checks do their own sums, in floating point, and share no arithmetic with the rules.
+import ./cards { cards_for }
+import ./causes { cause_of }
+import ./entries { Column, clear, enter, fix_batch, set_hydration, typed_hydration, typed_in }
+import ./figures { Declined }
+import ./formula { Amount }
+import ./layers { layers_of }
+import ./layout { add_ingredient, add_stage, remove_ingredient, remove_stage, swap_ingredients }
+import ./pantry { Stock }
+import ./samples
+import ./units { gram, percent }
+
+type Sample = brioche | country_loaf | blank
+
+// Rows and columns wrap around, so that any number names one.
+type Change =
+  | type_grams(row: u8, column: u8, grams: u16)
+  | type_percent(row: u8, column: u8, percentage: u8)
+  | empty(row: u8, column: u8)
+  | hydrate(percentage: u8)
+  | fix_pieces(count: u8)
+  | run_short(row: u8, grams: u16)
+  | keep_back(grams: u8)
+  | lose(tenths: u8)
+  | add_row(Stock)
+  | remove_row(row: u8)
+  | move_row(row: u8)
+  | add_column(before: u8)
+  | remove_column(stage: u8)
+  | skip_to_final(stage: u8)
+
+fn make(edit formula: Formula, change: Change, shown: Sheet?) fails Declined {
+  (rows, stages) = (formula.ingredients.size, formula.stages.size)
+  match change {
+    :type_grams(row, column, grams) =>
+      enter(edit formula, row % rows, column_of(column, stages), :weight(Int(grams) * gram), shown)
+    :type_percent(row, column, share) => enter(
+      edit formula,
+      row % rows,
+      column_of(column, stages),
+      :share(Int(share) * percent),
+      shown,
+    )
+    :empty(row, column) => clear(edit formula, row % rows, column_of(column, stages), shown)
+    :hydrate(share) => set_hydration(edit formula, Int(share) * percent)
+    :fix_pieces(count) => fix_batch(edit formula, :pieces(Int(count) + 1), shown)
+    :run_short(row, grams) => fix_batch(edit formula, :scarce(row % rows, Int(grams) * gram), shown)
+    :keep_back(grams) => formula.kept_back = Int(grams) * gram
+    :lose(tenths) => formula.bowl_loss = Int(tenths) * percent / 10
+    :add_row(stock) => add_ingredient(edit formula, stock.ingredient())
+    :remove_row(row) => if row % rows > 0 { remove_ingredient(edit formula, row % rows, shown) }
+    :move_row(row) => if row % rows > 1 {
+      swap_ingredients(edit formula, row % rows, row % rows - 1)
+    }
+    :add_column(before) => add_stage(edit formula, before % stages)
+    :remove_column(stage) => if stages > 1 {
+      remove_stage(edit formula, stage % (stages - 1), shown)
+    }
+    :skip_to_final(stage) => formula.stages[stage % stages].skips_to_final = true
+  }
+}
+
+fn column_of(number: Int, stages: Size) -> Column {
+  at = number % (stages + 1)
+  if at == stages { :total } else { :stage(at) }
+}
+
+test "the brief's rules hold after any run of changes" (
+  sample: Sample,
+  scale: Scale,
+  changes: List<Change>,
+) {
+  set_time_limit(120s)
+  var formula = match sample {
+    :brioche => samples.brioche()
+    :country_loaf => samples.country_loaf()
+    :blank => samples.blank()
+  }
+
+  for change in changes {
+    make(edit formula, change, work_out(formula, scale).sheet()) catch _ { continue }
+    check(formula, scale)
+  }
+}
+
+// A formula from a file can be anything that its type allows.
+test "the brief's rules hold for any formula" (formula: Formula, scale: Scale) {
+  check(formula, scale)
+}
+
+fn check(formula: Formula, scale: Scale) {
+  outcome = work_out(formula, scale)
+  :ready(plan) = outcome else {
+    expect cause_of(formula, outcome) is some(cause) and not cause.detail.is_blank()
+    return
+  }
+
+  check_cells(plan.sheet)
+  check_hydration(plan.sheet)
+  check_cards(plan)
+  for layer in layers_of(plan) { expect layer.bands.sum(band => band.weight) == layer.weight }
+}
+
+// Every typed figure is within a step of the weight that stands for it.
+fn check_cells(sheet: Sheet) {
+  for at, row in sheet.rows {
+    for number in 0..=row.stages.size {
+      column = column_of(number, row.stages.size)
+      weight = if column is :stage(stage) { row.stages[stage] } else { row.total }
+      amount = typed_in(sheet.formula, at, column) else continue
+      asked = match amount {
+        :weight(typed) => F64(typed)
+        :share(share) => F64(sheet.basis) * F64(share) / 1e6
+      }
+
+      expect (F64(weight) - asked).abs() <= F64(row.step())
+    }
+  }
+}
+
+fn check_hydration(sheet: Sheet) {
+  (at, hydration) = typed_hydration(sheet.formula) else return
+  var water = 0.0
+  for row in sheet.rows {
+    if row.ingredient.kind != :flour {
+      water += F64(row.stages.sum()) * F64(row.ingredient.water) / 1e3
+    }
+  }
+
+  expect (water - F64(sheet.basis) * F64(hydration) / 1e6).abs() <= F64(sheet.rows[at].step())
+}
+
+// The cards hold just what there is to weigh, and the last stage's cards hold the whole dough.
+fn check_cards(plan: Plan) {
+  sheet = plan.sheet
+  cards = cards_for(plan, 3000 * gram) catch _ { return }
+  for card in cards { expect card.lines.sum(line => line.weight) == card.weight }
+
+  final = cards.filter(card => card.stage == sheet.formula.final_stage())
+  expect final.sum(card => card.weight) == sheet.rows.sum(row => row.stages.sum())
+
+  names = sheet.formula.stages.map(stage => stage.name) + sheet.rows.map(row => row.ingredient.name)
+  lines = cards.flat_map(card => card.lines)
+  for row in sheet.rows {
+    if names.count(name => name == row.ingredient.name) > 1 { continue }
+    weighed = lines.filter(line => line.name == row.ingredient.name).sum(line => line.weight)
+    expect weighed == row.total + row.kept
+  }
+}
