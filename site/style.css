@@ -60,38 +60,10 @@ h2 { margin: 0; font: 600 1.1rem var(--font-heading) }
 
 .page { max-width: 92rem; margin-inline: auto; padding: 1rem 1.25rem 3rem }
 
-.workbench {
-  display: grid;
-  grid-template-columns: minmax(0, 1fr) 18rem;
-  gap: 1rem;
-  align-items: start;
-}
+.screen { display: grid; grid-template-columns: minmax(0, 1fr); gap: 0.75rem }
 
-.worksheet { display: grid; grid-template-columns: minmax(0, 1fr); gap: 0.75rem }
-
-@media (max-width: 72rem) {
-  .workbench { grid-template-columns: minmax(0, 1fr) }
-}
-
+@media (max-width: 40rem) { .page { padding-inline: 0.6rem } }
 @media print { .page { padding: 0 } }
 
 .make-up { color: var(--muted-foreground); font-size: 0.7rem; font-weight: 400 }
 [role=option] .make-up { margin-inline-start: 0.5rem }
-
-.formula-name { margin: 0 }
-
-.formula-name input {
-  width: auto;
-  min-width: 8rem;
-  max-width: 100%;
-  height: auto;
-  margin-inline-start: -0.4rem;
-  padding: 0 0.4rem;
-  background: none;
-  border-color: transparent;
-  box-shadow: none;
-  font: 700 1.8rem var(--font-heading);
-  field-sizing: content;
-}
-
-.formula-name input:is(:hover, :focus) { background: var(--paper); border-color: var(--strong-rule) }

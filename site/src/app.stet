@@ -1,22 +1,24 @@
+// The frame of the page, round its three screens.
 import widgets/dialog
 import widgets/tabs
 import widgets/toasts
 import widgets/tooltips
 import ./commands
-import ./state
-import ./views/batch { BatchPanel }
+import ./pointer
 import ./views/book { FormulaBook }
 import ./views/cards { Cards }
-import ./views/grid { Grid }
-import ./views/layers { Layers }
-import ./views/notices { Notices }
 import ./views/top_bar { TopBar }
+import ./views/workbench { Workbench }
 
 view Page() {
-  <div on.keydown={commands.press(event)}>
+  <div
+    on.keydown={commands.press(event)}
+    on.pointerdown={pointer.press()}
+    on.pointerup={pointer.release()}
+  >
     <TopBar/>
     <main class="page">
-      <tabs.Panel id="screens" class="worksheet">
+      <tabs.Panel id="screens" class="screen">
         match top_bar.screen {
           :formula => <Workbench/>
           :cards => <Cards/>
@@ -27,26 +29,5 @@ view Page() {
     <dialog.ConfirmDialog/>
     <toasts.ToastList/>
     <tooltips.Tooltips/>
-  </div>
-}
-
-view Workbench() {
-  <h1 class="formula-name">
-    <input
-      id="formula-name"
-      aria-label="Formula's name"
-      autocomplete="off"
-      key={state.book.open}
-      value={state.formula.name}
-      on.change={state.change_book(it => it.rename(value))}
-    />
-  </h1>
-  <div class="workbench">
-    <div class="worksheet">
-      <Notices/>
-      <Grid/>
-      if state.plan is some(plan) { <Layers plan={plan}/> }
-    </div>
-    <BatchPanel/>
   </div>
 }

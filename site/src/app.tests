@@ -1,4 +1,5 @@
 import test_tabs { css, open_tab }
+import ./page_helpers { enter }
 
 with test_tabs
 
@@ -6,4 +7,41 @@ test "the first visit opens on a brioche that is worked out" {
   tab = open_tab("/")
   expect tab.value("Eggs, whole dough, grams") == "1,000"
   expect tab.value("Bread flour, Overnight sponge, grams") == "527"
+}
+
+test "every screen fits a phone" {
+  tab = open_tab("/")
+  tab.resize(360, 740)
+  for screen in ["Formula", "Weighing cards", "Formula book"] {
+    tab.click(screen)
+    expect not tab.overflows_horizontally(css("html"))
+  }
+}
+
+test "the cause of a refusal is in view on a phone, from the foot of the page" {
+  tab = open_tab("/")
+  tab.resize(360, 740)
+  enter(tab, "Hydration, percent", "50")
+  tab.click("Lost in the bowl")
+  expect 0.0 <= tab.bounding_box(css(".refusal")).y < 20.0
+}
+
+test "a saved book that can't be read gives way to the samples" {
+  tab = open_tab("/")
+  tab.store(:local, "book", `{"formulas": [], "open": 3}`)
+  tab.reload()
+  expect tab.value("Formula's name") == "House brioche"
+}
+
+test "the page goes on working when nothing more can be saved" {
+  tab = open_tab("/")
+  tab.set_storage_full(true)
+  enter(tab, "Pieces", "30")
+  enter(tab, "Each piece", "50")
+  expect tab.is_visible("30 pieces of 50 g")
+}
+
+test "clicking and typing at random never breaks the page" {
+  set_time_limit(120s)
+  open_tab("/").run_random_steps(80)
 }

@@ -64,6 +64,10 @@ test "a coarser scale rounds every weight to its steps" {
   tab.type("Scale reads to", "5 g")
   expect across(tab, "Milk") == ["190", "", "145", "45"]
   expect across(tab, "Milk", "percent") == ["19.0", "", "14.5", "4.5"]
+
+  enter(tab, "Milk, Sponge, percent", "1.2")
+  enter(tab, "Butter, whole dough, grams", "498")
+  expect tab.texts(css("tbody td small")) == ["asked 1.20", "8 eggs", "8 eggs", "asked 498"]
 }
 
 test "mistakes in the batch are explained and change nothing" {

@@ -19,7 +19,7 @@ test "a second flour from the pantry is a share of all the flour" {
   enter(tab, "Rye flour, whole dough, percent", "20")
   expect across(tab, "Rye flour") == ["250", "", "", "250"]
   expect across(tab, "Flour", "percent") == ["79.0", "5.0", "25.0", "49.0"]
-  expect not tab.texts(css("tbody td small")).has("asked 5.0") and tab.is_visible("asked 3.0")
+  expect tab.texts(css("tbody td small")) == ["asked 40.0", "10 eggs", "10 eggs"]
 }
 
 test "an ingredient of her own is asked about, and its water counts" {

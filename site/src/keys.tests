@@ -1,4 +1,4 @@
-import test_tabs { BrowserTab, css, open_tab }
+import test_tabs { BrowserTab, css, open_tab, wait }
 import ./page_helpers { across, easy_brioche, enter, open_with }
 
 with test_tabs
@@ -89,4 +89,21 @@ test "a figure that is left half typed is kept when another screen is chosen" {
   tab.type("Butter, whole dough, grams", "450")
   tab.click("Weighing cards")
   expect tab.texts(css(".weighing-card:last-child li:last-child b")) == ["450 g"]
+}
+
+test "a click lands, even though the figure that it leaves brings up a refusal" {
+  tab = open_with(easy_brioche())
+  move_to_chromium(tab)
+  tab.type("Milk, Sponge, grams", "230")
+  tab.click("Add a stage")
+  expect tab.count(css("dialog[open]")) == 1 and tab.count(css(".refusal")) == 1
+}
+
+test "a figure is kept even if the press that leaves it is never released" {
+  tab = open_with(easy_brioche())
+  tab.type("Milk, Sponge, grams", "100")
+  tab.point_at("Add a stage", 5.0, 5.0)
+  tab.pointer_down()
+  wait(1s)
+  expect across(tab, "Milk") == ["200", "", "100", "100"]
 }

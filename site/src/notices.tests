@@ -30,6 +30,9 @@ test "a hydration that is too low names where the water comes from" {
     "A hydration of 55% allows 550 g of water. 570 g comes with Seed, Milk, Eggs and Butter. "
       + "There is already 80 g of Water in Starter and Sponge.",
   ]
+
+  tab.click("Raise the hydration to fit")
+  expect refusal(tab) == [] and tab.value("Hydration, percent") == "65.0"
 }
 
 test "whole eggs are blamed when it's their rounding that brings too much water" {

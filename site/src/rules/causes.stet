@@ -9,7 +9,7 @@ import ./sizing { NoBatch }
 import ./units { Share }
 
 // A change that would end the refusal.
-pub type Remedy = add_none(row: Size) | keep_none
+pub type Remedy = raise_total(row: Size) | raise_hydration(row: Size) | keep_none
 
 pub data Cause { title: Text, detail: Text, remedy: Remedy? = none }
 
@@ -36,7 +36,11 @@ fn negative_addition(sheet: Sheet, at: Size) -> Cause {
       _ if at == 0 and row.total < 0 => too_much_flour(sheet)
       else => "{already_in(sheet, row)}, but the whole dough calls for only {grams(row.total)} g."
     },
-    remedy: if at == 0 { none } else { :add_none(at) },
+    remedy: match row.ingredient.closing {
+      :hydration(_) => :raise_hydration(at)
+      _ if at == 0 => none
+      else => :raise_total(at)
+    },
   }
 }
 

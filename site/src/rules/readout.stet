@@ -32,7 +32,7 @@ pub fn readout(formula: Formula, shown: Sheet?, row: Size, column: Column) -> Re
     share: percentage(share),
     weight: grams(weight),
     typed: as_typed(typed).typed,
-    asked: asked_note(typed, share, weight),
+    asked: asked_note(line.ingredient, typed, share, weight),
     count: count_of(line.ingredient, weight, line.step()),
     is_negative: weight < 0,
   }
@@ -64,15 +64,14 @@ fn as_typed(typed: Amount?) -> Readout {
   }
 }
 
-fn asked_note(typed: Amount?, share: Int, weight: Int) -> Text {
+// A gram either way isn't worth a note, but part of an egg is, and so is a fiftieth of anything.
+fn asked_note(ingredient: Ingredient, typed: Amount?, share: Int, weight: Int) -> Text {
   match typed {
     some(:weight(asked)) if asked != weight => "asked {grams(asked)}"
-    some(:share(asked)) if is_visibly_off(share, asked) => "asked {percentage(asked)}"
+    some(:share(asked)) if percentage(share) != percentage(asked) => {
+      is_notable = ingredient.noun() is not none or (share - asked).abs() * 50 > asked
+      if is_notable { "asked {percentage(asked)}" } else { "" }
+    }
     else => ""
   }
-}
-
-// A gram either way isn't worth a note, but half an egg is.
-fn is_visibly_off(share: Int, asked: Int) -> Bool {
-  (share - asked).abs() * 200 > asked and percentage(share) != percentage(asked)
 }

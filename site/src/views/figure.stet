@@ -1,6 +1,7 @@
 // A field for one figure. It shows what the page has worked out until something is typed over it.
 import browser
 import ../commands
+import ../pointer
 
 // The browser's change event isn't used, since it misses a figure that is typed over itself, and
 // that is how one which follows is made to stay.
@@ -26,6 +27,15 @@ pub view Figure(text: Str, is_typed: Bool = false, on.enter: Text, ...input) {
     if not (typed.is_blank() and text.is_empty()) { on.enter(typed) }
   }
 
+  // Keeping a figure can bring up a notice or resize a column. If the field is left by pressing a
+  // button, that would move the button out from under the pointer, and the click would miss it.
+  action keep_after_press() {
+    skip if running
+
+    if pointer.is_pressed { await until not pointer.is_pressed }
+    keep()
+  }
+
   // Undo is the field's own while there is typing in it to take back, and is otherwise the page's.
   fn press(event: KeyEvent) {
     match event.key {
@@ -49,7 +59,7 @@ pub view Figure(text: Str, is_typed: Bool = false, on.enter: Text, ...input) {
     on.focus={@focused = field_of(event.handle)}
     on.blur={
       @focused = none
-      keep()
+      keep_after_press()
     }
     on.keydown={press(event)}
     ...

@@ -1,5 +1,6 @@
 .grid-scroller {
   overflow-x: auto;
+  scroll-padding-inline-start: 12rem;
   background: var(--paper);
   border: 1px solid var(--strong-rule);
   border-radius: 0.75rem;
@@ -115,6 +116,7 @@
   padding: 0 0.25rem 0 0.4rem;
   border-radius: 0.3rem;
   font: inherit;
+  white-space: nowrap;
 }
 
 .grid :global(.heading-menu:hover) { background: var(--rule) }
@@ -126,5 +128,16 @@
 
 .under-grid { display: flex; flex-wrap: wrap; gap: 0.5rem; align-items: center }
 .under-grid :global(input) { width: 14rem }
-.under-grid p { margin: 0; margin-inline-start: auto; font-size: 0.85rem }
-.ink { padding: 0.1rem 0.35rem; color: var(--ink); background: var(--ink-wash); border-radius: 0.3rem }
+
+/* On a phone the names stay in view as the stages scroll by, so they have to be narrow. */
+@media screen and (max-width: 40rem) {
+  .grid-scroller { scroll-padding-inline-start: 8rem }
+  .grid tbody :global(.words) { flex: 1; max-width: 5.6rem; line-height: 1.15; text-align: start; white-space: normal }
+  .grid :global(:is(.make-up, .sum small)) { display: none }
+  .under-grid :global(input) { width: 12rem }
+}
+
+@media print {
+  .grid { zoom: 0.72 }
+  .under-grid, .grid :global(.heading-menu svg) { display: none }
+}

@@ -29,10 +29,6 @@ pub view Grid() {
   <div class="under-grid">
     <AddIngredient/>
     <AddStage/>
-    <p class="muted">
-      <b class="ink">"Blue"</b>
-      " figures were typed, and the rest follow. Percentages are of all the flour."
-    </p>
   </div>
   <IngredientDialog/>
   <StageDialog/>

@@ -13,5 +13,8 @@
 strong { color: var(--tone) }
 p { margin: 0.1rem 0 0 }
 
-.refusal { --tone: var(--alarm); background: var(--alarm-wash) }
+/* The cause stays in view, however far down the page the figure was typed. */
+.refusal { --tone: var(--alarm); position: sticky; top: 0.5rem; z-index: 2; background: var(--alarm-wash) }
+.refusal :global(button) { background: var(--paper); border: 1px solid var(--tone) }
+
 .caution { --tone: light-dark(#7a5600, #f0c765); background: light-dark(#fff5d6, #3a3015) }

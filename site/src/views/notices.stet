@@ -39,7 +39,8 @@ pub view Refusal(title: Str, detail: Str, children: view()) {
 
 fn label_of(remedy: Remedy) -> Str {
   match remedy {
-    :add_none(_) => "Raise the total to fit"
+    :raise_total(_) => "Raise the total to fit"
+    :raise_hydration(_) => "Raise the hydration to fit"
     :keep_none => "Keep nothing back"
   }
 }
@@ -47,7 +48,7 @@ fn label_of(remedy: Remedy) -> Str {
 fn apply(remedy: Remedy) {
   state.change((formula, shown) => {
     match remedy {
-      :add_none(row) => clear(edit formula, row, :total, shown)
+      :raise_total(row) | :raise_hydration(row) => clear(edit formula, row, :total, shown)
       :keep_none => formula.kept_back = 0
     }
   })

@@ -18,4 +18,9 @@
 
 .history { display: flex; margin-inline-start: auto }
 
+@media (max-width: 36rem) {
+  .top-bar { padding-inline: 0.75rem }
+  .screens { order: 1; width: 100% }
+}
+
 @media print { .top-bar { display: none } }

@@ -6,7 +6,7 @@
   border-radius: 0.6rem;
 }
 
-svg { display: block; width: 100%; height: auto }
+svg { display: block; width: 100%; height: auto; max-height: 8rem }
 
 figcaption {
   margin: 0.25rem 0 0;
@@ -22,5 +22,7 @@ figcaption {
 @media (prefers-reduced-motion: no-preference) {
   circle { transform-box: fill-box; transform-origin: center; animation: rise 0.35s ease-out }
 }
+
+@media print { .tray { display: none } }
 
 @keyframes rise { from { scale: 0.3 } }
