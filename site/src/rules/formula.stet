@@ -137,6 +137,8 @@ pub fn Ingredient.scale_step(self, scale: Scale) -> Step {
 // steps, so that whole eggs are whole steps too.
 pub fn Ingredient.step(self, scale: Scale) -> Step {
   claim result % @scale_step(scale) == 0
+  claim if @weighing is :whole_units(_, each) and each % scale.step == 0 { result == each }
+  claim if @weighing is not :whole_units(_, _) { result == @scale_step(scale) }
 
   :whole_units(_, each) = @weighing else return @scale_step(scale)
   max(scale.step, nearest(each, scale.step))

@@ -32,6 +32,11 @@ pub fn Row.new(ingredient: Ingredient, scale: Scale, early: [Int], asked: Int) -
   claim result.ingredient == ingredient and result.scale == scale and result.asked == asked
   claim result.kept == 0
 
+  // Rounding is never the reason for a negative addition.
+  claim if early.all(amount => amount >= 0) and early.sum() <= asked {
+    every weight in result.stages { weight >= 0 }
+  }
+
   step = ingredient.step(scale)
   stages = in_steps(early + [asked - early.sum()], step)
   total = nearest(asked, step)

@@ -23,6 +23,11 @@ pub fn Sheet.at(formula: Formula, scale: Scale, basis: Weight) -> Sheet {
   claim (result.rows.sum(row => row.flour) - basis * pure).abs()
     <= formula.ingredients[0].step(scale) * pure
 
+  // A starter that has anything in it is built with at least as much extra as is to be kept back.
+  claim if formula.final_stage() > 0 and result.rows.sum(row => row.stages[0]) > 0 {
+    result.rows.sum(row => row.kept) >= formula.kept_back
+  }
+
   var rows = List<Row>()
   for ingredient in formula.ingredients {
     rows.push(row_for(ingredient, scale, basis, typed_total(ingredient, basis)))

@@ -4,7 +4,7 @@ import ./formula { Formula, Scale }
 import ./row { Row }
 import ./sheet { Sheet }
 import ./steps { nearest }
-import ./units { Weight, kilogram, max_share, max_weight, share_of }
+import ./units { Weight, kilogram, max_share, max_weight, share_of, whole }
 
 // Why no batch can be made.
 pub type NoBatch =
@@ -43,7 +43,8 @@ pub fn size_batch(formula: Formula, scale: Scale) -> Sheet fails NoBatch {
 // There is dough for every piece after the bowl has had its share, and nothing scarce runs out.
 pub spec fn keeps_to_batch(sheet: Sheet) -> Bool {
   match sheet.formula.batch {
-    :pieces(count) => sheet.to_divide() >= count * sheet.formula.piece_weight
+    :pieces(count) => sheet.rows.sum(row => row.total) * (whole - sheet.formula.bowl_loss)
+      >= count * sheet.formula.piece_weight * whole
     :scarce(row, on_hand) => sheet.rows[row].stages.sum() + sheet.rows[row].kept <= on_hand
     :flour_in_total(_) | :flour_in_final(_) => true
   }
