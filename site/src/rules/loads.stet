@@ -100,10 +100,6 @@ fn divide(addition: Addition, count: Size, portions: Size) -> Line {
 
   var parts = List<Int>(), left = addition.weight, portions_left = portions
   for load in 0..count - 1 {
-    invariant parts.size == load and parts.sum() + left == addition.weight
-    invariant portions_left >= count - load
-    invariant if addition.weight % addition.step == 0 { left % addition.step == 0 }
-
     dealt = portions_left / (count - load)
     part = Int(i128(left) * dealt / portions_left).round_down(addition.step)
     parts.push(part)

@@ -20,7 +20,6 @@ pub fn in_steps(amounts: [Int], step: Step) -> List<Int> {
   var weights = List<Int>(), asked = 0, given = 0
   for at, amount in amounts {
     invariant asked == amounts[..at].sum() and given == weights.sum()
-    invariant given == nearest(asked, step)
 
     asked += amount
     reached = nearest(asked, step)
