@@ -1,5 +1,7 @@
 import test_tabs { BrowserTab, css }
 import ./page_helpers { across, easy_brioche, enter, open_with, toasts }
+import ./rules/formula { nothing }
+import ./rules/helpers { water_row }
 
 with test_tabs
 
@@ -87,4 +89,15 @@ test "a large batch draws one tray, and counts the rest" {
   tab = open_with(easy_brioche())
   enter(tab, "Pieces", "1,200")
   expect tab.count(css(".bun")) == 150 and tab.is_visible("and 1,050 more")
+}
+
+test "dough that a whole egg adds is spare, and isn't counted as more pieces" {
+  var formula = easy_brioche()
+  formula.ingredients[water_row].closing = :final(nothing)
+  tab = open_with(formula)
+  enter(tab, "Each piece", "10")
+
+  // The first egg comes with 63 g of flour, and the dough jumps to 63 + 1 + 5 + 13 + 50 + 32 g.
+  enter(tab, "Pieces", "12")
+  expect account(tab)[..4] == ["12 pieces of 10 g", "120 g", "Spare dough", "44 g"]
 }

@@ -76,3 +76,16 @@ test "the dialog closes if another tab changes the rows" {
   second.click("Remove")
   expect first.count(role(:dialog)) == 0
 }
+
+test "what is weighed on the fine scale keeps its tenths, and its card says so" {
+  tab = open_with(easy_brioche())
+  enter(tab, "Butter, whole dough, grams", "12.3")
+  expect across(tab, "Butter")[0] == "12"
+
+  describe(tab, "Butter")
+  tab.type("Weighed", "On a fine scale, to 0.1 g")
+  tab.click("Save")
+  tab.click("Weighing cards")
+  expect tab.texts(css(".weighing-card:last-child li:last-child :is(small, b)"))
+    == ["fine scale", "12.3 g"]
+}

@@ -83,3 +83,9 @@ test "an amount that the scale rounds away is pointed out" {
   tab.type("Scale reads to", "5 g")
   expect tab.texts(css(".caution strong")) == ["Rounded down to nothing: Butter in Sponge"]
 }
+
+test "a batch too small for one egg says so" {
+  tab = open_with(easy_brioche())
+  enter(tab, "Flour, whole dough, grams", "50")
+  expect tab.texts(css(".caution strong")) == ["Rounded down to nothing: Eggs"]
+}

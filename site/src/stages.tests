@@ -30,6 +30,7 @@ test "a stage that goes straight into the final mix is on that card" {
 
   tab.click("Weighing cards")
   expect tab.texts(css(".in-bowl b")) == ["120 g", "430 g", "2,240 g"]
+  expect tab.texts(css(".next"))[0] == "120 g goes into Final mix."
   expect tab.texts(css(".weighing-card:last-child .what"))[..2] == ["Starter", "Sponge"]
 }
 

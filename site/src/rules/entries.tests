@@ -1,5 +1,6 @@
 import ./helpers { brioche, butter_row, egg_row, flour_row, g, milk_row, pct }
 import ./helpers { shown, shown_totals, water_row }
+import ./sizing { size_batch }
 import ./units { gram, percent }
 
 // This has 1,000 g of flour in all.
@@ -43,11 +44,10 @@ test "a weight typed while the pieces are fixed holds, and so do the pieces" {
 
 test "a row of thirds that adds up still does once it's scaled" {
   var formula = brioche(:flour_in_total(2970 * gram))
-  for stage in 0..2 { type_in(edit formula, milk_row, :stage(stage), g(200)) }
-  type_in(edit formula, milk_row, :total, g(400))
+  for stage in 0..2 { type_in(edit formula, milk_row, :stage(stage), g(100)) }
+  type_in(edit formula, milk_row, :total, g(200))
   fix(edit formula, :pieces(9000))
-  sheet = shown(formula) else panic("the batch is within reach")
-  expect sheet.negative_row() is none
+  expect size_batch(formula, :tenth).negative_row() is none
 }
 
 test "the main flour takes no percentage for its total" {
@@ -86,4 +86,10 @@ test "the hydration is taken up by the wettest liquid, and can be let go" {
 test "a hydration needs a liquid" {
   var formula = Formula { ..written(), ingredients: written().ingredients[..2] }
   expect set_hydration(edit formula, 70 * percent) fails Declined { .. }
+}
+
+test "a total typed for what is scarce is what reaches the dough" {
+  var formula = Formula { ..brioche(:scarce(flour_row, 500 * gram)), kept_back: 60 * gram }
+  type_in(edit formula, flour_row, :total, g(990))
+  expect (shown_totals(formula)[flour_row] - 990.0).abs() <= 1.0
 }

@@ -51,3 +51,11 @@ test "a new stage is empty, and only a new starter resets what is kept back" {
   add_stage(edit formula, 0)
   expect formula.kept_back == 0 and formula.stages[0].name == "New stage 2"
 }
+
+test "a stage whose next stage is merged still ends up where that one went" {
+  var formula = written()
+  add_stage(edit formula, 2)
+  formula.stages[1].skips_to_final = true
+  remove_stage(edit formula, 1, shown(formula))
+  expect formula.goes_into(0) == formula.final_stage() and formula.final_stage() == 2
+}

@@ -83,6 +83,7 @@ view IngredientRow(row: Size, ingredient: Ingredient) {
 view Cells(row: Size, column: Column, label: Str) {
   live cell = readout(state.formula, state.sheet, row, column)
   live is_early = column is :stage(stage) and stage < state.formula.final_stage()
+  live is_balance = row == 0 and not @is_early
   live share_cell = cell_at(row, column, :percentage)
   live weight_cell = cell_at(row, column, :grams)
 
@@ -91,7 +92,8 @@ view Cells(row: Size, column: Column, label: Str) {
       id={id_of(@share_cell)}
       aria-label="{label}, percent"
       on.keydown={move_from(@share_cell, event)}
-      readonly={row == 0 and not @is_early}
+      readonly={@is_balance}
+      data-tip={if @is_balance { "The main flour makes all the flour up to 100%." } else { none }}
       text={@cell.share}
       is_typed={@cell.typed == :percentage}
       on.enter={type_amount(row, column, :percentage, value)}
