@@ -10,5 +10,7 @@
 }
 
 .link { font: 600 1.1rem var(--font-heading) }
+.actions { display: inline-flex; gap: 0.25rem }
+.actions button { flex: none; width: 2.25rem; margin-inline: 0 }
 .badge { margin-inline-start: 0.5rem }
 p { margin: 0 }

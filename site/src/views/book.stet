@@ -78,25 +78,29 @@ view SummaryCell(summary: Summary, field: Str) {
     "pieces" => if summary.pieces is some(count) { "{count.with_commas()}" }
     "hydration" => if summary.hydration is some(share) { "{percentage(share)}%" }
     "dough" => if summary.dough is some(weight) { "{grams(weight)} g" }
-    else => {
-      <button
-        class="ghost icon"
-        aria-label="Copy {summary.name}"
-        data-tip="Make a copy"
-        on.click={start(state.book.formulas[summary.at])}
-      >
-        <Icon name={icons.copy_icon}/>
-      </button>
-      <button
-        class="ghost icon"
-        aria-label="Delete {summary.name}"
-        data-tip="Delete"
-        on.click={delete(summary)}
-      >
-        <Icon name={icons.trash_2}/>
-      </button>
-    }
+    else => <Actions summary={summary}/>
   }
+}
+
+view Actions(summary: Summary) {
+  <span class="actions">
+    <button
+      class="ghost icon"
+      aria-label="Copy {summary.name}"
+      data-tip="Make a copy"
+      on.click={start(state.book.formulas[summary.at])}
+    >
+      <Icon name={icons.copy_icon}/>
+    </button>
+    <button
+      class="ghost icon"
+      aria-label="Delete {summary.name}"
+      data-tip="Delete"
+      on.click={delete(summary)}
+    >
+      <Icon name={icons.trash_2}/>
+    </button>
+  </span>
 }
 
 fn open(at: Size) {

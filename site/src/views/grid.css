@@ -81,6 +81,7 @@
 
 .grid :global(.share .figure) { min-width: 3.6rem }
 .grid :global(.figure:not(.typed)) { background: none }
+.grid :global(.figure::placeholder) { color: var(--strong-rule) }
 .grid :global(.figure:not([readonly]):hover) { border-color: var(--strong-rule) }
 
 .grid :global(small) {
@@ -92,7 +93,7 @@
   line-height: 1.4;
 }
 
-.grid :global(td small) { padding-inline-end: 0.4rem }
+.grid :global(td small) { padding-inline-end: 0.3rem; font-size: 0.66rem }
 
 .grid .negative { background: var(--alarm-wash) }
 .grid .negative :global(.figure) { color: var(--alarm); font-weight: 700 }

@@ -91,6 +91,7 @@ view Cells(row: Size, column: Column, label: Str) {
     <Figure
       id={id_of(@share_cell)}
       aria-label="{label}, percent"
+      placeholder="–"
       on.keydown={move_from(@share_cell, event)}
       readonly={@is_balance}
       data-tip={if @is_balance { "The main flour makes all the flour up to 100%." } else { none }}
@@ -104,6 +105,7 @@ view Cells(row: Size, column: Column, label: Str) {
     <Figure
       id={id_of(@weight_cell)}
       aria-label="{label}, grams"
+      placeholder="–"
       on.keydown={move_from(@weight_cell, event)}
       text={@cell.weight}
       is_typed={@cell.typed == :grams}

@@ -19,7 +19,7 @@ pub view Notices() {
         <Icon name={icons.triangle_alert}/>
         <div>
           <strong>"Rounded down to nothing: {listed(lost)}"</strong>
-          <p>"Make a larger batch, or weigh on a finer scale."</p>
+          <p>"Make a larger batch, or weigh it in smaller steps."</p>
         </div>
       </div>
     }
