@@ -1,10 +1,8 @@
-import test_tabs { BrowserTab, css }
-import ./page_helpers { across, easy_brioche, enter, open_with }
+import test_tabs { css }
+import ./page_helpers { across, easy_brioche, enter, open_with, refusal }
 import ./rules/formula { Formula }
 
 with test_tabs
-
-fn refusal(tab: BrowserTab) -> List<Text> { tab.texts(css(".refusal :is(strong, p)")) }
 
 test "a sponge with more milk than the whole dough is refused, and can be mended" {
   tab = open_with(easy_brioche())

@@ -33,3 +33,5 @@ pub fn across(tab: BrowserTab, name: Str, unit: Str = "grams") -> List<Text> {
 }
 
 pub fn toasts(tab: BrowserTab) -> Text { tab.texts(css(".toast")).join(" ") }
+
+pub fn refusal(tab: BrowserTab) -> List<Text> { tab.texts(css(".refusal :is(strong, p)")) }

@@ -1,0 +1,104 @@
+// Formulas that leave the final mix little or none of something, so that rounding could tip it.
+import test_tabs { BrowserTab, css, open_tab }
+import ./page_helpers { across, enter, refusal }
+
+with test_tabs
+
+fn open_country_loaf() -> BrowserTab {
+  tab = open_tab("/")
+  tab.click("Formula book")
+  tab.click("Country sourdough")
+  tab
+}
+
+// An ingredient's grams, for the whole dough and then for each stage, whatever they are called.
+fn weights(tab: BrowserTab, name: Str, stages: [Str]) -> List<Text> {
+  columns = ["whole dough", stages[0], stages[1], "Final mix"]
+  columns.map(column => tab.value("{name}, {column}, grams"))
+}
+
+fn in_loaf(tab: BrowserTab, name: Str) -> List<Text> { weights(tab, name, ["Levain", "Autolyse"]) }
+
+fn in_brioche(tab: BrowserTab, name: Str) -> List<Text> {
+  weights(tab, name, ["Starter", "Overnight sponge"])
+}
+
+// The hydration that was typed, as it now reads, and any note under it.
+fn hydration(tab: BrowserTab) -> List<Text> {
+  [tab.value(css(".typed[aria-label='Hydration, percent']"))]
+    + tab.texts(css(".sum-water td small"))
+}
+
+test "with all the flour in the autolyse, the final mix adds none" {
+  tab = open_country_loaf()
+  enter(tab, "Bread flour, Autolyse, percent", "74")
+  enter(tab, "Pieces", "17")
+  expect refusal(tab) == [] and in_loaf(tab, "Bread flour") == ["6,855", "434", "6,421", ""]
+
+  enter(tab, "Pieces", "16")
+  expect refusal(tab) == [] and in_loaf(tab, "Bread flour") == ["6,453", "408", "6,045", ""]
+
+  tab.click("Weighing cards")
+  words = tab.texts(css(".weighing-card :is(h2, .what)"))
+  final_mix = words[(words.find("Final mix") else panic("there are no cards"))..]
+  expect words.has("Bread flour") and final_mix.has("Salt") and not final_mix.has("Bread flour")
+}
+
+test "all the flour can go in the autolyse on a coarse scale too" {
+  tab = open_country_loaf()
+  enter(tab, "Bread flour, Autolyse, percent", "74")
+  enter(tab, "Pieces", "5")
+  tab.type("Scale reads to", "5 g")
+  expect refusal(tab) == [] and in_loaf(tab, "Bread flour") == ["2,015", "130", "1,885", ""]
+}
+
+test "all the water can go in before the final mix" {
+  tab = open_country_loaf()
+  enter(tab, "Water, Autolyse, percent", "65")
+  enter(tab, "Pieces", "12")
+  expect refusal(tab) == [] and in_loaf(tab, "Water") == ["4,595", "613", "3,982", ""]
+  expect hydration(tab) == ["76.0"]
+}
+
+test "whole eggs may raise a typed hydration, which applies afresh to the next batch" {
+  tab = open_tab("/")
+  enter(tab, "Hydration, percent", "66.5")
+  enter(tab, "Pieces", "20")
+  expect refusal(tab) == [] and in_brioche(tab, "Water") == ["63", "35", "28", ""]
+  expect tab.texts(css("tbody td.total small")).has("7 eggs")
+  expect hydration(tab) == ["68.1", "asked 66.5"]
+
+  enter(tab, "Pieces", "60")
+  expect in_brioche(tab, "Water") == ["202", "105", "84", "13"] and hydration(tab) == ["66.5"]
+}
+
+test "figures that need a negative addition before any rounding are refused" {
+  loaf = open_country_loaf()
+  enter(loaf, "Bread flour, Autolyse, percent", "74.1")
+  expect refusal(loaf)[0] == "Refused: Final mix would need −4 g of Bread flour"
+
+  brioche = open_tab("/", browser: "another")
+  enter(brioche, "Hydration, percent", "62")
+  expect refusal(brioche)[0] == "Refused: Final mix would need −108 g of Water"
+  expect brioche.is_visible("Raise the hydration to fit")
+}
+
+test "a recipe in grams with no flour in its final mix has none once it's scaled" {
+  tab = open_tab("/")
+  tab.click("Formula book")
+  tab.click("New formula")
+  for name in ["Rye flour", "Ripe starter"] { enter(tab, "Add an ingredient", name) }
+  for (cell, weight) in [
+    ("Bread flour, Starter", "100"), ("Water, Starter", "100"), ("Ripe starter, Starter", "20"),
+    ("Bread flour, Sponge", "700"), ("Rye flour, Sponge", "200"), ("Water, Sponge", "600"),
+    ("Salt, Final mix", "20"), ("Bread flour, Final mix", "0"),
+  ] {
+    enter(tab, "{cell}, grams", weight)
+  }
+
+  expect across(tab, "Bread flour") == ["800", "100", "700", ""]
+  for count in 10..=40 {
+    enter(tab, "Pieces", "{count}")
+    expect refusal(tab) == [] and tab.value("Bread flour, Final mix, grams") == ""
+  }
+}
