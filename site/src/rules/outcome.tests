@@ -7,6 +7,7 @@ import ./figures { Declined }
 import ./formula { Amount }
 import ./layers { layers_of }
 import ./layout { add_ingredient, add_stage, remove_ingredient, remove_stage, swap_ingredients }
+import ./model { left_for_final }
 import ./pantry { Stock }
 import ./samples
 import ./units { gram, percent }
@@ -91,6 +92,8 @@ test "the brief's rules hold for any formula" (formula: Formula, scale: Scale) {
 
 fn check(formula: Formula, scale: Scale) {
   outcome = work_out(formula, scale)
+  if outcome is :refused(_, :negative(row)) { expect left_for_final(formula, row) < -1e-13 }
+
   :ready(plan) = outcome else {
     expect cause_of(formula, outcome) is some(cause) and not cause.detail.is_blank()
     return
