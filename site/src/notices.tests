@@ -33,12 +33,14 @@ test "a hydration that is too low names where the water comes from" {
   expect refusal(tab) == [] and tab.value("Hydration, percent") == "65.0"
 }
 
-test "whole eggs are blamed when it's their rounding that brings too much water" {
+test "whole eggs that round up to too much water don't get the formula refused" {
   tab = open_with(easy_brioche())
   enter(tab, "Hydration, percent", "68")
   enter(tab, "Eggs, whole dough, percent", "43")
-  expect refusal(tab)[0] == "Refused: Final mix would need −7 g of Water"
-  expect refusal(tab)[1].ends_with("It's rounding up to whole eggs that tips it over.")
+  expect refusal(tab) == [] and across(tab, "Water") == ["80", "50", "30", ""]
+
+  // The water is 80 + 10 + 180 + 337.5 + 80 g.
+  expect tab.value("Hydration, percent") == "68.8"
 }
 
 test "flour from elsewhere can't pass 100%" {

@@ -1,5 +1,5 @@
 // Says why a formula is refused, in the chef's own names for things.
-import ./figures { exact_percentage, grams, percentage, plural, whole_grams }
+import ./figures { exact_percentage, grams, percentage, whole_grams }
 import ./formula { Formula }
 import ./outcome { Outcome }
 import ./readout { share_of_flour }
@@ -73,17 +73,7 @@ fn too_wet(sheet: Sheet, at: Size, hydration: Share) -> Text {
 
   if liquid.stages.any(weight => weight > 0) { sentences.push("{already_in(sheet, liquid)}.") }
 
-  excess = -liquid.stages[sheet.formula.final_stage()] * liquid.ingredient.water
-  if wet.first_where(row => rounded_up_by(row) >= excess)?.ingredient.noun() is some(noun) {
-    sentences.push("It's rounding up to whole {plural(noun)} that tips it over.")
-  }
-
   sentences.join(" ")
-}
-
-// The water that counting out whole eggs has added, in micrograms.
-fn rounded_up_by(row: Row) -> Int {
-  if row.ingredient.noun() is none { 0 } else { (row.total - row.asked) * row.ingredient.water }
 }
 
 fn no_batch(formula: Formula, reason: NoBatch) -> Cause {

@@ -3,7 +3,12 @@
 import ./formula { Amount, Formula }
 
 // What the typed figures leave of a row for the final mix, as a fraction of all the flour.
+// If even no flour is too much for the batch, it's the least that they leave at any size.
 pub fn left_for_final(formula: Formula, row: Size) -> F64 {
+  if is_enough(formula, 1.0) {
+    return min(final_of(formula, row, 1.0), final_of(formula, row, 1e9) / 1e9)
+  }
+
   flour = flour_for_batch(formula)
   final_of(formula, row, flour) / flour
 }

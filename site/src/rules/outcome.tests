@@ -7,7 +7,7 @@ import ./figures { Declined }
 import ./formula { Amount }
 import ./layers { layers_of }
 import ./layout { add_ingredient, add_stage, remove_ingredient, remove_stage, swap_ingredients }
-import ./model { left_for_final }
+import ./model { flour_for_batch, left_for_final }
 import ./pantry { Stock }
 import ./samples
 import ./units { gram, percent }
@@ -105,7 +105,18 @@ fn check(formula: Formula, scale: Scale) {
   for layer in layers_of(plan) { expect layer.bands.sum(band => band.weight) == layer.weight }
 }
 
-// Every typed figure is within a step of the weight that stands for it.
+// Whether the typed figures fit, and yet the final mix adds none of this row. Its total is then the
+// sum of its earlier stages.
+fn is_left_out(sheet: Sheet, at: Size) -> Bool {
+  sheet.rows[at].in_final() == 0 and left_for_final(sheet.formula, at) >= -margin(sheet.formula)
+}
+
+fn leaves_no_flour(formula: Formula) -> Bool { left_for_final(formula, 0) < 1e-6 + margin(formula) }
+
+// The rules find the batch's flour to a milligram, and an ingredient may be ten times the flour.
+fn margin(formula: Formula) -> F64 { 10.0 / flour_for_batch(formula) }
+
+// Every typed figure is within a step of the weight that stands for it, but for such a total.
 fn check_cells(sheet: Sheet) {
   for at, row in sheet.rows {
     for number in 0..=row.stages.size {
@@ -117,7 +128,12 @@ fn check_cells(sheet: Sheet) {
         :share(share) => F64(sheet.basis) * F64(share) / 1e6
       }
 
-      expect (F64(weight) - asked).abs() <= F64(row.step())
+      off = F64(weight) - asked
+      if column == :total and is_left_out(sheet, at) {
+        if off > 0.0 or (at == 0 and leaves_no_flour(sheet.formula)) { continue }
+      }
+
+      expect off.abs() <= F64(row.step())
     }
   }
 }
@@ -131,7 +147,17 @@ fn check_hydration(sheet: Sheet) {
     }
   }
 
-  expect (water - F64(sheet.basis) * F64(hydration) / 1e6).abs() <= F64(sheet.rows[at].step())
+  // Only an ingredient that brings water, and is left out of the final mix, can make it too wet.
+  off = water - F64(sheet.basis) * F64(hydration) / 1e6
+  step = F64(sheet.rows[at].step())
+  expect off >= -step
+  expect off <= step or sheet.rows.size.any_below(row => may_add_water(sheet, row))
+}
+
+// A row whose final mix was typed already has the sum of its stages for a total.
+fn may_add_water(sheet: Sheet, at: Size) -> Bool {
+  ingredient = sheet.rows[at].ingredient
+  ingredient.water > 0 and ingredient.closing is not :final(_) and is_left_out(sheet, at)
 }
 
 // The cards hold just what there is to weigh, and the last stage's cards hold the whole dough.

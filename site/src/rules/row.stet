@@ -8,6 +8,8 @@ pub type Row {
   pub readonly scale: Scale,
   // The total that the formula asks for, before it is rounded.
   pub readonly asked: Int,
+  // How much of that the earlier stages ask for.
+  asked_early: Int,
   pub readonly total: Int,
   // What each stage adds. The last may be negative, and then the formula is refused.
   pub readonly stages: List<Int>,
@@ -21,6 +23,8 @@ pub type Row {
   claim @stages.size == @ingredient.early.size + 1 and @stages.sum() == @total
   // The total is the nearest to what was asked for that can be weighed, or counted out in eggs.
   claim @total == nearest(@asked, @ingredient.step(@scale))
+  claim @total - @stages[@stages.size - 1] == nearest(@asked_early, @ingredient.step(@scale))
+  claim every stage in 0..@stages.size - 1 { @stages[stage] >= 0 }
   claim every weight in @stages { weight % @ingredient.step(@scale) == 0 }
   claim @kept >= 0 and @kept % @ingredient.step(@scale) == 0
   claim @flour == @total * @ingredient.flour_content()
@@ -28,23 +32,42 @@ pub type Row {
 
 // The final mix gets whatever the `early` stages leave of the total that is `asked` for.
 pub fn Row.new(ingredient: Ingredient, scale: Scale, early: [Int], asked: Int) -> Row {
-  require early.size == ingredient.early.size
+  require early.size == ingredient.early.size and early.all(amount => amount >= 0)
   claim result.ingredient == ingredient and result.scale == scale and result.asked == asked
   claim result.kept == 0
 
   // Rounding is never the reason for a negative addition.
-  claim if early.all(amount => amount >= 0) and early.sum() <= asked {
+  claim if early.sum() <= asked {
     every weight in result.stages { weight >= 0 }
   }
 
   step = ingredient.step(scale)
-  stages = in_steps(early + [asked - early.sum()], step)
   total = nearest(asked, step)
+  var stages = in_steps(early, step)
+  stages.push(total - stages.sum())
   (flour, water) = (total * ingredient.flour_content(), total * ingredient.water_content())
-  Row { ingredient, scale, asked, total, stages, flour, water }
+  Row { ingredient, scale, asked, asked_early: early.sum(), total, stages, flour, water }
 }
 
 pub fn Row.step(self) -> Step { @ingredient.step(@scale) }
+
+pub fn Row.in_final(self) -> Int { @stages[@stages.size - 1] }
+
+// The final mix adds none of this, so its total is the sum of the earlier stages.
+pub fn Row.leave_out_of_final(edit self) {
+  claim @is_without_final(old self)
+
+  @total -= @in_final()
+  @asked = @asked_early
+  @stages[@stages.size - 1] = 0
+  @flour = @total * @ingredient.flour_content()
+  @water = @total * @ingredient.water_content()
+}
+
+pub spec fn Row.is_without_final(self, other: Row) -> Bool {
+  @stages == other.stages[..other.stages.size - 1] + [0]
+    and (@ingredient, @scale, @kept) == (other.ingredient, other.scale, other.kept)
+}
 
 // Builds at least `extra` more of this into the starter.
 pub fn Row.keep(edit self, extra: Size) {

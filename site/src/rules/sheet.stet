@@ -2,6 +2,7 @@
 // that the page can show what is wrong. Only a Plan is fit to weigh from.
 import ./formula { Formula, Ingredient, Scale }
 import ./row { Row }
+import ./unrounded { Unrounded }
 import ./units { Weight, gram, pure, share_of, whole }
 
 pub type Sheet {
@@ -95,6 +96,44 @@ fn build_extra_starter(edit rows: List<Row>, kept_back: Weight) {
       >= before[..at].sum(row => row.stages[0]) * kept_back
 
     rows[at].keep(Size((i128(rows[at].stages[0]) * kept_back + starter - 1) / starter))
+  }
+}
+
+// Rounding can leave the final mix with less than none of something, or with a little flour where
+// the typed figures leave none. In those rows, and in no others, the final mix adds nothing.
+pub fn Sheet.settled(self, unrounded: Unrounded) -> Sheet {
+  require unrounded.is_negative.size == @rows.size
+  claim result.formula == @formula and result.basis == @basis and result.is_settled(unrounded)
+  claim every at, row in @rows {
+    if @adds_none(at, unrounded) {
+      result.rows[at].is_without_final(row)
+    } else {
+      result.rows[at] == row
+    }
+  }
+
+  var rows = @rows
+  for at in 0..rows.size {
+    if @adds_none(at, unrounded) { rows[at].leave_out_of_final() }
+  }
+
+  Sheet { ..self, rows }
+}
+
+fn Sheet.adds_none(self, row: Size, unrounded: Unrounded) -> Bool {
+  (row == 0 and @takes_no_flour(unrounded))
+    or (@rows[row].in_final() < 0 and not unrounded.is_negative[row])
+}
+
+// Flour that was typed in grams can't grow, so the final mix may be all that can fill the pieces.
+fn Sheet.takes_no_flour(self, unrounded: Unrounded) -> Bool {
+  unrounded.leaves_no_flour and not (unrounded.rests_on_weights and @formula.batch is :pieces(_))
+}
+
+// Rounding hasn't made any addition negative, or put flour in a final mix that takes none.
+pub spec fn Sheet.is_settled(self, unrounded: Unrounded) -> Bool {
+  (if @takes_no_flour(unrounded) { @rows[0].in_final() == 0 }) and every at, row in @rows {
+    unrounded.is_negative[at] or every weight in row.stages { weight >= 0 }
   }
 }
 

@@ -1,5 +1,6 @@
 import ./formula { Ingredient, nothing }
-import ./helpers { brioche, butter_row, egg_row, flour_row, g, kilo_brioche, pct, totals }
+import ./helpers { brioche, butter_row, egg_row, flour_row, g, kilo_brioche, milk_row, pct }
+import ./helpers { totals, water_row }
 import ./units { gram, percent }
 
 test "a typed weight of flour is the weight that is used" {
@@ -64,4 +65,34 @@ test "other flours that pass 100% are shown as a negative main flour" {
 
   formula.ingredients.push(rye)
   expect size_batch(formula, :one).rows[flour_row].total == -110 * gram
+}
+
+test "a sponge that only overfills its row because eggs are whole is weighed as typed" {
+  // 640 g of eggs would take 320 g of milk, and twelve whole ones take 300 g.
+  var formula = brioche(:scarce(egg_row, 640 * gram))
+  formula.ingredients[milk_row].early[1] = g(320)
+  milk = size_batch(formula, :one).rows[milk_row]
+  expect milk.stages == [0, 320 * gram, 0] and milk.total == 320 * gram
+}
+
+test "scarce water covers its earlier stages, though the eggs leave room for less" {
+  for grams in 20..=120 {
+    var formula = brioche(:scarce(water_row, grams * gram))
+    formula.ingredients[water_row].closing = :hydration(65 * percent)
+    water = size_batch(formula, :one).rows[water_row]
+    expect water.in_final() >= 0 and water.stages.sum() <= grams * gram
+  }
+}
+
+test "scarce flour that is all typed into a sponge still sets the batch" {
+  var formula = brioche(:scarce(flour_row, 990 * gram))
+  formula.ingredients[flour_row].early = [g(50), g(940)]
+  expect totals(size_batch(formula, :one).rows) == [990.0, 20.0, 130.0, 200.0, 400.0, 500.0]
+}
+
+test "a starter too small to weigh doesn't excuse a total that is too small" {
+  // There is less seed than is to be kept back, so only rounding lets there be a batch at all.
+  var formula = Formula { ..brioche(:scarce(1, 10 * gram)), kept_back: 100 * gram }
+  formula.ingredients[milk_row].closing = :total(g(1))
+  expect size_batch(formula, :ten).rows[milk_row].in_final() < 0
 }
