@@ -2,8 +2,9 @@
 // it is, and it's only scaled when the batch is fixed again.
 import ./figures { Declined }
 import ./formula { Amount, Batch, Closing, Formula, Ingredient, nothing }
+import ./scaling { to_share, weights_to_shares }
 import ./sheet { Sheet }
-import ./units { Share, Step, Weight, kilogram, whole }
+import ./units { Share, Step, Weight, kilogram }
 
 pub type Column = total | stage(Size)
 
@@ -87,30 +88,6 @@ pub fn fix_batch(edit formula: Formula, batch: Batch, shown: Sheet?) {
 pub fn set_piece_weight(edit formula: Formula, weight: Step, shown: Sheet?) {
   if formula.batch is :pieces(count) { fix_batch(edit formula, :pieces(count), shown) }
   formula.piece_weight = weight
-}
-
-// Typed weights become percentages of `flour`, so that they scale. Stages round down and totals
-// round up, so that a row which added up still does.
-fn weights_to_shares(edit formula: Formula, flour: Weight) {
-  var ingredients = formula.ingredients
-  for edit ingredient in ingredients {
-    ingredient.early = ingredient.early.map(amount => to_share(amount, flour, :floor))
-    ingredient.closing = match ingredient.closing {
-      :total(amount) => :total(to_share(amount, flour, :ceiling))
-      :final(amount) => :final(to_share(amount, flour, :ceiling))
-      :hydration(share) => :hydration(share)
-    }
-  }
-
-  formula.ingredients = ingredients
-}
-
-pub fn to_share(amount: Amount, flour: Weight, rounding: Round) -> Amount {
-  :weight(weight) = amount else return amount
-  if weight == 0 { return nothing }
-
-  share = weight.mul_div(whole, flour, rounding) else return amount
-  :share(Share.of(share) else return amount)
 }
 
 // The row that follows the hydration, and the hydration that was typed.

@@ -1,9 +1,10 @@
 // Adds, changes and removes the grid's rows and columns.
 import unicode
-import ./entries { is_scarce, release_batch, release_hydration, to_share }
+import ./entries { is_scarce, release_batch, release_hydration }
 import ./figures { Declined }
 import ./formula { Amount, Batch, Formula, Ingredient, Stage, max_ingredients, max_preferments }
 import ./formula { Kind, nothing }
+import ./scaling { to_share }
 import ./sheet { Sheet }
 import ./units { Share, Weight, kilogram }
 

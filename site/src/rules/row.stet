@@ -8,8 +8,6 @@ pub type Row {
   pub readonly scale: Scale,
   // The total that the formula asks for, before it is rounded.
   pub readonly asked: Int,
-  // How much of that the earlier stages ask for.
-  asked_early: Int,
   pub readonly total: Int,
   // What each stage adds. The last may be negative, and then the formula is refused.
   pub readonly stages: List<Int>,
@@ -23,7 +21,6 @@ pub type Row {
   claim @stages.size == @ingredient.early.size + 1 and @stages.sum() == @total
   // The total is the nearest to what was asked for that can be weighed, or counted out in eggs.
   claim @total == nearest(@asked, @ingredient.step(@scale))
-  claim @total - @stages[@stages.size - 1] == nearest(@asked_early, @ingredient.step(@scale))
   claim every stage in 0..@stages.size - 1 { @stages[stage] >= 0 }
   claim every weight in @stages { weight % @ingredient.step(@scale) == 0 }
   claim @kept >= 0 and @kept % @ingredient.step(@scale) == 0
@@ -42,23 +39,23 @@ pub fn Row.new(ingredient: Ingredient, scale: Scale, early: [Int], asked: Int) -
   }
 
   step = ingredient.step(scale)
+  stages = in_steps(early + [asked - early.sum()], step)
   total = nearest(asked, step)
-  var stages = in_steps(early, step)
-  stages.push(total - stages.sum())
   (flour, water) = (total * ingredient.flour_content(), total * ingredient.water_content())
-  Row { ingredient, scale, asked, asked_early: early.sum(), total, stages, flour, water }
+  Row { ingredient, scale, asked, total, stages, flour, water }
 }
 
 pub fn Row.step(self) -> Step { @ingredient.step(@scale) }
 
 pub fn Row.in_final(self) -> Int { @stages[@stages.size - 1] }
 
-// The final mix adds none of this, so its total is the sum of the earlier stages.
+// The final mix adds none of this, so all that is asked for is what the earlier stages weigh.
 pub fn Row.leave_out_of_final(edit self) {
   claim @is_without_final(old self)
 
-  @total -= @in_final()
-  @asked = @asked_early
+  early = @total - @in_final()
+  prove early % @step() == 0
+  (@asked, @total) = (early, nearest(early, @step()))
   @stages[@stages.size - 1] = 0
   @flour = @total * @ingredient.flour_content()
   @water = @total * @ingredient.water_content()

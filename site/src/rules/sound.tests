@@ -55,6 +55,11 @@ fn Recipe.amount(self, weight: Int, cell: Int) -> Amount {
   if is_grams { :weight(weight) } else { :share(weight * whole / @all_flour()) }
 }
 
+// Whether the piece is a trace heavier than the recipe may be, and so leaves room for more flour.
+fn Recipe.has_spare_trace(self) -> Bool {
+  @start == :one_piece and @has_hydration and @typing is :grams(_)
+}
+
 fn Recipe.formula(self) -> Formula {
   part = @part()
   var extras = List<Ingredient>(), flour = 0, water = 300 * part * pure, dough = 300 * part
@@ -131,7 +136,7 @@ test "rounding never gets a sound recipe refused, as it's typed or once it's sca
     formula = Formula { ..formula, piece_weight: 90 * gram, kept_back: Int(kept_back) * gram }
     :ready(scaled) = work_out(formula, scale) else { panic("refused once scaled") }
     shown = scaled.sheet
-    if not (is_piece_of_weights and recipe.typing is :grams(_)) { check_final_flour(recipe, shown) }
+    if not recipe.has_spare_trace() { check_final_flour(recipe, shown) }
     check_drift(formula, shown)
   }
 }

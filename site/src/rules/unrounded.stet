@@ -59,6 +59,11 @@ pub fn fits_in(formula: Formula, flour: Weight) -> Bool {
   finals(formula, flour).all(final => final >= 0)
 }
 
+// What a formula in percentages leaves of each row for the final mix, rounded down to a millionth.
+pub fn shares_left(formula: Formula) -> List<Int> {
+  finals(formula, max_weight).map(final => Int(final.floor_div(exact(:share(1), max_weight))))
+}
+
 // The amounts below are in billionths of a milligram, in which any percentage of the flour is
 // whole, and so is the flour or the water in it.
 const milligram = whole * pure
