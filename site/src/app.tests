@@ -26,6 +26,14 @@ test "the cause of a refusal is in view on a phone, from the foot of the page" {
   expect 0.0 <= tab.bounding_box(css(".refusal")).y < 20.0
 }
 
+test "the note on a typed hydration shows on a phone" {
+  tab = open_tab("/")
+  tab.resize(360, 740)
+  enter(tab, "Hydration, percent", "66.5")
+  enter(tab, "Pieces", "20")
+  expect tab.bounding_box(css(".sum-water td small")).height > 0.0
+}
+
 test "a saved book that can't be read gives way to the samples" {
   tab = open_tab("/")
   tab.store(:local, "book", `{"formulas": [], "open": 3}`)

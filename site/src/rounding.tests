@@ -72,6 +72,17 @@ test "whole eggs may raise a typed hydration, which applies afresh to the next b
   expect in_brioche(tab, "Water") == ["202", "105", "84", "13"] and hydration(tab) == ["66.5"]
 }
 
+test "a hydration that a coarse scale moves has a note, until it's let go" {
+  tab = open_country_loaf()
+  enter(tab, "Pieces", "1")
+  tab.type("Scale reads to", "10 g")
+
+  // There is 380 g of water and 10 g of ripe starter, to 515 g of flour in all.
+  expect hydration(tab) == ["74.8", "asked 76.0"]
+  enter(tab, "Hydration, percent", "")
+  expect tab.count(css(".sum-water td small")) == 0
+}
+
 test "figures that need a negative addition before any rounding are refused" {
   loaf = open_country_loaf()
   enter(loaf, "Bread flour, Autolyse, percent", "74.1")

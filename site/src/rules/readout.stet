@@ -1,5 +1,5 @@
 // What each cell of the grid reads.
-import ./entries { Column, typed_in }
+import ./entries { Column, typed_hydration, typed_in }
 import ./figures { Unit, exact_percentage, grams, percentage, plural }
 import ./formula { Amount, Formula, Ingredient }
 import ./sheet { Sheet }
@@ -41,6 +41,14 @@ pub fn readout(formula: Formula, shown: Sheet?, row: Size, column: Column) -> Re
 // Percentages are always of the flour that is really weighed, and so they follow any rounding.
 pub fn share_of_flour(micrograms: Int, sheet: Sheet) -> Int {
   as_share(micrograms, sheet.dough().flour) else 0
+}
+
+// The hydration that was typed, if rounding has moved the whole dough's visibly.
+pub fn hydration_note(sheet: Sheet) -> Text {
+  (_, asked) = typed_hydration(sheet.formula) else return ""
+  dough = sheet.dough()
+  share = as_share(dough.water, dough.flour) else return ""
+  if percentage(share) == percentage(asked) { "" } else { "asked {percentage(asked)}" }
 }
 
 // Returns "3 eggs", or nothing if this isn't counted out or the weight isn't a whole number of

@@ -134,7 +134,7 @@
 @media screen and (max-width: 40rem) {
   .grid-scroller { scroll-padding-inline-start: 8rem }
   .grid tbody :global(.words) { flex: 1; max-width: 5.6rem; line-height: 1.15; text-align: start; white-space: normal }
-  .grid :global(:is(.make-up, .sum small)) { display: none }
+  .grid :global(:is(.make-up, .sum .name small)) { display: none }
   .under-grid :global(input) { width: 12rem }
 }
 

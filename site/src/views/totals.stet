@@ -2,7 +2,7 @@
 import ../rules/entries { release_hydration, set_hydration, typed_hydration }
 import ../rules/figures { exact_percentage, grams, percentage, read_share, whole_grams }
 import ../rules/mixes { dough_after, sources }
-import ../rules/readout { share_of_flour }
+import ../rules/readout { hydration_note, share_of_flour }
 import ../rules/sheet { Dough, Sheet }
 import ../rules/units { as_share, pure }
 import ../state
@@ -63,6 +63,7 @@ view WholeDough(total: Total) {
 // Typing a hydration lets a liquid follow from it, and emptying it lets it follow the liquids.
 view Hydration(worked_out: Str) {
   live typed = typed_hydration(state.formula)?.1
+  live note = state.sheet.map(hydration_note) else ""
 
   <Figure
     aria-label="Hydration, percent"
@@ -76,6 +77,7 @@ view Hydration(worked_out: Str) {
     is_typed={@typed is not none}
     on.enter={type_hydration(value)}
   />
+  if not @note.is_empty() { <small>{@note}</small> }
 }
 
 fn type_hydration(text: Str) {
