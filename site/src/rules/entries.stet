@@ -4,6 +4,7 @@ import ./figures { Declined }
 import ./formula { Amount, Batch, Closing, Formula, Ingredient, nothing }
 import ./scaling { to_share, weights_to_shares }
 import ./sheet { Sheet }
+import ./unrounded { Unrounded, main_flour }
 import ./units { Share, Step, Weight, kilogram }
 
 pub type Column = total | stage(Size)
@@ -75,8 +76,16 @@ fn is_sum_of_typed_weight(formula: Formula, row: Size, amount: Amount) -> Bool {
 
 // Lets the main flour set the batch, at the weight that it has now.
 pub fn release_batch(edit formula: Formula, shown: Sheet?) {
-  flour = if shown is some(sheet) { sheet.rows[0].total } else { kilogram }
+  flour = if shown is some(sheet) { flour_as_shown(sheet) } else { kilogram }
   formula.batch = :flour_in_total(Weight.of(flour) else kilogram)
+}
+
+// The flour is taken unrounded if the weights that were typed wouldn't add up without that.
+fn flour_as_shown(sheet: Sheet) -> Int {
+  total = Weight.of(sheet.rows[0].total) else return sheet.rows[0].total
+  typed = Unrounded.of(sheet.formula)
+  is_tipped = typed.is_tipped_in(Formula { ..sheet.formula, batch: :flour_in_total(total) })
+  if is_tipped { main_flour(sheet.formula, typed.flour) } else { total }
 }
 
 pub fn fix_batch(edit formula: Formula, batch: Batch, shown: Sheet?) {
@@ -116,7 +125,13 @@ fn wettest_liquid(ingredients: [Ingredient]) -> Size? {
 // Lets the hydration follow again. Its liquid stays at the percentage that it has now.
 pub fn release_hydration(edit formula: Formula, shown: Sheet?) {
   (row, _) = typed_hydration(formula) else return
+  typed = Unrounded.of(formula)
   formula.ingredients[row].closing = closing_as_shown(row, shown)
+
+  // A total that is only the earlier stages may have been rounded to less than they ask for.
+  if shown?.rows[row].in_final() == 0 and typed.is_tipped_in(formula) {
+    formula.ingredients[row].closing = :final(nothing)
+  }
 }
 
 fn closing_as_shown(row: Size, shown: Sheet?) -> Closing {

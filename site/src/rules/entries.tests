@@ -83,6 +83,26 @@ test "the hydration is taken up by the wettest liquid, and can be let go" {
   expect shown_totals(formula)[water_row] == 180.0
 }
 
+test "letting the hydration go doesn't leave a rounded total below the earlier stages" {
+  // With 1,080 g of flour the stages ask for 86.4 g, and the total that is shown is 86 g.
+  var formula = brioche(:flour_in_total(1069 * gram))
+  set_hydration(edit formula, 65 * percent)
+  expect shown(formula)?.rows[water_row].stages == [54 * gram, 32 * gram, 0]
+
+  release_hydration(edit formula, shown(formula))
+  expect shown_totals(formula)[water_row] == 86.0
+  fix(edit formula, :pieces(500))
+  expect shown(formula)?.rows[water_row].in_final() == 0
+}
+
+test "handing the batch to the flour doesn't round it below its earlier stages" {
+  var formula = brioche(:flour_in_final(0))
+  formula.ingredients[flour_row].early = [g(50), g(942)]
+  release_batch(edit formula, size_batch(formula, :five))
+  fix_batch(edit formula, :pieces(500), size_batch(formula, :five))
+  expect size_batch(formula, :five).rows[flour_row].in_final() == 0
+}
+
 test "a hydration needs a liquid" {
   var formula = Formula { ..written(), ingredients: written().ingredients[..2] }
   expect set_hydration(edit formula, 70 * percent) fails Declined { .. }

@@ -1,15 +1,14 @@
 // Turns typed weights into percentages, so that they scale with the batch.
 import ./formula { Amount, Formula, Ingredient, nothing }
 import ./unrounded { Unrounded, shares_left }
-import ./units { Share, Weight, max_weight, whole }
+import ./units { Share, Weight, whole }
 
 // The percentages are of the flour that is shown. But that is rounded and so are they, which can
 // tip a formula that only just adds up. They are then taken of the unrounded flour instead.
 pub fn weights_to_shares(edit formula: Formula, shown_flour: Weight) {
   typed = Unrounded.of(formula)
   scaled = in_shares(formula, shown_flour, total_rounding: :ceiling)
-  has_batch = typed.flour < max_weight
-  formula = if has_batch and is_tipped(scaled, typed) { fitted(formula, typed) } else { scaled }
+  formula = if typed.is_tipped_in(scaled) { fitted(formula, typed) } else { scaled }
 }
 
 // Stages round down, so that a row which added up still does.
@@ -33,13 +32,6 @@ pub fn to_share(amount: Amount, flour: Weight, rounding: Round) -> Amount {
 
   share = weight.mul_div(whole, flour, rounding) else return amount
   :share(Share.of(share) else return amount)
-}
-
-// Whether a row that fitted as it was typed no longer does, or flour has come into the final mix.
-fn is_tipped(scaled: Formula, typed: Unrounded) -> Bool {
-  left = shares_left(scaled)
-  (typed.leaves_no_flour and left[0] > 0)
-    or left.size.any_below(row => left[row] < 0 and not typed.is_negative[row])
 }
 
 // Percentages of the unrounded flour are only out by millionths, which the largest stage takes up.

@@ -38,6 +38,16 @@ pub fn Unrounded.of(formula: Formula) -> Unrounded {
   Unrounded { flour: high, is_negative, leaves_no_flour, rests_on_weights }
 }
 
+// `restated` is the same formula, with some figure put as it's shown. Returns whether that rounding
+// has made a row negative, or has brought flour into a final mix that had none.
+pub fn Unrounded.is_tipped_in(self, restated: Formula) -> Bool {
+  if @flour == max_weight { return false }
+
+  after = Unrounded.of(restated)
+  (@leaves_no_flour and not after.leaves_no_flour)
+    or @is_negative.size.any_below(row => after.is_negative[row] and not @is_negative[row])
+}
+
 // The batch's flour lies between these weights, which are a milligram apart.
 fn flour_for_batch(formula: Formula) -> (Weight, Weight) {
   var low: Weight = 1, high: Weight = max_weight
@@ -57,6 +67,11 @@ pub fn has_flour_weights(formula: Formula) -> Bool { finals(formula, 0)[0] < 0 }
 // Whether no row needs a negative addition, if the percentages are taken of this much flour.
 pub fn fits_in(formula: Formula, flour: Weight) -> Bool {
   finals(formula, flour).all(final => final >= 0)
+}
+
+// The main flour's total, rounded down to a milligram, if this is all the flour.
+pub fn main_flour(formula: Formula, flour: Weight) -> Int {
+  Int(totals(formula, flour)[0].floor_div(milligram))
 }
 
 // What a formula in percentages leaves of each row for the final mix, rounded down to a millionth.
