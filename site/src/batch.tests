@@ -1,4 +1,4 @@
-import test_tabs { BrowserTab, css }
+import test_tabs { BrowserTab, css, open_tab }
 import ./page_helpers { across, easy_brioche, enter, open_with, toasts }
 import ./rules/formula { nothing }
 import ./rules/helpers { water_row }
@@ -100,4 +100,43 @@ test "dough that a whole egg adds is spare, and isn't counted as more pieces" {
   // The first egg comes with 63 g of flour, and the dough jumps to 63 + 1 + 5 + 13 + 50 + 32 g.
   enter(tab, "Pieces", "12")
   expect account(tab)[..4] == ["12 pieces of 10 g", "120 g", "Spare dough", "44 g"]
+}
+
+test "no flour can't say how large the batch is, so the batch stays as it was" {
+  (column, text) = (each("Final mix", "whole dough"), each("", "0"))
+  tab = open_tab("/")
+  enter(tab, "Bread flour, {column}, grams", text)
+  expect toasts(tab).contains(
+    "The main flour makes the flour up to 100%. "
+      + "To leave none for the final mix, raise it in an earlier stage."
+  )
+
+  columns = ["whole dough", "Starter", "Overnight sponge", "Final mix"]
+  expect columns.map(it => tab.value("Bread flour, {it}, grams"))
+    == ["2,089", "106", "527", "1,456"]
+  expect tab.value(css(".typed[aria-label='Pieces']")) == "60" and tab.is_disabled("Undo")
+}
+
+test "no flour is declined when it's the flour that is scarce, too" {
+  tab = open_with(easy_brioche())
+  tab.type("Short of", "Flour")
+  enter(tab, "Flour, whole dough, grams", "0")
+  expect toasts(tab).contains("raise it in an earlier stage")
+  expect tab.value("All I have is") == "990" and across(tab, "Flour") == ["990", "50", "250", "690"]
+}
+
+test "a weight in an earlier stage sets the batch once the final mix has no flour" {
+  (column, text) = each(("Final mix", ""), ("Final mix", "0"), ("whole dough", ""))
+  tab = open_with(easy_brioche())
+  enter(tab, "Flour, Sponge, grams", "470")
+  enter(tab, "Flour, {column}, grams", text)
+  expect toasts(tab) == "" and across(tab, "Flour") == ["495", "25", "470", ""]
+}
+
+test "the batch keeps its flour when the weight that set it is emptied" {
+  tab = open_with(easy_brioche())
+  enter(tab, "Flour, Sponge, grams", "470")
+  enter(tab, "Flour, Final mix, grams", "0")
+  enter(tab, "Flour, Sponge, grams", "")
+  expect across(tab, "Flour") == ["495", "25", "", "470"]
 }
