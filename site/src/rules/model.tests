@@ -26,6 +26,13 @@ pub fn flour_for_batch(formula: Formula) -> F64 {
   high
 }
 
+// Whether some typed figure says how large the batch is. A weight of no flour doesn't.
+pub fn has_size(formula: Formula) -> Bool {
+  formula.batch is :pieces(_) | :scarce(_, _)
+    or not is_enough(formula, 0.0)
+    or final_of(formula, 0, 0.0) < 0.0
+}
+
 fn is_enough(formula: Formula, flour: F64) -> Bool {
   match formula.batch {
     :flour_in_total(weight) => total_of(formula, 0, flour) >= F64(weight)

@@ -2,12 +2,14 @@
 // checks do their own sums, in floating point, and share no arithmetic with the rules.
 import ./cards { cards_for }
 import ./causes { cause_of }
-import ./entries { Column, clear, enter, fix_batch, set_hydration, typed_hydration, typed_in }
+import ./entries { Column, clear, enter, fix_batch, release_batch, set_hydration }
+import ./entries { typed_hydration, typed_in }
 import ./figures { Declined }
 import ./formula { Amount }
 import ./layers { layers_of }
-import ./layout { add_ingredient, add_stage, remove_ingredient, remove_stage, swap_ingredients }
-import ./model { flour_for_batch, left_for_final }
+import ./layout { add_ingredient, add_stage, describe_ingredient, remove_ingredient, remove_stage }
+import ./layout { swap_ingredients }
+import ./model { flour_for_batch, has_size, left_for_final }
 import ./pantry { Stock }
 import ./samples
 import ./units { gram, percent }
@@ -22,10 +24,12 @@ type Change =
   | hydrate(percentage: u8)
   | fix_pieces(count: u8)
   | run_short(row: u8, grams: u16)
+  | release
   | keep_back(grams: u8)
   | lose(tenths: u8)
   | add_row(Stock)
   | remove_row(row: u8)
+  | describe_row(row: u8, stock: Stock)
   | move_row(row: u8)
   | add_column(before: u8)
   | remove_column(stage: u8)
@@ -47,10 +51,13 @@ fn make(edit formula: Formula, change: Change, shown: Sheet?) fails Declined {
     :hydrate(share) => set_hydration(edit formula, Int(share) * percent)
     :fix_pieces(count) => fix_batch(edit formula, :pieces(Int(count) + 1), shown)
     :run_short(row, grams) => fix_batch(edit formula, :scarce(row % rows, Int(grams) * gram), shown)
+    :release => release_batch(edit formula, shown)
     :keep_back(grams) => formula.kept_back = Int(grams) * gram
     :lose(tenths) => formula.bowl_loss = Int(tenths) * percent / 10
     :add_row(stock) => add_ingredient(edit formula, stock.ingredient())
     :remove_row(row) => if row % rows > 0 { remove_ingredient(edit formula, row % rows, shown) }
+    :describe_row(row, stock) =>
+      describe_ingredient(edit formula, row % rows, stock.ingredient(), shown)
     :move_row(row) => if row % rows > 1 {
       swap_ingredients(edit formula, row % rows, row % rows - 1)
     }
@@ -81,6 +88,7 @@ test "the brief's rules hold after any run of changes" (
 
   for change in changes {
     make(edit formula, change, work_out(formula, scale).sheet()) catch _ { continue }
+    expect has_size(formula)
     check(formula, scale)
   }
 }
