@@ -4,7 +4,7 @@ import ./figures { Declined }
 import ./formula { Amount, Batch, Closing, Formula, Ingredient, nothing }
 import ./scaling { to_share, weights_to_shares }
 import ./sheet { Sheet }
-import ./unrounded { Unrounded, main_flour }
+import ./unrounded { Unrounded, has_flour_weights, main_flour }
 import ./units { Share, Step, Weight, kilogram }
 
 pub type Column = total | stage(Size)
@@ -29,6 +29,13 @@ pub fn typed_in(formula: Formula, row: Size, column: Column) -> Amount? {
 
 // `shown` is the sheet that the chef is looking at, if there is one.
 pub fn enter(edit formula: Formula, row: Size, column: Column, amount: Amount, shown: Sheet?) {
+  if row == 0 and amount == nothing and not may_empty_flour(formula, column) {
+    fail Declined {
+      reason: "The main flour makes the flour up to 100%. "
+        + "To leave none for the final mix, raise it in an earlier stage.",
+    }
+  }
+
   if column == :total and amount is :weight(weight) and is_scarce(formula, row) {
     // Typing over the total of what is scarce says that there is more of it, or less.
     kept = if shown is some(sheet) { sheet.rows[row].kept } else { 0 }
@@ -45,6 +52,14 @@ pub fn enter(edit formula: Formula, row: Size, column: Column, amount: Amount, s
   if is_scarce(formula, row) and is_sum_of_typed_weight(formula, row, amount) {
     release_batch(edit formula, shown)
   }
+
+  keep_batch_sized(edit formula, shown)
+}
+
+// The main flour's total and final mix set the batch, and no flour can't say how large that is.
+fn may_empty_flour(formula: Formula, column: Column) -> Bool {
+  (column is :stage(stage) and stage < formula.final_stage())
+    or formula.ingredients[0].early.any(amount => amount is :weight(weight) and weight > 0)
 }
 
 // An emptied total is the sum of the earlier stages, and an emptied stage adds nothing.
@@ -78,6 +93,16 @@ fn is_sum_of_typed_weight(formula: Formula, row: Size, amount: Amount) -> Bool {
 pub fn release_batch(edit formula: Formula, shown: Sheet?) {
   flour = if shown is some(sheet) { flour_as_shown(sheet) } else { kilogram }
   formula.batch = :flour_in_total(Weight.of(flour) else kilogram)
+  if has_no_size(formula) { formula.batch = :flour_in_total(kilogram) }
+}
+
+// Once the last weight of flour has gone, a main flour of none would shrink the batch to a step.
+pub fn keep_batch_sized(edit formula: Formula, shown: Sheet?) {
+  if has_no_size(formula) { release_batch(edit formula, shown) }
+}
+
+fn has_no_size(formula: Formula) -> Bool {
+  formula.batch is :flour_in_total(0) | :flour_in_final(0) and not has_flour_weights(formula)
 }
 
 // The flour is taken unrounded if the weights that were typed wouldn't add up without that.

@@ -1,6 +1,6 @@
 // Adds, changes and removes the grid's rows and columns.
 import unicode
-import ./entries { is_scarce, release_batch, release_hydration }
+import ./entries { is_scarce, keep_batch_sized, release_batch, release_hydration }
 import ./figures { Declined }
 import ./formula { Amount, Batch, Formula, Ingredient, Stage, max_ingredients, max_preferments }
 import ./formula { Kind, nothing }
@@ -57,6 +57,7 @@ pub fn describe_ingredient(edit formula: Formula, row: Size, details: Ingredient
   kind: Kind = if row == 0 { :flour } else { details.kind }
   Ingredient { early, closing, .. } = copy formula.ingredients[row]
   formula.ingredients[row] = Ingredient { ..details, name, kind, early, closing }
+  keep_batch_sized(edit formula, shown)
 }
 
 // The main flour stays in the first row, so `row` can't be that.
@@ -68,6 +69,7 @@ pub fn remove_ingredient(edit formula: Formula, row: Size, shown: Sheet?) {
   _ = ingredients.remove(row)
   batch = renumbered(formula.batch, at => if at > row { at - 1 } else { at })
   formula = Formula { ..formula, ingredients, batch }
+  keep_batch_sized(edit formula, shown)
 }
 
 pub fn swap_ingredients(edit formula: Formula, a: Size, b: Size) {
@@ -118,6 +120,7 @@ pub fn remove_stage(edit formula: Formula, at: Size, shown: Sheet?) {
 
   kept_back = if at == 0 { 0 } else { formula.kept_back }
   formula = Formula { ..formula, stages, ingredients, kept_back }
+  keep_batch_sized(edit formula, shown)
 }
 
 // Two weights make a weight, and anything else makes a percentage.

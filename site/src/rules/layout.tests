@@ -1,5 +1,5 @@
 import ./entries { typed_hydration }
-import ./helpers { brioche, butter_row, egg_row, g, milk_row, shown, shown_totals, water_row }
+import ./helpers { brioche, butter_row, egg_row, g, milk_row, pct, shown, shown_totals, water_row }
 import ./units { gram }
 
 fn written() -> Formula { brioche(:flour_in_total(990 * gram)) }
@@ -40,6 +40,19 @@ test "removing a stage leaves the whole dough as it was" {
   formula.ingredients[milk_row].closing = :final(g(50))
   remove_stage(edit formula, each(0, 1), shown(formula))
   expect shown_totals(formula) == [990.0, 20.0, 130.0, 200.0, 400.0, 500.0]
+}
+
+test "the batch keeps its flour when the last row with a weight of flour goes" {
+  var formula = brioche(:flour_in_final(0))
+  formula.ingredients[0].early[1] = pct(94)
+  formula.ingredients[1].early[0] = g(20)
+  if each(true, false) {
+    remove_ingredient(edit formula, 1, shown(formula))
+  } else {
+    describe_ingredient(edit formula, 1, Ingredient { name: "Malt" }, shown(formula))
+  }
+
+  expect formula.batch is :flour_in_total(flour) and flour > 900 * gram
 }
 
 test "a new stage is empty, and only a new starter resets what is kept back" {
