@@ -51,7 +51,7 @@ pub fn Row.in_final(self) -> Int { @stages[@stages.size - 1] }
 
 // The final mix adds none of this, so all that is asked for is what the earlier stages weigh.
 pub fn Row.leave_out_of_final(edit self) {
-  claim @is_without_final(old self)
+  claim @is_without_final(old self) and @in_final() == 0
 
   early = @total - @in_final()
   prove early % @step() == 0

@@ -114,7 +114,11 @@ pub fn Sheet.settled(self, unrounded: Unrounded) -> Sheet {
 
   var rows = @rows
   for at in 0..rows.size {
+    invariant every done in 0..at { unrounded.is_negative[done] or rows[done].in_final() >= 0 }
+    invariant if at > 0 and @takes_no_flour(unrounded) { rows[0].in_final() == 0 }
+
     if @adds_none(at, unrounded) { rows[at].leave_out_of_final() }
+    prove unrounded.is_negative[at] or rows[at].in_final() >= 0
   }
 
   Sheet { ..self, rows }
