@@ -13,6 +13,48 @@ pub type Sheet {
 }
   claim @rows.size == @formula.ingredients.size
   claim every row in @rows { row.stages.size == @formula.stages.size }
+  // What is kept back is in the starter's proportions, with each ingredient rounded up to a step.
+  claim every row in @rows {
+    keeps_its_part(row, starter_weight(@rows, @formula), @formula.kept_back)
+  }
+
+spec fn starter_weight(rows: [Row], formula: Formula) -> Int {
+  if formula.final_stage() > 0 { rows.sum(row => row.stages[0]) } else { 0 }
+}
+
+spec fn keeps_its_part(row: Row, starter: Int, kept_back: Weight) -> Bool {
+  if starter <= 0 { return row.kept == 0 }
+  (row.kept - row.step()) * starter < row.stages[0] * kept_back <= row.kept * starter
+}
+
+// A starter that isn't empty gives at least what is to be kept back. It gives less than a step more
+// of each ingredient that is in it, and nothing of any other.
+pub proof fn keeps_back_enough_and_little_more(sheet: Sheet) {
+  require starter_weight(sheet.rows, sheet.formula) > 0
+
+  spec kept = sheet.rows.sum(row => row.kept)
+  spec steps = sheet.rows.sum(row => if row.stages[0] > 0 { row.step() } else { 0 })
+  claim sheet.formula.kept_back <= kept <= sheet.formula.kept_back + steps
+  claim every row in sheet.rows {
+    if row.stages[0] == 0 or sheet.formula.kept_back == 0 { row.kept == 0 }
+  }
+
+  spec starter = starter_weight(sheet.rows, sheet.formula)
+  parts_add_up(sheet.rows, starter, sheet.formula.kept_back)
+}
+
+proof fn parts_add_up(rows: [Row], starter: Int, kept_back: Weight) {
+  require starter > 0
+  require every row in rows {
+    row.stages[0] >= 0 and keeps_its_part(row, starter, kept_back)
+  }
+
+  spec kept = rows.sum(row => row.kept)
+  spec steps = rows.sum(row => if row.stages[0] > 0 { row.step() } else { 0 })
+  claim (kept - steps) * starter <= rows.sum(row => row.stages[0]) * kept_back <= kept * starter
+
+  if rows.size > 0 { parts_add_up(rows[..rows.size - 1], starter, kept_back) }
+}
 
 // The main flour and the water are worked out last, from weights that are already rounded. So the
 // flour stays at 100%, and the hydration holds when the eggs are rounded.
@@ -31,6 +73,8 @@ pub fn Sheet.at(formula: Formula, scale: Scale, basis: Weight) -> Sheet {
 
   var rows = List<Row>()
   for ingredient in formula.ingredients {
+    invariant every row in rows { row.kept == 0 }
+
     rows.push(row_for(ingredient, scale, basis, typed_total(ingredient, basis)))
   }
 
@@ -84,7 +128,9 @@ fn typed_total(ingredient: Ingredient, basis: Weight) -> Int {
 
 // What is kept back never reaches the dough, so it is built on top, in the starter's proportions.
 fn build_extra_starter(edit rows: List<Row>, kept_back: Weight) {
+  proved require every row in rows { row.kept == 0 }
   claim if old rows.sum(row => row.stages[0]) > 0 { rows.sum(row => row.kept) >= kept_back }
+  claim every row in rows { keeps_its_part(row, rows.sum(it => it.stages[0]), kept_back) }
   claim rows.sum(row => row.flour) == old rows.sum(row => row.flour)
 
   starter = rows.sum(row => row.stages[0])
@@ -94,9 +140,20 @@ fn build_extra_starter(edit rows: List<Row>, kept_back: Weight) {
   for at in 0..rows.size {
     invariant rows[..at].sum(row => row.kept) * starter
       >= before[..at].sum(row => row.stages[0]) * kept_back
+    invariant rows.sum(row => row.stages[0]) == starter
+    invariant every done in 0..at { keeps_its_part(rows[done], starter, kept_back) }
 
-    rows[at].keep(Size((i128(rows[at].stages[0]) * kept_back + starter - 1) / starter))
+    keep_part(edit rows[at], starter, kept_back)
   }
+}
+
+fn keep_part(edit row: Row, starter: Int, kept_back: Weight) {
+  require starter > 0
+  claim keeps_its_part(row, starter, kept_back)
+
+  part = Size((i128(row.stages[0]) * kept_back + starter - 1) / starter)
+  row.keep(part)
+  prove (row.kept - row.step()) * starter <= (part - 1) * starter
 }
 
 // Rounding can leave the final mix with less than none of something, or with a little flour where

@@ -28,6 +28,12 @@ test "starter to keep back is built on top, and leaves the dough as it was" {
   expect sheet.kept_back() == 60 * gram and sheet.dough() == plain.dough()
 }
 
+test "each ingredient of the starter that is kept back rounds up by itself" {
+  // 50 g of a 50 : 20 : 50 starter is 20.8 g, 8.3 g and 20.8 g.
+  sheet = Sheet.at(Formula { ..kilo_brioche(), kept_back: 50 * gram }, :one, kilogram)
+  expect in_grams(sheet.rows.map(row => row.kept)) == [21.0, 9.0, 21.0, 0.0, 0.0, 0.0]
+}
+
 test "what is lost in the bowl isn't divided" {
   sheet = Sheet.at(Formula { ..kilo_brioche(), bowl_loss: 5 * percent }, :one, kilogram)
   expect (sheet.lost_in_bowl(), sheet.pieces(), sheet.spare()) == (112 * gram, 21, 28 * gram)
