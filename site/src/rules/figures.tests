@@ -44,9 +44,16 @@ test "what the page writes reads back the same" (weight: Weight, share: Share) {
   expect read_share(exact_percentage(share)) == share
 }
 
+test "a percentage is shown to a tenth, or to a hundredth if it's under 3%" (share: Share) {
+  half_place = if share < 29_950 { 50 } else { 500 }
+  expect (read_share(percentage(share)) - share).abs() <= half_place
+}
+
 test "no text makes the reader panic" (text: Text) {
   _ = read_amount(text, :grams, noun: "egg") catch _ { return }
 }
 
 expect [0, 500, 1_234_500, -38_000].map(grams) == ["0", "0.5", "1,234.5", "−38"]
 expect [0, 18_549, 99_960, 487_650].map(percentage) == ["0.00", "1.85", "10.0", "48.8"]
+expect [29_949, 29_950, 9_999_500, -12_350].map(percentage) == ["2.99", "3.0", "1,000.0", "−1.24"]
+expect [499_999, 500_000, 1_234_400_000].map(whole_grams) == ["0", "1", "1,234"]

@@ -3,14 +3,27 @@ import ./formula { Formula }
 import ./row { Row }
 import ./sheet { Dough, Sheet }
 
-// How much of one ingredient each stage holds, given how much each adds.
+// How much of one ingredient a stage holds, given how much each adds. The final mix holds all of
+// it. Any other holds its own, and the stage before unless that skips to the final mix.
+pub spec fn held_in(stage: Int, added: [Int], formula: Formula) -> Int {
+  require 0 <= stage < added.size and added.size == formula.stages.size
+
+  if stage == formula.final_stage() { return added.sum() }
+  has_earlier = stage > 0 and not formula.stages[stage - 1].skips_to_final
+  added[stage] + if has_earlier { held_in(stage - 1, added, formula) } else { 0 }
+}
+
 fn carry_forward(added: [Int], formula: Formula) -> List<Int> {
   require added.size == formula.stages.size
   claim result.size == added.size and result[formula.final_stage()] == added.sum()
+  claim every stage in 0..added.size { result[stage] == held_in(stage, added, formula) }
 
   var held = added.list()
   for stage in 0..formula.final_stage() {
     invariant held.size == added.size and held[stage..].sum() == added.sum()
+    invariant every at in 0..formula.final_stage() {
+      held[at] == if at <= stage { held_in(at, added, formula) } else { added[at] }
+    }
 
     held[formula.goes_into(stage)] += held[stage]
   }
@@ -24,6 +37,7 @@ pub fn dough_after(sheet: Sheet, stage: Size) -> Dough {
 
   // The starter's flour passes through every later bowl, and still counts once in the end.
   claim if stage == sheet.formula.final_stage() { result == sheet.dough() }
+  claim is_held_in(stage, result, sheet.rows, sheet.formula)
 
   var dough = Dough { weight: 0, flour: 0, water: 0 }
   for at, row in sheet.rows {
@@ -33,6 +47,8 @@ pub fn dough_after(sheet: Sheet, stage: Size) -> Dough {
         and dough.water == sheet.rows[..at].sum(it => it.water)
     }
 
+    invariant is_held_in(stage, dough, sheet.rows[..at], sheet.formula)
+
     held = carry_forward(row.stages, sheet.formula)[stage]
     dough.weight += held
     dough.flour += held * row.ingredient.flour_content()
@@ -40,6 +56,18 @@ pub fn dough_after(sheet: Sheet, stage: Size) -> Dough {
   }
 
   dough
+}
+
+// `dough` is the weight, the flour and the water of what these rows have put in a stage's bowl.
+spec fn is_held_in(stage: Size, dough: Dough, rows: [Row], formula: Formula) -> Bool {
+  require stage < formula.stages.size
+  require every row in rows { row.stages.size == formula.stages.size }
+
+  dough.weight == rows.sum(row => held_in(stage, row.stages, formula))
+    and dough.flour
+      == rows.sum(row => held_in(stage, row.stages, formula) * row.ingredient.flour_content())
+    and dough.water
+      == rows.sum(row => held_in(stage, row.stages, formula) * row.ingredient.water_content())
 }
 
 // The stages that are mixed into this one.

@@ -30,8 +30,19 @@ pub fn share_of(weight: Weight, share: Share) -> Int { weight * share / whole }
 
 // Returns `part` as a share of `all`, to the nearest millionth, or none if `all` is nothing.
 pub fn as_share(part: Int, all: Int) -> Int? {
+  claim if result is some(share) { is_share(share, part, all) } else { has_no_share(part, all) }
+
   if all <= 0 { return none }
   part.mul_div(whole, all, :half_up)
+}
+
+pub spec fn is_share(share: Int, part: Int, all: Int) -> Bool {
+  all > 0 and 2 * (share * all - part * whole).abs() <= all
+}
+
+// There is nothing to take a share of, or the share would overflow.
+pub spec fn has_no_share(part: Int, all: Int) -> Bool {
+  all <= 0 or (part * whole).abs() > Int.max_value() * all
 }
 
 expect share_of(2 * kilogram, 18_500) == 37 * gram

@@ -1,20 +1,10 @@
 // The foot of the grid, which says what each stage comes to with the earlier ones mixed in.
 import ../rules/entries { release_hydration, set_hydration, typed_hydration }
-import ../rules/figures { exact_percentage, grams, percentage, read_share, whole_grams }
-import ../rules/mixes { dough_after, sources }
-import ../rules/readout { hydration_note, share_of_flour }
-import ../rules/sheet { Dough, Sheet }
-import ../rules/units { as_share, pure }
+import ../rules/figures { exact_percentage, grams, read_share }
+import ../rules/readout { Total, foot_readout, hydration_note }
 import ../state
 import ./figure { Figure }
 import ./grid
-
-table Total | label: Str       | hint: Str {
-  carried   | "Earlier stages" | "carried in"
-  dough     | "Dough"          | "once it's mixed"
-  flour     | "All the flour"  | "each gram counted once"
-  water     | "Hydration"      | "counting milk and eggs"
-}
 
 pub view Totals() {
   for total in Total.all {
@@ -25,7 +15,7 @@ pub view Totals() {
       <WholeDough total={total}/>
       for stage in 0..state.formula.stages.size {
         (share, weight) = if state.sheet is some(sheet) {
-          in_stage(total, sheet, stage)
+          foot_readout(total, sheet, :stage(stage))
         } else {
           ("", "")
         }
@@ -47,10 +37,7 @@ pub view Totals() {
 }
 
 view WholeDough(total: Total) {
-  live texts = match state.sheet {
-    some(sheet) if total != :carried => figures(total, sheet.dough(), sheet)
-    else => ("", "")
-  }
+  live texts = state.sheet.map(sheet => foot_readout(total, sheet, :total)) else ("", "")
 
   if total == :water {
     <td class="share total"><Hydration worked_out={@texts.0}/></td>
@@ -85,23 +72,4 @@ fn type_hydration(text: Str) {
     if text.is_blank() { return release_hydration(edit formula, shown) }
     set_hydration(edit formula, read_share(text))
   })
-}
-
-fn in_stage(total: Total, sheet: Sheet, stage: Size) -> (Text, Text) {
-  if total != :carried { return figures(total, dough_after(sheet, stage), sheet) }
-
-  weight = sources(sheet.formula, stage).sum(source => dough_after(sheet, source).weight)
-  figures(:dough, Dough { weight, flour: 0, water: 0 }, sheet)
-}
-
-// A percentage and a weight. A stage's hydration is of its own flour, as bakers quote it.
-fn figures(total: Total, dough: Dough, sheet: Sheet) -> (Text, Text) {
-  if dough.weight == 0 { return ("", "") }
-
-  match total {
-    :carried | :dough =>
-      (percentage(share_of_flour(dough.weight * pure, sheet)), grams(dough.weight))
-    :flour => (percentage(share_of_flour(dough.flour, sheet)), whole_grams(dough.flour))
-    :water => (as_share(dough.water, dough.flour).map(percentage) else "", whole_grams(dough.water))
-  }
 }
