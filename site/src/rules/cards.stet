@@ -1,14 +1,15 @@
 // The weighing cards, with one for each load of each stage, in the order that they are mixed.
 import ./figures { grams }
-import ./loads { Line, Loads, MixerTooSmall }
+import ./loads { Item, Line, Loads, MixerTooSmall, due_in, is_in_steps, weight_in }
 import ./mixes { dough_after }
 import ./plan { Plan }
 import ./readout { count_of }
 import ./row { Row }
 import ./sheet { Sheet }
 import ./units { Weight }
+import ./formula { Formula }
 
-pub data CardLine { name: Text, weight: Int, note: Text }
+pub data CardLine { item: Item, name: Text, weight: Int, note: Text }
 
 pub data Card {
   stage: Size,
@@ -24,26 +25,111 @@ pub data Card {
 // A stage with nothing in it has no card.
 pub fn cards_for(plan: Plan, mixer: Weight) -> List<Card> fails MixerTooSmall {
   claim if succeeds {
-    every card in result { card.weight <= mixer }
+    every card in result { card.weight <= mixer and is_fit_to_weigh(card, plan.sheet) }
+  }
+
+  // Nothing is missing, and nothing is extra: a stage's cards have just what is due of each thing.
+  claim if succeeds {
+    every stage in 0..plan.sheet.formula.stages.size {
+      every item: Item {
+        on_cards(item, stage, result) == due_in(stage, item, plan.sheet)
+      }
+    }
   }
 
   var cards = List<Card>()
   for stage in 0..plan.sheet.formula.stages.size {
-    loads = Loads.of(plan, stage, mixer)
-    for load in 0..loads.count {
-      if loads.weight_of(load) > 0 { cards.push(card_for(plan.sheet, stage, loads, load)) }
+    invariant every card in cards { card.stage < stage }
+    invariant every done in 0..stage {
+      every item: Item {
+        on_cards(item, done, cards) == due_in(done, item, plan.sheet)
+      }
     }
+
+    cards.append(stage_cards(plan.sheet, stage, Loads.of(plan, stage, mixer)))
+  }
+
+  cards
+}
+
+// The lines come to the weight that's in the bowl. Each has the right name and some weight, which
+// for an ingredient is in whole steps of its scale.
+spec fn is_fit_to_weigh(card: Card, sheet: Sheet) -> Bool {
+  card.stage < sheet.formula.stages.size
+    and card.lines.sum(line => line.weight) == card.weight
+    and every line in card.lines { is_weighable(line, sheet) }
+}
+
+spec fn is_weighable(line: CardLine, sheet: Sheet) -> Bool {
+  if line.weight <= 0 or line.name != name_of(line.item, sheet.formula) { return false }
+
+  :ingredient(at) = line.item else return true
+  line.weight % sheet.rows[at].ingredient.scale_step(sheet.rows[at].scale) == 0
+}
+
+spec fn name_of(item: Item, formula: Formula) -> Text? {
+  match item {
+    :earlier_stage(stage) => formula.stages.get(stage)?.name
+    :ingredient(row) => formula.ingredients.get(row)?.name
+  }
+}
+
+spec fn on_cards(item: Item, stage: Int, cards: [Card]) -> Int {
+  cards.sum(card => if card.stage == stage { on_lines(item, card.lines) } else { 0 })
+}
+
+spec fn on_lines(item: Item, lines: [CardLine]) -> Int {
+  lines.sum(line => if line.item == item { line.weight } else { 0 })
+}
+
+fn stage_cards(sheet: Sheet, stage: Size, loads: Loads) -> List<Card> {
+  require stage < sheet.formula.stages.size
+  proved require every line in loads.lines { is_in_steps(line.addition, sheet) }
+  claim every card in result {
+    card.stage == stage and card.weight <= loads.capacity and is_fit_to_weigh(card, sheet)
+  }
+
+  claim every item: Item {
+    on_cards(item, stage, result) == weight_in(item, loads.lines)
+  }
+
+  var cards = List<Card>()
+  for load in 0..loads.count {
+    invariant every item: Item {
+      on_cards(item, stage, cards) == dealt(item, load, loads.lines)
+    }
+
+    card = card_for(sheet, stage, loads, load)
+    prove every item: Item {
+      dealt(item, load + 1, loads.lines)
+        == dealt(item, load, loads.lines) + on_lines(item, card.lines)
+    } by {
+      deals_one_more(item, load, loads.lines)
+    }
+
+    if not card.lines.is_empty() { cards.push(card) }
   }
 
   cards
 }
 
 fn card_for(sheet: Sheet, stage: Size, loads: Loads, load: Size) -> Card {
-  require load < loads.count
-  claim result.weight <= loads.capacity
+  require load < loads.count and stage < sheet.formula.stages.size
+  proved require every line in loads.lines { is_in_steps(line.addition, sheet) }
+  claim result.weight <= loads.capacity and result.stage == stage
+  claim is_fit_to_weigh(result, sheet)
+  claim every item: Item {
+    on_lines(item, result.lines) == in_load(item, load, loads.lines)
+  }
 
   var lines = List<CardLine>()
-  for line in loads.lines {
+  for at, line in loads.lines {
+    invariant every item: Item {
+      on_lines(item, lines) == in_load(item, load, loads.lines[..at])
+    }
+
+    invariant lines.sum(it => it.weight) == loads.lines[..at].sum(it => it.parts[load])
+
     if line.parts[load] > 0 { lines.push(card_line(sheet, line, load)) }
   }
 
@@ -52,17 +138,20 @@ fn card_for(sheet: Sheet, stage: Size, loads: Loads, load: Size) -> Card {
 }
 
 fn card_line(sheet: Sheet, line: Line, load: Size) -> CardLine {
-  weight = line.parts[load]
-  match line.addition.item {
+  claim result.item == line.addition.item and result.weight == line.parts[load]
+  claim result.name == name_of(result.item, sheet.formula)
+
+  (item, weight) = (line.addition.item, line.parts[load])
+  match item {
     :earlier_stage(source) => {
       is_last = load == line.parts.size - 1
       is_all = load == 0 and (source > 0 or sheet.kept_back() == 0)
       note = if not is_last { "" } else if is_all { "all of it" } else { "the rest" }
-      CardLine { name: sheet.formula.stages[source].name, weight, note }
+      CardLine { item, name: sheet.formula.stages[source].name, weight, note }
     }
     :ingredient(at) => {
       row = sheet.rows[at]
-      CardLine { name: row.ingredient.name, weight, note: how_to_weigh(row, weight) }
+      CardLine { item, name: row.ingredient.name, weight, note: how_to_weigh(row, weight) }
     }
   }
 }
@@ -88,4 +177,24 @@ fn next_step(sheet: Sheet, stage: Size, loads: Size) -> Text {
   keeping = if stage == 0 and kept > 0 { "Keep back {grams(kept)} g. " } else { "" }
   target = formula.stages[formula.goes_into(stage)].name
   "{opening}{keeping}{grams(dough_after(sheet, stage).weight)} g goes into {target}."
+}
+
+spec fn in_load(item: Item, load: Int, lines: [Line]) -> Int {
+  lines.sum(line => if line.addition.item == item { line.parts.get(load) else 0 } else { 0 })
+}
+
+// How much of something is in the first `count` loads.
+spec fn dealt(item: Item, count: Int, lines: [Line]) -> Int {
+  lines.sum(line => if line.addition.item == item {
+    line.parts[..count.clamp(0, line.parts.size)].sum()
+  } else {
+    0
+  })
+}
+
+proof fn deals_one_more(item: Item, load: Size, lines: [Line]) {
+  require every line in lines { load < line.parts.size }
+  claim dealt(item, load + 1, lines) == dealt(item, load, lines) + in_load(item, load, lines)
+
+  if lines.size > 0 { deals_one_more(item, load, lines[..lines.size - 1]) }
 }

@@ -1,7 +1,8 @@
 // Divides a stage into loads that fit the mixer. Each load gets a weighing card.
 import ./formula { Scale }
-import ./mixes { dough_after, sources }
+import ./mixes { dough_after, held_in, is_source, sources }
 import ./plan { Plan }
+import ./row { weights_are_whole_scale_steps }
 import ./sheet { Sheet }
 import ./units { Step, Weight }
 
@@ -40,10 +41,29 @@ pub fn Loads.of(plan: Plan, stage: Size, capacity: Weight) -> Loads fails MixerT
     result.lines.map(line => line.addition) == additions(plan, stage)
   }
 
+  claim if succeeds {
+    every item: Item {
+      weight_in(item, result.lines) == due_in(stage, item, plan.sheet)
+    }
+  }
+
+  claim if succeeds {
+    every line in result.lines { is_in_steps(line.addition, plan.sheet) }
+  }
+
+  // A stage that fits in the mixer is one load.
+  claim if additions(plan, stage).sum(it => it.weight) <= capacity {
+    succeeds and result.count == 1
+  }
+
   wanted = additions(plan, stage)
   eggs = counted_units(plan.sheet, stage)
   for count in 1..=max_loads {
-    for portions in [max(eggs, count), count] {
+    invariant count == 1 or wanted.sum(it => it.weight) > capacity
+
+    for attempt, portions in [max(eggs, count), count] {
+      invariant (count, attempt) == (1, 0) or wanted.sum(it => it.weight) > capacity
+
       lines = divide_all(wanted, count, portions)
       if count.all_below(load => load_weight(lines, load) <= capacity) {
         return Loads { count, capacity, lines }
@@ -58,16 +78,65 @@ pub fn Loads.weight_of(self, load: Size) -> Int { load_weight(@lines, load) }
 
 fn load_weight(lines: [Line], load: Int) -> Int { lines.sum(line => line.parts[load]) }
 
+// How much of something has to go into a stage's bowl. That's what the grid shows for an
+// ingredient, with any that is kept back, and all of an earlier stage that is mixed into this one.
+pub spec fn due_in(stage: Size, item: Item, sheet: Sheet) -> Int {
+  require stage < sheet.formula.stages.size
+
+  match item {
+    :ingredient(at) if at < sheet.rows.size => sheet.rows[at].stages[stage]
+      + if stage == 0 { sheet.rows[at].kept } else { 0 }
+    :earlier_stage(source) if is_source(sheet.formula, source, stage) =>
+      sheet.rows.sum(row => held_in(source, row.stages, sheet.formula))
+    else => 0
+  }
+}
+
+pub spec fn weight_in(item: Item, lines: [Line]) -> Int {
+  lines.sum(line => if line.addition.item == item { line.addition.weight } else { 0 })
+}
+
+// An ingredient is weighed in whole steps of its scale.
+pub spec fn is_in_steps(addition: Addition, sheet: Sheet) -> Bool {
+  :ingredient(at) = addition.item else return true
+  row = sheet.rows.get(at) else return false
+  addition.step == row.ingredient.scale_step(row.scale) and addition.weight % addition.step == 0
+}
+
+spec fn added(item: Item, additions: [Addition]) -> Int {
+  additions.sum(addition => if addition.item == item { addition.weight } else { 0 })
+}
+
 // The earlier stages that go into this one, and then each ingredient that it adds.
 fn additions(plan: Plan, stage: Size) -> List<Addition> {
+  require stage < plan.sheet.formula.stages.size
+  claim every item: Item { added(item, result) == due_in(stage, item, plan.sheet) }
+  claim every addition in result { is_in_steps(addition, plan.sheet) }
+
   sheet = plan.sheet
   var found = List<Addition>()
-  for source in sources(sheet.formula, stage) {
+  earlier = sources(sheet.formula, stage)
+  for at, source in earlier {
+    invariant every item: Item {
+      added(item, found)
+        == if item is :earlier_stage(it) and earlier[..at].has(it) {
+          due_in(stage, item, sheet)
+        } else {
+          0
+        }
+    }
+
     weight = dough_after(sheet, source).weight
     found.push(Addition { item: :earlier_stage(source), weight, step: sheet.rows[0].scale.step })
   }
 
   for at, row in sheet.rows {
+    invariant every item: Item {
+      added(item, found)
+        == if item is :ingredient(it) and it >= at { 0 } else { due_in(stage, item, sheet) }
+    }
+
+    proof weights_are_whole_scale_steps(row, stage)
     step = row.ingredient.scale_step(row.scale)
     found.push(Addition { item: :ingredient(at), weight: row.weighed_in(stage), step })
   }
@@ -86,6 +155,9 @@ fn divide_all(wanted: [Addition], count: Size, portions: Size) -> List<Line> {
   require 0 < count <= portions
   claim result.map(line => line.addition) == wanted
   claim every line in result { line.parts.size == count }
+  claim if count == 1 {
+    result.sum(line => line.parts[0]) == wanted.sum(it => it.weight)
+  }
 
   var lines = List<Line>()
   for addition in wanted { lines.push(divide(addition, count, portions)) }

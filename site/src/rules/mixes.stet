@@ -72,12 +72,23 @@ spec fn is_held_in(stage: Size, dough: Dough, rows: [Row], formula: Formula) -> 
 
 // The stages that are mixed into this one.
 pub fn sources(formula: Formula, stage: Size) -> List<Size> {
+  claim every earlier: Size { result.has(earlier) == is_source(formula, earlier, stage) }
+  claim every at, earlier in result { not result[..at].has(earlier) }
+
   var found = List<Size>()
   for earlier in 0..min(stage, formula.final_stage()) {
+    invariant every it: Size {
+      found.has(it) == (it < earlier and is_source(formula, it, stage))
+    }
+
     if formula.goes_into(earlier) == stage { found.push(earlier) }
   }
 
   found
+}
+
+pub spec fn is_source(formula: Formula, earlier: Size, stage: Size) -> Bool {
+  earlier < formula.final_stage() and formula.goes_into(earlier) == stage
 }
 
 // The flour that goes through a stage before the final mix, in micrograms.

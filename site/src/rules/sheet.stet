@@ -12,6 +12,7 @@ pub type Sheet {
   pub readonly rows: List<Row>,
 }
   claim @rows.size == @formula.ingredients.size
+  claim every at, row in @rows { row.ingredient == @formula.ingredients[at] }
   claim every row in @rows { row.stages.size == @formula.stages.size }
   // What is kept back is in the starter's proportions, with each ingredient rounded up to a step.
   claim every row in @rows {
