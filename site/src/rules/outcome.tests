@@ -99,6 +99,7 @@ test "the brief's rules hold for any formula" (formula: Formula, scale: Scale) {
 }
 
 fn check(formula: Formula, scale: Scale) {
+  check_unrounded(formula)
   outcome = work_out(formula, scale)
   if outcome is :refused(_, :negative(row)) { expect left_for_final(formula, row) < -1e-13 }
 
@@ -111,6 +112,15 @@ fn check(formula: Formula, scale: Scale) {
   check_hydration(plan.sheet)
   check_cards(plan)
   for layer in layers_of(plan) { expect layer.bands.sum(band => band.weight) == layer.weight }
+}
+
+// The rules and the model agree on which rows are negative, both ways round.
+fn check_unrounded(formula: Formula) {
+  doubt = margin(formula)
+  for row, is_negative in Unrounded.of(formula).is_negative {
+    left = left_for_final(formula, row)
+    expect if is_negative { left < 0.0 } else { left >= -doubt }
+  }
 }
 
 // Whether the typed figures fit, and yet the final mix adds none of this row. Its total is then the

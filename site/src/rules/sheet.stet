@@ -228,7 +228,11 @@ pub fn Sheet.lost_in_bowl(self) -> Int {
 }
 
 // The dough that reaches the bench.
-pub fn Sheet.to_divide(self) -> Int { @dough().weight - @lost_in_bowl() }
+pub fn Sheet.to_divide(self) -> Int {
+  claim result == 0 or result * whole <= @rows.sum(row => row.total) * (whole - @formula.bowl_loss)
+
+  @dough().weight - @lost_in_bowl()
+}
 
 // Rounding may leave dough for more pieces than were asked for, and that counts as spare.
 pub fn Sheet.pieces(self) -> Int {

@@ -1,5 +1,8 @@
 // What the typed figures leave for the final mix when nothing is rounded. That, and not the weights
 // on the scale, says whether a formula needs a negative addition.
+import ./exact { billion, exact_amount, exact_early, exact_final, exact_kept, exact_total }
+import ./exact { flour_from, is_exactly_enough, is_in_percentages, own_total }
+import ./exact { size_makes_no_difference, water_from }
 import ./formula { Amount, Formula }
 import ./units { Weight, max_weight, pure, whole }
 
@@ -16,7 +19,30 @@ pub type Unrounded {
 }
 
 pub fn Unrounded.of(formula: Formula) -> Unrounded {
-  claim result.is_negative.size == formula.ingredients.size
+  claim result.is_negative.size == formula.ingredients.size and result.flour > 0
+
+  // The flour is what makes the batch, to a milligram.
+  claim if has_batch(formula) {
+    is_exactly_enough(formula, result.flour) and not is_exactly_enough(formula, result.flour - 1)
+  } else {
+    result.flour == max_weight
+  }
+
+  // A row is called negative if the typed figures need that there, and only then.
+  claim every row, is_negative in result.is_negative {
+    is_negative == needs_negative(formula, result.flour, row)
+  }
+
+  claim result.rests_on_weights == (exact_final(formula, 0, 0) < 0)
+  claim result.leaves_no_flour
+    == if result.rests_on_weights {
+      not is_exactly_enough(formula, 1)
+        and exact_final(formula, 0, just_under(formula, result.flour))
+          <= 0
+          <= exact_final(formula, 0, result.flour)
+    } else {
+      0 <= exact_final(formula, 0, result.flour) < result.flour * pure
+    }
 
   // If even no flour is too much, there is no batch to go by, and a row has to fit at every size.
   is_sizeless = makes_batch(formula, 1)
@@ -38,6 +64,72 @@ pub fn Unrounded.of(formula: Formula) -> Unrounded {
   Unrounded { flour: high, is_negative, leaves_no_flour, rests_on_weights }
 }
 
+// Whether a milligram of flour is too little for the batch, and the most that is allowed is enough.
+pub spec fn has_batch(formula: Formula) -> Bool {
+  not is_exactly_enough(formula, 1) and is_exactly_enough(formula, max_weight)
+}
+
+spec fn just_under(formula: Formula, flour: Weight) -> Int {
+  if has_batch(formula) { flour - 1 } else { flour }
+}
+
+// Whether the typed figures need a negative addition of this row, if `flour` makes the batch.
+pub spec fn needs_negative(formula: Formula, flour: Weight, row: Int) -> Bool {
+  require 0 <= row < formula.ingredients.size
+
+  if is_exactly_enough(formula, 1) {
+    exact_final(formula, row, 1) < 0 or exact_final(formula, row, flour) < 0
+  } else {
+    exact_final(formula, row, just_under(formula, flour)) < 0
+      and exact_final(formula, row, flour) < 0
+  }
+}
+
+// The next two say the same with no search in it. A row that is all in grams or all in percentages
+// is negative just if its earlier stages come to more than its total.
+pub proof fn plain_row_is_negative_if_overfilled(formula: Formula, row: Size) {
+  require 0 < row < formula.ingredients.size
+
+  spec ingredient = formula.ingredients[row]
+  spec is_negative = Unrounded.of(formula).is_negative[row]
+  claim if ingredient.closing is :final(_) { not is_negative }
+  claim if ingredient.closing is :total(:weight(total))
+      and ingredient.early.all(it => it is :weight(_)) {
+    is_negative
+      == (ingredient.early.sum(it => if it is :weight(weight) { weight } else { 0 }) > total)
+  }
+
+  claim if ingredient.closing is :total(:share(total)) and is_in_percentages(ingredient) {
+    is_negative == (ingredient.early.sum(it => if it is :share(share) { share } else { 0 }) > total)
+  }
+
+  spec flour = Unrounded.of(formula).flour
+  early_is_plain(ingredient.early, 1)
+  early_is_plain(ingredient.early, just_under(formula, flour))
+  early_is_plain(ingredient.early, flour)
+}
+
+proof fn early_is_plain(early: [Amount], flour: Int) {
+  claim early.sum(it => exact_amount(it, flour))
+    == whole * early.sum(it => if it is :weight(weight) { weight } else { 0 })
+      + flour * early.sum(it => if it is :share(share) { share } else { 0 })
+
+  if early.size > 0 { early_is_plain(early[..early.size - 1], flour) }
+}
+
+// In a formula of percentages, that goes for the main flour and a hydration too, at any size.
+pub proof fn percentages_are_negative_at_any_size(formula: Formula, row: Size, flour: Weight) {
+  require formula.ingredients.all(is_in_percentages)
+    and row < formula.ingredients.size
+    and flour > 0
+  claim Unrounded.of(formula).is_negative[row] == (exact_final(formula, row, flour) < 0)
+
+  spec found = Unrounded.of(formula).flour
+  size_makes_no_difference(formula, row, flour)
+  size_makes_no_difference(formula, row, found)
+  size_makes_no_difference(formula, row, just_under(formula, found))
+}
+
 // `restated` is the same formula, with some figure put as it's shown. Returns whether that rounding
 // has made a row negative, or has brought flour into a final mix that had none.
 pub fn Unrounded.is_tipped_in(self, restated: Formula) -> Bool {
@@ -50,10 +142,24 @@ pub fn Unrounded.is_tipped_in(self, restated: Formula) -> Bool {
 
 // The batch's flour lies between these weights, which are a milligram apart.
 fn flour_for_batch(formula: Formula) -> (Weight, Weight) {
+  proved require not is_exactly_enough(formula, 1)
+  claim result.0 > 0
+  claim if has_batch(formula) {
+    result.0 == result.1 - 1
+      and not is_exactly_enough(formula, result.0)
+      and is_exactly_enough(formula, result.1)
+  } else {
+    result == (max_weight, max_weight)
+  }
+
   var low: Weight = 1, high: Weight = max_weight
   if not makes_batch(formula, high) { return (high, high) }
 
   while high - low > 1 {
+    invariant low < high
+      and not is_exactly_enough(formula, low)
+      and is_exactly_enough(formula, high)
+
     middle = (low + high) / 2
     if makes_batch(formula, middle) { high = middle } else { low = middle }
   }
@@ -66,6 +172,8 @@ pub fn has_flour_weights(formula: Formula) -> Bool { finals(formula, 0)[0] < 0 }
 
 // Whether no row needs a negative addition, if the percentages are taken of this much flour.
 pub fn fits_in(formula: Formula, flour: Weight) -> Bool {
+  claim result == every row in 0..formula.ingredients.size { exact_final(formula, row, flour) >= 0 }
+
   finals(formula, flour).all(final => final >= 0)
 }
 
@@ -84,19 +192,35 @@ pub fn shares_left(formula: Formula) -> List<Int> {
 const milligram = whole * pure
 
 fn exact(amount: Amount, flour: Weight) -> i128 {
+  claim result == exact_amount(amount, flour) * pure
+
   match amount {
     :weight(weight) => i128(weight) * milligram
     :share(share) => i128(flour) * share * pure
   }
 }
 
-fn sum_of(amounts: [Amount], flour: Weight) -> i128 { amounts.sum(amount => exact(amount, flour)) }
+fn sum_of(amounts: [Amount], flour: Weight) -> i128 {
+  claim result == amounts.sum(amount => exact_amount(amount, flour)) * pure
+
+  amounts.sum(amount => exact(amount, flour))
+}
 
 // Each ingredient's total. Only a liquid's may not come out whole, and it's rounded down, which
 // can't take it below its earlier stages.
 fn totals(formula: Formula, flour: Weight) -> List<i128> {
+  claim result.size == formula.ingredients.size
+  claim every row, total in result { total == exact_total(formula, row, flour) }
+
   var found = List<i128>(), other_flour: i128 = 0, other_water: i128 = 0
   for row, ingredient in formula.ingredients {
+    invariant every done in 1..row {
+      found[done] == own_total(formula.ingredients[done], flour) * pure
+    }
+
+    invariant other_flour == flour_from(formula.ingredients[1..max(row, 1)], flour)
+    invariant other_water == water_from(formula.ingredients[1..max(row, 1)], flour)
+
     total: i128 = match ingredient.closing {
       _ if row == 0 => 0
       :total(amount) => exact(amount, flour)
@@ -111,6 +235,11 @@ fn totals(formula: Formula, flour: Weight) -> List<i128> {
 
   found[0] = exact(:weight(flour), flour) - other_flour
   for row, liquid in formula.ingredients {
+    invariant every at, total in found {
+      (at >= row and formula.ingredients[at].closing is :hydration(_))
+        or total == exact_total(formula, at, flour)
+    }
+
     :hydration(hydration) = liquid.closing else continue
     found[row] = ((exact(:share(hydration), flour) - other_water) * pure).floor_div(liquid.water)
   }
@@ -119,6 +248,9 @@ fn totals(formula: Formula, flour: Weight) -> List<i128> {
 }
 
 fn finals(formula: Formula, flour: Weight) -> List<i128> {
+  claim result.size == formula.ingredients.size
+  claim every row, final in result { final == exact_final(formula, row, flour) }
+
   var left = totals(formula, flour)
   for row, ingredient in formula.ingredients { left[row] -= sum_of(ingredient.early, flour) }
   left
@@ -126,6 +258,8 @@ fn finals(formula: Formula, flour: Weight) -> List<i128> {
 
 // Whether this much flour is enough or, if something is scarce, too much.
 fn makes_batch(formula: Formula, flour: Weight) -> Bool {
+  claim result == is_exactly_enough(formula, flour)
+
   match formula.batch {
     :pieces(count) => totals(formula, flour).sum() * (whole - formula.bowl_loss)
       >= i128(count) * formula.piece_weight * milligram * whole
@@ -138,8 +272,27 @@ fn makes_batch(formula: Formula, flour: Weight) -> Bool {
 
 // This row's part of the starter that is kept back.
 fn kept(formula: Formula, row: Size, flour: Weight) -> i128 {
+  require row < formula.ingredients.size
+  claim result == exact_kept(formula, row, flour)
+
   if formula.final_stage() == 0 { return 0 }
 
   starter = formula.ingredients.map(ingredient => exact(ingredient.early[0], flour))
+  spec parts = formula.ingredients.sum(it => exact_amount(it.early[0], flour))
+  spec part = exact_amount(formula.ingredients[row].early[0], flour)
+  prove starter.sum() == parts * pure and starter[row] == part * pure
+  prove 0 <= part <= parts
+  prove if parts > 0 {
+    (part * pure * (formula.kept_back * billion)).floor_div(parts * pure)
+      == (part * formula.kept_back * billion).floor_div(parts)
+  } by {
+    cancels(part * formula.kept_back * billion, parts)
+  }
+
   starter[row].mul_div(exact(:weight(formula.kept_back), flour), starter.sum(), :floor) else 0
+}
+
+proof fn cancels(part: Int, all: Int) {
+  require all > 0
+  claim (part * pure).floor_div(all * pure) == part.floor_div(all)
 }
