@@ -1,4 +1,5 @@
 // A formula as the chef typed it. Nothing that follows from it is stored here.
+import ./rounded { milligrams }
 import ./steps { nearest }
 import ./units { Content, Share, Step, Weight, gram, percent, pure, share_of }
 
@@ -15,6 +16,8 @@ pub type Amount = weight(Weight) | share(Share)
 pub const nothing = Amount.weight(0)
 
 pub fn Amount.weight_at(self, all_flour: Weight) -> Int {
+  claim result == milligrams(self, all_flour)
+
   match self {
     :weight(weight) => weight
     :share(share) => share_of(all_flour, share)
@@ -104,6 +107,19 @@ fn is_well_formed(stages: [Stage], ingredients: [Ingredient], batch: Batch) -> B
     and ingredients.all(it => it.is_liquid() or it.closing is not :hydration(_))
     and ingredients.count(it => it.closing is :hydration(_)) <= 1
     and (if batch is :scarce(row, _) { row < ingredients.size } else { true })
+}
+
+pub proof fn one_liquid_follows(formula: Formula) {
+  claim every at, it in formula.ingredients {
+    if it.closing is :hydration(_) {
+      it.is_liquid()
+        and every other in 0..at { formula.ingredients[other].closing is not :hydration(_) }
+    }
+  }
+
+  prove every at in 0..formula.ingredients.size {
+    formula.ingredients[..at + 1].count(it => it.closing is :hydration(_)) <= 1
+  }
 }
 
 pub fn Formula.final_stage(self) -> Size { @stages.size - 1 }

@@ -11,6 +11,11 @@ pub fn work_out(formula: Formula, scale: Scale) -> Outcome {
   claim if result is :ready(plan) { plan.sheet.formula == formula and keeps_to_batch(plan.sheet) }
   claim if result is :ready(plan) { plan.sheet.is_settled(Unrounded.of(formula)) }
 
+  // Accepted or not, what's shown is this formula, on the scale that was asked for.
+  claim if result.sheet() is some(sheet) {
+    sheet.formula == formula and sheet.is_worked_out(scale, Unrounded.of(formula))
+  }
+
   // Rounding alone never gets a formula refused for a negative addition.
   claim if result is :refused(_, :negative(row)) { Unrounded.of(formula).is_negative[row] }
 

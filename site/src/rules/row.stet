@@ -1,5 +1,6 @@
 // One ingredient's line of the grid, in weights that a scale can show.
 import ./formula { Ingredient, Scale }
+import ./rounded { to_step }
 import ./steps { in_steps, nearest }
 import ./units { Step }
 
@@ -20,7 +21,7 @@ pub type Row {
   // The stage weights add up to the total.
   claim @stages.size == @ingredient.early.size + 1 and @stages.sum() == @total
   // The total is the nearest to what was asked for that can be weighed, or counted out in eggs.
-  claim @total == nearest(@asked, @ingredient.step(@scale))
+  claim @total == to_step(@asked, @ingredient.step(@scale))
   claim every stage in 0..@stages.size - 1 { @stages[stage] >= 0 }
   claim every weight in @stages { weight % @ingredient.step(@scale) == 0 }
   claim @kept >= 0 and @kept % @ingredient.step(@scale) == 0
@@ -32,6 +33,9 @@ pub fn Row.new(ingredient: Ingredient, scale: Scale, early: [Int], asked: Int) -
   require early.size == ingredient.early.size and early.all(amount => amount >= 0)
   claim result.ingredient == ingredient and result.scale == scale and result.asked == asked
   claim result.kept == 0
+  claim result.total - result.in_final() == to_step(early.sum(), result.step())
+  claim if early.size > 0 { result.stages[0] == to_step(early[0], result.step()) }
+  claim every stage, amount in early { (result.stages[stage] - amount).abs() < result.step() }
 
   // Rounding is never the reason for a negative addition.
   claim if early.sum() <= asked {
@@ -40,6 +44,8 @@ pub fn Row.new(ingredient: Ingredient, scale: Scale, early: [Int], asked: Int) -
 
   step = ingredient.step(scale)
   stages = in_steps(early + [asked - early.sum()], step)
+  prove stages[..early.size].sum() == to_step(early.sum(), step)
+  prove if early.size > 0 { stages[..1].sum() == to_step(early[0], step) }
   total = nearest(asked, step)
   (flour, water) = (total * ingredient.flour_content(), total * ingredient.water_content())
   Row { ingredient, scale, asked, total, stages, flour, water }
@@ -52,6 +58,7 @@ pub fn Row.in_final(self) -> Int { @stages[@stages.size - 1] }
 // The final mix adds none of this, so all that is asked for is what the earlier stages weigh.
 pub fn Row.leave_out_of_final(edit self) {
   claim @is_without_final(old self) and @in_final() == 0
+  claim @asked == @total and @total == old (@total - @in_final())
 
   early = @total - @in_final()
   prove early % @step() == 0
@@ -65,6 +72,9 @@ pub spec fn Row.is_without_final(self, other: Row) -> Bool {
   @stages == other.stages[..other.stages.size - 1] + [0]
     and (@ingredient, @scale, @kept) == (other.ingredient, other.scale, other.kept)
 }
+
+// They differ only in what is kept back.
+pub spec fn Row.has_dough_of(self, other: Row) -> Bool { self == Row { ..other, kept: @kept } }
 
 // Builds at least `extra` more of this into the starter.
 pub fn Row.keep(edit self, extra: Size) {

@@ -1,6 +1,10 @@
 // A formula worked out for a given weight of flour. A sheet may have a negative addition in it, so
 // that the page can show what is wrong. Only a Plan is fit to weigh from.
-import ./formula { Formula, Ingredient, Scale }
+import ./formula { Formula, Ingredient, Scale, one_liquid_follows }
+import ./rounded {
+  asked_of, early_asked, early_weight, flour_weighed, milligrams, own_asked, own_weight,
+}
+import ./rounded { settled_asked, starter_part, water_weighed }
 import ./row { Row }
 import ./unrounded { Unrounded }
 import ./units { Weight, gram, pure, share_of, whole }
@@ -14,10 +18,22 @@ pub type Sheet {
   claim @rows.size == @formula.ingredients.size
   claim every at, row in @rows { row.ingredient == @formula.ingredients[at] }
   claim every row in @rows { row.stages.size == @formula.stages.size }
+  // The stages before the final mix are weighed as they were typed, each to within a step.
+  claim every row in @rows { has_stages_as_typed(row, @basis) }
   // What is kept back is in the starter's proportions, with each ingredient rounded up to a step.
   claim every row in @rows {
     keeps_its_part(row, starter_weight(@rows, @formula), @formula.kept_back)
   }
+
+pub spec fn has_stages_as_typed(row: Row, basis: Weight) -> Bool {
+  row.total - row.in_final() == early_weight(row.ingredient, row.scale, basis)
+    and (if row.stages.size > 1 {
+      row.stages[0] == starter_part(row.ingredient, row.scale, basis)
+    })
+    and every stage, amount in row.ingredient.early {
+      (row.stages[stage] - milligrams(amount, basis)).abs() < row.step()
+    }
+}
 
 spec fn starter_weight(rows: [Row], formula: Formula) -> Int {
   if formula.final_stage() > 0 { rows.sum(row => row.stages[0]) } else { 0 }
@@ -62,6 +78,7 @@ proof fn parts_add_up(rows: [Row], starter: Int, kept_back: Weight) {
 pub fn Sheet.at(formula: Formula, scale: Scale, basis: Weight) -> Sheet {
   claim result.formula == formula and result.basis == basis
   claim are_rows_of(result.rows, formula, scale)
+  claim result.is_as_asked(scale)
 
   // All the flour, wherever it comes from, is what the percentages were taken of, to within a step.
   claim (result.rows.sum(row => row.flour) - basis * pure).abs()
@@ -74,15 +91,40 @@ pub fn Sheet.at(formula: Formula, scale: Scale, basis: Weight) -> Sheet {
 
   var rows = List<Row>()
   for ingredient in formula.ingredients {
-    invariant every row in rows { row.kept == 0 }
+    invariant every row in rows { row.kept == 0 and has_stages_as_typed(row, basis) }
+    invariant every row in rows { row.asked == own_asked(row.ingredient, basis) }
 
     rows.push(row_for(ingredient, scale, basis, typed_total(ingredient, basis)))
   }
 
+  proof own_rows_bring(rows[1..], formula.ingredients[1..], scale, basis)
   make_up_flour(edit rows, basis)
+  prove rows.sum(row => row.water) == water_weighed(formula.ingredients[1..], scale, basis)
+  prove every at, row in rows {
+    row.ingredient.closing is :hydration(_) or row.asked == asked_of(formula, scale, at, basis)
+  }
+
+  prove are_rows_of(rows, formula, scale)
+  proof one_liquid_follows(formula)
   make_up_water(edit rows, basis)
+  prove every at, row in rows { row.asked == asked_of(formula, scale, at, basis) }
   if formula.final_stage() > 0 { build_extra_starter(edit rows, formula.kept_back) }
+  prove are_rows_of(rows, formula, scale)
   Sheet { formula, basis, rows }
+}
+
+// Every row is on this scale, and has the total that the formula asks for.
+pub spec fn Sheet.is_as_asked(self, scale: Scale) -> Bool {
+  every at, row in @rows {
+    row.scale == scale and row.asked == asked_of(@formula, scale, at, @basis)
+  }
+}
+
+// The same, apart from the rows that are left out of the final mix.
+pub spec fn Sheet.is_worked_out(self, scale: Scale, unrounded: Unrounded) -> Bool {
+  every at, row in @rows {
+    row.scale == scale and row.asked == settled_asked(@formula, scale, unrounded, at, @basis)
+  }
 }
 
 spec fn are_rows_of(rows: [Row], formula: Formula, scale: Scale) -> Bool {
@@ -91,13 +133,39 @@ spec fn are_rows_of(rows: [Row], formula: Formula, scale: Scale) -> Bool {
   }
 }
 
+proof fn own_rows_bring(rows: [Row], ingredients: [Ingredient], scale: Scale, basis: Weight) {
+  require rows.size == ingredients.size
+  require every at, row in rows {
+    row.ingredient == ingredients[at]
+      and row.scale == scale
+      and row.asked == own_asked(row.ingredient, basis)
+  }
+
+  claim rows.sum(row => row.flour) == flour_weighed(ingredients, scale, basis)
+  claim rows.sum(row => row.water) == water_weighed(ingredients, scale, basis)
+
+  if rows.size > 0 {
+    own_rows_bring(rows[..rows.size - 1], ingredients[..rows.size - 1], scale, basis)
+  }
+}
+
 fn row_for(ingredient: Ingredient, scale: Scale, basis: Weight, total: Int) -> Row {
+  claim result.ingredient == ingredient and result.scale == scale and result.asked == total
+  claim result.kept == 0 and has_stages_as_typed(result, basis)
+
   Row(ingredient, scale, ingredient.early.map(amount => amount.weight_at(basis)), total)
+}
+
+spec fn is_redone(row: Row, before: Row, basis: Weight) -> Bool {
+  (row.ingredient, row.scale, row.kept) == (before.ingredient, before.scale, 0)
+    and has_stages_as_typed(row, basis)
 }
 
 fn make_up_flour(edit rows: List<Row>, basis: Weight) {
   require rows.size > 0 and rows[0].ingredient.kind == :flour
   claim (rows.sum(row => row.flour) - basis * pure).abs() <= rows[0].step() * pure
+  claim rows == (old rows).with_item_at(0, rows[0]) and is_redone(rows[0], old rows[0], basis)
+  claim rows[0].asked == (basis * pure - old rows[1..].sum(row => row.flour)).floor_div(pure)
 
   lacking = basis * pure - rows[1..].sum(row => row.flour)
   rows[0] = row_for(rows[0].ingredient, rows[0].scale, basis, lacking.floor_div(pure))
@@ -108,7 +176,23 @@ fn make_up_water(edit rows: List<Row>, basis: Weight) {
     row.ingredient.is_liquid() or row.ingredient.closing is not :hydration(_)
   }
 
-  claim rows.sum(row => row.flour) == old rows.sum(row => row.flour)
+  proved require every at, row in rows {
+    every other in 0..at {
+      row.ingredient.closing is not :hydration(_)
+        or rows[other].ingredient.closing is not :hydration(_)
+    }
+  }
+
+  claim rows.size == old rows.size and rows.sum(row => row.flour) == old rows.sum(row => row.flour)
+  claim every at, before in old rows {
+    if before.ingredient.closing is :hydration(hydration) {
+      lacking = milligrams(:share(hydration), basis) * pure - old rows.sum(row => row.water)
+      is_redone(rows[at], before, basis)
+        and rows[at].asked == lacking.floor_div(before.ingredient.water)
+    } else {
+      rows[at] == before
+    }
+  }
 
   at = rows.find_where(row => row.ingredient.closing is :hydration(_)) else return
   liquid = rows[at].ingredient
@@ -120,6 +204,8 @@ fn make_up_water(edit rows: List<Row>, basis: Weight) {
 
 // A liquid that follows the hydration is nothing until the other water is known.
 fn typed_total(ingredient: Ingredient, basis: Weight) -> Int {
+  claim result == own_asked(ingredient, basis)
+
   match ingredient.closing {
     :total(amount) => amount.weight_at(basis)
     :final(amount) => amount.weight_at(basis) + ingredient.early.sum(it => it.weight_at(basis))
@@ -130,9 +216,10 @@ fn typed_total(ingredient: Ingredient, basis: Weight) -> Int {
 // What is kept back never reaches the dough, so it is built on top, in the starter's proportions.
 fn build_extra_starter(edit rows: List<Row>, kept_back: Weight) {
   proved require every row in rows { row.kept == 0 }
-  claim if old rows.sum(row => row.stages[0]) > 0 { rows.sum(row => row.kept) >= kept_back }
+  claim if rows.sum(row => row.stages[0]) > 0 { rows.sum(row => row.kept) >= kept_back }
   claim every row in rows { keeps_its_part(row, rows.sum(it => it.stages[0]), kept_back) }
   claim rows.sum(row => row.flour) == old rows.sum(row => row.flour)
+  claim rows.size == old rows.size and every at, row in rows { row.has_dough_of(old rows[at]) }
 
   starter = rows.sum(row => row.stages[0])
   if starter <= 0 { return }
@@ -170,8 +257,19 @@ pub fn Sheet.settled(self, unrounded: Unrounded) -> Sheet {
     }
   }
 
+  claim if @is_as_asked(@rows[0].scale) { result.is_worked_out(@rows[0].scale, unrounded) }
+
   var rows = @rows
   for at in 0..rows.size {
+    invariant every done in 0..at {
+      rows[done].asked
+        == if @adds_none(done, unrounded) {
+          early_weight(@rows[done].ingredient, @rows[done].scale, @basis)
+        } else {
+          @rows[done].asked
+        }
+    }
+
     invariant every done in 0..at { unrounded.is_negative[done] or rows[done].in_final() >= 0 }
     invariant if at > 0 and @takes_no_flour(unrounded) { rows[0].in_final() == 0 }
 

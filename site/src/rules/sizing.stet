@@ -18,6 +18,7 @@ pub fn size_batch(formula: Formula, scale: Scale) -> Sheet fails NoBatch {
     result.formula == formula and result.is_settled(Unrounded.of(formula))
   }
 
+  claim if succeeds { result.is_worked_out(scale, Unrounded.of(formula)) }
   claim if succeeds and result.negative_row() is none { keeps_to_batch(result) }
 
   unrounded = Unrounded.of(formula)
@@ -29,9 +30,9 @@ pub fn size_batch(formula: Formula, scale: Scale) -> Sheet fails NoBatch {
   var low = 0, high = max_weight / step
   var under: Sheet? = none, over = most
   while high - low > 1 {
-    invariant over.formula == formula and has_reached(over, unrounded)
+    invariant over.formula == formula and over.is_as_asked(scale) and has_reached(over, unrounded)
     invariant if under is some(sheet) {
-      sheet.formula == formula and not has_reached(sheet, unrounded)
+      sheet.formula == formula and sheet.is_as_asked(scale) and not has_reached(sheet, unrounded)
     }
 
     middle = (low + high) / 2
@@ -95,6 +96,7 @@ fn explain_reach(most: Sheet, scale: Scale, unrounded: Unrounded) -> Sheet fails
     result.formula == most.formula
       and result.negative_row() is not none
       and result.is_settled(unrounded)
+      and result.is_worked_out(scale, unrounded)
   }
 
   sample = Sheet.at(most.formula, scale, kilogram).settled(unrounded)

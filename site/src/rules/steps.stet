@@ -1,10 +1,12 @@
 // Rounding to the steps of a scale, so that the parts still add up to the whole.
+import ./rounded { to_step }
 import ./units { Step }
 
 // Returns the nearest whole number of steps. A half goes up.
 pub fn nearest(weight: Int, step: Step) -> Int {
   claim result % step == 0
   claim -step < 2 * (result - weight) <= step
+  claim result == to_step(weight, step)
 
   (weight + step / 2).floor_div(step) * step
 }
@@ -16,10 +18,16 @@ pub fn in_steps(amounts: [Int], step: Step) -> List<Int> {
   claim result.sum() == nearest(amounts.sum(), step)
   claim every weight in result { weight % step == 0 }
   claim every i in 0..amounts.size { -step < result[i] - amounts[i] < step }
+  claim every count in 0..=amounts.size {
+    result[..count].sum() == to_step(amounts[..count].sum(), step)
+  }
 
   var weights = List<Int>(), asked = 0, given = 0
   for at, amount in amounts {
     invariant asked == amounts[..at].sum() and given == weights.sum()
+    invariant every count in 0..=at {
+      weights[..count].sum() == to_step(amounts[..count].sum(), step)
+    }
 
     asked += amount
     reached = nearest(asked, step)
