@@ -60,7 +60,7 @@ fn early_of(formula: Formula, row: Size, flour: F64) -> F64 {
   sum
 }
 
-fn final_of(formula: Formula, row: Size, flour: F64) -> F64 {
+pub fn final_of(formula: Formula, row: Size, flour: F64) -> F64 {
   total_of(formula, row, flour) - early_of(formula, row, flour)
 }
 

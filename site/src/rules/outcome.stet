@@ -1,9 +1,11 @@
 // All that can come of working a formula out.
+import ./drift { has_flour_as_typed, has_totals_as_typed, has_water_as_typed, stays_near }
+import ./drift { hides_little, is_short_by_rounding_at_most }
 import ./formula { Formula, Scale }
 import ./plan { Plan, Refusal }
 import ./sheet { Sheet }
 import ./sizing { NoBatch, keeps_to_batch, size_batch }
-import ./unrounded { Unrounded }
+import ./unrounded { Unrounded, needs_negative }
 
 pub type Outcome = ready(Plan) | refused(Sheet, Refusal) | no_batch(NoBatch)
 
@@ -16,11 +18,39 @@ pub fn work_out(formula: Formula, scale: Scale) -> Outcome {
     sheet.formula == formula and sheet.is_worked_out(scale, Unrounded.of(formula))
   }
 
+  // Its totals, all its flour and a typed hydration are as near to what was typed as drift.stet
+  // says.
+  claim if result.sheet() is some(sheet) {
+    has_totals_as_typed(sheet, scale)
+      and has_flour_as_typed(sheet, scale, Unrounded.of(formula))
+      and every row in 0..sheet.rows.size {
+        has_water_as_typed(sheet, scale, Unrounded.of(formula), row)
+      }
+  }
+
   // Rounding alone never gets a formula refused for a negative addition.
   claim if result is :refused(_, :negative(row)) { Unrounded.of(formula).is_negative[row] }
 
+  // And leaving a row out of the final mix never gets one accepted. A row that needs a negative
+  // addition is only accepted if it's short by so little that it rounds to none.
+  claim if result is :ready(plan) {
+    every row in 0..plan.sheet.rows.size {
+      if needs_negative(formula, Unrounded.of(formula).flour, row) {
+        is_short_by_rounding_at_most(plan.sheet, scale, row)
+      }
+    }
+  }
+
   sheet = size_batch(formula, scale) catch cause { return :no_batch(cause) }
-  :ready(Plan.of(sheet) catch cause { return :refused(sheet, cause) })
+  proof stays_near(sheet, scale, Unrounded.of(formula))
+  plan = Plan.of(sheet) catch cause { return :refused(sheet, cause) }
+  prove every row in 0..sheet.rows.size {
+    if Unrounded.of(formula).is_negative[row] { is_short_by_rounding_at_most(sheet, scale, row) }
+  } by {
+    hides_little(sheet, scale, Unrounded.of(formula), row)
+  }
+
+  :ready(plan)
 }
 
 pub fn Outcome.sheet(self) -> Sheet? {

@@ -5,14 +5,14 @@ import ./causes { cause_of }
 import ./entries { Column, clear, enter, fix_batch, release_batch, set_hydration }
 import ./entries { typed_hydration, typed_in }
 import ./figures { Declined }
-import ./formula { Amount }
+import ./formula { Amount, Ingredient }
 import ./layers { layers_of }
 import ./layout { add_ingredient, add_stage, describe_ingredient, remove_ingredient, remove_stage }
 import ./layout { swap_ingredients }
-import ./model { flour_for_batch, has_size, left_for_final }
+import ./model { final_of, flour_for_batch, has_size, left_for_final }
 import ./pantry { Stock }
 import ./samples
-import ./units { gram, percent }
+import ./units { Content, gram, percent }
 
 type Sample = brioche | country_loaf | blank
 
@@ -134,7 +134,17 @@ fn leaves_no_flour(formula: Formula) -> Bool { left_for_final(formula, 0) < 1e-6
 // The rules find the batch's flour to a milligram, and an ingredient may be ten times the flour.
 fn margin(formula: Formula) -> F64 { 10.0 / flour_for_batch(formula) }
 
-// Every typed figure is within a step of the weight that stands for it, but for such a total.
+// What the typed figures leave of a row for the final mix, at the size that is shown. Unless grams
+// stand beside percentages, it isn't negative in a row that is left out.
+fn left_as_shown(sheet: Sheet, at: Size) -> F64 { final_of(sheet.formula, at, F64(sheet.basis)) }
+
+// Half a step of what each row brings, and a milligram for each of its cells.
+fn half_steps(sheet: Sheet, content: fn(Ingredient) -> Content) -> F64 {
+  F64(sheet.rows.sum(row => (row.step() / 2 + row.stages.size) * content(row.ingredient))) / 1e3
+}
+
+// Every typed figure is within a step of the weight that stands for it. A total that is left out of
+// the final mix may be further off, by what its earlier stages ask for beyond it.
 fn check_cells(sheet: Sheet) {
   for at, row in sheet.rows {
     for number in 0..=row.stages.size {
@@ -147,11 +157,16 @@ fn check_cells(sheet: Sheet) {
       }
 
       off = F64(weight) - asked
+      var less = 0.0, more = 0.0
       if column == :total and is_left_out(sheet, at) {
-        if off > 0.0 or (at == 0 and leaves_no_flour(sheet.formula)) { continue }
+        others = if at == 0 { half_steps(sheet, it => it.flour_content()) } else { 0.0 }
+        more = others + max(0.0, -left_as_shown(sheet, at))
+        if at == 0 and leaves_no_flour(sheet.formula) {
+          less = others + max(0.0, left_as_shown(sheet, at))
+        }
       }
 
-      expect off.abs() <= F64(row.step())
+      expect -less - F64(row.step()) <= off <= more + F64(row.step())
     }
   }
 }
@@ -169,7 +184,14 @@ fn check_hydration(sheet: Sheet) {
   off = water - F64(sheet.basis) * F64(hydration) / 1e6
   step = F64(sheet.rows[at].step())
   expect off >= -step
-  expect off <= step or sheet.rows.size.any_below(row => may_add_water(sheet, row))
+  var more = if is_left_out(sheet, at) { half_steps(sheet, it => it.water_content()) } else { 0.0 }
+  for row in 0..sheet.rows.size {
+    if not may_add_water(sheet, row) or left_as_shown(sheet, row) >= 0.0 { continue }
+    over = -left_as_shown(sheet, row) + if row == at { 0.0 } else { F64(sheet.rows[row].step()) }
+    more += over * F64(sheet.rows[row].ingredient.water) / 1e3
+  }
+
+  expect off <= step + more
 }
 
 // A row whose final mix was typed already has the sum of its stages for a total.

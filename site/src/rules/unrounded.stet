@@ -2,7 +2,7 @@
 // on the scale, says whether a formula needs a negative addition.
 import ./exact { billion, exact_amount, exact_early, exact_final, exact_kept, exact_total }
 import ./exact { flour_from, is_exactly_enough, is_in_percentages, own_total }
-import ./exact { size_makes_no_difference, water_from }
+import ./exact { main_flour_is_linear, size_makes_no_difference, water_from }
 import ./formula { Amount, Formula }
 import ./units { Weight, max_weight, pure, whole }
 
@@ -44,6 +44,8 @@ pub fn Unrounded.of(formula: Formula) -> Unrounded {
       0 <= exact_final(formula, 0, result.flour) < result.flour * pure
     }
 
+  claim not (result.leaves_no_flour and result.is_negative[0])
+
   // If even no flour is too much, there is no batch to go by, and a row has to fit at every size.
   is_sizeless = makes_batch(formula, 1)
   (low, high) = if is_sizeless { (1, max_weight) } else { flour_for_batch(formula) }
@@ -57,6 +59,7 @@ pub fn Unrounded.of(formula: Formula) -> Unrounded {
     0 <= over[0] < exact(:share(1), high)
   }
 
+  proof main_flour_is_linear(formula, high)
   is_negative = List.filled_by(formula.ingredients.size, row => {
     if is_sizeless { min(under[row], over[row]) < 0 } else { max(under[row], over[row]) < 0 }
   })
