@@ -4,7 +4,7 @@ import ./drift { hides_little, is_short_by_rounding_at_most }
 import ./formula { Formula, Scale }
 import ./plan { Plan, Refusal }
 import ./sheet { Sheet }
-import ./sizing { NoBatch, keeps_to_batch, size_batch }
+import ./sizing { NoBatch, has_batch_size, is_beyond_reach, is_true_of, keeps_to_batch, size_batch }
 import ./unrounded { Unrounded, needs_negative }
 
 pub type Outcome = ready(Plan) | refused(Sheet, Refusal) | no_batch(NoBatch)
@@ -12,6 +12,13 @@ pub type Outcome = ready(Plan) | refused(Sheet, Refusal) | no_batch(NoBatch)
 pub fn work_out(formula: Formula, scale: Scale) -> Outcome {
   claim if result is :ready(plan) { plan.sheet.formula == formula and keeps_to_batch(plan.sheet) }
   claim if result is :ready(plan) { plan.sheet.is_settled(Unrounded.of(formula)) }
+
+  // A batch is found unless there is a reason, and it's the size that batch_size.stet says.
+  claim match result {
+    :ready(plan) => has_batch_size(plan.sheet, scale)
+    :refused(sheet, _) => has_batch_size(sheet, scale) or is_beyond_reach(formula, scale)
+    :no_batch(cause) => is_true_of(cause, formula, scale)
+  }
 
   // Accepted or not, what's shown is this formula, on the scale that was asked for.
   claim if result.sheet() is some(sheet) {

@@ -12,6 +12,11 @@ pub spec fn to_step(weight: Int, step: Step) -> Int {
   (weight + step / 2).floor_div(step) * step
 }
 
+pub proof fn rounds_within(weight: Int, limit: Int, step: Step) {
+  require weight <= limit and limit % step == 0
+  claim to_step(weight, step) <= limit
+}
+
 pub spec fn milligrams(amount: Amount, flour: Int) -> Int {
   exact_amount(amount, flour).floor_div(whole)
 }
@@ -108,4 +113,56 @@ pub spec fn settled_asked(
   } else {
     asked_of(formula, scale, row, flour)
   }
+}
+
+pub spec fn settled_total_of(
+  formula: Formula,
+  scale: Scale,
+  unrounded: Unrounded,
+  row: Int,
+  flour: Int,
+) -> Int {
+  require 0 <= row < formula.ingredients.size
+
+  to_step(
+    settled_asked(formula, scale, unrounded, row, flour),
+    formula.ingredients[row].step(scale),
+  )
+}
+
+// The weight of the first so many rows, before the sheet is settled and after.
+pub spec fn dough_of(formula: Formula, scale: Scale, rows: Int, flour: Int) -> Int {
+  require 0 <= rows <= formula.ingredients.size
+
+  if rows == 0 { return 0 }
+  dough_of(formula, scale, rows - 1, flour) + total_of(formula, scale, rows - 1, flour)
+}
+
+pub spec fn settled_dough_of(
+  formula: Formula,
+  scale: Scale,
+  unrounded: Unrounded,
+  rows: Int,
+  flour: Int,
+) -> Int {
+  require 0 <= rows <= formula.ingredients.size
+
+  if rows == 0 { return 0 }
+  settled_dough_of(formula, scale, unrounded, rows - 1, flour)
+    + settled_total_of(formula, scale, unrounded, rows - 1, flour)
+}
+
+pub spec fn starter_of(ingredients: [Ingredient], scale: Scale, flour: Int) -> Int {
+  ingredients.sum(it => starter_part(it, scale, flour))
+}
+
+// A row's part of the starter that is kept back, rounded up to a step.
+pub spec fn kept_of(formula: Formula, scale: Scale, row: Int, flour: Int) -> Int {
+  require 0 <= row < formula.ingredients.size
+
+  (ingredient, starter) = (formula.ingredients[row], starter_of(formula.ingredients, scale, flour))
+  if starter <= 0 { return 0 }
+
+  step = ingredient.step(scale)
+  (starter_part(ingredient, scale, flour) * formula.kept_back).ceil_div(starter * step) * step
 }

@@ -4,7 +4,7 @@ import ./formula { Formula, Ingredient, Scale, one_liquid_follows }
 import ./rounded {
   asked_of, early_asked, early_weight, flour_weighed, milligrams, own_asked, own_weight,
 }
-import ./rounded { settled_asked, starter_part, water_weighed }
+import ./rounded { kept_of, settled_asked, starter_of, starter_part, water_weighed }
 import ./row { Row }
 import ./unrounded { Unrounded }
 import ./units { Weight, gram, pure, share_of, whole }
@@ -58,6 +58,43 @@ pub proof fn keeps_back_enough_and_little_more(sheet: Sheet) {
 
   spec starter = starter_weight(sheet.rows, sheet.formula)
   parts_add_up(sheet.rows, starter, sheet.formula.kept_back)
+}
+
+pub proof fn keeps_as_specified(sheet: Sheet, scale: Scale, at: Size) {
+  require at < sheet.rows.size and every row in sheet.rows { row.scale == scale }
+  claim sheet.rows[at].kept == kept_of(sheet.formula, scale, at, sheet.basis)
+
+  spec (row, starter) = (sheet.rows[at], starter_weight(sheet.rows, sheet.formula))
+  if sheet.formula.final_stage() > 0 {
+    starter_adds_up(sheet.rows, sheet.formula.ingredients, scale, sheet.basis)
+  } else {
+    sum_bounds(sheet.formula.ingredients, it => starter_part(it, scale, sheet.basis), 0, 0)
+  }
+
+  if starter > 0 {
+    is_ceiling(row.kept, row.step(), row.stages[0] * sheet.formula.kept_back, starter)
+  }
+}
+
+proof fn starter_adds_up(rows: [Row], ingredients: [Ingredient], scale: Scale, basis: Weight) {
+  require rows.size == ingredients.size
+  require every at, row in rows { row.stages[0] == starter_part(ingredients[at], scale, basis) }
+  claim rows.sum(row => row.stages[0]) == starter_of(ingredients, scale, basis)
+
+  if rows.size > 0 {
+    starter_adds_up(rows[..rows.size - 1], ingredients[..rows.size - 1], scale, basis)
+  }
+}
+
+proof fn is_ceiling(kept: Int, step: Int, part: Int, starter: Int) {
+  require step > 0
+    and starter > 0
+    and kept % step == 0
+    and (kept - step) * starter < part <= kept * starter
+  claim kept == part.ceil_div(starter * step) * step
+
+  spec count = kept / step
+  prove (count - 1) * (starter * step) < part <= count * (starter * step)
 }
 
 proof fn parts_add_up(rows: [Row], starter: Int, kept_back: Weight) {
@@ -328,6 +365,8 @@ pub fn Sheet.lost_in_bowl(self) -> Int {
 // The dough that reaches the bench.
 pub fn Sheet.to_divide(self) -> Int {
   claim result == 0 or result * whole <= @rows.sum(row => row.total) * (whole - @formula.bowl_loss)
+  spec dough = @rows.sum(row => row.total)
+  claim result == max(0, dough - (dough * @formula.bowl_loss).ceil_div(whole).ceil_div(gram) * gram)
 
   @dough().weight - @lost_in_bowl()
 }

@@ -1,8 +1,10 @@
 // Finds how much flour the batch calls for. Rounding makes the dough grow in uneven jumps, so this
 // searches among sheets that are already rounded, and what it promises holds for the real weights.
-import ./formula { Formula, Scale }
+import ./batch_size { is_batch_size, most_steps, reaches }
+import ./formula { Formula, Ingredient, Scale }
+import ./rounded { dough_of, kept_of, rounds_within, settled_dough_of }
 import ./row { Row }
-import ./sheet { Sheet }
+import ./sheet { Sheet, keeps_as_specified }
 import ./steps { nearest }
 import ./unrounded { Unrounded, fits_in }
 import ./units { Weight, kilogram, max_share, max_weight, share_of, whole }
@@ -21,35 +23,125 @@ pub fn size_batch(formula: Formula, scale: Scale) -> Sheet fails NoBatch {
   claim if succeeds { result.is_worked_out(scale, Unrounded.of(formula)) }
   claim if succeeds and result.negative_row() is none { keeps_to_batch(result) }
 
-  unrounded = Unrounded.of(formula)
-  step = formula.ingredients[0].step(scale)
-  most = Sheet.at(formula, scale, max_weight.round_down(step))
-  if not has_reached(most, unrounded) { return explain_reach(most, scale, unrounded) }
-
-  // The batch is never reached with `low` steps of flour, and always with `high`.
-  var low = 0, high = max_weight / step
-  var under: Sheet? = none, over = most
-  while high - low > 1 {
-    invariant over.formula == formula and over.is_as_asked(scale) and has_reached(over, unrounded)
-    invariant if under is some(sheet) {
-      sheet.formula == formula and sheet.is_as_asked(scale) and not has_reached(sheet, unrounded)
-    }
-
-    middle = (low + high) / 2
-    sheet = Sheet.at(formula, scale, middle * step)
-    if has_reached(sheet, unrounded) {
-      (high, over) = (middle, sheet)
-    } else {
-      (low, under) = (middle, sheet)
-    }
+  claim if succeeds {
+    has_batch_size(result, scale)
+      or (is_beyond_reach(formula, scale) and result.negative_row() is not none)
   }
 
-  found = if formula.batch is :scarce(row, _) { under else fail :too_scarce(row) } else { over }
+  claim if fails cause { is_true_of(cause, formula, scale) }
+
+  unrounded = Unrounded.of(formula)
+  step = formula.ingredients[0].step(scale)
+  most = Sheet.at(formula, scale, max_weight / step * step)
+  if not has_reached(most, unrounded) { return explain_reach(most, scale, unrounded) }
+
+  (low, high) = find_edge(formula, scale, unrounded)
+  if formula.batch is :scarce(row, _) and low == 0 { fail :too_scarce(row) }
+
+  steps = if formula.batch is :scarce(_, _) { low } else { high }
+  prove is_batch_size(formula, scale, unrounded, steps)
+  found = Sheet.at(formula, scale, steps * step)
   if found.rows.find_where(row => outweighs(row, found.basis)) is some(row) {
     fail :outweighs_flour(row)
   }
 
-  found.settled(unrounded)
+  settled = found.settled(unrounded)
+  proof keeps_to_its_size(settled, scale, unrounded, steps)
+  settled
+}
+
+// Returns two numbers of steps that are next to each other. The batch is reached with `high`, and
+// not with `low`, which may be none at all.
+fn find_edge(formula: Formula, scale: Scale, unrounded: Unrounded) -> (Int, Int) {
+  require unrounded.is_negative.size == formula.ingredients.size
+  proved require reaches(formula, scale, unrounded, most_steps(formula, scale))
+  claim result.1 == result.0 + 1 and brackets(formula, scale, unrounded, result.0, result.1)
+
+  step = formula.ingredients[0].step(scale)
+  var low = 0, high = max_weight / step
+  while high - low > 1 {
+    invariant brackets(formula, scale, unrounded, low, high)
+
+    middle = (low + high) / 2
+    if has_reached(Sheet.at(formula, scale, middle * step), unrounded) {
+      high = middle
+    } else {
+      low = middle
+    }
+  }
+
+  (low, high)
+}
+
+spec fn brackets(
+  formula: Formula,
+  scale: Scale,
+  unrounded: Unrounded,
+  low: Int,
+  high: Int,
+) -> Bool {
+  0 <= low < high <= most_steps(formula, scale)
+    and (low == 0 or not reaches(formula, scale, unrounded, low))
+    and reaches(formula, scale, unrounded, high)
+}
+
+pub spec fn has_batch_size(sheet: Sheet, scale: Scale) -> Bool {
+  step = sheet.formula.ingredients[0].step(scale)
+  sheet.basis % step == 0
+    and is_batch_size(sheet.formula, scale, Unrounded.of(sheet.formula), sheet.basis / step)
+}
+
+pub spec fn is_beyond_reach(formula: Formula, scale: Scale) -> Bool {
+  not reaches(formula, scale, Unrounded.of(formula), most_steps(formula, scale))
+}
+
+pub spec fn is_true_of(cause: NoBatch, formula: Formula, scale: Scale) -> Bool {
+  unrounded = Unrounded.of(formula)
+  match cause {
+    :out_of_reach => is_beyond_reach(formula, scale)
+    :too_scarce(row) => formula.batch is :scarce(scarce, _)
+      and scarce == row
+      and reaches(formula, scale, unrounded, 1)
+    :outweighs_flour(row) => row < formula.ingredients.size and any steps in 1..=max_weight {
+      is_batch_size(formula, scale, unrounded, steps)
+        and has_weight_over(
+          formula.ingredients[row],
+          10 * steps * formula.ingredients[0].step(scale),
+        )
+    }
+  }
+}
+
+spec fn has_weight_over(ingredient: Ingredient, limit: Int) -> Bool {
+  (ingredient.closing is :total(:weight(weight)) | :final(:weight(weight)) and weight > limit)
+    or any amount in ingredient.early { amount is :weight(early) and early > limit }
+}
+
+proof fn keeps_to_its_size(sheet: Sheet, scale: Scale, unrounded: Unrounded, steps: Int) {
+  require sheet.is_worked_out(scale, unrounded)
+    and is_batch_size(sheet.formula, scale, unrounded, steps)
+  require sheet.basis == steps * sheet.formula.ingredients[0].step(scale)
+  claim keeps_to_batch(sheet)
+
+  totals_add_up(sheet, scale, unrounded, sheet.rows.size)
+  if sheet.formula.batch is :scarce(at, on_hand) {
+    spec row = sheet.rows[at]
+    keeps_as_specified(sheet, scale, at)
+    prove row.asked <= on_hand / row.step() * row.step() - row.kept
+    rounds_within(row.asked, on_hand / row.step() * row.step() - row.kept, row.step())
+  }
+}
+
+proof fn totals_add_up(sheet: Sheet, scale: Scale, unrounded: Unrounded, rows: Size) {
+  require rows <= sheet.rows.size
+
+  spec dough = sheet.rows[..rows].sum(row => row.total)
+  claim if sheet.is_as_asked(scale) { dough == dough_of(sheet.formula, scale, rows, sheet.basis) }
+  claim if sheet.is_worked_out(scale, unrounded) {
+    dough == settled_dough_of(sheet.formula, scale, unrounded, rows, sheet.basis)
+  }
+
+  if rows > 0 { totals_add_up(sheet, scale, unrounded, rows - 1) }
 }
 
 // There is dough for every piece after the bowl has had its share, and nothing scarce runs out.
@@ -66,7 +158,21 @@ pub spec fn keeps_to_batch(sheet: Sheet) -> Bool {
 // what count. But settling would pass off earlier stages that were typed in grams as a batch of any
 // size, so where there are such stages, the weights from before it count too.
 fn has_reached(sheet: Sheet, unrounded: Unrounded) -> Bool {
+  spec scale = sheet.rows[0].scale
+  spec step = sheet.formula.ingredients[0].step(scale)
+  proved require sheet.is_as_asked(scale) and sheet.basis % step == 0
+  claim result == reaches(sheet.formula, scale, unrounded, sheet.basis / step)
+
   settled = sheet.settled(unrounded)
+  prove sheet.basis / step * step == sheet.basis and settled.is_worked_out(scale, unrounded)
+  proof totals_add_up(sheet, scale, unrounded, sheet.rows.size)
+  proof totals_add_up(settled, scale, unrounded, sheet.rows.size)
+  prove every at, it in settled.rows {
+    it.kept == kept_of(sheet.formula, scale, at, sheet.basis) and it.kept == sheet.rows[at].kept
+  } by {
+    keeps_as_specified(sheet, scale, at)
+  }
+
   flour = if unrounded.rests_on_weights { sheet.rows[0] } else { settled.rows[0] }
   match sheet.formula.batch {
     :pieces(count) => {
@@ -85,6 +191,7 @@ fn has_reached(sheet: Sheet, unrounded: Unrounded) -> Bool {
 // twelve and a half.
 fn runs_out(row: Row, on_hand: Weight) -> Bool {
   claim result or row.total + row.kept <= on_hand
+  claim result == (row.asked + row.kept > on_hand / row.step() * row.step())
 
   max(row.asked, row.total) + row.kept > on_hand.round_down(row.step())
 }
@@ -99,6 +206,8 @@ fn explain_reach(most: Sheet, scale: Scale, unrounded: Unrounded) -> Sheet fails
       and result.is_worked_out(scale, unrounded)
   }
 
+  claim if fails cause { cause == :out_of_reach }
+
   sample = Sheet.at(most.formula, scale, kilogram).settled(unrounded)
   if most.settled(unrounded).negative_row() is none or sample.negative_row() is none {
     fail :out_of_reach
@@ -108,6 +217,8 @@ fn explain_reach(most: Sheet, scale: Scale, unrounded: Unrounded) -> Sheet fails
 }
 
 fn outweighs(row: Row, flour: Weight) -> Bool {
+  claim result == has_weight_over(row.ingredient, 10 * flour)
+
   limit = share_of(flour, max_share)
   row.ingredient.amounts().any(amount => amount is :weight(weight) and weight > limit)
 }

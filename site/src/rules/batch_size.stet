@@ -1,0 +1,101 @@
+// What it means for a weight of flour to be the size of the batch. This is only for the claims.
+import ./exact { exact_final }
+import ./formula { Formula, Scale }
+import ./rounded {
+  asked_of, early_weight, kept_of, settled_asked, settled_total_of, to_step, total_of,
+}
+import ./rounded { dough_of, settled_dough_of }
+import ./unrounded { Unrounded }
+import ./units { Weight, gram, max_weight, whole }
+
+// Batches are tried in whole steps of the main flour, up to this many.
+pub spec fn most_steps(formula: Formula, scale: Scale) -> Int {
+  max_weight / formula.ingredients[0].step(scale)
+}
+
+// Whether this many steps of flour are enough or, if something is scarce, too many.
+pub spec fn reaches(formula: Formula, scale: Scale, unrounded: Unrounded, steps: Int) -> Bool {
+  opaque
+
+  step = formula.ingredients[0].step(scale)
+  flour = steps * step
+  match formula.batch {
+    :pieces(count) => fills_pieces(formula, scale, unrounded, flour, count)
+    :scarce(row, on_hand) => needs_more(formula, scale, unrounded, flour, row, on_hand)
+    :flour_in_total(weight) =>
+      main_weight(formula, scale, unrounded, flour) >= to_step(weight, step)
+    :flour_in_final(weight) => main_weight(formula, scale, unrounded, flour)
+        - early_weight(formula.ingredients[0], scale, flour)
+      >= to_step(weight, step)
+  }
+}
+
+// Leaving rows out of the final mix adds to the dough. That only counts if the figures fit this
+// size.
+spec fn fills_pieces(
+  formula: Formula,
+  scale: Scale,
+  unrounded: Unrounded,
+  flour: Int,
+  count: Int,
+) -> Bool {
+  rows = formula.ingredients.size
+  covers(settled_dough_of(formula, scale, unrounded, rows, flour), formula, count)
+    and (covers(dough_of(formula, scale, rows, flour), formula, count)
+      or every row in 0..rows { exact_final(formula, row, flour) >= 0 })
+}
+
+// The bowl's loss is rounded up to a gram.
+spec fn covers(dough: Int, formula: Formula, count: Int) -> Bool {
+  claim if result {
+    dough * (whole - formula.bowl_loss) >= count * formula.piece_weight * whole
+  }
+
+  dough - (dough * formula.bowl_loss).ceil_div(whole).ceil_div(gram) * gram
+    >= count * formula.piece_weight
+}
+
+// What's asked for counts before it's rounded down, and only whole steps of what's on hand are of
+// use.
+pub spec fn needs_more(
+  formula: Formula,
+  scale: Scale,
+  unrounded: Unrounded,
+  flour: Int,
+  row: Size,
+  on_hand: Weight,
+) -> Bool {
+  require row < formula.ingredients.size
+
+  step = formula.ingredients[row].step(scale)
+  for_dough = on_hand / step * step - kept_of(formula, scale, row, flour)
+  settled_asked(formula, scale, unrounded, row, flour) > for_dough
+    or (row == 0 and unrounded.rests_on_weights and asked_of(formula, scale, 0, flour) > for_dough)
+}
+
+// Earlier stages that are typed in grams are there at any size, so they can't say what size it is.
+spec fn main_weight(formula: Formula, scale: Scale, unrounded: Unrounded, flour: Int) -> Int {
+  if unrounded.rests_on_weights {
+    total_of(formula, scale, 0, flour)
+  } else {
+    settled_total_of(formula, scale, unrounded, 0, flour)
+  }
+}
+
+// What's scarce doesn't run out, and would with one more step of flour. Any other batch is reached,
+// and wouldn't be with one step less.
+pub spec fn is_batch_size(
+  formula: Formula,
+  scale: Scale,
+  unrounded: Unrounded,
+  steps: Int,
+) -> Bool {
+  1 <= steps <= most_steps(formula, scale)
+    and if formula.batch is :scarce(_, _) {
+      not reaches(formula, scale, unrounded, steps)
+        and reaches(formula, scale, unrounded, steps + 1)
+    } else {
+      reaches(formula, scale, unrounded, steps)
+        and (steps == 1 or not reaches(formula, scale, unrounded, steps - 1))
+    }
+}
