@@ -48,6 +48,14 @@ test "scarce butter sets the batch, and the pieces follow" {
   expect not tab.is_visible("All I have is")
 }
 
+test "scarce water that follows the hydration makes the largest batch that it can" {
+  tab = open_with(easy_brioche())
+  tab.type("Short of", "Water")
+  enter(tab, "All I have is", "130")
+  expect across(tab, "Water")[0] == "130" and across(tab, "Eggs")[0] == "450"
+  expect across(tab, "Flour")[0] == "1,077" and tab.value("Hydration, percent") == "70.0"
+}
+
 test "scarce eggs are counted, and typing the pieces takes over again" {
   tab = open_with(easy_brioche())
   tab.type("Short of", "Eggs")

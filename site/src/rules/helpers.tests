@@ -14,6 +14,7 @@ pub fn in_grams(weights: [Int]) -> List<F64> { weights.map(weight => F64(weight)
 pub fn totals(rows: [Row]) -> List<F64> { in_grams(rows.map(row => row.total)) }
 
 pub const flour_row = 0
+pub const seed_row = 1
 pub const water_row = 2
 pub const milk_row = 3
 pub const egg_row = 4

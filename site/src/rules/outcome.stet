@@ -4,7 +4,10 @@ import ./drift { hides_little, is_short_by_rounding_at_most }
 import ./formula { Formula, Scale }
 import ./plan { Plan, Refusal }
 import ./sheet { Sheet }
-import ./sizing { NoBatch, has_batch_size, is_beyond_reach, is_true_of, keeps_to_batch, size_batch }
+import ./sizing {
+  NoBatch, allows_no_more_than, has_batch_size, is_beyond_reach, is_true_of, keeps_to_batch,
+  size_batch,
+}
 import ./unrounded { Unrounded, needs_negative }
 
 pub type Outcome = ready(Plan) | refused(Sheet, Refusal) | no_batch(NoBatch)
@@ -19,6 +22,10 @@ pub fn work_out(formula: Formula, scale: Scale) -> Outcome {
     :refused(sheet, _) => has_batch_size(sheet, scale) or is_beyond_reach(formula, scale)
     :no_batch(cause) => is_true_of(cause, formula, scale)
   }
+
+  // No larger batch would fit what's scarce, and there is only too little of it if none would.
+  claim if result is :ready(plan) { allows_no_more_than(plan.sheet.basis, formula, scale) }
+  claim if result is :no_batch(:too_scarce(_)) { allows_no_more_than(0, formula, scale) }
 
   // Accepted or not, what's shown is this formula, on the scale that was asked for.
   claim if result.sheet() is some(sheet) {

@@ -240,7 +240,7 @@ fn make_up_water(edit rows: List<Row>, basis: Weight) {
 }
 
 // A liquid that follows the hydration is nothing until the other water is known.
-fn typed_total(ingredient: Ingredient, basis: Weight) -> Int {
+pub fn typed_total(ingredient: Ingredient, basis: Weight) -> Int {
   claim result == own_asked(ingredient, basis)
 
   match ingredient.closing {

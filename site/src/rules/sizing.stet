@@ -4,6 +4,7 @@ import ./batch_size { is_batch_size, most_steps, reaches }
 import ./formula { Formula, Ingredient, Scale }
 import ./rounded { dough_of, kept_of, rounds_within, settled_dough_of }
 import ./row { Row }
+import ./scarcity { Span, narrow }
 import ./sheet { Sheet, keeps_as_specified }
 import ./steps { nearest }
 import ./unrounded { Unrounded, fits_in }
@@ -29,13 +30,19 @@ pub fn size_batch(formula: Formula, scale: Scale) -> Sheet fails NoBatch {
   }
 
   claim if fails cause { is_true_of(cause, formula, scale) }
+  claim if succeeds and not is_beyond_reach(formula, scale) {
+    allows_no_more_than(result.basis, formula, scale)
+  }
+
+  claim if fails :too_scarce(_) { allows_no_more_than(0, formula, scale) }
 
   unrounded = Unrounded.of(formula)
   step = formula.ingredients[0].step(scale)
   most = Sheet.at(formula, scale, max_weight / step * step)
   if not has_reached(most, unrounded) { return explain_reach(most, scale, unrounded) }
 
-  (low, high) = find_edge(formula, scale, unrounded)
+  prove reaches(formula, scale, unrounded, most_steps(formula, scale))
+  (low, high) = find_edge(formula, scale, unrounded, narrow(formula, scale, unrounded))
   if formula.batch is :scarce(row, _) and low == 0 { fail :too_scarce(row) }
 
   steps = if formula.batch is :scarce(_, _) { low } else { high }
@@ -52,13 +59,14 @@ pub fn size_batch(formula: Formula, scale: Scale) -> Sheet fails NoBatch {
 
 // Returns two numbers of steps that are next to each other. The batch is reached with `high`, and
 // not with `low`, which may be none at all.
-fn find_edge(formula: Formula, scale: Scale, unrounded: Unrounded) -> (Int, Int) {
+fn find_edge(formula: Formula, scale: Scale, unrounded: Unrounded, span: Span) -> (Int, Int) {
   require unrounded.is_negative.size == formula.ingredients.size
-  proved require reaches(formula, scale, unrounded, most_steps(formula, scale))
+  proved require brackets(formula, scale, unrounded, span.low, span.high)
+  claim span.low <= result.0 and result.1 <= span.high
   claim result.1 == result.0 + 1 and brackets(formula, scale, unrounded, result.0, result.1)
 
   step = formula.ingredients[0].step(scale)
-  var low = 0, high = max_weight / step
+  var low = span.low, high = span.high
   while high - low > 1 {
     invariant brackets(formula, scale, unrounded, low, high)
 
@@ -89,6 +97,20 @@ pub spec fn has_batch_size(sheet: Sheet, scale: Scale) -> Bool {
   step = sheet.formula.ingredients[0].step(scale)
   sheet.basis % step == 0
     and is_batch_size(sheet.formula, scale, Unrounded.of(sheet.formula), sheet.basis / step)
+}
+
+// What's scarce runs out in every batch with more flour than this, unless the search gave up.
+pub spec fn allows_no_more_than(flour: Int, formula: Formula, scale: Scale) -> Bool {
+  unrounded = Unrounded.of(formula)
+  span = narrow(formula, scale, unrounded)
+  if formula.batch is :scarce(_, _) and span.high == span.low + 1 {
+    every steps in 1..=most_steps(formula, scale) {
+      steps * formula.ingredients[0].step(scale) <= flour
+        or reaches(formula, scale, unrounded, steps)
+    }
+  } else {
+    true
+  }
 }
 
 pub spec fn is_beyond_reach(formula: Formula, scale: Scale) -> Bool {

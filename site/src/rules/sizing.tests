@@ -18,6 +18,27 @@ test "pieces get their dough, and what the bowl keeps as well" {
   expect (sheet.basis, sheet.pieces(), sheet.spare()) == (1000 * gram, 28, 0)
 }
 
+type Count = Int where 1 <= it <= 500
+type PieceGrams = Int where 20 <= it <= 1000
+
+// One more step of flour brings under two steps of dough with it, and may round up every other row.
+test "the pieces leave no more spare dough than one step of flour can add" (
+  count: Count,
+  grams: PieceGrams,
+  tenths: u8,
+  scale: Scale,
+) {
+  formula = Formula {
+    ..brioche(:pieces(count)),
+    piece_weight: grams * gram,
+    bowl_loss: Int(tenths) * percent / 10,
+  }
+
+  sheet = size_batch(formula, scale)
+  expect sheet.pieces() == count
+  expect 0 <= sheet.spare() < sheet.rows.sum(row => row.step()) + 2 * scale.step
+}
+
 test "scarce butter sets the flour" {
   expect size_batch(brioche(:scarce(butter_row, 750 * gram)), :one).basis == 1500 * gram
 }

@@ -17,6 +17,7 @@ pub type Unrounded {
   // Whether what is left of it depends on flour that was typed as a weight.
   pub readonly rests_on_weights: Bool,
 }
+  claim not (@leaves_no_flour and @is_negative.first() == true)
 
 pub fn Unrounded.of(formula: Formula) -> Unrounded {
   claim result.is_negative.size == formula.ingredients.size and result.flour > 0
@@ -43,8 +44,6 @@ pub fn Unrounded.of(formula: Formula) -> Unrounded {
     } else {
       0 <= exact_final(formula, 0, result.flour) < result.flour * pure
     }
-
-  claim not (result.leaves_no_flour and result.is_negative[0])
 
   // If even no flour is too much, there is no batch to go by, and a row has to fit at every size.
   is_sizeless = makes_batch(formula, 1)
