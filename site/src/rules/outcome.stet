@@ -46,7 +46,7 @@ pub fn work_out(formula: Formula, scale: Scale) -> Outcome {
   claim if result is :refused(_, :negative(row)) { Unrounded.of(formula).is_negative[row] }
 
   // And leaving a row out of the final mix never gets one accepted. A row that needs a negative
-  // addition is only accepted if it's short by so little that it rounds to none.
+  // addition is only accepted if, at the size that's shown, it's short by no more than rounding.
   claim if result is :ready(plan) {
     every row in 0..plan.sheet.rows.size {
       if needs_negative(formula, Unrounded.of(formula).flour, row) {

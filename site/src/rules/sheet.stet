@@ -298,22 +298,19 @@ pub fn Sheet.settled(self, unrounded: Unrounded) -> Sheet {
 
   var rows = @rows
   for at in 0..rows.size {
-    invariant every done in 0..at {
-      rows[done].asked
-        == if @adds_none(done, unrounded) {
-          early_weight(@rows[done].ingredient, @rows[done].scale, @basis)
-        } else {
-          @rows[done].asked
-        }
-    }
-
-    invariant every done in 0..at { unrounded.is_negative[done] or rows[done].in_final() >= 0 }
-    invariant if at > 0 and @takes_no_flour(unrounded) { rows[0].in_final() == 0 }
+    invariant rows.size == @rows.size
+      and every later in at..rows.size { rows[later] == @rows[later] }
+    invariant every done in 0..at { @settles_to(rows[done], done, unrounded) }
 
     if @adds_none(at, unrounded) { rows[at].leave_out_of_final() }
-    prove unrounded.is_negative[at] or rows[at].in_final() >= 0
+    prove @settles_to(rows[at], at, unrounded)
   }
 
+  prove every at, row in rows { @is_sound_as(row, at, unrounded) } by {
+    settles_soundly(self, row, at, unrounded)
+  }
+
+  proof keeps_its_starter(@rows, rows, @formula)
   Sheet { ..self, rows }
 }
 
@@ -378,3 +375,53 @@ pub fn Sheet.pieces(self) -> Int {
 }
 
 pub fn Sheet.spare(self) -> Int { @to_divide() - @pieces() * @formula.piece_weight }
+
+spec fn Sheet.settles_to(self, row: Row, at: Int, unrounded: Unrounded) -> Bool {
+  require 0 <= at < @rows.size and unrounded.is_negative.size == @rows.size
+
+  before = @rows[at]
+  if not @adds_none(at, unrounded) { return row == before }
+  row.is_without_final(before)
+    and row.asked == row.total
+    and row.total == before.total - before.in_final()
+}
+
+// All that a settled sheet has to show of one row.
+spec fn Sheet.is_sound_as(self, row: Row, at: Int, unrounded: Unrounded) -> Bool {
+  require 0 <= at < @rows.size and unrounded.is_negative.size == @rows.size
+
+  before = @rows[at]
+  (row.ingredient, row.scale, row.kept) == (before.ingredient, before.scale, before.kept)
+    and row.stages.size == before.stages.size
+    and (row.stages.size == 1 or row.stages[0] == before.stages[0])
+    and has_stages_as_typed(row, @basis)
+    and (unrounded.is_negative[at] or every weight in row.stages { weight >= 0 })
+    and (at > 0 or not @takes_no_flour(unrounded) or row.in_final() == 0)
+    and (before.asked != asked_of(@formula, row.scale, at, @basis)
+      or row.asked == settled_asked(@formula, row.scale, unrounded, at, @basis))
+}
+
+proof fn settles_soundly(sheet: Sheet, row: Row, at: Size, unrounded: Unrounded) {
+  require at < sheet.rows.size and unrounded.is_negative.size == sheet.rows.size
+  require sheet.settles_to(row, at, unrounded)
+  claim sheet.is_sound_as(row, at, unrounded)
+
+  spec before = sheet.rows[at]
+  prove has_stages_as_typed(before, sheet.basis)
+    and before.ingredient == sheet.formula.ingredients[at]
+  prove every stage in 0..before.stages.size - 1 { row.stages[stage] == before.stages[stage] }
+  prove row.in_final() == if sheet.adds_none(at, unrounded) { 0 } else { before.in_final() }
+}
+
+proof fn keeps_its_starter(before: [Row], rows: [Row], formula: Formula) {
+  require rows.size == before.size
+  require every at, row in rows {
+    formula.final_stage() == 0 or row.stages[0] == before[at].stages[0]
+  }
+
+  claim starter_weight(rows, formula) == starter_weight(before, formula)
+
+  if rows.size > 0 {
+    keeps_its_starter(before[..rows.size - 1], rows[..rows.size - 1], formula)
+  }
+}

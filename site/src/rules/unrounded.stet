@@ -109,6 +109,9 @@ pub proof fn plain_row_is_negative_if_overfilled(formula: Formula, row: Size) {
   early_is_plain(ingredient.early, 1)
   early_is_plain(ingredient.early, just_under(formula, flour))
   early_is_plain(ingredient.early, flour)
+  if ingredient.closing is :total(:share(total)) and is_in_percentages(ingredient) {
+    sum_bounds(ingredient.early, it => if it is :weight(weight) { weight } else { 0 }, 0, 0)
+  }
 }
 
 proof fn early_is_plain(early: [Amount], flour: Int) {
