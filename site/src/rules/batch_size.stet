@@ -1,10 +1,11 @@
 // What it means for a weight of flour to be the size of the batch. This is only for the claims.
 import ./exact { exact_final }
-import ./formula { Formula, Scale }
-import ./rounded {
-  asked_of, early_weight, kept_of, settled_asked, settled_total_of, to_step, total_of,
-}
-import ./rounded { dough_of, settled_dough_of }
+import ./formula { Formula, Ingredient, Scale }
+import ./rounded { asked_of, dough_of, early_weight, kept_of, settled_asked, settled_dough_of }
+import ./rounded { settled_total_of, to_step, total_of }
+import ./scarcity { narrow }
+import ./sheet { Sheet }
+import ./sizing { NoBatch }
 import ./unrounded { Unrounded }
 import ./units { Weight, gram, max_weight, whole }
 
@@ -98,4 +99,51 @@ pub spec fn is_batch_size(
       reaches(formula, scale, unrounded, steps)
         and (steps == 1 or not reaches(formula, scale, unrounded, steps - 1))
     }
+}
+
+pub spec fn has_batch_size(sheet: Sheet, scale: Scale) -> Bool {
+  step = sheet.formula.ingredients[0].step(scale)
+  sheet.basis % step == 0
+    and is_batch_size(sheet.formula, scale, Unrounded.of(sheet.formula), sheet.basis / step)
+}
+
+// What's scarce runs out in every batch with more flour than this, unless the search gave up.
+pub spec fn allows_no_more_than(flour: Int, formula: Formula, scale: Scale) -> Bool {
+  unrounded = Unrounded.of(formula)
+  span = narrow(formula, scale, unrounded)
+  if formula.batch is :scarce(_, _) and span.high == span.low + 1 {
+    every steps in 1..=most_steps(formula, scale) {
+      steps * formula.ingredients[0].step(scale) <= flour
+        or reaches(formula, scale, unrounded, steps)
+    }
+  } else {
+    true
+  }
+}
+
+pub spec fn is_beyond_reach(formula: Formula, scale: Scale) -> Bool {
+  not reaches(formula, scale, Unrounded.of(formula), most_steps(formula, scale))
+}
+
+// The reason that is given for having no batch really holds.
+pub spec fn is_true_of(cause: NoBatch, formula: Formula, scale: Scale) -> Bool {
+  unrounded = Unrounded.of(formula)
+  match cause {
+    :out_of_reach => is_beyond_reach(formula, scale)
+    :too_scarce(row) => formula.batch is :scarce(scarce, _)
+      and scarce == row
+      and reaches(formula, scale, unrounded, 1)
+    :outweighs_flour(row) => row < formula.ingredients.size and any steps in 1..=max_weight {
+      is_batch_size(formula, scale, unrounded, steps)
+        and has_weight_over(
+          formula.ingredients[row],
+          10 * steps * formula.ingredients[0].step(scale),
+        )
+    }
+  }
+}
+
+pub spec fn has_weight_over(ingredient: Ingredient, limit: Int) -> Bool {
+  (ingredient.closing is :total(:weight(weight)) | :final(:weight(weight)) and weight > limit)
+    or any amount in ingredient.early { amount is :weight(early) and early > limit }
 }

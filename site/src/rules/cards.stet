@@ -1,5 +1,6 @@
 // The weighing cards, with one for each load of each stage, in the order that they are mixed.
 import ./figures { grams }
+import ./formula { Formula }
 import ./loads { Item, Line, Loads, MixerTooSmall, due_in, is_in_steps, weight_in }
 import ./mixes { dough_after }
 import ./plan { Plan }
@@ -7,7 +8,8 @@ import ./readout { count_of }
 import ./row { Row }
 import ./sheet { Sheet }
 import ./units { Weight }
-import ./formula { Formula }
+
+part proofs/cards
 
 pub data CardLine { item: Item, name: Text, weight: Int, note: Text }
 
@@ -181,20 +183,4 @@ fn next_step(sheet: Sheet, stage: Size, loads: Size) -> Text {
 
 spec fn in_load(item: Item, load: Int, lines: [Line]) -> Int {
   lines.sum(line => if line.addition.item == item { line.parts.get(load) else 0 } else { 0 })
-}
-
-// How much of something is in the first `count` loads.
-spec fn dealt(item: Item, count: Int, lines: [Line]) -> Int {
-  lines.sum(line => if line.addition.item == item {
-    line.parts[..count.clamp(0, line.parts.size)].sum()
-  } else {
-    0
-  })
-}
-
-proof fn deals_one_more(item: Item, load: Size, lines: [Line]) {
-  require every line in lines { load < line.parts.size }
-  claim dealt(item, load + 1, lines) == dealt(item, load, lines) + in_load(item, load, lines)
-
-  if lines.size > 0 { deals_one_more(item, load, lines[..lines.size - 1]) }
 }

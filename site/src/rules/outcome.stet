@@ -1,13 +1,11 @@
 // All that can come of working a formula out.
+import ./batch_size { allows_no_more_than, has_batch_size, is_beyond_reach, is_true_of }
 import ./drift { has_flour_as_typed, has_totals_as_typed, has_water_as_typed, stays_near }
 import ./drift { hides_little, is_short_by_rounding_at_most }
 import ./formula { Formula, Scale }
 import ./plan { Plan, Refusal }
 import ./sheet { Sheet }
-import ./sizing {
-  NoBatch, allows_no_more_than, has_batch_size, is_beyond_reach, is_true_of, keeps_to_batch,
-  size_batch,
-}
+import ./sizing { NoBatch, keeps_to_batch, size_batch }
 import ./unrounded { Unrounded, needs_negative }
 
 pub type Outcome = ready(Plan) | refused(Sheet, Refusal) | no_batch(NoBatch)

@@ -3,7 +3,9 @@
 // that is kept back. So halving could stop short, and this rules out sizes from the top down.
 import ./batch_size { most_steps, needs_more, reaches }
 import ./formula { Formula, Ingredient, Scale }
-import ./rounded { early_weight, flour_weighed, starter_of, starter_part, water_weighed }
+import ./rounded {
+  early_weight, flour_weighed, own_weight, starter_of, starter_part, water_weighed,
+}
 import ./sheet { typed_total }
 import ./steps { nearest }
 import ./unrounded { Unrounded }

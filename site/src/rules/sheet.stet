@@ -1,13 +1,13 @@
 // A formula worked out for a given weight of flour. A sheet may have a negative addition in it, so
 // that the page can show what is wrong. Only a Plan is fit to weigh from.
 import ./formula { Formula, Ingredient, Scale, one_liquid_follows }
-import ./rounded {
-  asked_of, early_asked, early_weight, flour_weighed, milligrams, own_asked, own_weight,
-}
-import ./rounded { kept_of, settled_asked, starter_of, starter_part, water_weighed }
+import ./rounded { asked_of, early_weight, flour_weighed, kept_of, milligrams, own_asked }
+import ./rounded { settled_asked, starter_of, starter_part, water_weighed }
 import ./row { Row }
 import ./unrounded { Unrounded }
 import ./units { Weight, gram, pure, share_of, whole }
+
+part proofs/sheet
 
 pub type Sheet {
   pub readonly formula: Formula,
@@ -25,7 +25,7 @@ pub type Sheet {
     keeps_its_part(row, starter_weight(@rows, @formula), @formula.kept_back)
   }
 
-pub spec fn has_stages_as_typed(row: Row, basis: Weight) -> Bool {
+spec fn has_stages_as_typed(row: Row, basis: Weight) -> Bool {
   row.total - row.in_final() == early_weight(row.ingredient, row.scale, basis)
     and (if row.stages.size > 1 {
       row.stages[0] == starter_part(row.ingredient, row.scale, basis)
@@ -58,56 +58,6 @@ pub proof fn keeps_back_enough_and_little_more(sheet: Sheet) {
 
   spec starter = starter_weight(sheet.rows, sheet.formula)
   parts_add_up(sheet.rows, starter, sheet.formula.kept_back)
-}
-
-pub proof fn keeps_as_specified(sheet: Sheet, scale: Scale, at: Size) {
-  require at < sheet.rows.size and every row in sheet.rows { row.scale == scale }
-  claim sheet.rows[at].kept == kept_of(sheet.formula, scale, at, sheet.basis)
-
-  spec (row, starter) = (sheet.rows[at], starter_weight(sheet.rows, sheet.formula))
-  if sheet.formula.final_stage() > 0 {
-    starter_adds_up(sheet.rows, sheet.formula.ingredients, scale, sheet.basis)
-  } else {
-    sum_bounds(sheet.formula.ingredients, it => starter_part(it, scale, sheet.basis), 0, 0)
-  }
-
-  if starter > 0 {
-    is_ceiling(row.kept, row.step(), row.stages[0] * sheet.formula.kept_back, starter)
-  }
-}
-
-proof fn starter_adds_up(rows: [Row], ingredients: [Ingredient], scale: Scale, basis: Weight) {
-  require rows.size == ingredients.size
-  require every at, row in rows { row.stages[0] == starter_part(ingredients[at], scale, basis) }
-  claim rows.sum(row => row.stages[0]) == starter_of(ingredients, scale, basis)
-
-  if rows.size > 0 {
-    starter_adds_up(rows[..rows.size - 1], ingredients[..rows.size - 1], scale, basis)
-  }
-}
-
-proof fn is_ceiling(kept: Int, step: Int, part: Int, starter: Int) {
-  require step > 0
-    and starter > 0
-    and kept % step == 0
-    and (kept - step) * starter < part <= kept * starter
-  claim kept == part.ceil_div(starter * step) * step
-
-  spec count = kept / step
-  prove (count - 1) * (starter * step) < part <= count * (starter * step)
-}
-
-proof fn parts_add_up(rows: [Row], starter: Int, kept_back: Weight) {
-  require starter > 0
-  require every row in rows {
-    row.stages[0] >= 0 and keeps_its_part(row, starter, kept_back)
-  }
-
-  spec kept = rows.sum(row => row.kept)
-  spec steps = rows.sum(row => if row.stages[0] > 0 { row.step() } else { 0 })
-  claim (kept - steps) * starter <= rows.sum(row => row.stages[0]) * kept_back <= kept * starter
-
-  if rows.size > 0 { parts_add_up(rows[..rows.size - 1], starter, kept_back) }
 }
 
 // The main flour and the water are worked out last, from weights that are already rounded. So the
@@ -167,22 +117,6 @@ pub spec fn Sheet.is_worked_out(self, scale: Scale, unrounded: Unrounded) -> Boo
 spec fn are_rows_of(rows: [Row], formula: Formula, scale: Scale) -> Bool {
   rows.size == formula.ingredients.size and every i, row in rows {
     row.ingredient == formula.ingredients[i] and row.scale == scale
-  }
-}
-
-proof fn own_rows_bring(rows: [Row], ingredients: [Ingredient], scale: Scale, basis: Weight) {
-  require rows.size == ingredients.size
-  require every at, row in rows {
-    row.ingredient == ingredients[at]
-      and row.scale == scale
-      and row.asked == own_asked(row.ingredient, basis)
-  }
-
-  claim rows.sum(row => row.flour) == flour_weighed(ingredients, scale, basis)
-  claim rows.sum(row => row.water) == water_weighed(ingredients, scale, basis)
-
-  if rows.size > 0 {
-    own_rows_bring(rows[..rows.size - 1], ingredients[..rows.size - 1], scale, basis)
   }
 }
 
@@ -375,53 +309,3 @@ pub fn Sheet.pieces(self) -> Int {
 }
 
 pub fn Sheet.spare(self) -> Int { @to_divide() - @pieces() * @formula.piece_weight }
-
-spec fn Sheet.settles_to(self, row: Row, at: Int, unrounded: Unrounded) -> Bool {
-  require 0 <= at < @rows.size and unrounded.is_negative.size == @rows.size
-
-  before = @rows[at]
-  if not @adds_none(at, unrounded) { return row == before }
-  row.is_without_final(before)
-    and row.asked == row.total
-    and row.total == before.total - before.in_final()
-}
-
-// All that a settled sheet has to show of one row.
-spec fn Sheet.is_sound_as(self, row: Row, at: Int, unrounded: Unrounded) -> Bool {
-  require 0 <= at < @rows.size and unrounded.is_negative.size == @rows.size
-
-  before = @rows[at]
-  (row.ingredient, row.scale, row.kept) == (before.ingredient, before.scale, before.kept)
-    and row.stages.size == before.stages.size
-    and (row.stages.size == 1 or row.stages[0] == before.stages[0])
-    and has_stages_as_typed(row, @basis)
-    and (unrounded.is_negative[at] or every weight in row.stages { weight >= 0 })
-    and (at > 0 or not @takes_no_flour(unrounded) or row.in_final() == 0)
-    and (before.asked != asked_of(@formula, row.scale, at, @basis)
-      or row.asked == settled_asked(@formula, row.scale, unrounded, at, @basis))
-}
-
-proof fn settles_soundly(sheet: Sheet, row: Row, at: Size, unrounded: Unrounded) {
-  require at < sheet.rows.size and unrounded.is_negative.size == sheet.rows.size
-  require sheet.settles_to(row, at, unrounded)
-  claim sheet.is_sound_as(row, at, unrounded)
-
-  spec before = sheet.rows[at]
-  prove has_stages_as_typed(before, sheet.basis)
-    and before.ingredient == sheet.formula.ingredients[at]
-  prove every stage in 0..before.stages.size - 1 { row.stages[stage] == before.stages[stage] }
-  prove row.in_final() == if sheet.adds_none(at, unrounded) { 0 } else { before.in_final() }
-}
-
-proof fn keeps_its_starter(before: [Row], rows: [Row], formula: Formula) {
-  require rows.size == before.size
-  require every at, row in rows {
-    formula.final_stage() == 0 or row.stages[0] == before[at].stages[0]
-  }
-
-  claim starter_weight(rows, formula) == starter_weight(before, formula)
-
-  if rows.size > 0 {
-    keeps_its_starter(before[..rows.size - 1], rows[..rows.size - 1], formula)
-  }
-}

@@ -1,7 +1,8 @@
 // Finds how much flour the batch calls for. Rounding makes the dough grow in uneven jumps, so this
 // searches among sheets that are already rounded, and what it promises holds for the real weights.
-import ./batch_size { is_batch_size, most_steps, reaches }
-import ./formula { Formula, Ingredient, Scale }
+import ./batch_size { allows_no_more_than, has_batch_size, has_weight_over, is_batch_size }
+import ./batch_size { is_beyond_reach, is_true_of, most_steps, reaches }
+import ./formula { Formula, Scale }
 import ./rounded { dough_of, kept_of, rounds_within, settled_dough_of }
 import ./row { Row }
 import ./scarcity { Span, narrow }
@@ -9,6 +10,8 @@ import ./sheet { Sheet, keeps_as_specified }
 import ./steps { nearest }
 import ./unrounded { Unrounded, fits_in }
 import ./units { Weight, kilogram, max_share, max_weight, share_of, whole }
+
+part proofs/sizing
 
 // Why no batch can be made.
 pub type NoBatch =
@@ -91,79 +94,6 @@ spec fn brackets(
   0 <= low < high <= most_steps(formula, scale)
     and (low == 0 or not reaches(formula, scale, unrounded, low))
     and reaches(formula, scale, unrounded, high)
-}
-
-pub spec fn has_batch_size(sheet: Sheet, scale: Scale) -> Bool {
-  step = sheet.formula.ingredients[0].step(scale)
-  sheet.basis % step == 0
-    and is_batch_size(sheet.formula, scale, Unrounded.of(sheet.formula), sheet.basis / step)
-}
-
-// What's scarce runs out in every batch with more flour than this, unless the search gave up.
-pub spec fn allows_no_more_than(flour: Int, formula: Formula, scale: Scale) -> Bool {
-  unrounded = Unrounded.of(formula)
-  span = narrow(formula, scale, unrounded)
-  if formula.batch is :scarce(_, _) and span.high == span.low + 1 {
-    every steps in 1..=most_steps(formula, scale) {
-      steps * formula.ingredients[0].step(scale) <= flour
-        or reaches(formula, scale, unrounded, steps)
-    }
-  } else {
-    true
-  }
-}
-
-pub spec fn is_beyond_reach(formula: Formula, scale: Scale) -> Bool {
-  not reaches(formula, scale, Unrounded.of(formula), most_steps(formula, scale))
-}
-
-pub spec fn is_true_of(cause: NoBatch, formula: Formula, scale: Scale) -> Bool {
-  unrounded = Unrounded.of(formula)
-  match cause {
-    :out_of_reach => is_beyond_reach(formula, scale)
-    :too_scarce(row) => formula.batch is :scarce(scarce, _)
-      and scarce == row
-      and reaches(formula, scale, unrounded, 1)
-    :outweighs_flour(row) => row < formula.ingredients.size and any steps in 1..=max_weight {
-      is_batch_size(formula, scale, unrounded, steps)
-        and has_weight_over(
-          formula.ingredients[row],
-          10 * steps * formula.ingredients[0].step(scale),
-        )
-    }
-  }
-}
-
-spec fn has_weight_over(ingredient: Ingredient, limit: Int) -> Bool {
-  (ingredient.closing is :total(:weight(weight)) | :final(:weight(weight)) and weight > limit)
-    or any amount in ingredient.early { amount is :weight(early) and early > limit }
-}
-
-proof fn keeps_to_its_size(sheet: Sheet, scale: Scale, unrounded: Unrounded, steps: Int) {
-  require sheet.is_worked_out(scale, unrounded)
-    and is_batch_size(sheet.formula, scale, unrounded, steps)
-  require sheet.basis == steps * sheet.formula.ingredients[0].step(scale)
-  claim keeps_to_batch(sheet)
-
-  totals_add_up(sheet, scale, unrounded, sheet.rows.size)
-  if sheet.formula.batch is :scarce(at, on_hand) {
-    spec row = sheet.rows[at]
-    keeps_as_specified(sheet, scale, at)
-    prove row.asked <= on_hand / row.step() * row.step() - row.kept
-    rounds_within(row.asked, on_hand / row.step() * row.step() - row.kept, row.step())
-  }
-}
-
-proof fn totals_add_up(sheet: Sheet, scale: Scale, unrounded: Unrounded, rows: Size) {
-  require rows <= sheet.rows.size
-
-  spec dough = sheet.rows[..rows].sum(row => row.total)
-  claim if sheet.is_as_asked(scale) { dough == dough_of(sheet.formula, scale, rows, sheet.basis) }
-  claim if sheet.is_worked_out(scale, unrounded) {
-    dough == settled_dough_of(sheet.formula, scale, unrounded, rows, sheet.basis)
-  }
-
-  if rows > 0 { totals_add_up(sheet, scale, unrounded, rows - 1) }
 }
 
 // There is dough for every piece after the bowl has had its share, and nothing scarce runs out.

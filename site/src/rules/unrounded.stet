@@ -1,10 +1,12 @@
 // What the typed figures leave for the final mix when nothing is rounded. That, and not the weights
 // on the scale, says whether a formula needs a negative addition.
-import ./exact { billion, exact_amount, exact_early, exact_final, exact_kept, exact_total }
+import ./exact { billion, exact_amount, exact_final, exact_kept, exact_total }
 import ./exact { flour_from, is_exactly_enough, is_in_percentages, own_total }
 import ./exact { main_flour_is_linear, size_makes_no_difference, water_from }
 import ./formula { Amount, Formula }
 import ./units { Weight, max_weight, pure, whole }
+
+part proofs/unrounded
 
 pub type Unrounded {
   // All the flour that the batch takes, rounded up to a milligram. If no batch can be made, it's
@@ -67,7 +69,7 @@ pub fn Unrounded.of(formula: Formula) -> Unrounded {
 }
 
 // Whether a milligram of flour is too little for the batch, and the most that is allowed is enough.
-pub spec fn has_batch(formula: Formula) -> Bool {
+spec fn has_batch(formula: Formula) -> Bool {
   not is_exactly_enough(formula, 1) and is_exactly_enough(formula, max_weight)
 }
 
@@ -112,14 +114,6 @@ pub proof fn plain_row_is_negative_if_overfilled(formula: Formula, row: Size) {
   if ingredient.closing is :total(:share(total)) and is_in_percentages(ingredient) {
     sum_bounds(ingredient.early, it => if it is :weight(weight) { weight } else { 0 }, 0, 0)
   }
-}
-
-proof fn early_is_plain(early: [Amount], flour: Int) {
-  claim early.sum(it => exact_amount(it, flour))
-    == whole * early.sum(it => if it is :weight(weight) { weight } else { 0 })
-      + flour * early.sum(it => if it is :share(share) { share } else { 0 })
-
-  if early.size > 0 { early_is_plain(early[..early.size - 1], flour) }
 }
 
 // In a formula of percentages, that goes for the main flour and a hydration too, at any size.
@@ -295,9 +289,4 @@ fn kept(formula: Formula, row: Size, flour: Weight) -> i128 {
   }
 
   starter[row].mul_div(exact(:weight(formula.kept_back), flour), starter.sum(), :floor) else 0
-}
-
-proof fn cancels(part: Int, all: Int) {
-  require all > 0
-  claim (part * pure).floor_div(all * pure) == part.floor_div(all)
 }

@@ -2,7 +2,7 @@ part of drift
 
 import ../exact { exact_amount, flour_from, water_from }
 import ../formula { Amount, one_liquid_follows }
-import ../rounded { asked_of, early_asked, early_weight, flour_weighed, milligrams, own_asked }
+import ../rounded { early_asked, early_weight, flour_weighed, milligrams, own_asked }
 import ../rounded { own_weight, to_step, total_of, water_weighed }
 import ../row { Row }
 

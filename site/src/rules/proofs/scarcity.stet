@@ -1,9 +1,7 @@
 part of scarcity
 
 import ../formula { Amount, one_liquid_follows }
-import ../rounded {
-  asked_of, early_asked, kept_of, milligrams, own_asked, own_weight, rounds_within, to_step,
-}
+import ../rounded { asked_of, early_asked, kept_of, milligrams, own_asked, rounds_within, to_step }
 import ../units { Step }
 
 // These three are rounded.stet's, with one weight of flour for the row and another for the rest.
