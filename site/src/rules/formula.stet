@@ -47,6 +47,9 @@ pub data Ingredient {
 }
 
 pub fn Ingredient.flour_content(self) -> Content {
+  // Flour and ripe starter are nothing but flour and water, and nothing else has flour in it.
+  claim if @kind == :other { result == 0 } else { result + @water_content() == pure }
+
   match @kind {
     :flour => pure
     :culture => pure - @water
@@ -57,6 +60,7 @@ pub fn Ingredient.flour_content(self) -> Content {
 // By bakers' custom, flour counts as dry.
 pub fn Ingredient.water_content(self) -> Content {
   claim result + @flour_content() <= pure
+  claim if @kind != :flour { result == @water }
 
   if @kind == :flour { 0 } else { @water }
 }
@@ -154,6 +158,10 @@ pub fn Ingredient.scale_step(self, scale: Scale) -> Step {
 pub fn Ingredient.step(self, scale: Scale) -> Step {
   claim result % @scale_step(scale) == 0
   claim if @weighing is :whole_units(_, each) and each % scale.step == 0 { result == each }
+  claim if @weighing is :whole_units(_, each) and each >= scale.step {
+    2 * (result - each).abs() <= scale.step
+  }
+
   claim if @weighing is not :whole_units(_, _) { result == @scale_step(scale) }
 
   :whole_units(_, each) = @weighing else return @scale_step(scale)

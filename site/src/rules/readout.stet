@@ -59,6 +59,11 @@ pub fn share_of_flour(micrograms: Int, sheet: Sheet) -> Int {
   spec flour = weighed_flour(sheet)
   claim is_share(result, micrograms, flour) or (result == 0 and has_no_share(micrograms, flour))
 
+  proof sum_same(
+    sheet.rows,
+    row => row.flour,
+    row => row.stages.sum() * row.ingredient.flour_content(),
+  )
   as_share(micrograms, sheet.dough().flour) else 0
 }
 

@@ -175,6 +175,9 @@ proof fn water_stays_near(sheet: Sheet, scale: Scale, unrounded: Unrounded, at: 
   one_liquid_follows(sheet.formula)
   prove at > 0 and liquid.ingredient.is_liquid()
   sum_differs_at(rest, at - 1, row => row.water, row => row.total * content(row.ingredient, :water))
+  prove sheet.rows[0].water == 0 and content(liquid.ingredient, :water) == 0
+  prove liquid.water == liquid.total * liquid.ingredient.water
+  prove sheet.rows.sum(row => row.water) == rest.sum(row => row.water)
   prove sheet.rows.sum(row => row.water)
     == liquid.total * liquid.ingredient.water + brings(rest, :water)
   settled_total(sheet, scale, unrounded, at)
