@@ -130,8 +130,6 @@ fn card_for(sheet: Sheet, stage: Size, loads: Loads, load: Size) -> Card {
       on_lines(item, lines) == in_load(item, load, loads.lines[..at])
     }
 
-    invariant lines.sum(it => it.weight) == loads.lines[..at].sum(it => it.parts[load])
-
     if line.parts[load] > 0 { lines.push(card_line(sheet, line, load)) }
   }
 

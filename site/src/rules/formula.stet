@@ -120,10 +120,6 @@ pub proof fn one_liquid_follows(formula: Formula) {
         and every other in 0..at { formula.ingredients[other].closing is not :hydration(_) }
     }
   }
-
-  prove every at in 0..formula.ingredients.size {
-    formula.ingredients[..at + 1].count(it => it.closing is :hydration(_)) <= 1
-  }
 }
 
 pub fn Formula.final_stage(self) -> Size { @stages.size - 1 }

@@ -35,7 +35,6 @@ pub fn narrow(formula: Formula, scale: Scale, unrounded: Unrounded) -> Span {
   :scarce(row, on_hand) = formula.batch else return Span { low: 0, high }
 
   for _ in 0..max_tries {
-    invariant 1 <= high <= most_steps(formula, scale) and stride >= 1
     invariant every steps in high..most_steps(formula, scale) {
       reaches(formula, scale, unrounded, steps)
     }

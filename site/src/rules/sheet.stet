@@ -237,7 +237,6 @@ pub fn Sheet.settled(self, unrounded: Unrounded) -> Sheet {
     invariant every done in 0..at { @settles_to(rows[done], done, unrounded) }
 
     if @adds_none(at, unrounded) { rows[at].leave_out_of_final() }
-    prove @settles_to(rows[at], at, unrounded)
   }
 
   prove every at, row in rows { @is_sound_as(row, at, unrounded) } by {

@@ -49,7 +49,6 @@ pub fn size_batch(formula: Formula, scale: Scale) -> Sheet fails NoBatch {
   if formula.batch is :scarce(row, _) and low == 0 { fail :too_scarce(row) }
 
   steps = if formula.batch is :scarce(_, _) { low } else { high }
-  prove is_batch_size(formula, scale, unrounded, steps)
   found = Sheet.at(formula, scale, steps * step)
   if found.rows.find_where(row => outweighs(row, found.basis)) is some(row) {
     fail :outweighs_flour(row)

@@ -155,6 +155,7 @@ fn flour_for_batch(formula: Formula) -> (Weight, Weight) {
   if not makes_batch(formula, high) { return (high, high) }
 
   while high - low > 1 {
+    // The batch stays between the two ends.
     invariant low < high
       and not is_exactly_enough(formula, low)
       and is_exactly_enough(formula, high)

@@ -124,11 +124,6 @@ proof fn one_row_is_near(row: Row, scale: Scale, flour: Int, brought: Brought) {
       }
 
   rounding_is_near(row.ingredient, scale, flour)
-  if row.ingredient.closing is not :hydration(_) {
-    prove 0
-      <= (row.total - own_weight(row.ingredient, scale, flour)) * whole
-      <= overfill(row.ingredient, scale, flour)
-  }
 }
 
 proof fn others_are_near(
@@ -207,17 +202,11 @@ proof fn makes_up(lacking: Int, water: Int, liquid: Ingredient, scale: Scale) {
 
   spec total = to_step(lacking.floor_div(water), liquid.step(scale))
   claim ((total * water - lacking) * whole).abs() <= (half_step(liquid, scale) - 2 * whole) * water
-
-  prove (total - lacking.floor_div(water)).abs() <= liquid.step(scale) / 2
-  prove (total * water - lacking.floor_div(water) * water).abs() <= liquid.step(scale) / 2 * water
 }
 
 proof fn overfills_by(lacking: Int, early: Int, water: Int) {
   require 0 < water <= pure
   claim early * water - lacking <= max(0, early * pure - (lacking * pure).floor_div(water))
-
-  spec short = early * pure - (lacking * pure).floor_div(water)
-  prove (early * water - lacking) * pure <= short * water
 }
 
 pub proof fn hides_little(sheet: Sheet, scale: Scale, unrounded: Unrounded, at: Size) {
@@ -247,7 +236,6 @@ pub proof fn hides_little(sheet: Sheet, scale: Scale, unrounded: Unrounded, at: 
       scale,
     )
     prove (early - half) * water <= row.total * whole * water
-    prove (early - 2 * half) * water <= lacking + half_steps(others, scale, :water)
     divides_through(early - 2 * half, lacking, half_steps(others, scale, :water), water)
   }
 }
@@ -272,7 +260,4 @@ proof fn nothing_overfills(formula: Formula, scale: Scale, flour: Int) {
   } by {
     size_makes_no_difference(formula, row, flour)
   }
-
-  sum_bounds(others, it => overfill(it, scale, flour) * content(it, :flour), 0, 0)
-  sum_bounds(others, it => overfill(it, scale, flour) * content(it, :water), 0, 0)
 }

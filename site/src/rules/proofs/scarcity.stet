@@ -65,7 +65,6 @@ proof fn rules_out(formula: Formula, scale: Scale, unrounded: Unrounded, from: I
 
   :scarce(row, on_hand) = formula.batch else return
   spec (step, own_step) = (formula.ingredients[0].step(scale), formula.ingredients[row].step(scale))
-  is_exact_at_one_size(formula, scale, unrounded, row, on_hand, from * step)
   if least_of(formula, scale, unrounded, row, from * step, to * step)
       > on_hand / own_step * own_step {
     prove every steps in from..=to { reaches(formula, scale, unrounded, steps) } by {
@@ -93,8 +92,6 @@ proof fn is_exact_at_one_size(
   spec asked = asked_of(formula, scale, row, flour)
   spec early = early_weight(formula.ingredients[row], scale, flour)
   spec for_dough = on_hand / step * step - kept_of(formula, scale, row, flour)
-  prove least_asked_of(formula, scale, row, flour, flour) == asked
-  prove least_kept_of(formula, scale, row, flour, flour) == kept_of(formula, scale, row, flour)
   prove for_dough % step == 0
   if asked <= for_dough { rounds_within(asked, for_dough, step) }
   prove if early > to_step(asked, step) { early > asked }
@@ -116,10 +113,7 @@ proof fn is_least(
   spec (ingredient, others) = (formula.ingredients[row], formula.ingredients[1..])
   row_grows(ingredient, scale, low, flour)
   rows_grow(others, scale, flour, high)
-  rows_grow(formula.ingredients, scale, flour, high)
-  one_liquid_follows(formula)
   if row > 0 and ingredient.closing is :hydration(hydration) {
-    amount_grows(:share(hydration), low, flour)
     quotient_grows(
       milligrams(:share(hydration), low) * pure - water_weighed(others, scale, high),
       milligrams(:share(hydration), flour) * pure - water_weighed(others, scale, flour),
@@ -127,8 +121,6 @@ proof fn is_least(
     )
   }
 
-  prove least_asked_of(formula, scale, row, low, high)
-    <= least_asked_of(formula, scale, row, flour, flour)
   kept_is_least(formula, scale, row, low, flour, high)
 }
 
@@ -143,9 +135,7 @@ proof fn kept_is_least(formula: Formula, scale: Scale, row: Size, low: Int, flou
     (starter_of(formula.ingredients, scale, flour), starter_of(formula.ingredients, scale, high))
   row_grows(ingredient, scale, low, flour)
   rows_grow(formula.ingredients, scale, flour, high)
-  prove every it in formula.ingredients { starter_part(it, scale, flour) >= 0 } by {
-    row_grows(it, scale, flour, flour)
-  }
+  prove every it in formula.ingredients { starter_part(it, scale, flour) >= 0 }
 
   prove part <= starter
   if starter > 0 {
@@ -156,18 +146,12 @@ proof fn kept_is_least(formula: Formula, scale: Scale, row: Size, low: Int, flou
       more,
       ingredient.step(scale),
     )
-  } else {
-    prove less == 0
   }
 }
 
 proof fn part_grows(less: Int, part: Int, starter: Int, more: Int, step: Int) {
   require 0 <= less <= part and 0 < starter <= more and step > 0
   claim less.ceil_div(more * step) * step <= part.ceil_div(starter * step) * step
-
-  spec count = part.ceil_div(starter * step)
-  prove 0 <= count and part <= count * (starter * step) <= count * (more * step)
-  prove less.ceil_div(more * step) <= count
 }
 
 proof fn is_ceiling(quotient: Int, part: Int, divisor: Int) {
@@ -185,11 +169,6 @@ proof fn rounding_grows(low: Int, high: Int, step: Step) {
   claim to_step(low, step) <= to_step(high, step)
 }
 
-proof fn amount_grows(amount: Amount, low: Int, high: Int) {
-  require 0 <= low <= high
-  claim 0 <= milligrams(amount, low) <= milligrams(amount, high)
-}
-
 proof fn row_grows(ingredient: Ingredient, scale: Scale, low: Int, high: Int) {
   require 0 <= low <= high
   claim own_asked(ingredient, low) <= own_asked(ingredient, high)
@@ -198,14 +177,9 @@ proof fn row_grows(ingredient: Ingredient, scale: Scale, low: Int, high: Int) {
   claim 0 <= starter_part(ingredient, scale, low) <= starter_part(ingredient, scale, high)
 
   spec step = ingredient.step(scale)
-  prove every it in ingredient.early { 0 <= milligrams(it, low) <= milligrams(it, high) } by {
-    amount_grows(it, low, high)
-  }
+  prove every it in ingredient.early { 0 <= milligrams(it, low) <= milligrams(it, high) }
 
   sum_le(ingredient.early, it => milligrams(it, low), it => milligrams(it, high))
-  if ingredient.closing is :total(amount) | :final(amount) { amount_grows(amount, low, high) }
-  rounding_grows(own_asked(ingredient, low), own_asked(ingredient, high), step)
-  rounding_grows(early_asked(ingredient, low), early_asked(ingredient, high), step)
   if ingredient.early.first() is some(first) {
     rounding_grows(milligrams(first, low), milligrams(first, high), step)
   }

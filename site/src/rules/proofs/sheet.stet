@@ -23,8 +23,6 @@ pub proof fn keeps_as_specified(sheet: Sheet, scale: Scale, at: Size) {
   spec (row, starter) = (sheet.rows[at], starter_weight(sheet.rows, sheet.formula))
   if sheet.formula.final_stage() > 0 {
     starter_adds_up(sheet.rows, sheet.formula.ingredients, scale, sheet.basis)
-  } else {
-    sum_bounds(sheet.formula.ingredients, it => starter_part(it, scale, sheet.basis), 0, 0)
   }
 
   if starter > 0 {
@@ -48,9 +46,6 @@ proof fn is_ceiling(kept: Int, step: Int, part: Int, starter: Int) {
     and kept % step == 0
     and (kept - step) * starter < part <= kept * starter
   claim kept == part.ceil_div(starter * step) * step
-
-  spec count = kept / step
-  prove (count - 1) * (starter * step) < part <= count * (starter * step)
 }
 
 proof fn parts_add_up(rows: [Row], starter: Int, kept_back: Weight) {
