@@ -94,6 +94,20 @@ test "figures that need a negative addition before any rounding are refused" {
   expect brioche.is_visible("Raise the hydration to fit")
 }
 
+test "figures that need a negative addition are refused at every size" {
+  (field, text, name) = each(
+    ("Eggs, Overnight sponge, percent", "50", "Eggs"),
+    ("Hydration, percent", "65", "Water"),
+    ("Bread flour, Overnight sponge, percent", "94.01", "Bread flour"),
+  )
+  tab = open_tab("/")
+  enter(tab, field, text)
+  for count in 10..=25 {
+    enter(tab, "Pieces", "{count}")
+    expect refusal(tab).first()?.ends_with(" g of {name}") == true
+  }
+}
+
 test "a recipe in grams with no flour in its final mix has none once it's scaled" {
   tab = open_tab("/")
   tab.click("Formula book")
