@@ -2,6 +2,7 @@
 import ./batch_size { allows_no_more_than, has_batch_size, is_beyond_reach, is_true_of }
 import ./drift { has_flour_as_typed, has_totals_as_typed, has_water_as_typed, stays_near }
 import ./drift { hides_little, is_short_by_rounding_at_most }
+import ./exact { exact_final }
 import ./formula { Formula, Scale }
 import ./plan { Plan, Refusal }
 import ./sheet { Sheet }
@@ -43,12 +44,12 @@ pub fn work_out(formula: Formula, scale: Scale) -> Outcome {
   // Rounding alone never gets a formula refused for a negative addition.
   claim if result is :refused(_, :negative(row)) { Unrounded.of(formula).is_negative[row] }
 
-  // And leaving a row out of the final mix never gets one accepted. A row that needs a negative
-  // addition is only accepted if, at the size that's shown, it's short by no more than rounding.
+  // Nor does rounding get one accepted. A row that needs a negative addition is only accepted if
+  // grams stand beside percentages, and they do fit at the size that's shown.
   claim if result is :ready(plan) {
     every row in 0..plan.sheet.rows.size {
       if needs_negative(formula, Unrounded.of(formula).flour, row) {
-        is_short_by_rounding_at_most(plan.sheet, scale, row)
+        exact_final(formula, row, plan.sheet.basis) >= 0
       }
     }
   }

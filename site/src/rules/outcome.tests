@@ -108,6 +108,7 @@ fn check(formula: Formula, scale: Scale) {
     return
   }
 
+  check_nothing_is_short(plan.sheet)
   check_cells(plan.sheet)
   check_hydration(plan.sheet)
   check_cards(plan)
@@ -120,6 +121,14 @@ fn check_unrounded(formula: Formula) {
   for row, is_negative in Unrounded.of(formula).is_negative {
     left = left_for_final(formula, row)
     expect if is_negative { left < 0.0 } else { left >= -doubt }
+  }
+}
+
+// Every row fits with no rounding, either for just the batch or at the size that is shown.
+fn check_nothing_is_short(sheet: Sheet) {
+  for at in 0..sheet.rows.size {
+    expect left_for_final(sheet.formula, at) >= -margin(sheet.formula)
+      or left_as_shown(sheet, at) > -1e-3
   }
 }
 
