@@ -1,6 +1,6 @@
 // Formulas that leave the final mix little or none of something, so that rounding could tip it.
 import test_tabs { BrowserTab, css, open_tab }
-import ./page_helpers { across, enter, refusal }
+import ./page_helpers { across, easy_brioche, enter, open_with, refusal }
 
 with test_tabs
 
@@ -106,6 +106,21 @@ test "figures that need a negative addition are refused at every size" {
     enter(tab, "Pieces", "{count}")
     expect refusal(tab).first()?.ends_with(" g of {name}") == true
   }
+}
+
+test "a shortage that rounding hides is named, and can be mended" {
+  tab = open_with(easy_brioche())
+
+  // 42% and 40% both round to eight eggs.
+  enter(tab, "Eggs, Sponge, percent", "42")
+  expect refusal(tab) == [
+    "Refused: Final mix would need −20 g of Eggs",
+    "The earlier stages ask for more Eggs than the whole dough does. "
+      + "Rounding only happens to hide that at this size.",
+  ]
+
+  tab.click("Raise the total to fit")
+  expect refusal(tab) == [] and across(tab, "Eggs") == ["400", "", "400", ""]
 }
 
 test "a recipe in grams with no flour in its final mix has none once it's scaled" {

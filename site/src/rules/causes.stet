@@ -1,11 +1,12 @@
 // Says why a formula is refused, in the chef's own names for things.
 import ./figures { exact_percentage, grams, percentage, whole_grams }
-import ./formula { Formula }
+import ./formula { Formula, fine_step }
 import ./outcome { Outcome }
 import ./readout { share_of_flour }
 import ./row { Row }
 import ./sheet { Sheet }
 import ./sizing { NoBatch }
+import ./unrounded { shortages }
 import ./units { Share }
 
 // A change that would end the refusal.
@@ -17,6 +18,7 @@ pub fn cause_of(formula: Formula, outcome: Outcome) -> Cause? {
   match outcome {
     :ready(_) => none
     :refused(sheet, :negative(row)) => negative_addition(sheet, row)
+    :refused(sheet, :negative_unrounded(row)) => hidden_by_rounding(sheet, row)
     :refused(_, :nothing_to_keep) => Cause {
       title: "There is nothing to keep back",
       detail: "{grams(formula.kept_back)} g is to be kept back from {formula.stages[0].name}, which is empty.",
@@ -28,19 +30,43 @@ pub fn cause_of(formula: Formula, outcome: Outcome) -> Cause? {
 
 fn negative_addition(sheet: Sheet, at: Size) -> Cause {
   row = sheet.rows[at]
-  final = sheet.formula.final_stage()
   Cause {
-    title: "{sheet.formula.stages[final].name} would need {grams(row.stages[final])} g of {row.ingredient.name}",
+    title: would_need(sheet, at, row.in_final()),
     detail: match row.ingredient.closing {
       :hydration(hydration) => too_wet(sheet, at, hydration)
       _ if at == 0 and row.total < 0 => too_much_flour(sheet)
       else => "{already_in(sheet, row)}, but the whole dough calls for only {grams(row.total)} g."
     },
-    remedy: match row.ingredient.closing {
-      :hydration(_) => :raise_hydration(at)
-      _ if at == 0 => none
-      else => :raise_total(at)
-    },
+    remedy: remedy_for(sheet, at),
+  }
+}
+
+// The grid shows no negative weight here, so this says what's wrong with the figures themselves.
+fn hidden_by_rounding(sheet: Sheet, at: Size) -> Cause {
+  ingredient = sheet.rows[at].ingredient
+  excess = match ingredient.closing {
+    :hydration(hydration) => "The other ingredients and the earlier stages bring more water than a hydration of {exact_percentage(hydration)}% allows."
+    _ if at == 0 => "The earlier stages and any other flours come to over 100% of the flour."
+    else => "The earlier stages ask for more {ingredient.name} than the whole dough does."
+  }
+
+  Cause {
+    title: would_need(sheet, at, -shortages(sheet.formula, sheet.basis)[at].round_up(fine_step)),
+    detail: "{excess} Rounding only happens to hide that at this size.",
+    remedy: remedy_for(sheet, at),
+  }
+}
+
+fn would_need(sheet: Sheet, at: Size, weight: Int) -> Text {
+  final = sheet.formula.stages[sheet.formula.final_stage()]
+  "{final.name} would need {grams(weight)} g of {sheet.rows[at].ingredient.name}"
+}
+
+fn remedy_for(sheet: Sheet, at: Size) -> Remedy? {
+  match sheet.rows[at].ingredient.closing {
+    :hydration(_) => :raise_hydration(at)
+    _ if at == 0 => none
+    else => :raise_total(at)
   }
 }
 

@@ -112,20 +112,6 @@ pub proof fn percentages_drift_by_half_steps(
   prove if unrounded.leaves_no_flour { exact_final(formula, 0, 1) < pure }
 }
 
-// The typed figures are short of a row by no more than rounding can hide. That's a step of it, and
-// for a row that makes up the flour or the water, half a step of each other row that brings any.
-pub spec fn is_short_by_rounding_at_most(sheet: Sheet, scale: Scale, at: Int) -> Bool {
-  require 0 <= at < sheet.rows.size
-
-  (ingredient, others) = (sheet.rows[at].ingredient, sheet.formula.ingredients[1..])
-  -exact_final(sheet.formula, at, sheet.basis)
-    <= 2 * half_step(ingredient, scale) * pure + match ingredient.closing {
-      _ if at == 0 => half_steps(others, scale, :flour)
-      :hydration(_) => (half_steps(others, scale, :water) * pure).ceil_div(ingredient.water)
-      else => 0
-    }
-}
-
 type Brought = flour | water
 
 // The liquid that follows the hydration is counted apart.

@@ -1,13 +1,14 @@
 // All that can come of working a formula out.
 import ./batch_size { allows_no_more_than, has_batch_size, is_beyond_reach, is_true_of }
 import ./drift { has_flour_as_typed, has_totals_as_typed, has_water_as_typed, stays_near }
-import ./drift { hides_little, is_short_by_rounding_at_most }
-import ./exact { exact_final }
+import ./exact { exact_final, is_in_percentages }
 import ./formula { Formula, Scale }
 import ./plan { Plan, Refusal }
 import ./sheet { Sheet }
 import ./sizing { NoBatch, keeps_to_batch, size_batch }
 import ./unrounded { Unrounded, needs_negative }
+
+part proofs/outcome
 
 pub type Outcome = ready(Plan) | refused(Sheet, Refusal) | no_batch(NoBatch)
 
@@ -42,7 +43,9 @@ pub fn work_out(formula: Formula, scale: Scale) -> Outcome {
   }
 
   // Rounding alone never gets a formula refused for a negative addition.
-  claim if result is :refused(_, :negative(row)) { Unrounded.of(formula).is_negative[row] }
+  claim if result is :refused(_, :negative(row) | :negative_unrounded(row)) {
+    Unrounded.of(formula).is_negative[row]
+  }
 
   // Nor does rounding get one accepted. A row that needs a negative addition is only accepted if
   // grams stand beside percentages, and they do fit at the size that's shown.
@@ -54,15 +57,16 @@ pub fn work_out(formula: Formula, scale: Scale) -> Outcome {
     }
   }
 
+  // So in a formula of percentages, such a row is accepted at no size and on no scale.
+  claim if result is :ready(_) and formula.ingredients.all(is_in_percentages) {
+    every row in 0..formula.ingredients.size { exact_final(formula, row, 1) >= 0 }
+  }
+
   sheet = size_batch(formula, scale) catch cause { return :no_batch(cause) }
   proof stays_near(sheet, scale, Unrounded.of(formula))
   plan = Plan.of(sheet) catch cause { return :refused(sheet, cause) }
-  prove every row in 0..sheet.rows.size {
-    if Unrounded.of(formula).is_negative[row] { is_short_by_rounding_at_most(sheet, scale, row) }
-  } by {
-    hides_little(sheet, scale, Unrounded.of(formula), row)
-  }
-
+  prove sheet.basis > 0
+  proof fit_at_every_size(formula, sheet.basis)
   :ready(plan)
 }
 

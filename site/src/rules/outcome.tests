@@ -101,7 +101,9 @@ test "the brief's rules hold for any formula" (formula: Formula, scale: Scale) {
 fn check(formula: Formula, scale: Scale) {
   check_unrounded(formula)
   outcome = work_out(formula, scale)
-  if outcome is :refused(_, :negative(row)) { expect left_for_final(formula, row) < -1e-13 }
+  if outcome is :refused(_, :negative(row) | :negative_unrounded(row)) {
+    expect left_for_final(formula, row) < -1e-13
+  }
 
   :ready(plan) = outcome else {
     expect cause_of(formula, outcome) is some(cause) and not cause.detail.is_blank()

@@ -177,6 +177,14 @@ pub fn fits_in(formula: Formula, flour: Weight) -> Bool {
   finals(formula, flour).all(final => final >= 0)
 }
 
+// How much of each row the final mix would have to take away, rounded up to a milligram.
+pub fn shortages(formula: Formula, flour: Weight) -> List<Int> {
+  claim result.size == formula.ingredients.size
+  claim every row, shortage in result { (shortage > 0) == (exact_final(formula, row, flour) < 0) }
+
+  finals(formula, flour).map(final => Int(max(0, -final.floor_div(milligram))))
+}
+
 // The main flour's total, rounded down to a milligram, if this is all the flour.
 pub fn main_flour(formula: Formula, flour: Weight) -> Int {
   Int(totals(formula, flour)[0].floor_div(milligram))

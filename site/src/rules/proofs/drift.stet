@@ -209,42 +209,6 @@ proof fn overfills_by(lacking: Int, early: Int, water: Int) {
   claim early * water - lacking <= max(0, early * pure - (lacking * pure).floor_div(water))
 }
 
-pub proof fn hides_little(sheet: Sheet, scale: Scale, unrounded: Unrounded, at: Size) {
-  require sheet.is_worked_out(scale, unrounded) and at < sheet.rows.size
-  require unrounded.is_negative.get(at) == true and sheet.rows[at].in_final() >= 0
-  require at > 0 or not has_no_final_flour(sheet.formula, unrounded)
-  claim is_short_by_rounding_at_most(sheet, scale, at)
-
-  spec (row, rest, others) = (sheet.rows[at], sheet.rows[1..], sheet.formula.ingredients[1..])
-  spec early = exact_early(row.ingredient, sheet.basis)
-  others_are_own(sheet, scale, unrounded)
-  one_liquid_follows(sheet.formula)
-  settled_total(sheet, scale, unrounded, at)
-  rounding_is_near(row.ingredient, scale, sheet.basis)
-  prove early_weight(row.ingredient, scale, sheet.basis)
-    <= total_of(sheet.formula, scale, at, sheet.basis)
-  if at == 0 {
-    others_are_near(rest, others, scale, sheet.basis, :flour)
-  } else if row.ingredient.closing is :hydration(hydration) {
-    spec (water, half) = (row.ingredient.water, half_step(row.ingredient, scale))
-    spec lacking = sheet.basis * hydration * pure - water_from(others, sheet.basis)
-    others_are_near(rest, others, scale, sheet.basis, :water)
-    makes_up(
-      milligrams(:share(hydration), sheet.basis) * pure - water_weighed(others, scale, sheet.basis),
-      water,
-      row.ingredient,
-      scale,
-    )
-    prove (early - half) * water <= row.total * whole * water
-    divides_through(early - 2 * half, lacking, half_steps(others, scale, :water), water)
-  }
-}
-
-proof fn divides_through(weight: Int, lacking: Int, slack: Int, water: Int) {
-  require water > 0 and weight * water <= lacking + slack
-  claim weight * pure <= (lacking * pure).floor_div(water) + (slack * pure).ceil_div(water)
-}
-
 proof fn nothing_overfills(formula: Formula, scale: Scale, flour: Int) {
   require formula.ingredients.all(is_in_percentages) and flour > 0
   require every row in 0..formula.ingredients.size { exact_final(formula, row, 1) >= 0 }
