@@ -1,5 +1,5 @@
 import test_tabs { BrowserTab, css, role }
-import ./page_helpers { across, easy_brioche, enter, open_with }
+import ./page_helpers { across, easy_brioche, enter, open_with, refusal }
 
 with test_tabs
 
@@ -43,6 +43,26 @@ test "merging every stage leaves a straight dough of the same weight" {
 
   expect stages(tab) == ["Final mix"] and tab.value("Seed, Final mix, grams") == "20"
   expect tab.texts(css(".sum-dough td")) == ["224.0", "2,240", "224.0", "2,240"]
+}
+
+test "merging a weight into a percentage doesn't tip a formula that has no flour to spare" {
+  tab = open_with(easy_brioche())
+  tab.click("Starter, stage options")
+  tab.click("Add a stage before")
+  tab.click("Save")
+  for (cell, text) in [
+    ("Flour, Sponge, grams", "900"),
+    ("Flour, Final mix, grams", "0"),
+    ("Seed, New stage, grams", "{each(31..=36)}"),
+    ("Seed, Final mix, percent", "1"),
+  ] {
+    enter(tab, cell, text)
+  }
+
+  before = across(tab, "Flour")
+  tab.click("New stage, stage options")
+  tab.click("Merge into the final mix")
+  expect refusal(tab) == [] and across(tab, "Flour") == before
 }
 
 test "a stage needs a name, and Escape leaves it as it was" {
