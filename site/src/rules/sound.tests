@@ -2,6 +2,7 @@
 // in every way that the page allows. None of them may be refused, at any size or on any scale.
 import ./entries { fix_batch }
 import ./formula { Amount, Batch, Closing, Formula, Ingredient, Scale, Stage }
+import ./layout { add_stage, remove_stage }
 import ./outcome { work_out }
 import ./pantry { Stock }
 import ./sheet { Sheet }
@@ -139,6 +140,22 @@ test "rounding never gets a sound recipe refused, as it's typed or once it's sca
     if not recipe.has_spare_trace() { check_final_flour(recipe, shown) }
     check_drift(formula, shown)
   }
+}
+
+// The extras' part of the starter is given a stage of its own, so merging it leaves no more room
+// for the main flour or the water.
+test "merging a stage never gets a sound recipe refused" (recipe: Recipe, scale: Scale) {
+  set_time_limit(120s)
+  var formula = recipe.formula()
+  add_stage(edit formula, 0)
+  for edit extra in formula.ingredients[water_row + 1..] { extra.early.swap(0, 1) }
+
+  outcome = work_out(formula, scale)
+  if recipe.start == :short_of_flour and outcome is :no_batch(:too_scarce(_)) { return }
+  :ready(plan) = outcome else { panic("refused as typed") }
+
+  remove_stage(edit formula, 0, plan.sheet)
+  expect work_out(formula, scale) is :ready(_)
 }
 
 fn batch_for(resize: Resize) -> Batch {
