@@ -4,8 +4,9 @@ import ./entries { is_scarce, keep_batch_sized, release_batch, release_hydration
 import ./figures { Declined }
 import ./formula { Amount, Batch, Formula, Ingredient, Stage, max_ingredients, max_preferments }
 import ./formula { Kind, nothing }
-import ./scaling { to_share }
+import ./scaling { to_share, weights_to_shares }
 import ./sheet { Sheet }
+import ./unrounded { Unrounded }
 import ./units { Share, Weight, kilogram }
 
 const max_name_length = 40
@@ -108,19 +109,34 @@ pub fn remove_stage(edit formula: Formula, at: Size, shown: Sheet?) {
   require at < formula.final_stage()
 
   if formula.batch is :flour_in_final(_) { release_batch(edit formula, shown) }
+  flour = shown?.basis else kilogram
+
+  // A weight is added to a percentage at the rounded flour, which can tip a formula that only just
+  // adds up. Percentages add exactly, so all of its weights then become those first.
+  frees_flour = formula.ingredients[0].early[at].weight_at(flour) > 0
+  if shown is not none
+      and Unrounded.of(formula)
+        .is_tipped_in(merged(formula, at, flour), may_add_flour: frees_flour) {
+    weights_to_shares(edit formula, flour)
+  }
+
+  formula = merged(formula, at, flour)
+  keep_batch_sized(edit formula, shown)
+}
+
+fn merged(formula: Formula, at: Size, flour: Weight) -> Formula fails Declined {
   var stages = formula.stages, ingredients = formula.ingredients
   if stages.remove(at).skips_to_final and at > 0 { stages[at - 1].skips_to_final = true }
 
   for row, edit ingredient in ingredients {
     moved = ingredient.early.remove(at)
     if row > 0 and ingredient.closing is :final(amount) {
-      ingredient.closing = :final(combined(amount, moved, shown?.basis else kilogram))
+      ingredient.closing = :final(combined(amount, moved, flour))
     }
   }
 
   kept_back = if at == 0 { 0 } else { formula.kept_back }
-  formula = Formula { ..formula, stages, ingredients, kept_back }
-  keep_batch_sized(edit formula, shown)
+  Formula { ..formula, stages, ingredients, kept_back }
 }
 
 // Two weights make a weight, and anything else makes a percentage.

@@ -42,6 +42,13 @@ test "removing a stage leaves the whole dough as it was" {
   expect shown_totals(formula) == [990.0, 20.0, 130.0, 200.0, 400.0, 500.0]
 }
 
+test "merging a stage leaves typed weights as they are, though it frees some flour" {
+  var formula = brioche(:flour_in_final(0))
+  formula.ingredients[0].early = [g(50), g(940)]
+  remove_stage(edit formula, 0, shown(formula))
+  expect formula.ingredients[0].early == [g(940)]
+}
+
 test "the batch keeps its flour when the last row with a weight of flour goes" {
   var formula = brioche(:flour_in_final(0))
   formula.ingredients[0].early[1] = pct(94)

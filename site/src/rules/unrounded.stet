@@ -131,11 +131,11 @@ pub proof fn percentages_are_negative_at_any_size(formula: Formula, row: Size, f
 
 // `restated` is the same formula, with some figure put as it's shown. Returns whether that rounding
 // has made a row negative, or has brought flour into a final mix that had none.
-pub fn Unrounded.is_tipped_in(self, restated: Formula) -> Bool {
+pub fn Unrounded.is_tipped_in(self, restated: Formula, may_add_flour: Bool = false) -> Bool {
   if @flour == max_weight { return false }
 
   after = Unrounded.of(restated)
-  (@leaves_no_flour and not after.leaves_no_flour)
+  (@leaves_no_flour and not after.leaves_no_flour and not may_add_flour)
     or @is_negative.size.any_below(row => after.is_negative[row] and not @is_negative[row])
 }
 
