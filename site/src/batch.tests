@@ -67,6 +67,26 @@ test "scarce eggs are counted, and typing the pieces takes over again" {
   expect tab.value("Short of") == ""
 }
 
+test "what's scarce still limits the batch when one of its stages is typed in grams" {
+  tab = open_tab("/")
+  enter(tab, "Starter kept back", "0")
+  tab.type("Short of", "Water")
+  enter(tab, "All I have is", "190")
+
+  // The other 60 g are the sponge's 4%, so there is 1,500 g of flour, and 15 g of that is seed.
+  enter(tab, "Water, Starter, grams", "130")
+  expect tab.value("Water, whole dough, grams") == "190" and tab.value("All I have is") == "190"
+  expect tab.value("Bread flour, whole dough, grams") == "1,485"
+}
+
+test "a mistyped weight of what's scarce can be typed over" {
+  tab = open_with(easy_brioche())
+  enter(tab, "Butter, whole dough, grams", "50000")
+  tab.type("Short of", "Butter")
+  enter(tab, "Butter, whole dough, grams", "500")
+  expect across(tab, "Butter") == ["500", "", "", "500"]
+}
+
 test "a coarser scale rounds every weight to its steps" {
   tab = open_with(easy_brioche())
   enter(tab, "Milk, Sponge, percent", "14.3")
