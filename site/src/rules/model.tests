@@ -33,6 +33,11 @@ pub fn has_size(formula: Formula) -> Bool {
     or final_of(formula, 0, 0.0) < 0.0
 }
 
+// Whether a larger batch takes more of this row.
+pub fn grows_with_flour(formula: Formula, row: Size) -> Bool {
+  total_of(formula, row, 1e9) > total_of(formula, row, 0.0)
+}
+
 fn is_enough(formula: Formula, flour: F64) -> Bool {
   match formula.batch {
     :flour_in_total(weight) => total_of(formula, 0, flour) >= F64(weight)

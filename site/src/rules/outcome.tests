@@ -9,12 +9,20 @@ import ./formula { Amount, Ingredient }
 import ./layers { layers_of }
 import ./layout { add_ingredient, add_stage, describe_ingredient, remove_ingredient, remove_stage }
 import ./layout { swap_ingredients }
-import ./model { final_of, flour_for_batch, has_size, left_for_final }
+import ./model { final_of, flour_for_batch, grows_with_flour, has_size, left_for_final }
 import ./pantry { Stock }
 import ./samples
 import ./units { Content, gram, percent }
 
 type Sample = brioche | country_loaf | blank
+
+fn Sample.formula(self) -> Formula {
+  match self {
+    :brioche => samples.brioche()
+    :country_loaf => samples.country_loaf()
+    :blank => samples.blank()
+  }
+}
 
 // Rows and columns wrap around, so that any number names one.
 type Change =
@@ -80,16 +88,39 @@ test "the brief's rules hold after any run of changes" (
   changes: List<Change>,
 ) {
   set_time_limit(120s)
-  var formula = match sample {
-    :brioche => samples.brioche()
-    :country_loaf => samples.country_loaf()
-    :blank => samples.blank()
-  }
-
+  var formula = sample.formula()
   for change in changes {
     make(edit formula, change, work_out(formula, scale).sheet()) catch _ { continue }
     expect has_size(formula)
     check(formula, scale)
+  }
+}
+
+test "what's scarce sets the batch for as long as it can, unless another figure is typed for that" (
+  sample: Sample,
+  which: u8,
+  changes: List<Change>,
+) {
+  set_time_limit(120s)
+  var formula = sample.formula()
+  name = copy formula.ingredients[which % formula.ingredients.size].name
+  make(edit formula, :run_short(which, 500), work_out(formula, :one).sheet())
+  for change in changes {
+    if sets_batch(change, formula) { continue }
+
+    make(edit formula, change, work_out(formula, :one).sheet()) catch _ { continue }
+    row = formula.ingredients.find_where(it => it.name == name) else return
+    if not grows_with_flour(formula, row) { return }
+    expect formula.batch is :scarce(scarce, _) and scarce == row
+  }
+}
+
+fn sets_batch(change: Change, formula: Formula) -> Bool {
+  match change {
+    :fix_pieces(_) | :run_short(_, _) | :release => true
+    :type_grams(row, column, _) | :empty(row, column) => row % formula.ingredients.size == 0
+      and column % (formula.stages.size + 1) >= formula.final_stage()
+    else => false
   }
 }
 
