@@ -36,7 +36,10 @@ pub fn enter(edit formula: Formula, row: Size, column: Column, amount: Amount, s
     }
   }
 
-  if column == :total and amount is :weight(weight) and is_scarce(formula, row) {
+  if column == :total
+      and amount is :weight(weight)
+      and is_scarce(formula, row)
+      and can_set_batch(formula, row) {
     // Typing over the total of what is scarce says that there is more of it, or less.
     kept = if shown is some(sheet) { sheet.rows[row].kept } else { 0 }
     return fix_batch(edit formula, :scarce(row, Weight.of(weight + kept) else weight), shown)
@@ -49,7 +52,7 @@ pub fn enter(edit formula: Formula, row: Size, column: Column, amount: Amount, s
     :total => formula.ingredients[row].closing = :total(amount)
   }
 
-  if is_scarce(formula, row) and is_sum_of_typed_weight(formula, row, amount) {
+  if is_scarce(formula, row) and not can_set_batch(formula, row) {
     release_batch(edit formula, shown)
   }
 
@@ -81,12 +84,14 @@ pub fn is_scarce(formula: Formula, row: Size) -> Bool {
   formula.batch is :scarce(scarce, _) and scarce == row
 }
 
-// A total that rests on a typed weight can't grow with the flour, so it can't set the batch.
-fn is_sum_of_typed_weight(formula: Formula, row: Size, amount: Amount) -> Bool {
+// A total that is only typed weights can't grow with the flour, so it can't set the batch.
+fn can_set_batch(formula: Formula, row: Size) -> Bool {
   ingredient = formula.ingredients[row]
-  if row == 0 or ingredient.closing is not :final(_) { return false }
-
-  (amount is :weight(weight) and weight > 0) or ingredient.amounts().all(it => it is not :share(_))
+  row == 0 or match ingredient.closing {
+    :total(amount) => amount is :share(_)
+    :final(_) => ingredient.amounts().any(it => it is :share(_))
+    :hydration(_) => true
+  }
 }
 
 // Lets the main flour set the batch, at the weight that it has now.
