@@ -40,6 +40,20 @@ test "larger eggs round differently" {
   expect tab.value("Eggs, whole dough, percent") == "42.0"
 }
 
+test "twelve eggs on hand are still twelve if they are lighter, or the scale is changed" {
+  tab = open_with(easy_brioche())
+  tab.type("Short of", "Eggs")
+  enter(tab, "All I have is", "12")
+  describe(tab, "Eggs")
+  tab.type("One weighs, g", "44")
+  tab.click("Save")
+  for scale in ["1 g", "10 g", "5 g"] {
+    tab.type("Scale reads to", scale)
+    expect tab.texts(css("tbody td.total small")) == ["12 eggs"]
+    expect tab.value("All I have is") == "12"
+  }
+}
+
 test "a mistake keeps the dialog open, and canceling forgets it" {
   tab = open_with(easy_brioche())
   describe(tab, "Milk")
