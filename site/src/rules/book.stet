@@ -39,6 +39,8 @@ pub fn Book.remove(edit self, at: Size) {
   self = Book { ..self, formulas, open }
 }
 
+pub fn Book.set_scale(edit self, scale: Scale) { @scale = scale }
+
 pub fn Book.rename(edit self, text: Str) {
   var others = @formulas.map(it => it.name)
   _ = others.remove(@open)

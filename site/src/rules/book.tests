@@ -1,3 +1,10 @@
+import ./figures { read_on_hand }
+import ./formula { Ingredient, Weighing }
+import ./helpers { brioche, egg_row, kilo_brioche }
+import ./layout { describe_ingredient }
+import ./outcome { work_out }
+import ./units { gram }
+
 test "the open formula stays open when another is removed" {
   var book = first_book()
   book.add(samples.blank())
@@ -5,4 +12,41 @@ test "the open formula stays open when another is removed" {
   book.open = 2
   book.remove(each(0, 1, 3))
   expect book.formula().name == "New formula"
+}
+
+type Eggs = Int where 4 <= it <= 200
+type EggGrams = Int where 15 <= it <= 80
+
+// Everything that changes what one egg is taken to weigh.
+type Upheaval = new_scale(Scale) | new_eggs(EggGrams) | new_kitchen(Scale)
+
+test "a batch uses just the eggs that were counted, whatever one is taken to weigh" (
+  count: Eggs,
+  upheavals: List<Upheaval>,
+) {
+  on_hand = read_on_hand("{count}", kilo_brioche().ingredients[egg_row], :one, true)
+  var book = Book { formulas: [brioche(:scarce(egg_row, on_hand)), samples.blank()] }
+  for upheaval in upheavals {
+    at = book.formulas.find_where(it => it.name == "Brioche") else panic("it has gone")
+    match upheaval {
+      :new_scale(scale) => {
+        book.open = 1 - at
+        book.set_scale(scale)
+      }
+      :new_eggs(grams) => {
+        weighing = Weighing.whole_units("egg", grams * gram)
+        eggs = Ingredient { ..book.formulas[at].ingredients[egg_row], weighing }
+        describe_ingredient(edit book.formulas[at], egg_row, eggs, book.scale, none)
+      }
+      :new_kitchen(scale) => {
+        file = json.encode(Book { formulas: [book.formulas[at]], scale: book.scale })
+        book = Book { formulas: [samples.blank()], scale }
+        book.add_from(file)
+      }
+    }
+
+    formula = book.formulas.first_where(it => it.name == "Brioche") else panic("it has gone")
+    eggs = work_out(formula, book.scale).sheet()?.rows[egg_row] else panic("there is no batch")
+    expect eggs.to_weigh() == count * eggs.step()
+  }
 }

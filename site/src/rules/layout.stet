@@ -3,7 +3,7 @@ import unicode
 import ./entries { is_scarce, keep_batch_sized, release_batch, release_hydration }
 import ./figures { Declined }
 import ./formula { Amount, Batch, Formula, Ingredient, Stage, max_ingredients, max_preferments }
-import ./formula { Kind, nothing }
+import ./formula { Kind, Scale, nothing }
 import ./scaling { to_share, weights_to_shares }
 import ./sheet { Sheet }
 import ./unrounded { Unrounded }
@@ -48,7 +48,13 @@ pub fn add_ingredient(edit formula: Formula, ingredient: Ingredient) {
 }
 
 // Takes the name, the make-up and the way of weighing from `details`, and keeps the row's amounts.
-pub fn describe_ingredient(edit formula: Formula, row: Size, details: Ingredient, shown: Sheet?) {
+pub fn describe_ingredient(
+  edit formula: Formula,
+  row: Size,
+  details: Ingredient,
+  scale: Scale,
+  shown: Sheet?,
+) {
   others = names_apart_from(row, formula.ingredients.map(it => it.name))
   name = distinct_name(read_name(details.name), others)
   if formula.ingredients[row].closing is :hydration(_) and not details.is_liquid() {

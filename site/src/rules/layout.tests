@@ -31,7 +31,7 @@ test "what is scarce stays scarce as rows move and go" {
 
 test "a liquid that is no longer wet stops following the hydration" {
   var formula = written()
-  describe_ingredient(edit formula, water_row, Ingredient { name: "Oil" }, shown(formula))
+  describe_ingredient(edit formula, water_row, Ingredient { name: "Oil" }, :one, shown(formula))
   expect typed_hydration(formula) is none and shown_totals(formula)[water_row] == 130.0
 }
 
@@ -56,7 +56,7 @@ test "the batch keeps its flour when the last row with a weight of flour goes" {
   if each(true, false) {
     remove_ingredient(edit formula, 1, shown(formula))
   } else {
-    describe_ingredient(edit formula, 1, Ingredient { name: "Malt" }, shown(formula))
+    describe_ingredient(edit formula, 1, Ingredient { name: "Malt" }, :one, shown(formula))
   }
 
   expect formula.batch is :flour_in_total(flour) and flour > 900 * gram

@@ -43,7 +43,8 @@ type Change =
   | remove_column(stage: u8)
   | skip_to_final(stage: u8)
 
-fn make(edit formula: Formula, change: Change, shown: Sheet?) fails Declined {
+fn make(edit formula: Formula, change: Change, scale: Scale) fails Declined {
+  shown = work_out(formula, scale).sheet()
   (rows, stages) = (formula.ingredients.size, formula.stages.size)
   match change {
     :type_grams(row, column, grams) =>
@@ -65,7 +66,7 @@ fn make(edit formula: Formula, change: Change, shown: Sheet?) fails Declined {
     :add_row(stock) => add_ingredient(edit formula, stock.ingredient())
     :remove_row(row) => if row % rows > 0 { remove_ingredient(edit formula, row % rows, shown) }
     :describe_row(row, stock) =>
-      describe_ingredient(edit formula, row % rows, stock.ingredient(), shown)
+      describe_ingredient(edit formula, row % rows, stock.ingredient(), scale, shown)
     :move_row(row) => if row % rows > 1 {
       swap_ingredients(edit formula, row % rows, row % rows - 1)
     }
@@ -90,7 +91,7 @@ test "the brief's rules hold after any run of changes" (
   set_time_limit(120s)
   var formula = sample.formula()
   for change in changes {
-    make(edit formula, change, work_out(formula, scale).sheet()) catch _ { continue }
+    make(edit formula, change, scale) catch _ { continue }
     expect has_size(formula)
     check(formula, scale)
   }
@@ -104,11 +105,11 @@ test "what's scarce sets the batch for as long as it can, unless another figure 
   set_time_limit(120s)
   var formula = sample.formula()
   name = copy formula.ingredients[which % formula.ingredients.size].name
-  make(edit formula, :run_short(which, 500), work_out(formula, :one).sheet())
+  make(edit formula, :run_short(which, 500), :one)
   for change in changes {
     if sets_batch(change, formula) { continue }
 
-    make(edit formula, change, work_out(formula, :one).sheet()) catch _ { continue }
+    make(edit formula, change, :one) catch _ { continue }
     row = formula.ingredients.find_where(it => it.name == name) else return
     if not grows_with_flour(formula, row) { return }
     expect formula.batch is :scarce(scarce, _) and scarce == row

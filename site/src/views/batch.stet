@@ -135,7 +135,7 @@ view Allowances() {
     <select
       aria-label="Scale reads to"
       value={state.book.scale}
-      on.change={state.change_book(it => it.scale = value)}
+      on.change={state.change_book(it => it.set_scale(value))}
     >
       for scale in Scale.all { <option value={scale.name}>{scale.label}</option> }
     </select>

@@ -73,7 +73,8 @@ view Details(row: Size, ingredient: Ingredient) {
       return
     }
 
-    state.change((formula, shown) => describe_ingredient(edit formula, row, details, shown))
+    scale = state.book.scale
+    state.change((formula, shown) => describe_ingredient(edit formula, row, details, scale, shown))
     @opened = none
   }
 
