@@ -49,7 +49,7 @@ test "twelve eggs on hand are still twelve if they are lighter, or the scale is 
   tab.click("Save")
   for scale in ["1 g", "10 g", "5 g"] {
     tab.type("Scale reads to", scale)
-    expect tab.texts(css("tbody td.total small")) == ["12 eggs"]
+    expect tab.texts(css("tbody td.total:not(.share) small")) == ["12 eggs"]
     expect tab.value("All I have is") == "12"
   }
 }

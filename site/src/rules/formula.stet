@@ -1,7 +1,7 @@
 // A formula as the chef typed it. Nothing that follows from it is stored here.
 import ./rounded { milligrams }
 import ./steps { nearest }
-import ./units { Content, Share, Step, Weight, gram, percent, pure, share_of }
+import ./units { Content, Share, Step, Weight, gram, max_weight, percent, pure, share_of }
 
 pub const max_ingredients = 30
 pub const max_preferments = 5
@@ -162,6 +162,24 @@ pub fn Ingredient.step(self, scale: Scale) -> Step {
 
   :whole_units(_, each) = @weighing else return @scale_step(scale)
   max(scale.step, nearest(each, scale.step))
+}
+
+// How many there are of what's scarce, if it's counted out and no part of one is left over.
+pub fn Formula.count_on_hand(self, scale: Scale) -> Int? {
+  :scarce(row, on_hand) = @batch else return none
+  ingredient = @ingredients[row]
+  if ingredient.noun() is none or on_hand % ingredient.step(scale) != 0 { return none }
+  on_hand / ingredient.step(scale)
+}
+
+// Eggs on hand are saved as a weight. So whatever changes the weight of one has to call this with
+// the count from before, or there would be more of them, or fewer.
+pub fn Formula.keep_count(edit self, counted: Int?, scale: Scale) {
+  (some(count), :scarce(row, _)) = (counted, @batch) else return
+  if @ingredients[row].noun() is none { return }
+
+  each = @ingredients[row].step(scale)
+  @batch = :scarce(row, min(count, max_weight / each) * each)
 }
 
 test "an egg weighs a whole number of scale steps, and at least one" {

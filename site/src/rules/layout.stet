@@ -62,8 +62,10 @@ pub fn describe_ingredient(
   }
 
   kind: Kind = if row == 0 { :flour } else { details.kind }
+  count = formula.count_on_hand(scale)
   Ingredient { early, closing, .. } = copy formula.ingredients[row]
   formula.ingredients[row] = Ingredient { ..details, name, kind, early, closing }
+  formula.keep_count(count, scale)
   keep_batch_sized(edit formula, shown)
 }
 
@@ -131,7 +133,7 @@ pub fn remove_stage(edit formula: Formula, at: Size, shown: Sheet?) {
 }
 
 fn merged(formula: Formula, at: Size, flour: Weight) -> Formula fails Declined {
-  var stages = formula.stages, ingredients = formula.ingredients
+  var stages = copy formula.stages, ingredients = copy formula.ingredients
   if stages.remove(at).skips_to_final and at > 0 { stages[at - 1].skips_to_final = true }
 
   for row, edit ingredient in ingredients {

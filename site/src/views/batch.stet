@@ -93,14 +93,13 @@ fn choose_scarce(chosen: Int?) {
 
 // Eggs on hand are counted and not weighed.
 view OnHand(row: Size, on_hand: Weight) {
-  live ingredient = state.formula.ingredients.get(row)
-  live each = @ingredient?.step(state.book.scale) else 1
-  live noun = if on_hand % @each == 0 { @ingredient?.noun() } else { none }
+  live count = state.formula.count_on_hand(state.book.scale)
+  live noun = if @count is none { none } else { state.formula.ingredients.get(row)?.noun() }
 
   <Setting
     label="All I have is"
     unit={@noun.map(it => plural(it)) else "g"}
-    text={if @noun is none { grams(on_hand) } else { (on_hand / @each).with_commas() }}
+    text={@count?.with_commas() else grams(on_hand)}
     on.enter={type_on_hand(row, value, is_count: @noun is not none)}
   />
 }
