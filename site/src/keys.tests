@@ -38,6 +38,15 @@ test "undo and redo go a figure at a time, by button or by key" {
   expect across(tab, "Milk") == ["200", "", "50", "150"] and tab.is_disabled("Redo")
 }
 
+test "the undo key takes back one figure from a cell that can't be typed in" {
+  tab = open_with(easy_brioche())
+  move_to_chromium(tab)
+  enter(tab, "Milk, Sponge, grams", "100")
+  enter(tab, "Milk, Sponge, grams", "50")
+  tab.press_in("Flour, whole dough, percent", "ctrl+z")
+  expect across(tab, "Milk") == ["200", "", "100", "100"]
+}
+
 test "the undo key leaves the formula alone while a figure is half typed" {
   tab = open_with(easy_brioche())
   enter(tab, "Milk, Sponge, grams", "100")
