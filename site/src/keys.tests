@@ -47,6 +47,28 @@ test "the undo key takes back one figure from a cell that can't be typed in" {
   expect across(tab, "Milk") == ["200", "", "100", "100"]
 }
 
+test "undo and redo go one step at a press, wherever the focus is" {
+  set_time_limit(120s)
+  tab = open_with(easy_brioche())
+  move_to_chromium(tab)
+  for weight in ["100", "50", "20"] { enter(tab, "Milk, Sponge, grams", weight) }
+  tab.click("Undo")
+
+  var controls: List<Text> = ["Hydration, percent", "Pieces", "Short of", "Add a stage"]
+  for name in ["Flour", "Butter"] {
+    for column in ["whole dough", "Starter", "Final mix"] {
+      controls += ["{name}, {column}, percent", "{name}, {column}, grams"]
+    }
+  }
+
+  for control in controls {
+    for (key, weight) in [("ctrl+z", "100"), ("ctrl+y", "50")] {
+      tab.press_in(control, key)
+      expect tab.value("Milk, Sponge, grams") == weight
+    }
+  }
+}
+
 test "the undo key leaves the formula alone while a figure is half typed" {
   tab = open_with(easy_brioche())
   enter(tab, "Milk, Sponge, grams", "100")
