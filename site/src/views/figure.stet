@@ -42,6 +42,8 @@ pub view Figure(text: Str, is_typed: Bool = false, on.enter: Text, ...input) {
       "Enter" => keep()
       "Escape" => @draft = none
       _ if not @is_drafting and (event.ctrl or event.meta) => {
+        // The page takes a read-only field's keys for its own, and mustn't act on one twice.
+        event.stop_propagation()
         commands.press(KeyEvent { ..event, in_text_field: false })
       }
       else => {}
