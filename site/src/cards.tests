@@ -78,6 +78,18 @@ test "a tick lasts until its weight changes or the ticks are cleared" {
   expect not tab.is_checked(seed)
 }
 
+test "a tick doesn't pass to another ingredient of the same weight" {
+  tab = open_cards()
+  tab.click(css(".weighing-card:nth-child(3) li:nth-child(3) input"))
+  expect tab.texts(css("label:has(:checked) :is(.what, b)")) == ["Water", "50 g"]
+
+  // The final mix then takes no water, so its 50 g of milk moves up a line.
+  tab.click("Formula")
+  enter(tab, "Hydration, percent", "65")
+  tab.click("Weighing cards")
+  expect tab.count(css(":checked")) == 0
+}
+
 test "paper has the cards and none of the controls" {
   tab = open_cards()
   expect tab.is_visible("Print the cards") and tab.is_visible("Undo")
