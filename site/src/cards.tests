@@ -1,6 +1,7 @@
 import test_tabs { BrowserTab, css }
 import ./page_helpers { easy_brioche, enter, open_with }
 import ./rules/formula { Formula }
+import ./rules/helpers { g }
 
 with test_tabs
 
@@ -88,6 +89,36 @@ test "a tick doesn't pass to another ingredient of the same weight" {
   enter(tab, "Hydration, percent", "65")
   tab.click("Weighing cards")
   expect tab.count(css(":checked")) == 0
+}
+
+// Each ticked line, with the stage that it's in.
+fn ticked(tab: BrowserTab) -> List<Text> {
+  tab.texts(css(".weighing-card:has(:checked) h2, label:has(:checked) .what"))
+}
+
+test "a tick stays with its ingredient and its stage, however the grid is rearranged" {
+  // Every line that could take the place of the sponge's milk has the same weight.
+  var formula = easy_brioche()
+  for edit ingredient in formula.ingredients[1..] {
+    (ingredient.early, ingredient.closing) = ([g(50), g(50)], :final(g(50)))
+  }
+
+  tab = open_with(formula)
+  tab.click("Weighing cards")
+  tab.click(css(".weighing-card:nth-child(2) li:nth-child(5) input"))
+  expect ticked(tab) == ["Sponge", "Milk"]
+
+  (menu, item) = each(
+    ("Milk, options", "Move up"),
+    ("Milk, options", "Move down"),
+    ("Water, options", "Remove"),
+    ("Starter, stage options", "Add a stage before"),
+    ("Starter, stage options", "Merge into the final mix"),
+  )
+  for target in ["Formula", menu, item] { tab.click(target) }
+  tab.press("escape")
+  tab.click("Weighing cards")
+  expect ticked(tab) == ["Sponge", "Milk"]
 }
 
 test "paper has the cards and none of the controls" {
