@@ -9,8 +9,9 @@ import ../state
 import ./figure { Setting }
 import ./notices { Notices, Refusal }
 
-// A tick is for one weight in one load, so it doesn't carry over to a line that has changed.
-data Tick { formula: Text, stage: Size, load: Int, line: Size, weight: Int }
+// A tick is for one weight of one thing in one load, so it doesn't carry over to a line that has
+// changed. It goes by names, since rows and stages move. A stage may have an ingredient's name.
+data Tick { formula: Text, stage: Text, load: Int, name: Text, is_stage: Bool, weight: Int }
 
 var ticks = Set<Tick>()
 
@@ -68,9 +69,10 @@ view WeighingCard(card: Card, number: Int) {
       for at, line in card.lines key at {
         tick = Tick {
           formula: state.formula.name,
-          stage: card.stage,
+          stage: @stage?.name else "",
           load: card.load,
-          line: at,
+          name: line.name,
+          is_stage: line.item is :earlier_stage(_),
           weight: line.weight,
         }
         <li><Line line={line} tick={tick}/></li>
