@@ -1,4 +1,4 @@
-import test_tabs { BrowserTab, css }
+import test_tabs { BrowserTab, css, open_tab }
 import ./page_helpers { easy_brioche, enter, open_with }
 import ./rules/formula { Formula }
 import ./rules/helpers { g }
@@ -119,6 +119,18 @@ test "a tick stays with its ingredient and its stage, however the grid is rearra
   tab.press("escape")
   tab.click("Weighing cards")
   expect ticked(tab) == ["Sponge", "Milk"]
+}
+
+test "the ticks outlast a reload, and a new tab starts with none" {
+  tab = open_cards()
+  tab.click(css(".weighing-card:nth-child(1) li:nth-child(2) input"))
+  tab.reload()
+  tab.click("Weighing cards")
+  expect ticked(tab) == ["Starter", "Seed"]
+
+  other = open_tab("/")
+  other.click("Weighing cards")
+  expect other.count(css(".weighing-card")) == 3 and ticked(other) == []
 }
 
 test "paper has the cards and none of the controls" {
