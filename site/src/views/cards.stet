@@ -1,5 +1,7 @@
 // The weighing cards, to tick off on a screen or to print.
 import icons { Icon }
+import json { Json }
+import storage
 import ../rules/cards { Card, CardLine, cards_for }
 import ../rules/figures { grams, read_some_weight }
 import ../rules/loads { max_loads }
@@ -13,7 +15,15 @@ import ./notices { Notices, Refusal }
 // changed. It goes by names, since rows and stages move. A stage may have an ingredient's name.
 data Tick { formula: Text, stage: Text, load: Int, name: Text, is_stage: Bool, weight: Int }
 
-var ticks = Set<Tick>()
+Tick is Json
+
+// They last as long as the tab, so that the next bake doesn't begin with them.
+live ticks = storage.slot("ticks", List<Tick>(), area: :session)
+
+fn set_tick(tick: Tick, is_ticked: Bool) {
+  others = @ticks.value.filter(it => it != tick)
+  @ticks.set(if is_ticked { others + [tick] } else { others })
+}
 
 type Deck = cards(List<Card>) | mixer_too_small(stage: Size) | refused
 
@@ -33,7 +43,7 @@ pub view Cards() {
       on.enter={state.change_book(it => it.mixer = read_some_weight(value))}
     />
     <p class="muted">"of dough. A stage that is any larger is divided into loads."</p>
-    <button class="ghost" disabled={@ticks.size == 0} on.click={@ticks = Set()}>
+    <button class="ghost" disabled={@ticks.value.is_empty()} on.click={@ticks.set([])}>
       "Clear the ticks"
     </button>
     <button class="primary" disabled={@deck is not :cards(_)} on.click={Window.print()}>
@@ -92,8 +102,8 @@ view Line(line: CardLine, tick: Tick) {
   <label>
     <input
       type="checkbox"
-      checked={@ticks.has(tick)}
-      on.change={if checked { _ = @ticks.add(tick) } else { _ = @ticks.swap_remove(tick) }}
+      checked={@ticks.value.has(tick)}
+      on.change={set_tick(tick, checked)}
     />
     <span class="what">{line.name}</span>
     <small>{line.note}</small>
