@@ -75,3 +75,17 @@ test "a stage needs a name, and Escape leaves it as it was" {
   tab.press("escape")
   expect tab.count(role(:dialog)) == 0 and stages(tab) == ["Starter", "Sponge", "Final mix"]
 }
+
+test "a stray click outside a dialog doesn't throw away what was typed in it" {
+  (menu, item, field) = each(
+    ("Sponge, stage options", "Name and method…", "Method"),
+    ("Milk, options", "Name, water and weighing…", "Name"),
+  )
+  tab = open_with(easy_brioche())
+  for target in [menu, item] { tab.click(target) }
+  tab.type(field, "Scalded")
+  tab.point_at(css("dialog[open]"), -40.0, 40.0)
+  tab.pointer_down()
+  tab.pointer_up()
+  expect tab.count(css("dialog[open]")) == 1 and tab.value(field) == "Scalded"
+}
