@@ -84,11 +84,11 @@ test "the dialog closes if another tab changes the rows" {
   first = open_with(easy_brioche())
   second = open_tab("/")
   describe(first, "Butter")
-  expect first.count(role(:dialog)) == 1
+  expect first.count(css("dialog[open]")) == 1
 
   second.click("Milk, options")
   second.click("Remove")
-  expect first.count(role(:dialog)) == 0
+  expect first.count(css("dialog[open]")) == 0
 }
 
 test "what is weighed on the fine scale keeps its tenths, and its card says so" {

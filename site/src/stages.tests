@@ -1,4 +1,4 @@
-import test_tabs { BrowserTab, css, role }
+import test_tabs { BrowserTab, css }
 import ./page_helpers { across, easy_brioche, enter, open_with, refusal }
 
 with test_tabs
@@ -73,7 +73,7 @@ test "a stage needs a name, and Escape leaves it as it was" {
   tab.click("Save")
   expect tab.is_visible("It needs a name.")
   tab.press("escape")
-  expect tab.count(role(:dialog)) == 0 and stages(tab) == ["Starter", "Sponge", "Final mix"]
+  expect tab.count(css("dialog[open]")) == 0 and stages(tab) == ["Starter", "Sponge", "Final mix"]
 }
 
 test "a stray click outside a dialog doesn't throw away what was typed in it" {

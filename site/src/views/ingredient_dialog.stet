@@ -1,5 +1,5 @@
 // The dialog for what an ingredient is called, what it's made of and how it's weighed.
-import widgets/dialog { Dialog }
+import widgets/dialog { AlertDialog }
 import ../rules/figures { Declined, exact_percentage, grams, read_content, read_some_weight }
 import ../rules/formula { Formula, Ingredient, Kind, Weighing }
 import ../rules/layout { describe_ingredient, read_name }
@@ -20,9 +20,9 @@ pub view IngredientDialog() {
   }
 
   if @opened is some((row, formula)) {
-    <Dialog aria-label="Ingredient" on.close={@opened = none}>
+    <AlertDialog aria-label="Ingredient" on.close={@opened = none}>
       <Details row={row} ingredient={formula.ingredients[row]}/>
-    </Dialog>
+    </AlertDialog>
   }
 }
 

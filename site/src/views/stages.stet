@@ -1,6 +1,6 @@
 // The controls for the grid's columns: each stage's menu, and its dialog.
 import icons { Icon }
-import widgets/dialog { Dialog }
+import widgets/dialog { AlertDialog }
 import widgets/menus { Menu, MenuItem }
 import ../rules/formula { Formula, Stage }
 import ../rules/layout { add_stage, describe_stage, read_name, remove_stage }
@@ -48,9 +48,9 @@ pub view StageDialog() {
   }
 
   if @opened is some((at, formula)) {
-    <Dialog aria-label="Stage" on.close={@opened = none}>
+    <AlertDialog aria-label="Stage" on.close={@opened = none}>
       <Details at={at} formula={formula}/>
-    </Dialog>
+    </AlertDialog>
   }
 }
 
