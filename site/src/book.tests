@@ -91,6 +91,24 @@ test "a delete that was asked about before another tab's change deletes nothing"
   expect names(second) == ["Country sourdough"] and toasts(second).contains("nothing was deleted")
 }
 
+test "looking at another formula in a second tab disturbs nothing in the first" {
+  first = open_tab("/")
+  enter(first, "Pieces", "30")
+  first.click("Starter, stage options")
+  first.click("Name and method…")
+  first.type("Method", "As for the levain.")
+
+  second = open_tab("/")
+  second.click("Formula book")
+  second.click("Country sourdough")
+  expect first.value("Formula's name") == "House brioche"
+  expect first.value("Method") == "As for the levain."
+
+  first.click("Cancel")
+  first.click("Undo")
+  expect first.value("Pieces") == "60" and second.value("Formula's name") == "Country sourdough"
+}
+
 test "a downloaded book is added in another browser, but only once" {
   tab = open_with(easy_brioche())
   tab.click("Formula book")
