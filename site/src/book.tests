@@ -109,6 +109,27 @@ test "looking at another formula in a second tab disturbs nothing in the first" 
   expect first.value("Pieces") == "60" and second.value("Formula's name") == "Country sourdough"
 }
 
+test "a tab stays on its formula, whatever another tab does to the rest of the book" {
+  first = open_tab("/")
+  first.click("Formula book")
+  first.click("Country sourdough")
+
+  second = open_tab("/")
+  second.click("Formula book")
+  clicks = each<List<Text>>(
+    ["House brioche"],
+    ["New formula"],
+    ["Copy Country sourdough"],
+    ["Delete House brioche", "Delete"],
+    ["Delete House brioche", "Delete", "Undo"],
+    ["House brioche", "Whole milk, options", "Remove"],
+  )
+  for target in clicks {
+    second.click(target)
+    expect first.value("Formula's name") == "Country sourdough"
+  }
+}
+
 test "a downloaded book is added in another browser, but only once" {
   tab = open_with(easy_brioche())
   tab.click("Formula book")
