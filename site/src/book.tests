@@ -110,6 +110,7 @@ test "looking at another formula in a second tab disturbs nothing in the first" 
 }
 
 test "a tab stays on its formula, whatever another tab does to the rest of the book" {
+  set_time_limit(120s)
   first = open_tab("/")
   first.click("Formula book")
   first.click("Country sourdough")

@@ -11,10 +11,10 @@ import ./rules/sheet { Sheet }
 
 var history = History<Book>.new(max_steps: 200)
 
-// Once another tab has changed the book, an undo here would wipe out its work.
-live store = storage.slot("book", first_book(), on.outside_change: @history.clear())
+live store = storage.slot("book", first_book(), on.outside_change: follow_other_tab())
 
-pub live book = @store.value
+// The tabs share all of this, apart from which formula is open.
+pub var book = copy @store.value
 pub live formula = @book.formula()
 pub live outcome = work_out(@formula, @book.scale)
 pub live sheet = @outcome.sheet()
@@ -23,6 +23,19 @@ pub live plan: Plan? = if @outcome is :ready(ready) { ready } else { none }
 pub live can_undo = @history.can_undo()
 pub live can_redo = @history.can_redo()
 
+fn save(take changed: Book) {
+  @store.set(changed)
+  @book = changed
+}
+
+fn follow_other_tab() {
+  shared = @store.value.opened_at(@formula.name)
+
+  // Once another tab has changed the book, an undo here would wipe out its work.
+  if shared != @book { @history.clear() }
+  @book = shared
+}
+
 // If the change is declined, the book stays as it was and the reason is shown.
 pub fn change_book(make_change: fn(edit Book) fails Declined) {
   var changed = copy @book
@@ -30,7 +43,7 @@ pub fn change_book(make_change: fn(edit Book) fails Declined) {
   if changed == @book { return }
 
   @history.record(@book)
-  @store.set(changed)
+  save(changed)
 }
 
 // Changes the open formula. The closure is also given the sheet that is on the screen.
@@ -40,14 +53,14 @@ pub fn change(make_change: fn(edit Formula, Sheet?) fails Declined) {
 }
 
 // Turning to another formula isn't a step to undo.
-pub fn open_formula(at: Size) { @store.set(Book { ..@book, open: at }) }
+pub fn open_formula(at: Size) { save(Book { ..@book, open: at }) }
 
 pub fn undo() {
   var restored = copy @book
-  if @history.undo(edit restored) { @store.set(restored) }
+  if @history.undo(edit restored) { save(restored) }
 }
 
 pub fn redo() {
   var restored = copy @book
-  if @history.redo(edit restored) { @store.set(restored) }
+  if @history.redo(edit restored) { save(restored) }
 }

@@ -22,6 +22,11 @@ pub fn first_book() -> Book {
 
 pub fn Book.formula(self) -> Formula { @formulas[@open] }
 
+// The same book, turned to the formula of this name if it has one.
+pub fn Book.opened_at(self, name: Str) -> Book {
+  Book { ..self, open: @formulas.find_where(it => it.name == name) else @open }
+}
+
 // Adds a formula at the end, and opens it.
 pub fn Book.add(edit self, formula: Formula) {
   name = distinct_name(formula.name, @formulas.map(it => it.name))

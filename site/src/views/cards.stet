@@ -100,11 +100,7 @@ view WeighingCard(card: Card, number: Int) {
 
 view Line(line: CardLine, tick: Tick) {
   <label>
-    <input
-      type="checkbox"
-      checked={@ticks.value.has(tick)}
-      on.change={set_tick(tick, checked)}
-    />
+    <input type="checkbox" checked={@ticks.value.has(tick)} on.change={set_tick(tick, checked)}/>
     <span class="what">{line.name}</span>
     <small>{line.note}</small>
     <b>"{grams(line.weight)} g"</b>
