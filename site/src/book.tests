@@ -143,6 +143,18 @@ test "a downloaded book is added in another browser, but only once" {
   expect toasts(other).contains("already here")
 }
 
+test "a formula that had to be renamed as it was added isn't added again" {
+  tab = open_tab("/")
+  enter(tab, "Pieces", "30")
+  tab.click("Formula book")
+  tab.click("Download the book")
+
+  other = open_tab("/", browser: "bakery")
+  other.click("Formula book")
+  for _ in 0..2 { add_file(other, tab.downloads()[0].body) }
+  expect names(other) == ["House brioche", "Country sourdough", "House brioche 2"]
+}
+
 test "a file that isn't a book is turned down" {
   tab = open_tab("/")
   tab.click("Formula book")
