@@ -50,3 +50,35 @@ test "a batch uses just the eggs that were counted, whatever one is taken to wei
     expect eggs.to_weigh() == count * eggs.step()
   }
 }
+
+// Few names and few sizes, so that formulas often share one or both.
+type Page = Int where 0 <= it < 9
+
+fn book_of(pages: [Page]) -> Book {
+  var book = first_book()
+  for page in pages[..min(pages.size, 8)] {
+    name = ["Brioche", "brioche", "Brioche 2"][page % 3]
+    book.add(Formula { ..brioche(:pieces(page / 3 + 1)), name })
+  }
+
+  book
+}
+
+test "adding a file loses nothing, and adding it again adds nothing" (
+  ours: List<Page>,
+  theirs: List<Page>,
+) {
+  (before, other) = (book_of(ours), book_of(theirs))
+  var book = copy before
+  book.add_from(json.encode(other)) catch _ { expect book == before }
+  expect book.formulas[..before.formulas.size] == before.formulas
+  for formula in other.formulas {
+    expect book.formulas.any(it => it.name.starts_with(formula.name) and it.batch == formula.batch)
+  }
+
+  expect book.add_from(json.encode(other)) fails Declined { .. }
+}
+
+test "any book reads back as it was saved" (book: Book) {
+  expect json.try_decode<Book>(json.encode(book)) == book
+}
