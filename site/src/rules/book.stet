@@ -63,10 +63,17 @@ pub fn Book.add_from(edit self, file: Str) {
     else fail Declined { reason: "That file isn't a formula book from this page." }
 
   other.set_scale(@scale)
-  new = other.formulas.filter(formula => not @formulas.has(formula))
+  new = other.formulas.filter(formula => not @formulas.any(it => is_added_from(it, formula)))
   if new.is_empty() {
     fail Declined { reason: "Every formula in that file is already here." }
   }
 
   for formula in new { @add(formula) }
+}
+
+// A formula gets a number as it's added, if its name is taken.
+fn is_added_from(ours: Formula, theirs: Formula) -> Bool {
+  number = ours.name.strip_prefix("{theirs.name} ")?.to_int()
+  (ours.name == theirs.name or number is not none)
+    and Formula { ..ours, name: theirs.name } == theirs
 }
