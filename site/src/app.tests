@@ -1,4 +1,4 @@
-import test_tabs { css, open_tab }
+import test_tabs { css, open_tab, role }
 import ./page_helpers { enter }
 
 with test_tabs
@@ -39,6 +39,17 @@ test "a saved book that can't be read gives way to the samples" {
   tab.store(:local, "book", `{"formulas": [], "open": 3}`)
   tab.reload()
   expect tab.value("Formula's name") == "House brioche"
+}
+
+test "the page says so if the saved book can't be read" {
+  tab = open_tab("/")
+  expect tab.count(css(".caution")) == 0
+  tab.store(:local, "book", `{"formulas": [], "open": 3}`)
+  tab.reload()
+  for screen in ["Weighing cards", "Formula book", "Formula"] {
+    tab.click(role(:tab, screen))
+    expect tab.texts(css(".caution strong")) == ["Your saved formulas couldn't be read"]
+  }
 }
 
 test "the page goes on working when nothing more can be saved" {
