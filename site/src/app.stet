@@ -5,8 +5,10 @@ import widgets/toasts
 import widgets/tooltips
 import ./commands
 import ./pointer
+import ./state
 import ./views/book { FormulaBook }
 import ./views/cards { Cards }
+import ./views/notices { Caution }
 import ./views/top_bar { TopBar }
 import ./views/workbench { Workbench }
 
@@ -19,6 +21,12 @@ view Page() {
     <TopBar/>
     <main class="page">
       <tabs.Panel id="screens" class="screen">
+        if state.is_unreadable {
+          <Caution
+            title="Your saved formulas couldn't be read"
+            detail="These are the samples. If you downloaded your book, add it in Formula book."
+          />
+        }
         match top_bar.screen {
           :formula => <Workbench/>
           :cards => <Cards/>

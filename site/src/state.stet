@@ -20,6 +20,7 @@ pub live outcome = work_out(@formula, @book.scale)
 pub live sheet = @outcome.sheet()
 pub live plan: Plan? = if @outcome is :ready(ready) { ready } else { none }
 
+pub live is_unreadable = @store.is_unreadable
 pub live can_undo = @history.can_undo()
 pub live can_redo = @history.can_redo()
 

@@ -15,15 +15,22 @@ pub view Notices() {
   if state.plan is some(plan) {
     lost = rounded_away(plan.sheet)
     if not lost.is_empty() {
-      <div class="notice caution" role="status">
-        <Icon name={icons.triangle_alert}/>
-        <div>
-          <strong>"Rounded down to nothing: {listed(lost)}"</strong>
-          <p>"Make a larger batch, or weigh it in smaller steps."</p>
-        </div>
-      </div>
+      <Caution
+        title="Rounded down to nothing: {listed(lost)}"
+        detail="Make a larger batch, or weigh it in smaller steps."
+      />
     }
   }
+}
+
+pub view Caution(title: Str, detail: Str) {
+  <div class="notice caution" role="status">
+    <Icon name={icons.triangle_alert}/>
+    <div>
+      <strong>{title}</strong>
+      <p>{detail}</p>
+    </div>
+  </div>
 }
 
 pub view Refusal(title: Str, detail: Str, children: view()) {
