@@ -1,4 +1,4 @@
-import test_tabs { css, role }
+import test_tabs { css, role, wait }
 import ./page_helpers { easy_brioche, open_with }
 
 with test_tabs
@@ -30,4 +30,12 @@ test "a stage that stands apart starts where the one before it ends" {
   expect (
     tab.bounding_box(band("Flour, 250 g")).x - tab.bounding_box(band("Sponge, 430 g")).x
   ).abs() < 1.0
+}
+
+test "a band's weight can be found with the keys" {
+  tab = open_with(easy_brioche())
+  tab.focus("Scale reads to")
+  for _ in 0..2 { tab.press("tab") }
+  wait(1s)
+  expect tab.is_focused(band("Water, 60 g")) and tab.is_visible("Water, 60 g")
 }
