@@ -39,3 +39,12 @@ test "a band's weight can be found with the keys" {
   wait(1s)
   expect tab.is_focused(band("Water, 60 g")) and tab.is_visible("Water, 60 g")
 }
+
+test "whatever has a tooltip can take the focus" {
+  tab = open_with(easy_brioche())
+  for screen in ["Formula", "Weighing cards", "Formula book"] {
+    tab.click(role(:tab, screen))
+    expect tab.count(css("[data-tip]")) > 0
+    expect tab.count(css("[data-tip]:not(button, input, [tabindex='0'])")) == 0
+  }
+}
