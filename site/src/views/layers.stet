@@ -43,6 +43,7 @@ view BandView(band: Band, all: Int) {
     class="band stuff-{band.stuff.name}"
     style.width="{width_of(band.weight, all)}%"
     role="img"
+    tabindex="0"
     aria-label={@words}
     data-tip={@words}
   >
