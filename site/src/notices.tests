@@ -89,3 +89,11 @@ test "a batch too small for one egg says so" {
   enter(tab, "Flour, whole dough, grams", "50")
   expect tab.texts(css(".caution strong")) == ["Rounded down to nothing: Eggs"]
 }
+
+test "an amount that is rounded out of the final mix is pointed out on the cards" {
+  tab = open_with(easy_brioche())
+  enter(tab, "Eggs, Sponge, grams", "100")
+  enter(tab, "Eggs, Final mix, grams", "20")
+  tab.click("Weighing cards")
+  expect tab.texts(css(".caution strong")) == ["Rounded down to nothing: Eggs in Final mix"]
+}
