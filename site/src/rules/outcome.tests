@@ -1,7 +1,7 @@
 // Makes any run of changes that the page offers, and checks every result against the brief. The
 // checks do their own sums, in floating point, and share no arithmetic with the rules.
 import ./cards { cards_for }
-import ./causes { cause_of }
+import ./causes { cause_of, rounded_away }
 import ./entries { Column, clear, enter, fix_batch, release_batch, set_hydration }
 import ./entries { typed_hydration, typed_in }
 import ./figures { Declined }
@@ -144,6 +144,7 @@ fn check(formula: Formula, scale: Scale) {
 
   check_nothing_is_short(plan.sheet)
   check_cells(plan.sheet)
+  check_warnings(plan.sheet)
   check_hydration(plan.sheet)
   check_cards(plan)
   for layer in layers_of(plan) { expect layer.bands.sum(band => band.weight) == layer.weight }
@@ -210,6 +211,23 @@ fn check_cells(sheet: Sheet) {
       }
 
       expect -less - F64(row.step()) <= off <= more + F64(row.step())
+    }
+  }
+}
+
+// Nothing that was typed for a stage drops off the cards without a warning. The main flour's final
+// mix isn't an amount like the others, since it sets the batch.
+fn check_warnings(sheet: Sheet) {
+  warnings = rounded_away(sheet)
+  for at, row in sheet.rows {
+    for stage, weight in row.stages {
+      if weight > 0 or (at == 0 and stage == sheet.formula.final_stage()) { continue }
+      if (typed_in(sheet.formula, at, :stage(stage))?.weight_at(sheet.basis) else 0) == 0 {
+        continue
+      }
+
+      name = row.ingredient.name
+      expect warnings.has(name) or warnings.has("{name} in {sheet.formula.stages[stage].name}")
     }
   }
 }
