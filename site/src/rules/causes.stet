@@ -130,13 +130,15 @@ fn no_batch(formula: Formula, reason: NoBatch) -> Cause {
 // Names whatever was asked for and has been rounded away, as a little yeast may be.
 pub fn rounded_away(sheet: Sheet) -> List<Text> {
   var found = List<Text>()
-  for row in sheet.rows {
+  for at, row in sheet.rows {
     if row.asked > 0 and row.total == 0 {
       found.push(row.ingredient.name)
       continue
     }
 
-    for stage, amount in row.ingredient.early {
+    has_typed_final = at > 0 and row.ingredient.closing is :final(_)
+    typed = if has_typed_final { row.ingredient.amounts() } else { row.ingredient.early }
+    for stage, amount in typed {
       if amount.weight_at(sheet.basis) > 0 and row.stages[stage] == 0 {
         found.push("{row.ingredient.name} in {sheet.formula.stages[stage].name}")
       }
