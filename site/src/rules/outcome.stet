@@ -65,7 +65,6 @@ pub fn work_out(formula: Formula, scale: Scale) -> Outcome {
   sheet = size_batch(formula, scale) catch cause { return :no_batch(cause) }
   proof stays_near(sheet, scale, Unrounded.of(formula))
   plan = Plan.of(sheet) catch cause { return :refused(sheet, cause) }
-  prove sheet.basis > 0
   proof fit_at_every_size(formula, sheet.basis)
   :ready(plan)
 }

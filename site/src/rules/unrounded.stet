@@ -130,7 +130,8 @@ pub proof fn percentages_are_negative_at_any_size(formula: Formula, row: Size, f
 }
 
 // `restated` is the same formula, with some figure put as it's shown. Returns whether that rounding
-// has made a row negative, or has brought flour into a final mix that had none.
+// has made a row negative, or has brought flour into a final mix that had none. The second doesn't
+// count if the change was meant to add some.
 pub fn Unrounded.is_tipped_in(self, restated: Formula, may_add_flour: Bool = false) -> Bool {
   if @flour == max_weight { return false }
 

@@ -15,6 +15,7 @@ proof fn fit_at_every_size(formula: Formula, flour: Weight) {
 
   if not formula.ingredients.all(is_in_percentages) { return }
   prove every row in 0..formula.ingredients.size { exact_final(formula, row, 1) >= 0 } by {
+    // A row that's negative with a milligram of flour is negative with this much too.
     percentages_are_negative_at_any_size(formula, row, 1)
     percentages_are_negative_at_any_size(formula, row, flour)
   }
