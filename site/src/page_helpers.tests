@@ -1,6 +1,6 @@
 // Steps that many of the page's tests share.
 import json
-import test_tabs { BrowserTab, css, open_blank_tab }
+import test_tabs { BrowserTab, css, open_blank_tab, open_tab }
 import ./rules/book { Book }
 import ./rules/formula { Formula }
 import ./rules/helpers { brioche }
@@ -30,6 +30,25 @@ pub fn across(tab: BrowserTab, name: Str, unit: Str = "grams") -> List<Text> {
   }
 
   figures
+}
+
+pub fn open_country_loaf() -> BrowserTab {
+  tab = open_tab("/")
+  tab.click("Formula book")
+  tab.click("Country sourdough")
+  tab
+}
+
+// An ingredient's grams, for the whole dough and then for each stage, whatever they are called.
+fn weights(tab: BrowserTab, name: Str, stages: [Str]) -> List<Text> {
+  columns = ["whole dough", stages[0], stages[1], "Final mix"]
+  columns.map(column => tab.value("{name}, {column}, grams"))
+}
+
+pub fn in_loaf(tab: BrowserTab, name: Str) -> List<Text> { weights(tab, name, ["Levain", "Autolyse"]) }
+
+pub fn in_brioche(tab: BrowserTab, name: Str) -> List<Text> {
+  weights(tab, name, ["Starter", "Overnight sponge"])
 }
 
 pub fn toasts(tab: BrowserTab) -> Text { tab.texts(css(".toast")).join(" ") }

@@ -1,27 +1,9 @@
 // Formulas that leave the final mix little or none of something, so that rounding could tip it.
 import test_tabs { BrowserTab, css, open_tab }
-import ./page_helpers { across, easy_brioche, enter, open_with, refusal }
+import ./page_helpers { across, easy_brioche, enter, in_brioche, in_loaf, open_country_loaf }
+import ./page_helpers { open_with, refusal }
 
 with test_tabs
-
-fn open_country_loaf() -> BrowserTab {
-  tab = open_tab("/")
-  tab.click("Formula book")
-  tab.click("Country sourdough")
-  tab
-}
-
-// An ingredient's grams, for the whole dough and then for each stage, whatever they are called.
-fn weights(tab: BrowserTab, name: Str, stages: [Str]) -> List<Text> {
-  columns = ["whole dough", stages[0], stages[1], "Final mix"]
-  columns.map(column => tab.value("{name}, {column}, grams"))
-}
-
-fn in_loaf(tab: BrowserTab, name: Str) -> List<Text> { weights(tab, name, ["Levain", "Autolyse"]) }
-
-fn in_brioche(tab: BrowserTab, name: Str) -> List<Text> {
-  weights(tab, name, ["Starter", "Overnight sponge"])
-}
 
 // The hydration that was typed, as it now reads, and any note under it.
 fn hydration(tab: BrowserTab) -> List<Text> {
