@@ -45,7 +45,9 @@ fn weights(tab: BrowserTab, name: Str, stages: [Str]) -> List<Text> {
   columns.map(column => tab.value("{name}, {column}, grams"))
 }
 
-pub fn in_loaf(tab: BrowserTab, name: Str) -> List<Text> { weights(tab, name, ["Levain", "Autolyse"]) }
+pub fn in_loaf(tab: BrowserTab, name: Str) -> List<Text> {
+  weights(tab, name, ["Levain", "Autolyse"])
+}
 
 pub fn in_brioche(tab: BrowserTab, name: Str) -> List<Text> {
   weights(tab, name, ["Starter", "Overnight sponge"])

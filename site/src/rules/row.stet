@@ -1,5 +1,5 @@
 // One ingredient's line of the grid, in weights that a scale can show.
-import ./formula { Ingredient, Scale }
+import ./formula { Ingredient, Scale, fine_step }
 import ./rounded { to_step }
 import ./steps { in_steps, nearest }
 import ./units { Step }
@@ -99,4 +99,22 @@ pub proof fn weights_are_whole_scale_steps(row: Row, stage: Size) {
   spec step = row.ingredient.scale_step(row.scale)
   claim row.stages[stage] % step == 0 and row.weighed_in(stage) % step == 0
   claim row.total % step == 0 and row.to_weigh() % step == 0
+}
+
+// Counting out a row's eggs gives the weight that it shows, to half of 0.1 g for each. One that is
+// said to weigh under 0.1 g counts as that much.
+pub proof fn counted_weights_are_real(row: Row, stage: Size) {
+  require stage < row.stages.size
+
+  spec count = row.stages[stage] / row.step()
+  claim if row.ingredient.weighing is :whole_units(_, each) and count >= 0 {
+    2 * (row.stages[stage] - count * max(each, fine_step)).abs() <= count * fine_step
+  }
+}
+
+// So a count that was typed, which is saved as a weight, is the same count on every scale.
+pub proof fn counts_ignore_the_scale(ingredient: Ingredient, scale: Scale, other: Scale) {
+  claim if ingredient.weighing is :whole_units(_, _) {
+    ingredient.step(scale) == ingredient.step(other)
+  }
 }
