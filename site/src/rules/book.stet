@@ -44,11 +44,7 @@ pub fn Book.remove(edit self, at: Size) {
   self = Book { ..self, formulas, open }
 }
 
-pub fn Book.set_scale(edit self, scale: Scale) {
-  var formulas = @formulas
-  for edit formula in formulas { formula.keep_count(formula.count_on_hand(@scale), scale) }
-  self = Book { ..self, formulas, scale }
-}
+pub fn Book.set_scale(edit self, scale: Scale) { @scale = scale }
 
 pub fn Book.rename(edit self, text: Str) {
   var others = @formulas.map(it => it.name)
@@ -59,10 +55,9 @@ pub fn Book.rename(edit self, text: Str) {
 // Adds the formulas of a book that was downloaded, apart from those that are here already. The
 // scale and the mixer stay as they are, since the file may come from another kitchen.
 pub fn Book.add_from(edit self, file: Str) {
-  var other = json.try_decode<Book>(file)
+  other = json.try_decode<Book>(file)
     else fail Declined { reason: "That file isn't a formula book from this page." }
 
-  other.set_scale(@scale)
   new = other.formulas.filter(formula => not @formulas.any(it => is_added_from(it, formula)))
   if new.is_empty() {
     fail Declined { reason: "Every formula in that file is already here." }

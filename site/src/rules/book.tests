@@ -17,7 +17,7 @@ test "the open formula stays open when another is removed" {
 type Eggs = Int where 4 <= it <= 200
 type EggGrams = Int where 15 <= it <= 80
 
-// Everything that changes what one egg is taken to weigh.
+// Everything that might change what one egg is taken to weigh.
 type Upheaval = new_scale(Scale) | new_eggs(EggGrams) | new_kitchen(Scale)
 
 test "a batch uses just the eggs that were counted, whatever one is taken to weigh" (

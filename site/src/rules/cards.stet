@@ -1,7 +1,7 @@
 // The weighing cards, with one for each load of each stage, in the order that they are mixed.
 import ./figures { grams }
 import ./formula { Formula }
-import ./loads { Item, Line, Loads, MixerTooSmall, due_in, is_in_steps, weight_in }
+import ./loads { Item, Line, Loads, MixerTooSmall, are_whole, due_in, is_in_steps, weight_in }
 import ./mixes { dough_after }
 import ./plan { Plan }
 import ./readout { count_of }
@@ -54,19 +54,28 @@ pub fn cards_for(plan: Plan, mixer: Weight) -> List<Card> fails MixerTooSmall {
   cards
 }
 
-// The lines come to the weight that's in the bowl. Each has the right name and some weight, which
-// for an ingredient is in whole steps of its scale.
+// The lines come to the weight that's in the bowl, and each has the right name and some weight.
 spec fn is_fit_to_weigh(card: Card, sheet: Sheet) -> Bool {
   card.stage < sheet.formula.stages.size
     and card.lines.sum(line => line.weight) == card.weight
-    and every line in card.lines { is_weighable(line, sheet) }
+    and every line in card.lines { is_weighable(line, sheet, card.load == card.loads) }
 }
 
-spec fn is_weighable(line: CardLine, sheet: Sheet) -> Bool {
+// A line is in whole steps of its scale, or is a count of eggs. Only the last load's may be
+// neither, if it says that it takes what's left of an earlier stage or of beaten eggs.
+spec fn is_weighable(line: CardLine, sheet: Sheet, is_last: Bool) -> Bool {
   if line.weight <= 0 or line.name != name_of(line.item, sheet.formula) { return false }
 
-  :ingredient(at) = line.item else return true
-  line.weight % sheet.rows[at].ingredient.scale_step(sheet.rows[at].scale) == 0
+  :ingredient(at) = line.item
+    else return line.weight % sheet.rows[0].scale.step == 0
+      or (is_last and (line.note == "the rest" or line.note == "all of it"))
+
+  row = sheet.rows[at]
+  line.weight % row.ingredient.scale_step(row.scale) == 0
+    or (row.ingredient.weighing is :whole_units(_, _)
+      and ((is_last and line.note == "beaten, the rest")
+        or (line.weight % row.step() == 0
+          and line.note == count_of(row.ingredient, line.weight, row.step()))))
 }
 
 spec fn name_of(item: Item, formula: Formula) -> Text? {
@@ -139,7 +148,9 @@ fn card_for(sheet: Sheet, stage: Size, loads: Loads, load: Size) -> Card {
 
 fn card_line(sheet: Sheet, line: Line, load: Size) -> CardLine {
   claim result.item == line.addition.item and result.weight == line.parts[load]
-  claim result.name == name_of(result.item, sheet.formula)
+  claim if result.weight > 0 and is_in_steps(line.addition, sheet) {
+    is_weighable(result, sheet, load == line.parts.size - 1)
+  }
 
   (item, weight) = (line.addition.item, line.parts[load])
   match item {
@@ -151,17 +162,23 @@ fn card_line(sheet: Sheet, line: Line, load: Size) -> CardLine {
     }
     :ingredient(at) => {
       row = sheet.rows[at]
-      CardLine { item, name: row.ingredient.name, weight, note: how_to_weigh(row, weight) }
+      CardLine {
+        item,
+        name: row.ingredient.name,
+        weight,
+        note: how_to_weigh(row, line.parts, load),
+      }
     }
   }
 }
 
-fn how_to_weigh(row: Row, weight: Int) -> Text {
+fn how_to_weigh(row: Row, parts: [Int], load: Size) -> Text {
   match row.ingredient.weighing {
     :main_scale => ""
     :fine_scale => "fine scale"
-    :whole_units(_, _) if weight % row.step() != 0 => "beaten"
-    :whole_units(_, _) => count_of(row.ingredient, weight, row.step())
+    :whole_units(_, _) if are_whole(parts, row.step()) =>
+      count_of(row.ingredient, parts[load], row.step())
+    :whole_units(_, _) => if load == parts.size - 1 { "beaten, the rest" } else { "beaten" }
   }
 }
 

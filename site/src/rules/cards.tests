@@ -1,21 +1,28 @@
 // What the claims on the cards leave out: their order and numbers, how evenly the loads are
 // divided, and that a mixer is only refused if it's too small.
 import ./formula { Scale }
+import ./helpers { egg_row }
 import ./loads { max_loads }
 import ./outcome { work_out }
 import ./samples
 import ./units { gram }
 
 type Count = Int where 1 <= it <= 300
+type EggTenths = Int where 150 <= it <= 800
 type Mixer = Int where 200 <= it <= 20_000
 
 test "a stage's cards are numbered in order, and each is the same dough" (
   is_brioche: Bool,
   pieces: Count,
+  egg: EggTenths,
   grams: Mixer,
   scale: Scale,
 ) {
-  sample = if is_brioche { samples.brioche() } else { samples.country_loaf() }
+  var sample = if is_brioche { samples.brioche() } else { samples.country_loaf() }
+  if is_brioche {
+    sample.ingredients[egg_row].weighing = :whole_units("egg", egg * gram / 10)
+  }
+
   :ready(plan) = work_out(Formula { ..sample, batch: :pieces(pieces + 2) }, scale)
     else panic("a sample was refused")
 

@@ -144,24 +144,21 @@ pub table Scale | step: Step | label: Str {
   ten           | 10_000     | "10 g"
 }
 
-// The step of the scale that this is weighed on.
+// The step of the scale that this is weighed on. Eggs only go on it once they're beaten.
 pub fn Ingredient.scale_step(self, scale: Scale) -> Step {
   if @weighing == :fine_scale { fine_step } else { scale.step }
 }
 
-// The least amount by which this can change. One egg is taken to weigh a whole number of scale
-// steps, so that whole eggs are whole steps too.
+// The least amount by which this can change. For what's counted out that's one egg, to 0.1 g.
 pub fn Ingredient.step(self, scale: Scale) -> Step {
-  claim result % @scale_step(scale) == 0
-  claim if @weighing is :whole_units(_, each) and each % scale.step == 0 { result == each }
-  claim if @weighing is :whole_units(_, each) and each >= scale.step {
-    2 * (result - each).abs() <= scale.step
+  claim if @weighing is :whole_units(_, each) {
+    result % fine_step == 0 and 2 * (result - max(each, fine_step)).abs() <= fine_step
+  } else {
+    result == @scale_step(scale)
   }
 
-  claim if @weighing is not :whole_units(_, _) { result == @scale_step(scale) }
-
   :whole_units(_, each) = @weighing else return @scale_step(scale)
-  max(scale.step, nearest(each, scale.step))
+  max(fine_step, nearest(each, fine_step))
 }
 
 // How many there are of what's scarce, if it's counted out and no part of one is left over.
@@ -182,12 +179,9 @@ pub fn Formula.keep_count(edit self, counted: Int?, scale: Scale) {
   @batch = :scarce(row, min(count, max_weight / each) * each)
 }
 
-test "an egg weighs a whole number of scale steps, and at least one" {
-  egg = Ingredient { name: "Eggs", weighing: :whole_units("egg", 53 * gram) }
-  expect egg.step(:one) == 53 * gram and egg.step(:five) == 55 * gram
-
-  pip = Ingredient { name: "Pips", weighing: :whole_units("pip", gram) }
-  expect pip.step(:ten) == 10 * gram
+test "an egg weighs what was given, to 0.1 g and at least that, on any scale" (scale: Scale) {
+  (given, step) = each((53_000, 53_000), (17_640, 17_600), (17_650, 17_700), (1, 100))
+  expect Ingredient { name: "Eggs", weighing: :whole_units("egg", given) }.step(scale) == step
 }
 
 test "a culture is flour and water, and flour is dry" {

@@ -2,7 +2,7 @@
 import ./formula { Scale }
 import ./mixes { dough_after, held_in, is_source, sources }
 import ./plan { Plan }
-import ./row { weights_are_whole_scale_steps }
+import ./row { weights_are_whole_steps }
 import ./sheet { Sheet }
 import ./units { Step, Weight }
 
@@ -10,17 +10,24 @@ pub const max_loads = 40
 
 pub type Item = earlier_stage(Size) | ingredient(row: Size)
 
-// Something that goes into a stage's bowl, and the step of the scale that it's weighed on.
-pub data Addition { item: Item, weight: Size, step: Step }
+// Something that goes into a stage's bowl, and the step of the scale that it's weighed on. `unit`
+// is one egg if it's counted out, and is otherwise the step too.
+pub data Addition { item: Item, weight: Size, step: Step, unit: Step }
 
 // An addition, with its part in each load.
 pub type Line { pub readonly addition: Addition, pub readonly parts: List<Int> }
   claim @parts.sum() == @addition.weight
   claim every part in @parts { part >= 0 }
-  // An earlier stage may not come to whole steps. Then the last load takes what is left of it.
-  claim if @addition.weight % @addition.step == 0 {
-    every part in @parts { part % @addition.step == 0 }
+  claim are_whole(@parts, @addition.unit) or are_weighed(@parts, @addition.weight, @addition.step)
+
+pub fn are_whole(parts: [Int], unit: Step) -> Bool { parts.all(part => part % unit == 0) }
+
+// An earlier stage or beaten eggs may not come to whole steps. Then the last load takes the rest.
+spec fn are_weighed(parts: [Int], weight: Int, step: Step) -> Bool {
+  every load, part in parts {
+    part % step == 0 or (load == parts.size - 1 and weight % step != 0)
   }
+}
 
 pub type Loads {
   pub readonly count: Size,
@@ -96,11 +103,15 @@ pub spec fn weight_in(item: Item, lines: [Line]) -> Int {
   lines.sum(line => if line.addition.item == item { line.addition.weight } else { 0 })
 }
 
-// An ingredient is weighed in whole steps of its scale.
+// An ingredient comes to whole eggs, or to whole steps of its scale.
 pub spec fn is_in_steps(addition: Addition, sheet: Sheet) -> Bool {
-  :ingredient(at) = addition.item else return true
+  :ingredient(at) = addition.item
+    else return addition.step == sheet.rows[0].scale.step and addition.unit == addition.step
+
   row = sheet.rows.get(at) else return false
-  addition.step == row.ingredient.scale_step(row.scale) and addition.weight % addition.step == 0
+  addition.step == row.ingredient.scale_step(row.scale)
+    and addition.unit == row.step()
+    and addition.weight % addition.unit == 0
 }
 
 spec fn added(item: Item, additions: [Addition]) -> Int {
@@ -126,8 +137,8 @@ fn additions(plan: Plan, stage: Size) -> List<Addition> {
         }
     }
 
-    weight = dough_after(sheet, source).weight
-    found.push(Addition { item: :earlier_stage(source), weight, step: sheet.rows[0].scale.step })
+    (weight, step) = (dough_after(sheet, source).weight, sheet.rows[0].scale.step)
+    found.push(Addition { item: :earlier_stage(source), weight, step, unit: step })
   }
 
   for at, row in sheet.rows {
@@ -136,9 +147,9 @@ fn additions(plan: Plan, stage: Size) -> List<Addition> {
         == if item is :ingredient(it) and it >= at { 0 } else { due_in(stage, item, sheet) }
     }
 
-    proof weights_are_whole_scale_steps(row, stage)
-    step = row.ingredient.scale_step(row.scale)
-    found.push(Addition { item: :ingredient(at), weight: row.weighed_in(stage), step })
+    proof weights_are_whole_steps(row, stage)
+    (step, unit) = (row.ingredient.scale_step(row.scale), row.step())
+    found.push(Addition { item: :ingredient(at), weight: row.weighed_in(stage), step, unit })
   }
 
   found.filter(addition => addition.weight > 0)
@@ -164,21 +175,33 @@ fn divide_all(wanted: [Addition], count: Size, portions: Size) -> List<Line> {
   lines
 }
 
-// The stage is cut into equal portions, which are dealt out among the loads. With a portion for
-// each egg, a load that has seven eggs of thirteen gets seven thirteenths of everything.
+// Eggs are counted out if every load's share of them is whole, and are otherwise beaten and
+// weighed.
 fn divide(addition: Addition, count: Size, portions: Size) -> Line {
   require 0 < count <= portions
   claim result.addition == addition and result.parts.size == count
 
-  var parts = List<Int>(), left = addition.weight, portions_left = portions
+  shares = deal(addition.weight, 1, count, portions)
+  if are_whole(shares, addition.unit) { return Line { addition, parts: shares } }
+  Line { addition, parts: deal(addition.weight, addition.step, count, portions) }
+}
+
+// The stage is cut into equal portions, which are dealt out among the loads. With a portion for
+// each egg, a load that has seven eggs of thirteen gets seven thirteenths of everything.
+fn deal(weight: Size, step: Step, count: Size, portions: Size) -> List<Int> {
+  require 0 < count <= portions
+  claim result.size == count and result.sum() == weight and result.all(part => part >= 0)
+  claim are_weighed(result, weight, step)
+
+  var parts = List<Int>(), left = weight, portions_left = portions
   for load in 0..count - 1 {
     dealt = portions_left / (count - load)
-    part = Int(i128(left) * dealt / portions_left).round_down(addition.step)
+    part = Int(i128(left) * dealt / portions_left).round_down(step)
     parts.push(part)
     left -= part
     portions_left -= dealt
   }
 
   parts.push(left)
-  Line { addition, parts }
+  parts
 }

@@ -1,5 +1,6 @@
-import ./formula { Formula }
-import ./helpers { egg_row, in_grams, kilo_brioche }
+import ./formula { Closing, Formula, Ingredient, nothing }
+import ./helpers { egg_row, g, in_grams, kilo_brioche, water_row }
+import ./pantry { Stock }
 import ./units { gram, kilogram, max_share, max_weight }
 
 fn plan(flour: Int, kept_back: Int = 0) -> Plan {
@@ -54,4 +55,19 @@ test "the largest batch, with the smallest eggs, is divided without overflow" {
   for _ in 0..24 { formula.ingredients.push(formula.ingredients[egg_row]) }
   largest = Plan.of(Sheet.at(formula, :tenth, max_weight))
   expect Loads.of(largest, 2, max_weight) fails MixerTooSmall { .. }
+}
+
+test "yolks beside the eggs are counted only if every load's share of them is whole" {
+  (yolks, shared) = each((6, [54.0, 54.0]), (5, [45.0, 45.0]), (7, [60.0, 66.0]))
+  var formula = kilo_brioche()
+  formula.ingredients[water_row].closing = :final(nothing)
+  closing = Closing.final(g(18 * yolks))
+  formula.ingredients.push(Ingredient {
+    ..Stock.yolks.ingredient(),
+    early: [nothing, nothing],
+    closing,
+  })
+
+  loads = Loads.of(Plan.of(Sheet.at(formula, :five, kilogram)), 2, 2 * kilogram)
+  expect parts(loads).last() == shared
 }

@@ -92,11 +92,16 @@ pub fn Row.weighed_in(self, stage: Size) -> Int {
 // All that has to come out of the store.
 pub fn Row.to_weigh(self) -> Int { @total + @kept }
 
-// Whatever goes on the scale is a whole number of its steps, even if it's counted out in eggs.
-pub proof fn weights_are_whole_scale_steps(row: Row, stage: Size) {
+// A stage takes a whole number of eggs, and whole scale steps of anything that isn't counted out.
+pub proof fn weights_are_whole_steps(row: Row, stage: Size) {
   require stage < row.stages.size
 
-  spec step = row.ingredient.scale_step(row.scale)
+  spec step = if row.ingredient.weighing is :whole_units(_, _) {
+    row.step()
+  } else {
+    row.ingredient.scale_step(row.scale)
+  }
+
   claim row.stages[stage] % step == 0 and row.weighed_in(stage) % step == 0
   claim row.total % step == 0 and row.to_weigh() % step == 0
 }

@@ -123,9 +123,7 @@ view WeighingFields(edit entries: Entries, can_count: Bool) {
     <label>
       "One weighs, g"
       <input aria-label="One weighs, g" inputmode="decimal" value={edit @entries.each}/>
-      <small>
-        "Weigh it without its shell. It's taken to the nearest {state.book.scale.label}, to suit the scale."
-      </small>
+      <small>"Weigh it without its shell. It's taken to the nearest 0.1 g."</small>
     </label>
   }
 }
