@@ -1,14 +1,9 @@
 import test_tabs { BrowserTab, css, open_tab, role }
-import ./page_helpers { across, easy_brioche, enter, open_with, toasts }
+import ./page_helpers { across, add_file, easy_brioche, enter, open_with, toasts }
 
 with test_tabs
 
 fn names(tab: BrowserTab) -> List<Text> { tab.texts(css(".book .link")) }
-
-fn add_file(tab: BrowserTab, contents: [u8]) {
-  tab.add_file("book.json", "application/json", contents)
-  tab.type(css("input[type=file]"), "book.json")
-}
 
 test "the book sums up each formula, and marks one that is refused" {
   tab = open_with(easy_brioche())

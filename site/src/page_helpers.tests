@@ -53,6 +53,11 @@ pub fn in_brioche(tab: BrowserTab, name: Str) -> List<Text> {
   weights(tab, name, ["Starter", "Overnight sponge"])
 }
 
+pub fn add_file(tab: BrowserTab, contents: [u8]) {
+  tab.add_file("book.json", "application/json", contents)
+  tab.type(css("input[type=file]"), "book.json")
+}
+
 pub fn toasts(tab: BrowserTab) -> Text { tab.texts(css(".toast")).join(" ") }
 
 pub fn refusal(tab: BrowserTab) -> List<Text> { tab.texts(css(".refusal :is(strong, p)")) }

@@ -3,6 +3,7 @@ import json { Json }
 import ./figures { Declined }
 import ./formula { Formula, Scale }
 import ./layout { distinct_name, read_name }
+import ./old_book { BookV1, with_real_eggs }
 import ./samples
 import ./units { Step, kilogram }
 
@@ -14,7 +15,15 @@ pub data Book {
   mixer: Step = 3 * kilogram,
 } where open < formulas.size
 
-pub Book is Json
+pub Book is Json {
+  is_saved = true
+  version = 2
+
+  fn upgrade(take old: BookV1) -> Book {
+    formulas = old.formulas.map(formula => with_real_eggs(formula, old.scale))
+    Book { formulas, open: old.open, scale: old.scale, mixer: old.mixer }
+  }
+}
 
 pub fn first_book() -> Book {
   Book { formulas: [samples.brioche(), samples.country_loaf()] }

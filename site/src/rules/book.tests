@@ -51,6 +51,37 @@ test "a batch uses just the eggs that were counted, whatever one is taken to wei
   }
 }
 
+type EggTenths = Int where 10 <= it <= 800
+
+test "an old book keeps the counts that it had, on hand and in the grid" (
+  on_hand: Eggs,
+  typed: Eggs,
+  tenths: EggTenths,
+  scale: Scale,
+) {
+  // An egg counted as the nearest whole number of steps, and at least one.
+  steps = (F64(tenths * 100) / F64(scale.step) + 0.5).floor().to_int_clamped(1, 800)
+  (was, real) = (steps * scale.step, tenths * 100)
+  file = json.encode(BookV1 { formulas: [with_eggs(on_hand, typed, real, was)], scale })
+
+  book = json.try_decode<Book>(file) else panic("it can't be read")
+  expect book == Book { formulas: [with_eggs(on_hand, typed, real, real)], scale }
+  expect json.try_decode<Book>(json.encode(book)) == book
+}
+
+// The starter's eggs are a milligram, which is no count at all.
+fn with_eggs(on_hand: Int, typed: Int, real: Int, counted_as: Int) -> Formula {
+  var formula = brioche(:scarce(egg_row, on_hand * counted_as))
+  formula.ingredients[egg_row] = Ingredient {
+    name: "Eggs",
+    weighing: :whole_units("egg", real),
+    early: [:weight(1), :weight(typed * counted_as)],
+    closing: :final(:weight(counted_as)),
+  }
+
+  formula
+}
+
 // Few names and few sizes, so that formulas often share one or both.
 type Page = Int where 0 <= it < 9
 
