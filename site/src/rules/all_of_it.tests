@@ -1,0 +1,100 @@
+// Moves whole rows into earlier stages by the figures that the grid shows, and resizes the batch.
+import ./book { Book }
+import ./entries { enter, fix_batch, set_hydration, set_piece_weight }
+import ./figures { Declined }
+import ./formula { Formula, Scale }
+import ./helpers { water_row }
+import ./outcome { work_out }
+import ./samples
+import ./sheet { Sheet }
+import ./units { gram, percent }
+
+// Makes a change as the page does, and expects the formula to be accepted before and after.
+pub fn change(edit book: Book, make_change: fn(edit Formula, Sheet) fails Declined) {
+  shown = accepted(book)
+  make_change(edit book.formulas[0], shown)
+  _ = accepted(book)
+}
+
+pub fn accepted(book: Book) -> Sheet {
+  :ready(plan) = work_out(book.formula(), book.scale) else panic("it was refused")
+  plan.sheet
+}
+
+// Types what a stage and the final mix show together. Returns false if that's nothing.
+pub fn move_all(edit book: Book, row: Size, stage: Size) -> Bool {
+  before = accepted(book)
+  weight = before.rows[row].stages[stage] + before.rows[row].in_final()
+  if weight == 0 { return false }
+
+  change(
+    edit book,
+    (formula, shown) => enter(edit formula, row, :stage(stage), :weight(weight), shown),
+  )
+  after = accepted(book)
+  expect after.rows[row].in_final() == 0
+
+  // A new starter takes more or less of what's scarce to keep back, and so resizes the batch.
+  is_resized = stage == 0 and before.formula.kept_back > 0 and before.formula.batch is :scarce(_, _)
+  expect is_resized or after.rows[row].stages[stage] == weight
+  if before.formula.batch is :pieces(count) { expect after.formula.batch == :pieces(count) }
+  true
+}
+
+type Sample = brioche | wet_brioche | country_loaf
+
+fn Sample.formula(self) -> Formula {
+  var formula = if self == :country_loaf { samples.country_loaf() } else { samples.brioche() }
+  if self == :wet_brioche { set_hydration(edit formula, 72 * percent) }
+  formula
+}
+
+pub type Resize =
+  | pieces(u8)
+  | piece_weight(u8)
+  | short_of_flour(u16)
+  | short_of_water(u16)
+  | flour_in_total(u16)
+  | lose(tenths: u8)
+  | new_scale(Scale)
+
+pub fn resize(edit book: Book, how: Resize, water: Size) {
+  if how is :new_scale(scale) { book.set_scale(scale) }
+  change(edit book, (formula, shown) => match how {
+    :pieces(count) => fix_batch(edit formula, :pieces(Int(count) + 15), shown)
+    :piece_weight(grams) => set_piece_weight(edit formula, (Int(grams) + 80) * gram, shown)
+    :short_of_flour(grams) => fix_batch(edit formula, :scarce(0, (Int(grams) + 800) * gram), shown)
+    :short_of_water(grams) =>
+      fix_batch(edit formula, :scarce(water, (Int(grams) + 500) * gram), shown)
+    :flour_in_total(grams) =>
+      enter(edit formula, 0, :total, :weight((Int(grams) + 800) * gram), shown)
+    :lose(tenths) => formula.bowl_loss = Int(tenths) * percent / 10
+    :new_scale(_) => {}
+  })
+}
+
+type Step = move(row: u8, is_starter: Bool) | resize(Resize)
+
+test "a row that's moved into an earlier stage is accepted, and stays out of the final mix" (
+  sample: Sample,
+  scale: Scale,
+  first: Resize,
+  steps: (Step, Step, Step, Step, Step, Step),
+) {
+  set_time_limit(120s)
+  var book = Book { formulas: [sample.formula()], scale }, moved = List<Size>()
+  water = if sample == :country_loaf { 4 } else { water_row }
+  resize(edit book, first, water)
+  for step in [steps.0, steps.1, steps.2, steps.3, steps.4, steps.5] {
+    match step {
+      :move(number, is_starter) => {
+        row = number % book.formula().ingredients.size
+        if move_all(edit book, row, if is_starter { 0 } else { 1 }) { moved.push(row) }
+      }
+      :resize(how) => resize(edit book, how, water)
+    }
+
+    sheet = accepted(book)
+    for row in moved { expect sheet.rows[row].in_final() == 0 }
+  }
+}
