@@ -1,6 +1,7 @@
 // Typing the total that the grid shows into an earlier stage means all of it.
 import test_tabs { css, open_tab }
-import ./page_helpers { enter, in_brioche, in_loaf, open_country_loaf, refusal }
+import ./page_helpers { across, easy_brioche, enter, in_brioche, in_loaf, open_country_loaf }
+import ./page_helpers { open_with, refusal }
 
 with test_tabs
 
@@ -54,4 +55,80 @@ test "a gram more than the total that's shown is refused, before all of it is ty
     enter(tab, "Whole milk, Overnight sponge, grams", "317")
     expect refusal(tab) == []
   }
+}
+
+test "all of it follows its total through any other change, and outlasts a reload" {
+  (field, text) = each(
+    ("Bread flour, whole dough, grams", "1500"),
+    ("Bread flour, whole dough, grams", "3000"),
+    ("Butter, whole dough, percent", "60"),
+    ("Lost in the bowl", "9"),
+    ("Scale reads to", "0.1 g"),
+  )
+  tab = open_tab("/")
+  enter(tab, "Whole milk, Overnight sponge, grams", "317")
+  tab.reload()
+  enter(tab, field, text)
+  expect refusal(tab) == []
+  expect in_brioche(tab, "Whole milk")[3] == ""
+  expect tab.value("Whole milk, Overnight sponge, percent") == "15.0"
+}
+
+test "a count of all the eggs stays as it was typed on every scale" {
+  tab = open_tab("/")
+  enter(tab, "Eggs, Overnight sponge, grams", "20 eggs")
+  for scale in ["1 g", "10 g", "0.1 g", "5 g"] {
+    tab.type("Scale reads to", scale)
+    expect refusal(tab) == [] and in_brioche(tab, "Eggs") == ["1,000", "", "1,000", ""]
+  }
+}
+
+test "all of it can be moved on to another stage, in either order" {
+  steps = [("Overnight sponge", ""), ("Starter", "317")]
+  tab = open_tab("/")
+  enter(tab, "Whole milk, Overnight sponge, grams", "317")
+  for (stage, text) in each(steps, [steps[1], steps[0]]) {
+    enter(tab, "Whole milk, {stage}, grams", text)
+  }
+
+  expect refusal(tab) == [] and in_brioche(tab, "Whole milk") == ["317", "317", "", ""]
+}
+
+test "a new total is for the final mix to make up" {
+  tab = open_with(easy_brioche())
+  enter(tab, "Milk, Sponge, grams", "200")
+  enter(tab, "Milk, whole dough, grams", "230")
+  expect across(tab, "Milk") == ["230", "", "200", "30"]
+}
+
+test "all of it empties a final mix that was typed" {
+  (name, unit, final, all, moved) = each<(Str, Str, Str, Str, List<Text>)>(
+    ("Butter", "percent", "50", "500", ["500", "", "500", ""]),
+    ("Butter", "grams", "500", "500", ["500", "", "500", ""]),
+    ("Flour", "grams", "690", "940", ["990", "50", "940", ""]),
+  )
+  tab = open_with(easy_brioche())
+  enter(tab, "{name}, Final mix, {unit}", final)
+  enter(tab, "{name}, Sponge, grams", all)
+  expect refusal(tab) == [] and across(tab, name) == moved
+}
+
+test "all of it stays with its stage as others come and go" {
+  tab = open_tab("/")
+  enter(tab, "Whole milk, Overnight sponge, grams", "317")
+  for target in ["Overnight sponge, stage options", "Add a stage before", "Cancel"] {
+    tab.click(target)
+  }
+
+  for target in ["Starter, stage options", "Merge into the final mix"] { tab.click(target) }
+  enter(tab, "Pieces", "200")
+  expect refusal(tab) == [] and tab.value("Whole milk, Final mix, grams") == ""
+  expect tab.value("Whole milk, Overnight sponge, percent") == "15.0"
+}
+
+test "a weight for all the flour isn't lost if the total is typed as none" {
+  tab = open_with(easy_brioche())
+  enter(tab, "Flour, Sponge, grams", "940")
+  enter(tab, "Flour, whole dough, grams", "0")
+  expect refusal(tab) != [] and across(tab, "Flour")[2] == "940"
 }

@@ -90,6 +90,16 @@ test "figures that need a negative addition are refused at every size" {
   }
 }
 
+test "a percentage that asks for too much is refused, though its cell had all of it before" {
+  tab = open_tab("/")
+  enter(tab, "Eggs, Overnight sponge, grams", "20 eggs")
+  enter(tab, "Eggs, Overnight sponge, percent", "50")
+  for count in [60, 1, 7, 33, 200] {
+    enter(tab, "Pieces", "{count}")
+    expect refusal(tab).first()?.ends_with(" g of Eggs") == true
+  }
+}
+
 test "a shortage that rounding hides is named, and can be mended" {
   tab = open_with(easy_brioche())
 

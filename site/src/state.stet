@@ -50,7 +50,7 @@ pub fn change_book(make_change: fn(edit Book) fails Declined) {
 // Changes the open formula. The closure is also given the sheet that is on the screen.
 pub fn change(make_change: fn(edit Formula, Sheet?) fails Declined) {
   shown = copy @sheet
-  change_book(it => make_change(edit it.formulas[it.open], shown))
+  change_book(it => it.change(formula => make_change(edit formula, shown)))
 }
 
 // Turning to another formula isn't a step to undo.

@@ -7,12 +7,13 @@ import ./helpers { water_row }
 import ./outcome { work_out }
 import ./samples
 import ./sheet { Sheet }
+import ./unrounded { has_flour_weights }
 import ./units { gram, percent }
 
 // Makes a change as the page does, and expects the formula to be accepted before and after.
 pub fn change(edit book: Book, make_change: fn(edit Formula, Sheet) fails Declined) {
   shown = accepted(book)
-  make_change(edit book.formulas[0], shown)
+  book.change(formula => make_change(edit formula, shown))
   _ = accepted(book)
 }
 
@@ -32,13 +33,40 @@ pub fn move_all(edit book: Book, row: Size, stage: Size) -> Bool {
     (formula, shown) => enter(edit formula, row, :stage(stage), :weight(weight), shown),
   )
   after = accepted(book)
-  expect after.rows[row].in_final() == 0
-
-  // A new starter takes more or less of what's scarce to keep back, and so resizes the batch.
-  is_resized = stage == 0 and before.formula.kept_back > 0 and before.formula.batch is :scarce(_, _)
-  expect is_resized or after.rows[row].stages[stage] == weight
   if before.formula.batch is :pieces(count) { expect after.formula.batch == :pieces(count) }
+
+  // If rounding could already leave the main flour out, the search may end on another size. Other
+  // flour that's in grams can't grow with it, so the final mix may then add some for the pieces.
+  is_on_edge = row == 0 and before.rows[0].in_final() <= 2 * before.rows[0].step()
+  if is_on_edge and before.formula.batch is :pieces(_) and has_flour_weights(before.formula) {
+    return true
+  }
+
+  may_resize = (is_on_edge and after.basis != before.basis)
+    or (stage == 0 and starter_sets_size(before.formula))
+  if may_resize { check_none_is_left(after, row) } else { expect after.rows[row].in_final() == 0 }
+
+  // A row that was the sum of its stages may have its total typed for it, and that may round anew.
+  amounts = before.formula.ingredients[row].amounts().filter(it => it.weight_at(before.basis) > 0)
+  is_mixed = amounts.any(it => it is :weight(_)) and amounts.any(it => it is :share(_))
+  is_rounded_anew = before.formula.has_typed_final(row)
+    and not after.formula.has_typed_final(row)
+    and (is_mixed or after.rows[row].total != before.rows[row].total)
+  if not is_rounded_anew and not may_resize { expect after.rows[row].stages[stage] == weight }
+
   true
+}
+
+// What's in the starter changes how much of what's scarce is kept back, and so resizes the batch.
+fn starter_sets_size(formula: Formula) -> Bool {
+  formula.kept_back > 0 and formula.batch is :scarce(_, _)
+}
+
+// A typed hydration may need some after rounding, where making that up would move a scarce batch.
+pub fn check_none_is_left(sheet: Sheet, row: Size) {
+  may_need_more =
+    sheet.formula.ingredients[row].closing is :hydration(_) and sheet.formula.batch is :scarce(_, _)
+  if not may_need_more { expect sheet.rows[row].in_final() == 0 }
 }
 
 type Sample = brioche | wet_brioche | country_loaf
@@ -89,12 +117,17 @@ test "a row that's moved into an earlier stage is accepted, and stays out of the
     match step {
       :move(number, is_starter) => {
         row = number % book.formula().ingredients.size
-        if move_all(edit book, row, if is_starter { 0 } else { 1 }) { moved.push(row) }
+
+        // Where there's nothing to move, a typed weight is like any other, and doesn't scale.
+        stage = if is_starter { 0 } else { 1 }
+        is_moved = book.formula().ingredients[row].all_in is some(other) and other != stage
+        if is_moved or book.formula().has_typed_final(row) { continue }
+        if move_all(edit book, row, stage) { moved.push(row) }
       }
       :resize(how) => resize(edit book, how, water)
     }
 
     sheet = accepted(book)
-    for row in moved { expect sheet.rows[row].in_final() == 0 }
+    for row in moved { check_none_is_left(sheet, row) }
   }
 }

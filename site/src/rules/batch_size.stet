@@ -1,5 +1,5 @@
 // What it means for a weight of flour to be the size of the batch. This is only for the claims.
-import ./exact { exact_final }
+import ./exact { billion, exact_final }
 import ./formula { Formula, Ingredient, Scale }
 import ./rounded { asked_of, dough_of, early_weight, kept_of, settled_asked, settled_dough_of }
 import ./rounded { settled_total_of, to_step, total_of }
@@ -41,9 +41,34 @@ spec fn fills_pieces(
   count: Int,
 ) -> Bool {
   rows = formula.ingredients.size
-  covers(settled_dough_of(formula, scale, unrounded, rows, flour), formula, count)
+  covers(counted_dough_of(formula, scale, unrounded, rows, flour), formula, count)
     and (covers(dough_of(formula, scale, rows, flour), formula, count)
-      or every row in 0..rows { exact_final(formula, row, flour) >= 0 })
+      or every row, ingredient in formula.ingredients {
+        exact_final(formula, row, flour) >= -ingredient.all_in_weight() * billion
+      })
+}
+
+// The first so many rows of the settled dough. A weight that stands for "all of it" counts for no
+// more than the total that it stands for, so that typing it leaves the batch's size alone.
+pub spec fn counted_dough_of(
+  formula: Formula,
+  scale: Scale,
+  unrounded: Unrounded,
+  rows: Int,
+  flour: Int,
+) -> Int {
+  require 0 <= rows <= formula.ingredients.size
+  claim result <= settled_dough_of(formula, scale, unrounded, rows, flour)
+
+  if rows == 0 { return 0 }
+
+  settled = settled_total_of(formula, scale, unrounded, rows - 1, flour)
+  counted_dough_of(formula, scale, unrounded, rows - 1, flour)
+    + if formula.ingredients[rows - 1].all_in_weight() > 0 {
+      min(settled, total_of(formula, scale, rows - 1, flour))
+    } else {
+      settled
+    }
 }
 
 // The bowl's loss is rounded up to a gram.

@@ -1,5 +1,6 @@
 // Everything that is saved: the formulas, and the kitchen that they are made in.
 import json { Json }
+import ./all_of_it { follow_totals }
 import ./figures { Declined }
 import ./formula { Formula, Scale }
 import ./layout { distinct_name, read_name }
@@ -53,7 +54,19 @@ pub fn Book.remove(edit self, at: Size) {
   self = Book { ..self, formulas, open }
 }
 
-pub fn Book.set_scale(edit self, scale: Scale) { @scale = scale }
+// Every change to the open formula's figures comes through here.
+pub fn Book.change(edit self, make_change: fn(edit Formula) fails Declined) {
+  make_change(edit @formulas[@open])
+  follow_totals(edit @formulas[@open], @scale)
+}
+
+pub fn Book.set_scale(edit self, scale: Scale) {
+  if scale == @scale { return }
+
+  var formulas = @formulas
+  for edit formula in formulas { follow_totals(edit formula, scale, keeps_counts: true) }
+  self = Book { ..self, formulas, scale }
+}
 
 pub fn Book.rename(edit self, text: Str) {
   var others = @formulas.map(it => it.name)
@@ -64,9 +77,10 @@ pub fn Book.rename(edit self, text: Str) {
 // Adds the formulas of a book that was downloaded, apart from those that are here already. The
 // scale and the mixer stay as they are, since the file may come from another kitchen.
 pub fn Book.add_from(edit self, file: Str) {
-  other = json.try_decode<Book>(file)
+  var other = json.try_decode<Book>(file)
     else fail Declined { reason: "That file isn't a formula book from this page." }
 
+  other.set_scale(@scale)
   new = other.formulas.filter(formula => not @formulas.any(it => is_added_from(it, formula)))
   if new.is_empty() {
     fail Declined { reason: "Every formula in that file is already here." }

@@ -1,7 +1,8 @@
 // What happens to a formula when a figure is typed. A weight that is typed in the grid is used as
 // it is, and it's only scaled when the batch is fixed again.
+import ./all_of_it { is_all_of_it, take_all }
 import ./figures { Declined }
-import ./formula { Amount, Batch, Closing, Formula, Ingredient, nothing }
+import ./formula { Amount, Batch, Cell, Closing, Formula, Ingredient, nothing }
 import ./scaling { to_share, weights_to_shares }
 import ./sheet { Sheet }
 import ./unrounded { Unrounded, has_flour_weights, main_flour }
@@ -46,10 +47,16 @@ pub fn enter(edit formula: Formula, row: Size, column: Column, amount: Amount, s
   }
 
   match column {
-    :stage(stage) if stage < formula.final_stage() => formula.ingredients[row].early[stage] = amount
+    :stage(stage) if stage < formula.final_stage() =>
+      enter_early(edit formula, Cell { row, stage }, amount, shown)
     _ if row == 0 => formula.batch = flour_batch(formula, column, amount)
-    :stage(_) => formula.ingredients[row].closing = :final(amount)
-    :total => formula.ingredients[row].closing = :total(amount)
+    :stage(_) => formula.ingredients[row].set_closing(:final(amount))
+    :total => formula.ingredients[row].set_closing(:total(amount))
+  }
+
+  // No stage has all of it once the final mix is typed, or the total is nothing.
+  if column == :stage(formula.final_stage()) or (column == :total and amount == nothing) {
+    formula.ingredients[row].all_in = none
   }
 
   if is_scarce(formula, row) and not can_set_batch(formula, row) {
@@ -57,6 +64,23 @@ pub fn enter(edit formula: Formula, row: Size, column: Column, amount: Amount, s
   }
 
   keep_batch_sized(edit formula, shown)
+}
+
+fn enter_early(edit formula: Formula, cell: Cell, amount: Amount, shown: Sheet?) {
+  is_all = shown is some(seen) and is_all_of_it(seen, cell, amount)
+  if is_all and amount != nothing { return take_all(edit formula, cell, shown) }
+
+  // Emptying a stage may leave all of it in a weight that was typed for another.
+  edit ingredient = formula.ingredients[cell.row]
+  ingredient.early[cell.stage] = amount
+  last_weight = ingredient.early.find_last_where(it => it is :weight(weight) and weight > 0)
+  ingredient.all_in = if not is_all {
+    none
+  } else if ingredient.all_in is none {
+    last_weight
+  } else {
+    ingredient.all_in
+  }
 }
 
 // The main flour's total and final mix set the batch, and no flour can't say how large that is.
@@ -144,7 +168,7 @@ pub fn set_hydration(edit formula: Formula, hydration: Share) {
     else wettest_liquid(formula.ingredients)
     else fail Declined { reason: "Add water or milk first, so that there is something to adjust." }
 
-  formula.ingredients[row].closing = :hydration(hydration)
+  formula.ingredients[row].set_closing(:hydration(hydration))
 }
 
 fn wettest_liquid(ingredients: [Ingredient]) -> Size? {

@@ -44,6 +44,8 @@ pub data Ingredient {
   // What it adds to each of the stages before the final mix.
   early: List<Amount> = [],
   closing: Closing = :final(nothing),
+  // The earlier stage that was typed as "all of it", and so takes whatever the others leave.
+  all_in: Size? = none,
 }
 
 pub fn Ingredient.flour_content(self) -> Content {
@@ -76,6 +78,18 @@ pub fn Ingredient.amounts(self) -> List<Amount> {
     :total(amount) | :final(amount) => @early + [amount]
     :hydration(_) => @early
   }
+}
+
+// The weight that stands for "all of it", if one does. It's rounded as the total was, so it may be
+// a little more than the figures leave.
+pub fn Ingredient.all_in_weight(self) -> Weight {
+  if @all_in is some(stage) and @early.get(stage) is some(:weight(weight)) { weight } else { 0 }
+}
+
+// A new total is for the final mix to make up, even if an earlier stage had all of the old one.
+pub fn Ingredient.set_closing(edit self, closing: Closing) {
+  if closing != @closing { @all_in = none }
+  @closing = closing
 }
 
 // Whether this is wet enough to bring a dough up to a hydration, as water and milk are.
@@ -123,6 +137,32 @@ pub proof fn one_liquid_follows(formula: Formula) {
 }
 
 pub fn Formula.final_stage(self) -> Size { @stages.size - 1 }
+
+// Whether a row's final mix was typed, so that its total is the sum of its stages.
+pub fn Formula.has_typed_final(self, row: Size) -> Bool {
+  if row == 0 { @batch is :flour_in_final(_) } else { @ingredients[row].closing is :final(_) }
+}
+
+// A row, and one of the stages before the final mix.
+pub data Cell { row: Size, stage: Size }
+
+// The cells that take all that is left of their rows' totals.
+pub fn Formula.all_in_cells(self) -> List<Cell> {
+  var cells = List<Cell>()
+  for row, ingredient in @ingredients {
+    stage = ingredient.all_in else continue
+    if stage < @final_stage() and not @has_typed_final(row) { cells.push(Cell { row, stage }) }
+  }
+
+  cells
+}
+
+// The same formula with nothing in these cells, so that the final mix takes what they did.
+pub fn Formula.emptied(self, cells: [Cell]) -> Formula {
+  var ingredients = copy @ingredients
+  for cell in cells { ingredients[cell.row].early[cell.stage] = nothing }
+  Formula { ..copy self, ingredients }
+}
 
 // The stage that this one is mixed into.
 pub fn Formula.goes_into(self, stage: Size) -> Size {

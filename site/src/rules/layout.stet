@@ -63,8 +63,8 @@ pub fn describe_ingredient(
 
   kind: Kind = if row == 0 { :flour } else { details.kind }
   count = formula.count_on_hand(scale)
-  Ingredient { early, closing, .. } = copy formula.ingredients[row]
-  formula.ingredients[row] = Ingredient { ..details, name, kind, early, closing }
+  Ingredient { early, closing, all_in, .. } = copy formula.ingredients[row]
+  formula.ingredients[row] = Ingredient { ..details, name, kind, early, closing, all_in }
   formula.keep_count(count, scale)
   keep_batch_sized(edit formula, shown)
 }
@@ -102,7 +102,11 @@ pub fn add_stage(edit formula: Formula, before: Size) {
 
   var stages = formula.stages, ingredients = formula.ingredients
   stages.insert(before, Stage { name: distinct_name("New stage", stages.map(it => it.name)) })
-  for edit ingredient in ingredients { ingredient.early.insert(before, nothing) }
+  for edit ingredient in ingredients {
+    ingredient.early.insert(before, nothing)
+    if ingredient.all_in is some(stage) and stage >= before { ingredient.all_in = stage + 1 }
+  }
+
   kept_back = if before == 0 { 0 } else { formula.kept_back }
   formula = Formula { ..formula, stages, ingredients, kept_back }
 }
@@ -138,6 +142,17 @@ fn merged(formula: Formula, at: Size, flour: Weight) -> Formula fails Declined {
 
   for row, edit ingredient in ingredients {
     moved = ingredient.early.remove(at)
+    if ingredient.all_in is some(stage) {
+      stays_all_in = stage != at and moved.weight_at(flour) == 0
+      ingredient.all_in = if not stays_all_in {
+        none
+      } else if stage > at {
+        stage - 1
+      } else {
+        stage
+      }
+    }
+
     if row > 0 and ingredient.closing is :final(amount) {
       ingredient.closing = :final(combined(amount, moved, flour))
     }

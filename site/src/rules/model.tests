@@ -4,13 +4,20 @@ import ./formula { Amount, Formula }
 
 // What the typed figures leave of a row for the final mix, as a fraction of all the flour.
 // If even no flour is too much for the batch, it's the least that they leave at any size.
-pub fn left_for_final(formula: Formula, row: Size) -> F64 {
+pub fn left_for_final(formula: Formula, row: Size, excused: F64 = 0.0) -> F64 {
   if is_enough(formula, 1.0) {
-    return min(final_of(formula, row, 1.0), final_of(formula, row, 1e9) / 1e9)
+    return min(final_of(formula, row, 1.0) + excused, (final_of(formula, row, 1e9) + excused) / 1e9)
   }
 
   flour = flour_for_batch(formula)
-  final_of(formula, row, flour) / flour
+  (final_of(formula, row, flour) + excused) / flour
+}
+
+// The same, but a weight that means "all of it" isn't held against the row.
+pub fn room_in(formula: Formula, row: Size) -> F64 {
+  ingredient = formula.ingredients[row]
+  amount = ingredient.early.get(ingredient.all_in else ingredient.early.size)
+  left_for_final(formula, row, excused: if amount is some(:weight(all)) { F64(all) } else { 0.0 })
 }
 
 // The weight of all the flour that makes just the batch, in milligrams.

@@ -1,5 +1,6 @@
 // Makes any run of changes that the page offers, and checks every result against the brief. The
 // checks do their own sums, in floating point, and share no arithmetic with the rules.
+import ./all_of_it { follow_totals }
 import ./cards { cards_for }
 import ./causes { cause_of, rounded_away }
 import ./entries { Column, clear, enter, fix_batch, release_batch, set_hydration }
@@ -9,10 +10,10 @@ import ./formula { Amount, Ingredient }
 import ./layers { layers_of }
 import ./layout { add_ingredient, add_stage, describe_ingredient, remove_ingredient, remove_stage }
 import ./layout { swap_ingredients }
-import ./model { final_of, flour_for_batch, grows_with_flour, has_size, left_for_final }
+import ./model { final_of, flour_for_batch, grows_with_flour, has_size, left_for_final, room_in }
 import ./pantry { Stock }
 import ./samples
-import ./units { Content, gram, percent }
+import ./units { Content, Weight, gram, percent }
 
 type Sample = brioche | country_loaf | blank
 
@@ -28,6 +29,7 @@ fn Sample.formula(self) -> Formula {
 type Change =
   | type_grams(row: u8, column: u8, grams: u16)
   | type_percent(row: u8, column: u8, percentage: u8)
+  | type_all(row: u8, stage: u8)
   | empty(row: u8, column: u8)
   | hydrate(percentage: u8)
   | fix_pieces(count: u8)
@@ -56,6 +58,11 @@ fn make(edit formula: Formula, change: Change, scale: Scale) fails Declined {
       :share(Int(share) * percent),
       shown,
     )
+    :type_all(row, stage) => if stages > 1 and shown is some(sheet) {
+      (line, at) = (sheet.rows[row % rows], stage % (stages - 1))
+      weight = Weight.of(line.stages[at] + line.in_final()) else return
+      enter(edit formula, row % rows, :stage(at), :weight(weight), shown)
+    }
     :empty(row, column) => clear(edit formula, row % rows, column_of(column, stages), shown)
     :hydrate(share) => set_hydration(edit formula, Int(share) * percent)
     :fix_pieces(count) => fix_batch(edit formula, :pieces(Int(count) + 1), shown)
@@ -76,6 +83,8 @@ fn make(edit formula: Formula, change: Change, scale: Scale) fails Declined {
     }
     :skip_to_final(stage) => formula.stages[stage % stages].skips_to_final = true
   }
+
+  follow_totals(edit formula, scale)
 }
 
 fn column_of(number: Int, stages: Size) -> Column {
@@ -93,6 +102,7 @@ test "the brief's rules hold after any run of changes" (
   for change in changes {
     make(edit formula, change, scale) catch _ { continue }
     expect has_size(formula)
+    check_all_of_it(formula, scale)
     check(formula, scale)
   }
 }
@@ -134,7 +144,7 @@ fn check(formula: Formula, scale: Scale) {
   check_unrounded(formula)
   outcome = work_out(formula, scale)
   if outcome is :refused(_, :negative(row) | :negative_unrounded(row)) {
-    expect left_for_final(formula, row) < -1e-13
+    expect room_in(formula, row) < -1e-13
   }
 
   :ready(plan) = outcome else {
@@ -150,11 +160,30 @@ fn check(formula: Formula, scale: Scale) {
   for layer in layers_of(plan) { expect layer.bands.sum(band => band.weight) == layer.weight }
 }
 
+// "All of it" excuses only what rounding adds, and never a weight whose total has since shrunk. A
+// liquid may be half water, so it takes up to twice the water that others are rounded by.
+fn check_all_of_it(formula: Formula, scale: Scale) {
+  :ready(plan) = work_out(formula, scale) else return
+  sheet = plan.sheet
+  for at, row in sheet.rows {
+    others = if at == 0 {
+      half_steps(sheet, it => it.flour_content())
+    } else if row.ingredient.closing is :hydration(_) {
+      2.0 * half_steps(sheet, it => it.water_content())
+    } else {
+      0.0
+    }
+
+    expect left_for_final(formula, at) >= -margin(formula)
+      or left_as_shown(sheet, at) >= -others - F64(row.step() + row.stages.size)
+  }
+}
+
 // The rules and the model agree on which rows are negative, both ways round.
 fn check_unrounded(formula: Formula) {
   doubt = margin(formula)
   for row, is_negative in Unrounded.of(formula).is_negative {
-    left = left_for_final(formula, row)
+    left = room_in(formula, row)
     expect if is_negative { left < 0.0 } else { left >= -doubt }
   }
 }
@@ -162,15 +191,14 @@ fn check_unrounded(formula: Formula) {
 // Every row fits with no rounding, either for just the batch or at the size that is shown.
 fn check_nothing_is_short(sheet: Sheet) {
   for at in 0..sheet.rows.size {
-    expect left_for_final(sheet.formula, at) >= -margin(sheet.formula)
-      or left_as_shown(sheet, at) > -1e-3
+    expect room_in(sheet.formula, at) >= -margin(sheet.formula) or left_as_shown(sheet, at) > -1e-3
   }
 }
 
 // Whether the typed figures fit, and yet the final mix adds none of this row. Its total is then the
 // sum of its earlier stages.
 fn is_left_out(sheet: Sheet, at: Size) -> Bool {
-  sheet.rows[at].in_final() == 0 and left_for_final(sheet.formula, at) >= -margin(sheet.formula)
+  sheet.rows[at].in_final() == 0 and room_in(sheet.formula, at) >= -margin(sheet.formula)
 }
 
 fn leaves_no_flour(formula: Formula) -> Bool { left_for_final(formula, 0) < 1e-6 + margin(formula) }

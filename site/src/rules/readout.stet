@@ -1,7 +1,7 @@
 // What each cell of the grid reads.
 import ./entries { Column, typed_hydration, typed_in }
 import ./figures { Unit, exact_percentage, grams, percentage, plural, whole_grams }
-import ./formula { Amount, Formula, Ingredient }
+import ./formula { Amount, Cell, Formula, Ingredient }
 import ./mixes { dough_after, sources }
 import ./sheet { Dough, Sheet }
 import ./units { Step, as_share, has_no_share, is_share, pure }
@@ -44,11 +44,12 @@ pub fn readout(formula: Formula, shown: Sheet?, row: Size, column: Column) -> Re
   if weight == 0 and column != :total and is_nothing(typed) { return Readout {} }
 
   share = share_of_flour(weight * pure, sheet)
+  is_all_in = column is :stage(at) and formula.all_in_cells().has(Cell { row, stage: at })
   Readout {
     share: percentage(share),
     weight: grams(weight),
     typed: as_typed(typed).typed,
-    asked: asked_note(line.ingredient, typed, share, weight),
+    asked: if is_all_in { "" } else { asked_note(line.ingredient, typed, share, weight) },
     count: count_of(line.ingredient, weight, line.step()),
     is_negative: weight < 0,
   }

@@ -1,5 +1,5 @@
 // Turns typed weights into percentages, so that they scale with the batch.
-import ./formula { Amount, Formula, Ingredient, nothing }
+import ./formula { Amount, Cell, Formula, Ingredient, nothing }
 import ./unrounded { Unrounded, shares_left }
 import ./units { Share, Weight, whole }
 
@@ -23,7 +23,19 @@ fn in_shares(formula: Formula, flour: Weight, total_rounding: Round = :floor) ->
     }
   }
 
-  Formula { ..copy formula, ingredients }
+  with_shares_left(Formula { ..copy formula, ingredients }, formula.all_in_cells())
+}
+
+// Gives each of these cells just the percentage that the rest of its row leaves, if there is any.
+pub fn with_shares_left(formula: Formula, cells: [Cell]) -> Formula {
+  var filled = formula.emptied(cells)
+  left = shares_left(filled, flour: Unrounded.of(filled).flour)
+  for cell in cells {
+    share = Share.of(left[cell.row]) else continue
+    filled.ingredients[cell.row].early[cell.stage] = :share(share)
+  }
+
+  filled
 }
 
 pub fn to_share(amount: Amount, flour: Weight, rounding: Round) -> Amount {

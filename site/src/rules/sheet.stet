@@ -286,11 +286,12 @@ pub fn Sheet.kept_back(self) -> Int { @rows.sum(row => row.kept) }
 // All that comes out of the store.
 pub fn Sheet.to_weigh(self) -> Int { @dough().weight + @kept_back() }
 
-// This is rounded up to a gram, so that the page's account of the dough adds up as it's shown.
-pub fn Sheet.lost_in_bowl(self) -> Int {
-  dough = @dough().weight
-  min(dough, (dough * @formula.bowl_loss).ceil_div(whole).round_up(gram))
+// The loss is rounded up to a gram, so that the page's account of the dough adds up as it's shown.
+pub fn after_loss(dough: Int, formula: Formula) -> Int {
+  max(0, dough - (dough * formula.bowl_loss).ceil_div(whole).round_up(gram))
 }
+
+pub fn Sheet.lost_in_bowl(self) -> Int { @dough().weight - @to_divide() }
 
 // The dough that reaches the bench.
 pub fn Sheet.to_divide(self) -> Int {
@@ -298,7 +299,7 @@ pub fn Sheet.to_divide(self) -> Int {
   spec dough = @rows.sum(row => row.total)
   claim result == max(0, dough - (dough * @formula.bowl_loss).ceil_div(whole).ceil_div(gram) * gram)
 
-  @dough().weight - @lost_in_bowl()
+  after_loss(@dough().weight, @formula)
 }
 
 // Rounding may leave dough for more pieces than were asked for, and that counts as spare.

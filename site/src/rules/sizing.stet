@@ -1,12 +1,12 @@
 // Finds how much flour the batch calls for. Rounding makes the dough grow in uneven jumps, so this
 // searches among sheets that are already rounded, and what it promises holds for the real weights.
 import ./batch_size { allows_no_more_than, has_batch_size, has_weight_over, is_batch_size }
-import ./batch_size { is_beyond_reach, is_true_of, most_steps, reaches }
+import ./batch_size { counted_dough_of, is_beyond_reach, is_true_of, most_steps, reaches }
 import ./formula { Formula, Scale }
 import ./rounded { dough_of, kept_of, rounds_within, settled_dough_of }
 import ./row { Row }
 import ./scarcity { Span, narrow }
-import ./sheet { Sheet, keeps_as_specified }
+import ./sheet { Sheet, after_loss, keeps_as_specified }
 import ./steps { nearest }
 import ./unrounded { Unrounded, fits_in }
 import ./units { Weight, kilogram, max_share, max_weight, share_of, whole }
@@ -128,7 +128,7 @@ fn has_reached(sheet: Sheet, unrounded: Unrounded) -> Bool {
   match sheet.formula.batch {
     :pieces(count) => {
       needed = count * sheet.formula.piece_weight
-      settled.to_divide() >= needed
+      after_loss(counted_dough(sheet, settled, unrounded), sheet.formula) >= needed
         and (sheet.to_divide() >= needed or fits_in(sheet.formula, sheet.basis))
     }
     :scarce(row, on_hand) =>
@@ -136,6 +136,24 @@ fn has_reached(sheet: Sheet, unrounded: Unrounded) -> Bool {
     :flour_in_total(weight) => flour.total >= nearest(weight, flour.step())
     :flour_in_final(weight) => flour.in_final() >= nearest(weight, flour.step())
   }
+}
+
+// The settled dough, apart from what a weight for "all of it" has over its row's total.
+fn counted_dough(sheet: Sheet, settled: Sheet, unrounded: Unrounded) -> Int {
+  spec scale = sheet.rows[0].scale
+  proved require sheet.is_as_asked(scale) and settled.is_worked_out(scale, unrounded)
+  proved require settled.formula == sheet.formula and settled.basis == sheet.basis
+  claim result == counted_dough_of(sheet.formula, scale, unrounded, sheet.rows.size, sheet.basis)
+
+  var dough = 0
+  for at, row in settled.rows {
+    invariant dough == counted_dough_of(sheet.formula, scale, unrounded, at, sheet.basis)
+
+    is_all_in = row.ingredient.all_in_weight() > 0
+    dough += if is_all_in { min(row.total, sheet.rows[at].total) } else { row.total }
+  }
+
+  dough
 }
 
 // The unrounded total counts too. Otherwise twelve eggs would be stretched over the flour for

@@ -1,5 +1,7 @@
 // Draws recipes that add up exactly, with little or nothing left for the final mix, and types them
 // in every way that the page allows. None of them may be refused, at any size or on any scale.
+import ./all_of_it { accepted, change, check_none_is_left, move_all }
+import ./book { Book }
 import ./entries { fix_batch }
 import ./formula { Amount, Batch, Closing, Formula, Ingredient, Scale, Stage }
 import ./layout { add_stage, remove_stage }
@@ -156,6 +158,30 @@ test "merging a stage never gets a sound recipe refused" (recipe: Recipe, scale:
 
   remove_stage(edit formula, 0, plan.sheet)
   expect work_out(formula, scale) is :ready(_)
+}
+
+test "moving all of a row into an earlier stage never gets a sound recipe refused" (
+  recipe: Recipe,
+  scale: Scale,
+  moves: ((u8, Bool), (u8, Bool)),
+  then: Resize,
+  kept_back: u8,
+) {
+  set_time_limit(120s)
+  var book = Book { formulas: [recipe.formula()], scale }, moved = List<Size>()
+  if work_out(book.formula(), scale) is :no_batch(:too_scarce(_)) { return }
+
+  for (number, is_starter) in [moves.0, moves.1] {
+    row = number % book.formula().ingredients.size
+    if move_all(edit book, row, if is_starter { 0 } else { 1 }) { moved.push(row) }
+  }
+
+  change(edit book, (formula, shown) => {
+    fix_batch(edit formula, batch_for(then), shown)
+    formula = Formula { ..formula, piece_weight: 90 * gram, kept_back: Int(kept_back) * gram }
+  })
+
+  for row in moved { check_none_is_left(accepted(book), row) }
 }
 
 fn batch_for(resize: Resize) -> Batch {

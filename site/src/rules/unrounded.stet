@@ -3,7 +3,7 @@
 import ./exact { billion, exact_amount, exact_final, exact_kept, exact_total }
 import ./exact { flour_from, is_exactly_enough, is_in_percentages, own_total }
 import ./exact { main_flour_is_linear, size_makes_no_difference, water_from }
-import ./formula { Amount, Formula }
+import ./formula { Amount, Formula, Ingredient }
 import ./units { Weight, max_weight, pure, whole }
 
 part proofs/unrounded
@@ -62,7 +62,8 @@ pub fn Unrounded.of(formula: Formula) -> Unrounded {
 
   proof main_flour_is_linear(formula, high)
   is_negative = List.filled_by(formula.ingredients.size, row => {
-    if is_sizeless { min(under[row], over[row]) < 0 } else { max(under[row], over[row]) < 0 }
+    left = if is_sizeless { min(under[row], over[row]) } else { max(under[row], over[row]) }
+    left + excused(formula.ingredients[row]) < 0
   })
 
   Unrounded { flour: high, is_negative, leaves_no_flour, rests_on_weights }
@@ -78,19 +79,21 @@ spec fn just_under(formula: Formula, flour: Weight) -> Int {
 }
 
 // Whether the typed figures need a negative addition of this row, if `flour` makes the batch.
+// A weight that stands for "all of it" never asks for too much, though the row's other stages may.
 pub spec fn needs_negative(formula: Formula, flour: Weight, row: Int) -> Bool {
   require 0 <= row < formula.ingredients.size
 
+  least = -formula.ingredients[row].all_in_weight() * billion
   if is_exactly_enough(formula, 1) {
-    exact_final(formula, row, 1) < 0 or exact_final(formula, row, flour) < 0
+    exact_final(formula, row, 1) < least or exact_final(formula, row, flour) < least
   } else {
-    exact_final(formula, row, just_under(formula, flour)) < 0
-      and exact_final(formula, row, flour) < 0
+    exact_final(formula, row, just_under(formula, flour)) < least
+      and exact_final(formula, row, flour) < least
   }
 }
 
 // The next two say the same with no search in it. A row that is all in grams or all in percentages
-// is negative just if its earlier stages come to more than its total.
+// is negative just if its earlier stages come to more than its total, apart from "all of it".
 pub proof fn plain_row_is_negative_if_overfilled(formula: Formula, row: Size) {
   require 0 < row < formula.ingredients.size
 
@@ -99,8 +102,8 @@ pub proof fn plain_row_is_negative_if_overfilled(formula: Formula, row: Size) {
   claim if ingredient.closing is :final(_) { not is_negative }
   claim if ingredient.closing is :total(:weight(total))
       and ingredient.early.all(it => it is :weight(_)) {
-    is_negative
-      == (ingredient.early.sum(it => if it is :weight(weight) { weight } else { 0 }) > total)
+    early = ingredient.early.sum(it => if it is :weight(weight) { weight } else { 0 })
+    is_negative == (early - ingredient.all_in_weight() > total)
   }
 
   claim if ingredient.closing is :total(:share(total)) and is_in_percentages(ingredient) {
@@ -171,12 +174,18 @@ fn flour_for_batch(formula: Formula) -> (Weight, Weight) {
 // Whether any of the flour was typed as a weight, and so is there however small the batch is.
 pub fn has_flour_weights(formula: Formula) -> Bool { finals(formula, 0)[0] < 0 }
 
-// Whether no row needs a negative addition, if the percentages are taken of this much flour.
+// Whether no row needs a negative addition, if the percentages are taken of this much flour. As for
+// a refusal, a weight that stands for "all of it" doesn't count.
 pub fn fits_in(formula: Formula, flour: Weight) -> Bool {
-  claim result == every row in 0..formula.ingredients.size { exact_final(formula, row, flour) >= 0 }
+  claim result == every row, ingredient in formula.ingredients {
+    exact_final(formula, row, flour) >= -ingredient.all_in_weight() * billion
+  }
 
-  finals(formula, flour).all(final => final >= 0)
+  left = finals(formula, flour)
+  left.size.all_below(row => left[row] + excused(formula.ingredients[row]) >= 0)
 }
+
+fn excused(ingredient: Ingredient) -> i128 { i128(ingredient.all_in_weight()) * milligram }
 
 // How much of each row the final mix would have to take away, rounded up to a milligram.
 pub fn shortages(formula: Formula, flour: Weight) -> List<Int> {
@@ -191,9 +200,9 @@ pub fn main_flour(formula: Formula, flour: Weight) -> Int {
   Int(totals(formula, flour)[0].floor_div(milligram))
 }
 
-// What a formula in percentages leaves of each row for the final mix, rounded down to a millionth.
-pub fn shares_left(formula: Formula) -> List<Int> {
-  finals(formula, max_weight).map(final => Int(final.floor_div(exact(:share(1), max_weight))))
+// What is left of each row for the final mix, as a share of `flour`, rounded down to a millionth.
+pub fn shares_left(formula: Formula, flour: Weight = max_weight) -> List<Int> {
+  finals(formula, flour).map(final => Int(final.floor_div(exact(:share(1), flour))))
 }
 
 // The amounts below are in billionths of a milligram, in which any percentage of the flour is
