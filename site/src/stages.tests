@@ -1,5 +1,5 @@
-import test_tabs { BrowserTab, css }
-import ./page_helpers { across, easy_brioche, enter, open_with, refusal }
+import test_tabs { BrowserTab, css, open_tab, wait }
+import ./page_helpers { across, easy_brioche, enter, open_with, refusal, toasts }
 
 with test_tabs
 
@@ -88,4 +88,50 @@ test "a stray click outside a dialog doesn't throw away what was typed in it" {
   tab.pointer_down()
   tab.pointer_up()
   expect tab.count(css("dialog[open]")) == 1 and tab.value(field) == "Scalded"
+}
+
+fn choose(tab: BrowserTab, stage: Str, item: Str) {
+  tab.click("{stage}, stage options")
+  tab.click(item)
+}
+
+test "a stage before the starter says what is no longer kept back, and one Undo restores that" {
+  tab = open_tab("/")
+  choose(tab, "Starter", "Add a stage before")
+  expect toasts(tab).contains("60 g of Starter is no longer kept back. Undo restores it.")
+
+  // Naming the stage may take a while, and mustn't make either sentence false.
+  tab.type("Name", "Seed build")
+  wait(1m)
+  tab.click(each("Save", "Cancel"))
+  expect toasts(tab).contains("60 g of Starter")
+  tab.click(each<Text>("Undo", css(".toast button", text: "Put it back")))
+  expect tab.value("Starter kept back") == "60" and toasts(tab) == ""
+  expect stages(tab) == ["Starter", "Overnight sponge", "Final mix"]
+}
+
+test "merging a stage says what went with it" {
+  tab = open_tab("/")
+  choose(tab, "Overnight sponge", "Merge into the final mix")
+  expect toasts(tab).contains("The method for Overnight sponge has gone. Undo restores it.")
+  expect not toasts(tab).contains("kept back")
+
+  choose(tab, "Starter", "Merge into the final mix")
+  expect tab.count(css(".toast")) == 1
+    and toasts(tab).contains(
+      "60 g of Starter is no longer kept back. The method for Starter has gone. Undo restores both."
+    )
+
+  // Undo would now take back something else.
+  enter(tab, "Pieces", "30")
+  expect toasts(tab) == ""
+}
+
+test "rearranging stages says nothing if nothing went" {
+  tab = open_tab("/")
+  tab.click("Formula book")
+  tab.click("New formula")
+  choose(tab, "Sponge", "Merge into the final mix")
+  choose(tab, "Starter", "Add a stage before")
+  expect toasts(tab) == ""
 }
