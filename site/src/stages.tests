@@ -1,5 +1,6 @@
-import test_tabs { BrowserTab, css, open_tab, wait }
+import test_tabs { BrowserTab, css, open_tab, role, wait }
 import ./page_helpers { across, easy_brioche, enter, open_with, refusal, toasts }
+import ./rules/formula { Formula }
 
 with test_tabs
 
@@ -134,4 +135,34 @@ test "rearranging stages says nothing if nothing went" {
   choose(tab, "Sponge", "Merge into the final mix")
   choose(tab, "Starter", "Add a stage before")
   expect toasts(tab) == ""
+}
+
+// The methods on the cards, and whether any card says to keep some back.
+fn on_cards(tab: BrowserTab) -> (List<Text>, Bool) {
+  tab.click("Weighing cards")
+  found = (tab.texts(css(".method")), tab.screen().contains("Keep back"))
+  tab.click("Formula")
+  found
+}
+
+test "whatever a stage's menu takes off the cards is announced, and nothing else is" {
+  set_time_limit(120s)
+  var formula = Formula { ..easy_brioche(), kept_back: each(0, 60_000) }
+  if each(true, false) {
+    for edit stage in formula.stages { stage.notes = "The method for {stage.name}" }
+  }
+
+  tab = open_with(formula)
+  (methods, was_kept) = on_cards(tab)
+  name = formula.stages[each(0..3)].name
+  tab.click("{name}, stage options")
+  items = tab.texts(role(:menuitem))
+  tab.click(items[each(0..items.size)])
+  said = toasts(tab)
+  if tab.count(css("dialog[open]")) > 0 { tab.click("Cancel") }
+
+  (left, is_kept) = on_cards(tab)
+  expect said.contains("60 g") == (was_kept and not is_kept)
+  for method in methods { expect said.contains(method) == not left.has(method) }
+  expect said.is_empty() == ((left, is_kept) == (methods, was_kept))
 }
