@@ -140,3 +140,14 @@ test "paper has the cards and none of the controls" {
   expect not tab.is_visible("Print the cards") and not tab.is_visible("Undo")
   expect tab.count(css(".weighing-card")) == 3
 }
+
+test "a toast that is still up isn't printed over the cards" {
+  tab = open_tab("/")
+  for target in ["Starter, stage options", "Merge into the final mix", "Weighing cards"] {
+    tab.click(target)
+  }
+
+  expect tab.is_visible("Put it back")
+  tab.set_printing(true)
+  expect not tab.is_visible("Put it back")
+}

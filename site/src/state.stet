@@ -5,6 +5,7 @@ import widgets/toasts
 import ./rules/book { Book, first_book }
 import ./rules/figures { Declined }
 import ./rules/formula { Formula }
+import ./rules/layout { what_went }
 import ./rules/outcome { work_out }
 import ./rules/plan { Plan }
 import ./rules/sheet { Sheet }
@@ -24,7 +25,8 @@ pub live is_unreadable = @store.is_unreadable
 pub live can_undo = @history.can_undo()
 pub live can_redo = @history.can_redo()
 
-fn save(take changed: Book) {
+fn save(take changed: Book, is_same_step: Bool = false) {
+  if not is_same_step { offer_undo.stop() }
   @store.set(changed)
   @book = changed
 }
@@ -33,24 +35,47 @@ fn follow_other_tab() {
   shared = @store.value.opened_at(@formula.name)
 
   // Once another tab has changed the book, an undo here would wipe out its work.
-  if shared != @book { @history.clear() }
+  if shared != @book {
+    @history.clear()
+    offer_undo.stop()
+  }
+
   @book = shared
 }
 
-// If the change is declined, the book stays as it was and the reason is shown.
-pub fn change_book(make_change: fn(edit Book) fails Declined) {
+// If the change is declined, the book stays as it was and the reason is shown. If `is_same_step`,
+// one Undo takes back both this change and the last.
+pub fn change_book(make_change: fn(edit Book) fails Declined, is_same_step: Bool = false) {
   var changed = copy @book
   make_change(edit changed) catch declined { return toasts.show(declined.reason, kind: :error) }
   if changed == @book { return }
 
-  @history.record(@book)
-  save(changed)
+  if not is_same_step { @history.record(@book) }
+  save(changed, is_same_step: is_same_step)
 }
 
 // Changes the open formula. The closure is also given the sheet that is on the screen.
-pub fn change(make_change: fn(edit Formula, Sheet?) fails Declined) {
+pub fn change(make_change: fn(edit Formula, Sheet?) fails Declined, is_same_step: Bool = false) {
   shown = copy @sheet
-  change_book(it => it.change(formula => make_change(edit formula, shown)))
+  change_book(
+    it => it.change(formula => make_change(edit formula, shown)),
+    is_same_step: is_same_step,
+  )
+}
+
+// Adds or merges a stage. If that drops anything, it says what, and returns true.
+pub fn rearrange(make_change: fn(edit Formula, Sheet?) fails Declined) -> Bool {
+  before = copy @formula
+  change(make_change)
+  offer_undo(what_went(before, @formula) else return false)
+  true
+}
+
+// The toast stays for as long as it's true, which is until the next step or undo.
+action offer_undo(text: Text) {
+  restart if running
+
+  if await toasts.show_with_button(text, "Put it back", kind: :warning, duration: 0s) { undo() }
 }
 
 // Turning to another formula isn't a step to undo.

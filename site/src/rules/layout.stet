@@ -1,7 +1,7 @@
 // Adds, changes and removes the grid's rows and columns.
 import unicode
 import ./entries { is_scarce, keep_batch_sized, release_batch, release_hydration }
-import ./figures { Declined }
+import ./figures { Declined, grams }
 import ./formula { Amount, Batch, Formula, Ingredient, Stage, max_ingredients, max_preferments }
 import ./formula { Kind, Scale, nothing }
 import ./scaling { to_share, weights_to_shares }
@@ -134,6 +134,24 @@ pub fn remove_stage(edit formula: Formula, at: Size, shown: Sheet?) {
 
   formula = merged(formula, at, flour)
   keep_batch_sized(edit formula, shown)
+}
+
+// What to tell the chef if adding or merging a stage has dropped something.
+pub fn what_went(before: Formula, after: Formula) -> Text? {
+  var gone = List<Text>()
+  if before.final_stage() > 0 and before.kept_back > after.kept_back {
+    gone.push("{grams(before.kept_back)} g of {before.stages[0].name} is no longer kept back.")
+  }
+
+  for stage in before.stages {
+    is_kept = after.stages.any(it => it.name == stage.name and it.notes == stage.notes)
+    if not is_kept and not stage.notes.is_blank() {
+      gone.push("The method for {stage.name} has gone.")
+    }
+  }
+
+  if gone.is_empty() { return none }
+  "{gone.join(" ")} Undo restores {if gone.size == 1 { "it" } else { "both" }}."
 }
 
 fn merged(formula: Formula, at: Size, flour: Weight) -> Formula fails Declined {

@@ -9,7 +9,13 @@ import ../state
 // The stage that is being described, and the formula as it was when the dialog opened.
 var opened: (Size, Formula)? = none
 
-fn open(at: Size) { @opened = (at, state.formula) }
+// Naming a new stage that dropped something is part of adding it, so that one Undo restores that.
+var is_part_of_adding = false
+
+fn open(at: Size, has_dropped: Bool = false) {
+  @opened = (at, state.formula)
+  @is_part_of_adding = has_dropped
+}
 
 pub view StageMenu(at: Size, stage: Stage) {
   <Menu class="plain heading-menu" aria-label="{stage.name}, stage options">
@@ -20,7 +26,7 @@ pub view StageMenu(at: Size, stage: Stage) {
     <MenuItem on.click={open(at)}>"Name and method…"</MenuItem>
     <MenuItem on.click={add_before(at)}>"Add a stage before"</MenuItem>
     if at < state.formula.final_stage() {
-      <MenuItem on.click={state.change((it, shown) => remove_stage(edit it, at, shown))}>
+      <MenuItem on.click={_ = state.rearrange((it, shown) => remove_stage(edit it, at, shown))}>
         "Merge into the final mix"
       </MenuItem>
     }
@@ -35,8 +41,8 @@ pub view AddStage() {
 
 fn add_before(at: Size) {
   count = state.formula.stages.size
-  state.change((formula, _) => add_stage(edit formula, at))
-  if state.formula.stages.size > count { open(at) }
+  has_dropped = state.rearrange((formula, _) => add_stage(edit formula, at))
+  if state.formula.stages.size > count { open(at, has_dropped: has_dropped) }
 }
 
 pub view StageDialog() {
@@ -65,7 +71,7 @@ view Details(at: Size, formula: Formula) {
     }
 
     details = copy @draft
-    state.change((it, _) => describe_stage(edit it, at, details))
+    state.change((it, _) => describe_stage(edit it, at, details), is_same_step: @is_part_of_adding)
     @opened = none
   }
 
