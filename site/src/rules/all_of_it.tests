@@ -3,7 +3,7 @@ import ./book { Book }
 import ./entries { enter, fix_batch, set_hydration, set_piece_weight }
 import ./figures { Declined }
 import ./formula { Formula, Scale }
-import ./helpers { water_row }
+import ./helpers { egg_row, water_row }
 import ./outcome { work_out }
 import ./samples
 import ./sheet { Sheet }
@@ -130,4 +130,17 @@ test "a row that's moved into an earlier stage is accepted, and stays out of the
     sheet = accepted(book)
     for row in moved { check_none_is_left(sheet, row) }
   }
+}
+
+test "a count of all the eggs is accepted and unchanged on any other scale" (
+  first: Resize,
+  scales: (Scale, Scale),
+) {
+  var book = Book { formulas: [samples.brioche()], scale: scales.0 }
+  resize(edit book, first, water_row)
+  expect move_all(edit book, egg_row, 1)
+
+  typed = accepted(book).rows[egg_row].stages[1]
+  book.set_scale(scales.1)
+  expect accepted(book).rows[egg_row].stages[1] == typed
 }
