@@ -1,5 +1,5 @@
 // What happens to a formula when a figure is typed. A weight that is typed in the grid is used as
-// it is, and it's only scaled when the batch is fixed again.
+// it is, and it's only scaled when the batch is fixed again, unless it means "all of it".
 import ./all_of_it { is_all_of_it, take_all }
 import ./figures { Declined }
 import ./formula { Amount, Batch, Cell, Closing, Formula, Ingredient, nothing }
