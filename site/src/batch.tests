@@ -1,11 +1,9 @@
-import test_tabs { BrowserTab, css, open_tab }
-import ./page_helpers { across, easy_brioche, enter, open_with, toasts }
+import test_tabs { css, open_tab }
+import ./page_helpers { account, across, easy_brioche, enter, open_with, toasts }
 import ./rules/formula { nothing }
 import ./rules/helpers { water_row }
 
 with test_tabs
-
-fn account(tab: BrowserTab) -> List<Text> { tab.texts(css(".account :is(dt, dd)")) }
 
 test "the pieces follow from the flour" {
   tab = open_with(easy_brioche())

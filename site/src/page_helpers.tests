@@ -61,3 +61,6 @@ pub fn add_file(tab: BrowserTab, contents: [u8]) {
 pub fn toasts(tab: BrowserTab) -> Text { tab.texts(css(".toast")).join(" ") }
 
 pub fn refusal(tab: BrowserTab) -> List<Text> { tab.texts(css(".refusal :is(strong, p)")) }
+
+// "Where it all goes", as a label and a weight for each line.
+pub fn account(tab: BrowserTab) -> List<Text> { tab.texts(css(".account :is(dt, dd)")) }

@@ -1,0 +1,43 @@
+// The book and its figures here came from the page as it was before it had several products.
+import test_tabs { css, open_tab }
+import ./page_helpers { account, in_brioche }
+
+with test_tabs
+
+// House brioche, with 317 g typed for the sponge's milk.
+const saved: [u8] = embed "golden/book_before_products.json"
+
+test "a book from before there were products opens as it did, whatever sets its batch" {
+  (batch, flour, pieces, spare, bowls) = each(
+    (`"pieces":60`, "2,089 106 527 1,456", 60, "1.1", "316 1,326.1 2,449.5 2,450.6"),
+    (`"scarce":[4,1200000]`, "2,475 125 625 1,725", 71, "23", "360 1,544.5 2,908.7 2,911.3"),
+    (
+      `"flour_in_total":3000000`,
+      "3,000 152 757 2,091",
+      86,
+      "29.8",
+      "426 1,774 2,167.1 2,441.3 2,443.4",
+    ),
+    (
+      `"flour_in_final":2000000`,
+      "2,869 145 724 2,000",
+      82,
+      "60.2",
+      "408 1,715.9 2,159.9 2,162 2,434.3",
+    ),
+  )
+  tab = open_tab("/")
+  tab.store(:local, "book", saved.utf8_lossy().replace(`"pieces":60`, batch))
+  tab.reload()
+  expect in_brioche(tab, "Bread flour").join(" ") == flour
+  expect tab.value("Pieces") == "{pieces}" and tab.value("Each piece") == "80"
+  expect account(tab)[6..8] == ["Spare dough", "{spare} g"]
+
+  tab.click("Weighing cards")
+  expect tab.texts(css(".in-bowl b")).join(" ").replace(" g", "") == bowls
+  expect tab.count(css(".weighing-card")) == tab.count(css(".in-bowl"))
+  expect tab.has_text(
+    css(".weighing-card:last-child .next"),
+    "Divide into {pieces} pieces of 80 g.",
+  )
+}
