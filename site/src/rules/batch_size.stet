@@ -21,7 +21,9 @@ pub spec fn reaches(formula: Formula, scale: Scale, unrounded: Unrounded, steps:
   step = formula.ingredients[0].step(scale)
   flour = steps * step
   match formula.batch {
-    :pieces(count) => fills_pieces(formula, scale, unrounded, flour, count)
+    :pieces(_) => fills_pieces(formula, scale, unrounded, flour)
+    :order => fills_pieces(formula, scale, unrounded, flour)
+      and covers(settled_dough_of(formula, scale, unrounded, formula.ingredients.size, flour), formula)
     :scarce(row, on_hand) => needs_more(formula, scale, unrounded, flour, row, on_hand)
     :flour_in_total(weight) =>
       main_weight(formula, scale, unrounded, flour) >= to_step(weight, step)
@@ -38,11 +40,10 @@ spec fn fills_pieces(
   scale: Scale,
   unrounded: Unrounded,
   flour: Int,
-  count: Int,
 ) -> Bool {
   rows = formula.ingredients.size
-  covers(counted_dough_of(formula, scale, unrounded, rows, flour), formula, count)
-    and (covers(dough_of(formula, scale, rows, flour), formula, count)
+  covers(counted_dough_of(formula, scale, unrounded, rows, flour), formula)
+    and (covers(dough_of(formula, scale, rows, flour), formula)
       or every row, ingredient in formula.ingredients {
         exact_final(formula, row, flour) >= -ingredient.all_in_weight() * billion
       })
@@ -72,13 +73,13 @@ pub spec fn counted_dough_of(
 }
 
 // The bowl's loss is rounded up to a gram.
-spec fn covers(dough: Int, formula: Formula, count: Int) -> Bool {
+spec fn covers(dough: Int, formula: Formula) -> Bool {
   claim if result {
-    dough * (whole - formula.bowl_loss) >= count * formula.piece_weight * whole
+    dough * (whole - formula.bowl_loss) >= formula.ordered_weight() * whole
   }
 
   dough - (dough * formula.bowl_loss).ceil_div(whole).ceil_div(gram) * gram
-    >= count * formula.piece_weight
+    >= formula.ordered_weight()
 }
 
 // What's asked for counts before it's rounded down, and only whole steps of what's on hand are of

@@ -116,7 +116,7 @@ fn no_batch(formula: Formula, reason: NoBatch) -> Cause {
       title: "{formula.ingredients[row].name} can't set the batch",
       detail: "Even 1,000 kg of flour wouldn't use it up. Give it a percentage, or type the pieces.",
     }
-    (:out_of_reach, :pieces(_)) => Cause {
+    (:out_of_reach, :pieces(_) | :order) => Cause {
       title: "This batch is too large",
       detail: "It would take over 1,000 kg of flour.",
     }

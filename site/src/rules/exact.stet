@@ -68,9 +68,9 @@ pub spec fn exact_kept(formula: Formula, row: Int, flour: Int) -> Int {
 // Whether this much flour is enough for the batch or, if something is scarce, too much.
 pub spec fn is_exactly_enough(formula: Formula, flour: Int) -> Bool {
   match formula.batch {
-    :pieces(count) => {
+    :pieces(_) | :order => {
       dough = range_list(0, formula.ingredients.size).sum(row => exact_total(formula, row, flour))
-      dough * (whole - formula.bowl_loss) >= count * formula.piece_weight * billion * whole
+      dough * (whole - formula.bowl_loss) >= formula.ordered_weight() * billion * whole
     }
     :scarce(row, on_hand) =>
       exact_total(formula, row, flour) + exact_kept(formula, row, flour) > on_hand * billion

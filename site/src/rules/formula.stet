@@ -1,4 +1,5 @@
 // A formula as the chef typed it. Nothing that follows from it is stored here.
+import ./order { Product, is_order, weight_wanted }
 import ./rounded { milligrams }
 import ./steps { nearest }
 import ./units { Content, Share, Step, Weight, gram, max_weight, percent, pure, share_of }
@@ -104,6 +105,7 @@ pub type Batch =
   | scarce(row: Size, on_hand: Weight)
   | flour_in_total(Weight)  // A weight that was typed for the main flour.
   | flour_in_final(Weight)
+  | order                   // With several products, this takes the place of the pieces.
 
 // The first ingredient is the main flour. It makes the flour up to 100%, so its closing is unused.
 // The first stage is the starter, if there is any stage before the final mix.
@@ -115,7 +117,13 @@ pub data Formula {
   piece_weight: Step = 100 * gram,
   kept_back: Weight = 0,
   bowl_loss: Loss = 0,
-} where is_well_formed(stages, ingredients, batch)
+  // With one product this is empty, and with several the piece weight is unused.
+  products: List<Product> = [],
+} where is_well_formed(stages, ingredients, batch) and suits_products(batch, products)
+
+fn suits_products(batch: Batch, products: [Product]) -> Bool {
+  if products.is_empty() { batch != :order } else { is_order(products) and batch is not :pieces(_) }
+}
 
 fn is_well_formed(stages: [Stage], ingredients: [Ingredient], batch: Batch) -> Bool {
   1 <= stages.size <= max_preferments + 1
@@ -137,6 +145,22 @@ pub proof fn one_liquid_follows(formula: Formula) {
 }
 
 pub fn Formula.final_stage(self) -> Size { @stages.size - 1 }
+
+pub fn Formula.has_products(self) -> Bool { not @products.is_empty() }
+
+// Whether the batch is sized to make the pieces that were typed, of one product or of several.
+pub fn Formula.has_fixed_pieces(self) -> Bool { @batch is :pieces(_) | :order }
+
+// What those pieces weigh together.
+pub fn Formula.ordered_weight(self) -> Int {
+  claim if @batch is :pieces(count) {
+    result == count * @piece_weight
+  } else {
+    result == @products.sum(it => it.wanted * it.each)
+  }
+
+  if @batch is :pieces(count) { count * @piece_weight } else { weight_wanted(@products) }
+}
 
 // Whether a row's final mix was typed, so that its total is the sum of its stages.
 pub fn Formula.has_typed_final(self, row: Size) -> Bool {

@@ -1,6 +1,8 @@
 // Short ways to write the formulas that the rules' tests use.
 import ./formula { Amount, Batch, Formula, Ingredient, Stage, nothing }
+import ./order { Product }
 import ./row { Row }
+import ./samples
 import ./sheet { Sheet }
 import ./sizing { size_batch }
 import ./units { gram, percent }
@@ -55,6 +57,21 @@ pub fn brioche(batch: Batch) -> Formula {
 }
 
 pub fn kilo_brioche() -> Formula { brioche(:flour_in_total(1000 * gram)) }
+
+// Each product is a name, the grams for one piece, and the number wanted.
+pub fn with_order(formula: Formula, order: [(Str, Int, Int)], batch: Batch = :order) -> Formula {
+  products = List.filled_by(order.size, id => {
+    (name, grams, wanted) = order[id]
+    Product { id, name, each: grams * gram, wanted }
+  })
+
+  Formula { ..formula, batch, products }
+}
+
+pub fn saturday(batch: Batch = :order, loaves: Int = 3) -> Formula {
+  order = [("Buns", 80, 40), ("Loaves", 550, loaves), ("Sliders", 35, 24)]
+  with_order(samples.brioche(), order, batch: batch)
+}
 
 // The sheet that the page would show on a scale that reads to a gram.
 pub fn shown(formula: Formula) -> Sheet? {

@@ -35,7 +35,7 @@ pub fn flour_for_batch(formula: Formula) -> F64 {
 
 // Whether some typed figure says how large the batch is. A weight of no flour doesn't.
 pub fn has_size(formula: Formula) -> Bool {
-  formula.batch is :pieces(_) | :scarce(_, _)
+  formula.batch is :pieces(_) | :order | :scarce(_, _)
     or not is_enough(formula, 0.0)
     or final_of(formula, 0, 0.0) < 0.0
 }
@@ -51,12 +51,19 @@ fn is_enough(formula: Formula, flour: F64) -> Bool {
     :flour_in_final(weight) => final_of(formula, 0, flour) >= F64(weight)
     :scarce(row, on_hand) =>
       total_of(formula, row, flour) + kept_of(formula, row, flour) > F64(on_hand)
-    :pieces(count) => {
-      var dough = 0.0
-      for row in 0..formula.ingredients.size { dough += total_of(formula, row, flour) }
-      dough * (1.0 - F64(formula.bowl_loss) / 1e6) >= F64(count) * F64(formula.piece_weight)
+    :pieces(count) => on_the_bench(formula, flour) >= F64(count) * F64(formula.piece_weight)
+    :order => {
+      var order = 0.0
+      for product in formula.products { order += F64(product.wanted) * F64(product.each) }
+      on_the_bench(formula, flour) >= order
     }
   }
+}
+
+fn on_the_bench(formula: Formula, flour: F64) -> F64 {
+  var dough = 0.0
+  for row in 0..formula.ingredients.size { dough += total_of(formula, row, flour) }
+  dough * (1.0 - F64(formula.bowl_loss) / 1e6)
 }
 
 fn weight_of(amount: Amount, flour: F64) -> F64 {

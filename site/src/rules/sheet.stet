@@ -254,7 +254,7 @@ fn Sheet.adds_none(self, row: Size, unrounded: Unrounded) -> Bool {
 
 // Flour that was typed in grams can't grow, so the final mix may be all that can fill the pieces.
 fn Sheet.takes_no_flour(self, unrounded: Unrounded) -> Bool {
-  unrounded.leaves_no_flour and not (unrounded.rests_on_weights and @formula.batch is :pieces(_))
+  unrounded.leaves_no_flour and not (unrounded.rests_on_weights and @formula.has_fixed_pieces())
 }
 
 // Rounding hasn't made any addition negative, or put flour in a final mix that takes none.

@@ -100,6 +100,7 @@ pub spec fn keeps_to_batch(sheet: Sheet) -> Bool {
   match sheet.formula.batch {
     :pieces(count) => sheet.rows.sum(row => row.total) * (whole - sheet.formula.bowl_loss)
       >= count * sheet.formula.piece_weight * whole
+    :order => sheet.to_divide() >= sheet.formula.products.sum(it => it.wanted * it.each)
     :scarce(row, on_hand) => sheet.rows[row].stages.sum() + sheet.rows[row].kept <= on_hand
     :flour_in_total(_) | :flour_in_final(_) => true
   }
@@ -126,10 +127,12 @@ fn has_reached(sheet: Sheet, unrounded: Unrounded) -> Bool {
 
   flour = if unrounded.rests_on_weights { sheet.rows[0] } else { settled.rows[0] }
   match sheet.formula.batch {
-    :pieces(count) => {
-      needed = count * sheet.formula.piece_weight
+    :pieces(_) | :order => {
+      // A tenth of a gram more dough can lose a gram more, so an order checks the real dough too.
+      needed = sheet.formula.ordered_weight()
       after_loss(counted_dough(sheet, settled, unrounded), sheet.formula) >= needed
         and (sheet.to_divide() >= needed or fits_in(sheet.formula, sheet.basis))
+        and (sheet.formula.batch != :order or settled.to_divide() >= needed)
     }
     :scarce(row, on_hand) =>
       runs_out(settled.rows[row], on_hand) or (row == 0 and runs_out(flour, on_hand))

@@ -1,6 +1,6 @@
 import ./formula { Ingredient, nothing }
 import ./helpers { brioche, butter_row, egg_row, flour_row, g, kilo_brioche, milk_row, pct }
-import ./helpers { totals, water_row }
+import ./helpers { saturday, totals, water_row, with_order }
 import ./units { gram, percent }
 
 test "a typed weight of flour is the weight that is used" {
@@ -37,6 +37,23 @@ test "the pieces leave no more spare dough than one step of flour can add" (
   sheet = size_batch(formula, scale)
   expect sheet.pieces() == count
   expect 0 <= sheet.spare() < sheet.rows.sum(row => row.step()) + 2 * scale.step
+}
+
+test "an order is sized for its whole weight, after the bowl's loss" {
+  sheet = size_batch(saturday(), :one)
+  expect (sheet.rows[flour_row].total, sheet.rows[egg_row].total) == (2469 * gram, 1200 * gram)
+  expect (sheet.dough().weight, sheet.to_divide()) == (5_807_900, 5_690_900)
+}
+
+test "an order weighs just what one piece of its whole weight would" (
+  counts: (Count, Count),
+  grams: (PieceGrams, PieceGrams),
+  scale: Scale,
+) {
+  weight = (counts.0 * grams.0 + counts.1 * grams.1) * gram
+  one = Formula { ..brioche(:pieces(1)), piece_weight: weight, bowl_loss: 2 * percent }
+  several = with_order(one, [("Buns", grams.0, counts.0), ("Rolls", grams.1, counts.1)])
+  expect size_batch(several, scale).rows == size_batch(one, scale).rows
 }
 
 test "scarce butter sets the flour" {

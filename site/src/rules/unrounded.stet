@@ -279,8 +279,8 @@ fn makes_batch(formula: Formula, flour: Weight) -> Bool {
   claim result == is_exactly_enough(formula, flour)
 
   match formula.batch {
-    :pieces(count) => totals(formula, flour).sum() * (whole - formula.bowl_loss)
-      >= i128(count) * formula.piece_weight * milligram * whole
+    :pieces(_) | :order => totals(formula, flour).sum() * (whole - formula.bowl_loss)
+      >= i128(formula.ordered_weight()) * milligram * whole
     :scarce(row, on_hand) =>
       totals(formula, flour)[row] + kept(formula, row, flour) > exact(:weight(on_hand), flour)
     :flour_in_total(weight) => totals(formula, flour)[0] >= exact(:weight(weight), flour)
