@@ -18,3 +18,58 @@ pub fn is_order(products: [Product]) -> Bool {
 pub fn pieces_wanted(products: [Product]) -> Int { products.sum(it => it.wanted) }
 
 pub fn weight_wanted(products: [Product]) -> Int { products.sum(it => it.wanted * it.each) }
+
+// How many of a product are made toward its number wanted, and how many beyond that.
+pub data Portion { product: Product, filled: Size, extra: Size = 0 }
+
+pub fn Portion.made(self) -> Int { @filled + @extra }
+
+pub fn Portion.short(self) -> Int { @product.wanted - @filled }
+
+pub fn Portion.weight(self) -> Int { @made() * @product.each }
+
+pub fn share_out(products: [Product], dough: Size, makes_extra: Bool = true) -> List<Portion> {
+  claim result.size == products.size and every at, it in result { it.product == products[at] }
+  claim result.sum(it => it.weight()) <= dough
+
+  // Going down the list, each gets as many as what's left makes, up to its number wanted.
+  claim every at, it in result {
+    it.filled == min(it.product.wanted, (dough - filled_weight(result[..at])) / it.product.each)
+  }
+
+  // The rest makes as many extra pieces as it can, of the first product that's wanted.
+  claim every at, it in result {
+    if makes_extra and products.find_where(product => product.wanted > 0) == at {
+      it.extra == (dough - filled_weight(result)) / it.product.each
+    } else {
+      it.extra == 0
+    }
+  }
+
+  // A product is only short if all the lower ones, the extra pieces and the spare together wouldn't
+  // make one more of it. And with dough for the whole order, none is.
+  claim every at, it in result {
+    if it.made() < it.product.wanted { dough - filled_weight(result[..at + 1]) < it.product.each }
+  }
+
+  claim if dough >= weight_wanted(products) {
+    every it in result { it.filled == it.product.wanted }
+  }
+
+  var portions = List<Portion>(), left = dough
+  for product in products {
+    filled = min(product.wanted, left / product.each)
+    portions.push(Portion { product, filled })
+    left -= filled * product.each
+  }
+
+  if makes_extra and products.find_where(product => product.wanted > 0) is some(first) {
+    portions[first].extra = left / products[first].each
+  }
+
+  portions
+}
+
+spec fn filled_weight(portions: [Portion]) -> Int {
+  portions.sum(it => it.filled * it.product.each)
+}

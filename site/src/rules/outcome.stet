@@ -27,6 +27,11 @@ pub fn work_out(formula: Formula, scale: Scale) -> Outcome {
   claim if result is :ready(plan) { allows_no_more_than(plan.sheet.basis, formula, scale) }
   claim if result is :no_batch(:too_scarce(_)) { allows_no_more_than(0, formula, scale) }
 
+  // When the order sets the batch, exactly the order is made.
+  claim if result is :ready(plan) and formula.batch == :order {
+    every it in plan.sheet.portions() { it.made() == it.product.wanted }
+  }
+
   // Accepted or not, what's shown is this formula, on the scale that was asked for.
   claim if result.sheet() is some(sheet) {
     sheet.formula == formula and sheet.is_worked_out(scale, Unrounded.of(formula))

@@ -1,6 +1,7 @@
 // A formula worked out for a given weight of flour. A sheet may have a negative addition in it, so
 // that the page can show what is wrong. Only a Plan is fit to weigh from.
 import ./formula { Formula, Ingredient, Scale, one_liquid_follows }
+import ./order { Portion, share_out }
 import ./rounded { asked_of, early_weight, flour_weighed, kept_of, milligrams, own_asked }
 import ./rounded { settled_asked, starter_of, starter_part, water_weighed }
 import ./row { Row }
@@ -304,8 +305,31 @@ pub fn Sheet.to_divide(self) -> Int {
 
 // Rounding may leave dough for more pieces than were asked for, and that counts as spare.
 pub fn Sheet.pieces(self) -> Int {
+  if @formula.has_products() { return @portions().sum(it => it.made()) }
+
   possible = @to_divide() / @formula.piece_weight
   if @formula.batch is :pieces(count) { min(count, possible) } else { possible }
 }
 
-pub fn Sheet.spare(self) -> Int { @to_divide() - @pieces() * @formula.piece_weight }
+// What's made of each product, if there are several.
+pub fn Sheet.portions(self) -> List<Portion> {
+  share_out(@formula.products, @to_divide(), makes_extra: @formula.batch != :order)
+}
+
+pub fn Sheet.makes_order(self) -> Bool { @to_divide() >= @formula.ordered_weight() }
+
+pub fn Sheet.spare(self) -> Int {
+  if @formula.has_products() { return @to_divide() - @portions().sum(it => it.weight()) }
+  @to_divide() - @pieces() * @formula.piece_weight
+}
+
+// The pieces of each product, the bowl's loss and the spare are all of the dough, and no more.
+pub proof fn products_account_for_the_dough(sheet: Sheet) {
+  spec dough = sheet.rows.sum(row => row.total)
+  require sheet.formula.has_products() and dough >= 0
+
+  spec in_pieces = sheet.portions().sum(it => (it.filled + it.extra) * it.product.each)
+  claim in_pieces + sheet.lost_in_bowl() + sheet.spare() == dough and sheet.spare() >= 0
+  claim sheet.lost_in_bowl()
+    == min(dough, (dough * sheet.formula.bowl_loss).ceil_div(whole).ceil_div(gram) * gram)
+}
