@@ -32,7 +32,7 @@ pub fn distinct_name(name: Str, taken: [Text]) -> Text {
   candidate
 }
 
-fn names_apart_from(at: Size, take names: List<Text>) -> List<Text> {
+pub fn names_apart_from(at: Size, take names: List<Text>) -> List<Text> {
   _ = names.remove(at)
   names
 }
