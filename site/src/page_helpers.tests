@@ -3,7 +3,7 @@ import json
 import test_tabs { BrowserTab, css, open_blank_tab, open_tab }
 import ./rules/book { Book }
 import ./rules/formula { Formula }
-import ./rules/helpers { brioche }
+import ./rules/helpers { brioche, saturday }
 import ./rules/units { gram }
 
 pub fn open_with(formula: Formula) -> BrowserTab {
@@ -64,3 +64,31 @@ pub fn refusal(tab: BrowserTab) -> List<Text> { tab.texts(css(".refusal :is(stro
 
 // "Where it all goes", as a label and a weight for each line.
 pub fn account(tab: BrowserTab) -> List<Text> { tab.texts(css(".account :is(dt, dd)")) }
+
+// Types an order as the chef would. Each product is a name, a number wanted and the grams for one.
+pub fn type_order(tab: BrowserTab, order: [(Str, Int, Int)]) {
+  for at, (name, wanted, grams) in order {
+    if at != 1 { tab.click("Add a product") }
+    enter(tab, if at == 0 { "Pieces, name" } else { "New product, name" }, name)
+    enter(tab, "{name}, each piece", "{grams}")
+    enter(tab, "{name}, wanted", "{wanted}")
+  }
+}
+
+pub fn type_saturday(tab: BrowserTab) {
+  type_order(tab, [("Buns", 40, 80), ("Loaves", 3, 550), ("Sliders", 24, 35)])
+}
+
+pub fn open_saturday() -> BrowserTab { open_with(saturday()) }
+
+pub fn run_short(tab: BrowserTab, name: Str, on_hand: Str) {
+  tab.type("Short of", name)
+  enter(tab, "All I have is", on_hand)
+}
+
+// The products that are made, and then the spare dough, as "Where it all goes" has them.
+pub fn made(tab: BrowserTab) -> Text {
+  lines = account(tab)
+  spare = lines.find("Spare dough") else panic("there is no account")
+  "{lines.filter(it => it.contains("×")).join("; ")}; {lines[spare + 1]} spare"
+}

@@ -1,5 +1,6 @@
 // Reads the figures that a chef types, and writes the ones that she reads.
 import ./formula { Amount, Ingredient, Loss, Pieces, Scale, max_pieces }
+import ./order { Portion, Wanted }
 import ./steps { nearest }
 import ./units { Content, Share, Step, Weight }
 import ./units { gram, kilogram, max_share, max_weight, percent, pure, whole }
@@ -70,6 +71,15 @@ pub fn read_pieces(text: Str) -> Pieces fails Declined {
   }
 }
 
+pub fn read_wanted(text: Str) -> Wanted fails Declined {
+  if text.is_blank() { return 0 }
+
+  count = with_plain_marks(text.trim()).to_int() else -1
+  Wanted.of(count) else fail Declined {
+    reason: "Type a whole number of pieces, from 0 to {max_pieces.with_commas()}.",
+  }
+}
+
 fn split_suffix(text: Str) -> (Text, Text) {
   lower = text.trim().lower_ascii()
   end = lower.bytes.skip(0, number_characters)
@@ -122,6 +132,11 @@ pub fn plural(noun: Str) -> Text { "{noun}s" }
 
 // A weight in grams, with only the decimals that it needs.
 pub fn grams(weight: Int) -> Text { trimmed(weight, 3) }
+
+// The number that's made of a product and the weight of one, as in "40 × 80 g".
+pub fn count_and_weight(portion: Portion) -> Text {
+  "{portion.made().with_commas()} × {grams(portion.product.each)} g"
+}
 
 // The flour or the water in a dough, to the nearest gram.
 pub fn whole_grams(micrograms: Int) -> Text { grams(nearest(micrograms / pure, gram)) }

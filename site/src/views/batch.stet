@@ -1,19 +1,29 @@
 // The panel that sets how much is made, and accounts for all of the dough.
 import ../rules/entries { fix_batch, release_batch, set_piece_weight }
 import ../rules/figures { exact_percentage, grams, plural, read_loss, read_on_hand }
-import ../rules/figures { read_pieces, read_some_weight, read_weight }
+import ../rules/figures { count_and_weight, read_pieces, read_some_weight, read_weight }
 import ../rules/formula { Scale }
+import ../rules/products { end_shortage }
 import ../rules/sheet { Sheet }
 import ../rules/units { Weight, kilogram }
 import ../state
 import ./figure { Setting }
+import ./order { AddProduct, Order }
 import ./tray { Tray }
 
 pub view BatchPanel() {
+  live typed: Int? = if state.formula.batch is :pieces(count) { count } else { none }
+  live pieces = if @typed is none { state.plan?.sheet.pieces() } else { @typed }
+
   <aside class="batch" aria-label="Batch">
     <section>
       <h2>"How much"</h2>
-      <Pieces/>
+      if state.formula.has_products() {
+        <Order/>
+      } else {
+        <Pieces count={@pieces} is_typed={@typed is not none}/>
+      }
+      <AddProduct shown_pieces={@pieces}/>
       if state.plan is some(plan) { <Tray pieces={plan.sheet.pieces()}/> }
       <Scarce/>
     </section>
@@ -30,15 +40,12 @@ pub view BatchPanel() {
   </aside>
 }
 
-view Pieces() {
-  live typed: Int? = if state.formula.batch is :pieces(count) { count } else { none }
-  live count = if @typed is none { state.plan?.sheet.pieces() } else { @typed }
-
+view Pieces(count: Int?, is_typed: Bool) {
   <Setting
     label="Pieces"
     unit=""
-    text={@count?.with_commas() else ""}
-    is_typed={@typed is not none}
+    text={count?.with_commas() else ""}
+    is_typed={is_typed}
     on.enter={type_pieces(value)}
   />
   <Setting
@@ -81,7 +88,7 @@ view Scarce() {
 // It starts at what the batch uses now.
 fn choose_scarce(chosen: Int?) {
   state.change((formula, shown) => {
-    row = chosen else return release_batch(edit formula, shown)
+    row = chosen else return end_shortage(edit formula, shown)
     used = shown?.rows[row].to_weigh() else 0
     fix_batch(
       edit formula,
@@ -107,7 +114,7 @@ view OnHand(row: Size, on_hand: Weight) {
 fn type_on_hand(row: Size, text: Str, is_count: Bool = false) {
   scale = state.book.scale
   state.change((formula, shown) => {
-    if text.is_blank() { return release_batch(edit formula, shown) }
+    if text.is_blank() { return end_shortage(edit formula, shown) }
 
     on_hand = read_on_hand(text, formula.ingredients[row], scale, is_count)
     fix_batch(edit formula, :scarce(row, on_hand), shown)
@@ -147,10 +154,17 @@ fn or_zero(text: Str) -> Text {
 
 view Account(sheet: Sheet) {
   <dl class="account">
-    <Entry
-      label="{sheet.pieces().with_noun("piece", "pieces")} of {grams(sheet.formula.piece_weight)} g"
-      weight={sheet.pieces() * sheet.formula.piece_weight}
-    />
+    if not sheet.formula.has_products() {
+      <Entry
+        label="{sheet.pieces().with_noun("piece", "pieces")} of {grams(sheet.formula.piece_weight)} g"
+        weight={sheet.pieces() * sheet.formula.piece_weight}
+      />
+    }
+    for portion in sheet.portions() key portion.product.id {
+      if portion.made() == 0 { continue }
+
+      <Entry label="{portion.product.name}, {count_and_weight(portion)}" weight={portion.weight()}/>
+    }
     if sheet.kept_back() > 0 { <Entry label="Kept back" weight={sheet.kept_back()}/> }
     if sheet.lost_in_bowl() > 0 {
       <Entry label="Lost in the bowl" weight={sheet.lost_in_bowl()}/>

@@ -24,7 +24,7 @@ h1 input:is(:hover, :focus) { background: var(--paper); border-color: var(--stro
 /* With room to spare, the batch has a column of its own beside everything else. */
 @media screen and (min-width: 76rem) {
   .workbench { position: relative; min-height: 44rem; padding-inline-end: 19rem }
-  .beside { position: absolute; inset: 0 0 auto auto; width: 18rem }
+  .beside { position: absolute; inset: 0 0 auto auto; width: 18rem; padding-bottom: 1rem }
 }
 
 @media print { header p { display: none } }

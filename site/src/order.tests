@@ -1,0 +1,96 @@
+import test_tabs { BrowserTab, css, open_tab }
+import ./page_helpers { account, enter, in_brioche, made, open_saturday, toasts, type_saturday }
+
+with test_tabs
+
+fn flour(tab: BrowserTab) -> Text { tab.value("Bread flour, whole dough, grams") }
+
+test "a second product starts last with none wanted, and changes no weight" {
+  tab = open_tab("/")
+  tab.click("Add a product")
+  expect flour(tab) == "2,089" and made(tab) == "Pieces, 60 × 80 g; 1.1 g spare"
+  expect (tab.value("Pieces, wanted"), tab.value("New product, wanted")) == ("60", "0")
+  expect tab.is_focused("New product, name") and not tab.is_visible("Each piece")
+}
+
+test "Saturday's order sets the batch, and each product is accounted for" {
+  tab = open_tab("/")
+  type_saturday(tab)
+  expect flour(tab) == "2,469" and tab.value("Eggs, whole dough, grams") == "1,200"
+  expect tab.texts(css(".sum-dough td"))[1] == "5,807.9" and tab.count(css(".made")) == 0
+  expect account(tab).join(" | ")
+    == "Buns, 40 × 80 g | 3,200 g | Loaves, 3 × 550 g | 1,650 g | Sliders, 24 × 35 g | 840 g"
+      + " | Kept back | 60 g | Lost in the bowl | 117 g | Spare dough | 0.9 g | Weighed in all | 5,867.9 g"
+
+  tab.click("Formula book")
+  expect tab.texts(css(".book tbody td"))[2] == "67"
+}
+
+test "a weight of flour makes extra pieces, until a number wanted is typed" {
+  tab = open_saturday()
+  enter(tab, "Bread flour, whole dough, grams", "3,000")
+  expect made(tab) == "Buns, 55 × 80 g; Loaves, 3 × 550 g; Sliders, 24 × 35 g; 19.8 g spare"
+  expect tab.value("Buns, wanted") == "40" and tab.texts(css(".made")) == ["55 made, 15 extra"]
+  expect tab.count(css(".short")) == 0
+
+  enter(tab, "Loaves, wanted", "4")
+  expect made(tab).starts_with("Buns, 40 × 80 g; Loaves, 4 × 550 g; Sliders, 24 × 35 g")
+  expect tab.count(css(".made")) == 0
+}
+
+test "all of the milk stays in the sponge when an order is typed" {
+  tab = open_tab("/")
+  enter(tab, "Whole milk, Overnight sponge, grams", "317")
+  type_saturday(tab)
+  expect tab.value("Whole milk, whole dough, percent") == "15.0"
+  expect in_brioche(tab, "Whole milk") == ["374", "", "374", ""]
+  expect tab.count(css(".refusal")) == 0
+}
+
+test "an order has from one piece to 10,000" {
+  tab = open_saturday()
+  enter(tab, "Buns, wanted", "9,974")
+  expect toasts(tab).contains("at most 10,000 pieces") and tab.value("Buns, wanted") == "40"
+  enter(tab, "Buns, wanted", "9,973")
+  expect made(tab).starts_with("Buns, 9,973 × 80 g")
+
+  enter(tab, "Loaves, wanted", "0")
+  enter(tab, "Sliders, wanted", "")
+  if each(true, false) { enter(tab, "Buns, wanted", "0") } else { tab.click("Remove Buns") }
+  expect toasts(tab).contains("at least one piece") and tab.value("Buns, wanted") == "9,973"
+}
+
+test "a ninth product can't be added" {
+  tab = open_tab("/")
+  for _ in 0..7 { tab.click("Add a product") }
+  expect tab.count(css(".product")) == 8 and toasts(tab) == ""
+  tab.click("Add a product")
+  expect tab.count(css(".product")) == 8 and toasts(tab).contains("at most 8 products")
+}
+
+test "mistakes in a product are explained and change nothing" {
+  (field, text, reason) = each(
+    ("Buns, wanted", "2.5", "from 0 to 10,000"),
+    ("Buns, wanted", "-1", "from 0 to 10,000"),
+    ("Buns, each piece", "0", "more than 0 g"),
+    ("Buns, name", " ", "needs a name"),
+  )
+  tab = open_saturday()
+  before = (tab.value(field), account(tab))
+  enter(tab, field, text)
+  expect toasts(tab).contains(reason) and (tab.value(field), account(tab)) == before
+}
+
+test "the keys go on from a product's name to its figures" {
+  tab = open_saturday()
+  tab.type("Loaves, name", "Tins")
+  for _ in 0..2 { tab.press("tab") }
+  expect tab.is_focused("Tins, wanted")
+}
+
+test "a product is moved by its handle, with the keys" {
+  tab = open_saturday()
+  tab.focus("Move Loaves")
+  for key in ["space", "up", "space"] { tab.press(key) }
+  expect made(tab) == "Loaves, 3 × 550 g; Buns, 40 × 80 g; Sliders, 24 × 35 g; 0.9 g spare"
+}
