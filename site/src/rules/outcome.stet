@@ -5,7 +5,7 @@ import ./exact { exact_final, is_in_percentages }
 import ./formula { Formula, Scale }
 import ./plan { Plan, Refusal }
 import ./sheet { Sheet }
-import ./sizing { NoBatch, keeps_to_batch, size_batch }
+import ./sizing { NoBatch, covered_order, keeps_to_batch, size_batch }
 import ./unrounded { Unrounded, needs_negative }
 
 part proofs/outcome
@@ -16,20 +16,30 @@ pub fn work_out(formula: Formula, scale: Scale) -> Outcome {
   claim if result is :ready(plan) { plan.sheet.formula == formula and keeps_to_batch(plan.sheet) }
   claim if result is :ready(plan) { plan.sheet.is_settled(Unrounded.of(formula)) }
 
-  // A batch is found unless there is a reason, and it's the size that batch_size.stet says.
+  // A batch is found unless there is a reason, and it's the size that batch_size.stet says, or else
+  // the order's own.
+  spec own = covered_order(formula, scale)
   claim match result {
-    :ready(plan) => has_batch_size(plan.sheet, scale)
-    :refused(sheet, _) => has_batch_size(sheet, scale) or is_beyond_reach(formula, scale)
+    :ready(plan) => has_batch_size(plan.sheet, scale) or own == plan.sheet
+    :refused(sheet, _) =>
+      has_batch_size(sheet, scale) or is_beyond_reach(formula, scale) or own == sheet
     :no_batch(cause) => is_true_of(cause, formula, scale)
   }
 
   // No larger batch would fit what's scarce, and there is only too little of it if none would.
-  claim if result is :ready(plan) { allows_no_more_than(plan.sheet.basis, formula, scale) }
+  claim if result is :ready(plan) { allows_no_more_than(plan.sheet.basis, formula, scale) or own == plan.sheet }
   claim if result is :no_batch(:too_scarce(_)) { allows_no_more_than(0, formula, scale) }
 
   // When the order sets the batch, exactly the order is made.
   claim if result is :ready(plan) and formula.batch == :order {
     every it in plan.sheet.portions() { it.made() == it.product.wanted }
+  }
+
+  // With enough of what's scarce for the order's own batch, there's at least that one.
+  claim if own is some(least) {
+    result.sheet() is some(sheet)
+      and sheet.basis >= least.basis
+      and every it in sheet.portions() { it.made() >= it.product.wanted }
   }
 
   // Accepted or not, what's shown is this formula, on the scale that was asked for.

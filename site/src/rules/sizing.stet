@@ -30,6 +30,58 @@ pub fn size_batch(formula: Formula, scale: Scale) -> Sheet fails NoBatch {
   claim if succeeds {
     has_batch_size(result, scale)
       or (is_beyond_reach(formula, scale) and result.negative_row() is not none)
+      or covered_order(formula, scale) == result
+  }
+
+  claim if fails cause { is_true_of(cause, formula, scale) }
+  claim if succeeds and not is_beyond_reach(formula, scale) {
+    allows_no_more_than(result.basis, formula, scale) or covered_order(formula, scale) == result
+  }
+
+  claim if fails :too_scarce(_) { allows_no_more_than(0, formula, scale) }
+  claim if covered_order(formula, scale) is some(own) {
+    succeeds and result.makes_order() and result.basis >= own.basis
+  }
+
+  // What's scarce isn't stretched by rounding down, but the order's own batch may have been. And
+  // a little more flour can make a little less dough.
+  own = covered_order(formula, scale) else return search(formula, scale)
+  found = search(formula, scale) catch _ { return own }
+  if found.basis >= own.basis and found.makes_order() { found } else { own }
+}
+
+// The batch that the order would set, if something is scarce and yet there's enough of it for that.
+pub fn covered_order(formula: Formula, scale: Scale) -> Sheet? {
+  claim if result is some(own) {
+    formula.has_products()
+      and formula.batch is :scarce(_, _)
+      and own.formula == formula
+      and own.is_settled(Unrounded.of(formula))
+      and own.is_worked_out(scale, Unrounded.of(formula))
+      and keeps_to_batch(own)
+      and own.makes_order()
+  }
+
+  :scarce(row, on_hand) = formula.batch else return none
+  if not formula.has_products() { return none }
+
+  ordered = search(Formula { ..formula, batch: :order }, scale) catch _ { return none }
+  own = Sheet.at(formula, scale, ordered.basis).settled(Unrounded.of(formula))
+  if own.makes_order() and own.rows[row].to_weigh() <= on_hand { own } else { none }
+}
+
+// Goes by the one figure that sets the batch.
+fn search(formula: Formula, scale: Scale) -> Sheet fails NoBatch {
+  claim if succeeds {
+    result.formula == formula and result.is_settled(Unrounded.of(formula))
+  }
+
+  claim if succeeds { result.is_worked_out(scale, Unrounded.of(formula)) }
+  claim if succeeds and result.negative_row() is none { keeps_to_batch(result) }
+
+  claim if succeeds {
+    has_batch_size(result, scale)
+      or (is_beyond_reach(formula, scale) and result.negative_row() is not none)
   }
 
   claim if fails cause { is_true_of(cause, formula, scale) }

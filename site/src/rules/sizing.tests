@@ -1,6 +1,7 @@
 import ./formula { Ingredient, nothing }
 import ./helpers { brioche, butter_row, egg_row, flour_row, g, kilo_brioche, milk_row, pct }
 import ./helpers { saturday, totals, water_row, with_order }
+import ./samples
 import ./units { gram, percent }
 
 test "a typed weight of flour is the weight that is used" {
@@ -54,6 +55,32 @@ test "an order weighs just what one piece of its whole weight would" (
   one = Formula { ..brioche(:pieces(1)), piece_weight: weight, bowl_loss: 2 * percent }
   several = with_order(one, [("Buns", grams.0, counts.0), ("Rolls", grams.1, counts.1)])
   expect size_batch(several, scale).rows == size_batch(one, scale).rows
+}
+
+test "with just what the order's own batch weighs of anything, the whole order is made" (
+  counts: (Count, Count),
+  grams: (PieceGrams, PieceGrams),
+  scale: Scale,
+  is_brioche: Bool,
+  which: u8,
+) {
+  set_time_limit(120s)
+  ordered = with_order(if is_brioche { samples.brioche() } else { samples.country_loaf() }, [
+    ("Buns", grams.0, counts.0),
+    ("Rolls", grams.1, counts.1),
+  ])
+
+  own = size_batch(ordered, scale)
+  row = which % own.rows.size
+  on_hand = own.rows[row].to_weigh()
+  sheet = size_batch(Formula { ..ordered, batch: :scarce(row, on_hand) }, scale)
+  expect sheet.portions().all(it => it.made() >= it.product.wanted)
+  expect sheet.basis >= own.basis and sheet.rows[row].to_weigh() <= on_hand
+}
+
+test "more of what's scarce than any batch could use is enough for the order" {
+  sheet = size_batch(saturday(batch: :scarce(egg_row, 900 * kilogram)), :one)
+  expect sheet.rows == size_batch(saturday(), :one).rows
 }
 
 test "scarce butter sets the flour" {
