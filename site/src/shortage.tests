@@ -17,6 +17,7 @@ test "too few eggs go to the most important products, and moving one changes no 
   expect flour(tab) == "1,856"
   expect made(tab) == "Buns, 40 × 80 g; Loaves, 1 × 550 g; Sliders, 15 × 35 g; 2.5 g spare"
   expect tab.texts(css(".made.short")) == ["1 made, 2 short", "15 made, 9 short"]
+  expect tab.texts(css(".need")) == ["The whole order takes 24 eggs."]
 
   weights = tab.texts(css(".to-weigh"))
   tab.focus("Move Loaves")
@@ -29,7 +30,7 @@ test "a number wanted leaves the eggs scarce, until the shortage is ended" {
   tab = open_saturday()
   run_short(tab, "Eggs", "18")
   enter(tab, "Loaves, wanted", "0")
-  expect tab.value("All I have is") == "18" and tab.count(css(".short")) == 0
+  expect tab.value("All I have is") == "18" and tab.count(css(".short, .need")) == 0
   expect made(tab) == "Buns, 42 × 80 g; Sliders, 24 × 35 g; 77.5 g spare"
 
   if each(true, false) { tab.type("Short of", "nothing") } else { enter(tab, "All I have is", "") }
@@ -46,6 +47,7 @@ test "the eggs that an order was rounded down to are enough for it" {
 
   enter(tab, "All I have is", "18")
   expect tab.texts(css(".made.short")) == ["15 made, 9 short"]
+  expect tab.texts(css(".need")) == ["The whole order takes 19 eggs."]
 }
 
 test "scarce rye has to cover the levain that's kept back" {
@@ -53,4 +55,9 @@ test "scarce rye has to cover the levain that's kept back" {
   expect flour(tab) == "4,167" and made(tab) == "Loaves, 8 × 900 g; Rolls, 30 × 70 g; 0.8 g spare"
   run_short(tab, "Rye flour", "200")
   expect flour(tab) == "2,797" and made(tab) == "Loaves, 6 × 900 g; Rolls, 12 × 70 g; 1.3 g spare"
+  expect tab.texts(css(".need"))
+    == ["The whole order takes 287 g of Rye flour, counting the 23 g kept back."]
+
+  enter(tab, "All I have is", "287")
+  expect tab.count(css(".short, .need")) == 0
 }

@@ -11,6 +11,8 @@
 
 section { display: grid; gap: 0.4rem }
 
+.need { margin: 0; color: var(--alarm); font-weight: 600; overflow-wrap: anywhere }
+
 .account { display: grid; gap: 0.2rem; margin: 0; font-variant-numeric: tabular-nums }
 .account div { display: flex; justify-content: space-between; gap: 1rem }
 .account :is(dt, dd) { margin: 0; color: inherit; font-size: inherit; font-weight: inherit }

@@ -5,6 +5,7 @@ import ../rules/figures { count_and_weight, read_pieces, read_some_weight, read_
 import ../rules/formula { Scale }
 import ../rules/products { end_shortage }
 import ../rules/sheet { Sheet }
+import ../rules/shortfall { need_of }
 import ../rules/units { Weight, kilogram }
 import ../state
 import ./figure { Setting }
@@ -70,6 +71,7 @@ fn type_pieces(text: Str) {
 
 view Scarce() {
   live chosen: Int? = if state.formula.batch is :scarce(row, _) { row } else { none }
+  live need = need_of(state.formula, state.book.scale, state.outcome)
 
   <label class="setting">
     <span>"Short of"</span>
@@ -82,6 +84,11 @@ view Scarce() {
   </label>
   if state.formula.batch is :scarce(row, on_hand) {
     <OnHand row={row} on_hand={on_hand} key={row}/>
+    if @need is some(need) {
+      <p class="need" role="status">
+        {need.in_words(state.formula.ingredients[row], state.book.scale)}
+      </p>
+    }
   }
 }
 
