@@ -1,5 +1,5 @@
 import test_tabs { BrowserTab, css, open_tab }
-import ./page_helpers { easy_brioche, enter, open_with }
+import ./page_helpers { easy_brioche, enter, open_saturday, open_with, run_short }
 import ./rules/formula { Formula }
 import ./rules/helpers { g }
 
@@ -131,6 +131,62 @@ test "the ticks outlast a reload, and a new tab starts with none" {
   other = open_tab("/")
   other.click("Weighing cards")
   expect other.count(css(".weighing-card")) == 3 and ticked(other) == []
+}
+
+// The dividing card's lines, its spare dough and any shortfall.
+fn dividing(tab: BrowserTab) -> Text {
+  tab.texts(css(".dividing :is(.what, b, .spare span, .shortfall)")).join(" | ")
+}
+
+test "a dividing card follows the final mix's loads, which point to it" {
+  tab = open_saturday()
+  tab.click("Weighing cards")
+  expect tab.texts(css(".weighing-card h2"))
+    == ["Starter", "Overnight sponge", "Final mix", "Final mix", "Dividing"]
+  expect tab.texts(css(".load")) == ["Load 1 of 2", "Load 2 of 2"]
+  for number in [3, 4] {
+    expect card(tab, number).last() == "Put the 2 loads together. Divide as the Dividing card says."
+  }
+
+  expect dividing(tab)
+    == "Buns | 40 × 80 g | Loaves | 3 × 550 g | Sliders | 24 × 35 g | Spare dough | 0.9 g"
+}
+
+test "the dividing card gives each shortfall, and has no line for what isn't made" {
+  (loaves, words) = each(
+    (
+      "3",
+      "Buns | 40 × 80 g | Loaves | 1 × 550 g | Sliders | 15 × 35 g | Spare dough | 2.5 g"
+        + " | Loaves: 2 short of the 3 wanted. | Sliders: 9 short of the 24 wanted.",
+    ),
+    ("0", "Buns | 42 × 80 g | Sliders | 24 × 35 g | Spare dough | 77.5 g"),
+  )
+  tab = open_saturday()
+  run_short(tab, "Eggs", "18")
+  enter(tab, "Loaves, wanted", loaves)
+  tab.click("Weighing cards")
+  expect dividing(tab) == words
+}
+
+test "a product that's wanted and gets no dough is only a shortfall" {
+  tab = open_saturday()
+  run_short(tab, "Eggs", "18")
+  enter(tab, "Loaves, each piece", "2 kg")
+  tab.click("Weighing cards")
+  expect dividing(tab)
+    == "Buns | 42 × 80 g | Sliders | 24 × 35 g | Spare dough | 77.5 g | Loaves: 3 short of the 3 wanted."
+}
+
+test "a product's tick lasts until its number or its weight changes" {
+  tab = open_saturday()
+  tab.click("Weighing cards")
+  for line in [1, 2] { tab.click(css(".dividing li:nth-child({line}) input")) }
+  expect ticked(tab) == ["Dividing", "Buns", "Loaves"]
+
+  tab.click("Formula")
+  enter(tab, each("Buns, wanted", "Buns, each piece"), "50")
+  tab.click("Weighing cards")
+  expect ticked(tab) == ["Dividing", "Loaves"]
 }
 
 test "paper has the cards and none of the controls" {

@@ -186,6 +186,8 @@ fn next_step(sheet: Sheet, stage: Size, loads: Size) -> Text {
   formula = sheet.formula
   opening = if loads > 1 { "Put the {loads} loads together. " } else { "" }
   if stage == formula.final_stage() {
+    if formula.has_products() { return "{opening}Divide as the Dividing card says." }
+
     pieces = sheet.pieces().with_noun("piece", "pieces")
     return "{opening}Divide into {pieces} of {grams(formula.piece_weight)} g."
   }

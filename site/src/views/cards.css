@@ -60,11 +60,15 @@ li label > * { flex: none; margin: 0 }
 li .what { flex: 1 1 0; font-size: 1rem }
 b { font-size: 1.15rem; white-space: nowrap }
 
-.in-bowl { display: flex; justify-content: space-between; align-items: baseline; margin: 0.5rem 0 0.75rem }
+.in-bowl, .spare { display: flex; justify-content: space-between; align-items: baseline; margin: 0.5rem 0 0.75rem }
 footer { display: grid; gap: 0.4rem; margin-top: auto }
 footer p { margin: 0 }
 .method { font: italic 1rem var(--font-heading); white-space: pre-line }
 .next { padding: 0.45rem 0.6rem; background: var(--shaded); border-radius: 0.4rem; font-weight: 600 }
+
+/* The border still marks a shortfall on paper, with no color. */
+.dividing footer { margin-top: 0 }
+.shortfall { padding: 0.45rem 0.6rem; color: var(--alarm); background: var(--alarm-wash); border: 1px solid; border-radius: 0.4rem; font-weight: 700 }
 
 @media screen {
   label:has(:checked) :is(.what, b) { color: var(--muted-foreground); text-decoration: line-through }

@@ -2,10 +2,11 @@
 import icons { Icon }
 import json { Json }
 import storage
-import ../rules/cards { Card, CardLine, cards_for }
-import ../rules/figures { grams, read_some_weight }
+import ../rules/cards { Card, cards_for }
+import ../rules/figures { count_and_weight, grams, read_some_weight }
 import ../rules/loads { max_loads }
 import ../rules/plan { Plan }
+import ../rules/sheet { Sheet }
 import ../rules/units { Weight }
 import ../state
 import ./figure { Setting }
@@ -13,7 +14,16 @@ import ./notices { Notices, Refusal }
 
 // A tick is for one weight of one thing in one load, so it doesn't carry over to a line that has
 // changed. It goes by names, since rows and stages move. A stage may have an ingredient's name.
-data Tick { formula: Text, stage: Text, load: Int, name: Text, is_stage: Bool, weight: Int }
+// On the dividing card there is no stage or load, and the weight is that of one of the `pieces`.
+data Tick {
+  formula: Text,
+  stage: Text,
+  load: Int,
+  name: Text,
+  is_stage: Bool,
+  weight: Int,
+  pieces: Int = 0,
+}
 
 Tick is Json
 
@@ -54,6 +64,9 @@ pub view Cards() {
   match @deck {
     :cards(cards) => <div class="deck">
       for at, card in cards key at { <WeighingCard card={card} number={at + 1}/> }
+      if state.formula.has_products() and state.plan is some(plan) {
+        <DividingCard sheet={plan.sheet} number={cards.size + 1}/>
+      }
     </div>
     :mixer_too_small(stage) => <Refusal
       title="The mixer is too small for {state.formula.stages[stage].name}"
@@ -67,14 +80,9 @@ view WeighingCard(card: Card, number: Int) {
   live stage = state.formula.stages.get(card.stage)
 
   <article class="weighing-card">
-    <header>
-      <span class="ordinal" aria-hidden="true">"{number}"</span>
-      <div>
-        <h2>{@stage?.name else ""}</h2>
-        <small>{state.formula.name}</small>
-      </div>
+    <Heading title={@stage?.name else ""} number={number}>
       if card.loads > 1 { <span class="load">"Load {card.load} of {card.loads}"</span> }
-    </header>
+    </Heading>
     <ul>
       for at, line in card.lines key at {
         tick = Tick {
@@ -85,7 +93,7 @@ view WeighingCard(card: Card, number: Int) {
           is_stage: line.item is :earlier_stage(_),
           weight: line.weight,
         }
-        <li><Line line={line} tick={tick}/></li>
+        <Line tick={tick} note={line.note} amount="{grams(line.weight)} g"/>
       }
     </ul>
     <p class="in-bowl"><span>"In the bowl"</span><b>"{grams(card.weight)} g"</b></p>
@@ -98,11 +106,59 @@ view WeighingCard(card: Card, number: Int) {
   </article>
 }
 
-view Line(line: CardLine, tick: Tick) {
-  <label>
-    <input type="checkbox" checked={@ticks.value.has(tick)} on.change={set_tick(tick, checked)}/>
-    <span class="what">{line.name}</span>
-    <small>{line.note}</small>
-    <b>"{grams(line.weight)} g"</b>
-  </label>
+view DividingCard(sheet: Sheet, number: Int) {
+  live portions = sheet.portions()
+
+  <article class="weighing-card dividing">
+    <Heading title="Dividing" number={number}/>
+    <ul>
+      for portion in @portions key portion.product.id {
+        if portion.made() == 0 { continue }
+
+        tick = Tick {
+          formula: state.formula.name,
+          stage: "",
+          load: 0,
+          name: portion.product.name,
+          is_stage: false,
+          weight: portion.product.each,
+          pieces: portion.made(),
+        }
+        <Line tick={tick} note="" amount={count_and_weight(portion)}/>
+      }
+    </ul>
+    <p class="spare"><span>"Spare dough"</span><b>"{grams(sheet.spare())} g"</b></p>
+    <footer>
+      for portion in @portions key portion.product.id {
+        if portion.short() == 0 { continue }
+
+        (name, wanted) = (portion.product.name, portion.product.wanted)
+        <p class="shortfall">
+          "{name}: {portion.short().with_commas()} short of the {wanted.with_commas()} wanted."
+        </p>
+      }
+    </footer>
+  </article>
+}
+
+view Heading(title: Str, number: Int, children: view()) {
+  <header>
+    <span class="ordinal" aria-hidden="true">"{number}"</span>
+    <div>
+      <h2>{title}</h2>
+      <small>{state.formula.name}</small>
+    </div>
+    children()
+  </header>
+}
+
+view Line(tick: Tick, note: Str, amount: Str) {
+  <li>
+    <label>
+      <input type="checkbox" checked={@ticks.value.has(tick)} on.change={set_tick(tick, checked)}/>
+      <span class="what">{tick.name}</span>
+      <small>{note}</small>
+      <b>{amount}</b>
+    </label>
+  </li>
 }
