@@ -1,5 +1,8 @@
 import test_tabs { css, open_tab, role }
-import ./page_helpers { enter }
+import ./page_helpers { enter, open_with }
+import ./rules/helpers { egg_row, with_order }
+import ./rules/samples
+import ./rules/units { gram }
 
 with test_tabs
 
@@ -11,6 +14,18 @@ test "the first visit opens on a brioche that is worked out" {
 
 test "every screen fits a phone" {
   tab = open_tab("/")
+  tab.resize(360, 740)
+  for screen in ["Formula", "Weighing cards", "Formula book"] {
+    tab.click(screen)
+    expect not tab.overflows_horizontally(css("html"))
+  }
+}
+
+test "every screen fits a phone with the longest names and figures that an order can have" {
+  set_time_limit(120s)
+  name = "W".repeat(40)
+  order = [(name[..], 80, 9999), (name[1..], 123_456, 1)]
+  tab = open_with(with_order(samples.brioche(), order, batch: :scarce(egg_row, 150_000 * gram)))
   tab.resize(360, 740)
   for screen in ["Formula", "Weighing cards", "Formula book"] {
     tab.click(screen)

@@ -1,5 +1,5 @@
 import test_tabs { css, role, wait }
-import ./page_helpers { easy_brioche, open_with }
+import ./page_helpers { easy_brioche, open_saturday, open_with }
 
 with test_tabs
 
@@ -20,6 +20,21 @@ test "each band is as wide as its weight, and lies under the stage that it came 
     box = tab.bounding_box(band(words))
     expect (box.x - whole.x - whole.width * F64(start) / 2240.0).abs() < 1.0
     expect (box.width - whole.width * F64(weight) / 2240.0).abs() < 1.0
+  }
+}
+
+test "each product has a band of its own on the bench" {
+  tab = open_saturday()
+  whole = tab.bounding_box(css(".layer:nth-of-type(1) .bar"))
+  for (words, start, weight) in [
+    ("Buns, 3,200 g", 0, 3200),
+    ("Loaves, 1,650 g", 3200, 1650),
+    ("Sliders, 840 g", 4850, 840),
+    ("Lost or spare, 118 g", 5690, 118),
+  ] {
+    box = tab.bounding_box(band(words))
+    expect (box.x - whole.x - whole.width * F64(start) / 5808.0).abs() < 1.0
+    expect (box.width - whole.width * F64(weight) / 5808.0).abs() < 1.0
   }
 }
 

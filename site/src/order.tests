@@ -94,3 +94,15 @@ test "a product is moved by its handle, with the keys" {
   for key in ["space", "up", "space"] { tab.press(key) }
   expect made(tab) == "Loaves, 3 × 550 g; Buns, 40 × 80 g; Sliders, 24 × 35 g; 0.9 g spare"
 }
+
+test "the tray has each product that's made, apart from the others" {
+  tab = open_saturday()
+  enter(tab, "Buns, wanted", "100")
+  tab.click("Add a product")
+  expect tab.texts(css(".tray :is(figcaption, small)"))
+    == ["Buns, 100 pieces", "and 40 more", "Loaves, 3 pieces", "Sliders, 24 pieces"]
+  expect [1, 2, 3].map(at => tab.count(css(".tray figure:nth-child({at}) .bun"))) == [60, 3, 24]
+
+  enter(tab, "Bread flour, whole dough, grams", "10")
+  expect tab.texts(css(".tray figcaption")) == ["There isn't dough for one piece."]
+}

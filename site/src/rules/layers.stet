@@ -49,11 +49,12 @@ fn bands_of(sheet: Sheet, stage: Size) -> List<Band> {
 }
 
 fn on_the_bench(sheet: Sheet) -> Layer {
-  in_pieces = sheet.pieces() * sheet.formula.piece_weight
-  bands: List<Band> = [
-    Band { stuff: :pieces, label: sheet.pieces().with_noun("piece", "pieces"), weight: in_pieces },
-    Band { stuff: :lost, label: "Lost or spare", weight: sheet.dough().weight - in_pieces },
-  ]
+  var bands = sheet.portions().map(it => Band { stuff: :pieces, label: it.product.name, weight: it.weight() })
+  if not sheet.formula.has_products() {
+    label = sheet.pieces().with_noun("piece", "pieces")
+    bands.push(Band { stuff: :pieces, label, weight: sheet.pieces() * sheet.formula.piece_weight })
+  }
 
+  bands.push(Band { stuff: :lost, label: "Lost or spare", weight: sheet.lost_in_bowl() + sheet.spare() })
   Layer { name: "On the bench", start: 0, weight: sheet.dough().weight, bands }
 }

@@ -177,7 +177,7 @@ fn merged(formula: Formula, at: Size, flour: Weight) -> Formula fails Declined {
   }
 
   kept_back = if at == 0 { 0 } else { formula.kept_back }
-  Formula { ..formula, stages, ingredients, kept_back }
+  Formula { ..copy formula, stages, ingredients, kept_back }
 }
 
 // Two weights make a weight, and anything else makes a percentage.

@@ -16,6 +16,8 @@ section { display: grid; gap: 0.4rem }
 .account { display: grid; gap: 0.2rem; margin: 0; font-variant-numeric: tabular-nums }
 .account div { display: flex; justify-content: space-between; gap: 1rem }
 .account :is(dt, dd) { margin: 0; color: inherit; font-size: inherit; font-weight: inherit }
+.account dt { overflow-wrap: anywhere }
+.account dd { white-space: nowrap }
 
 .account div:last-child {
   padding-top: 0.3rem;

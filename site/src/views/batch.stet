@@ -10,7 +10,7 @@ import ../rules/units { Weight, kilogram }
 import ../state
 import ./figure { Setting }
 import ./order { AddProduct, Order }
-import ./tray { Tray }
+import ./tray { SharedTray, Tray }
 
 pub view BatchPanel() {
   live typed: Int? = if state.formula.batch is :pieces(count) { count } else { none }
@@ -25,7 +25,13 @@ pub view BatchPanel() {
         <Pieces count={@pieces} is_typed={@typed is not none}/>
       }
       <AddProduct shown_pieces={@pieces}/>
-      if state.plan is some(plan) { <Tray pieces={plan.sheet.pieces()}/> }
+      if state.plan is some(plan) {
+        if state.formula.has_products() and plan.sheet.pieces() > 0 {
+          <SharedTray portions={plan.sheet.portions()}/>
+        } else {
+          <Tray pieces={plan.sheet.pieces()}/>
+        }
+      }
       <Scarce/>
     </section>
     <section>

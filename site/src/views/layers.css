@@ -40,6 +40,7 @@ header p { margin: 0 }
 .stuff-water { background: #a9cde6 }
 .stuff-rest { background: #f6d25c }
 .stuff-pieces { background: #e09a3e }
+.band.stuff-pieces:nth-child(odd) { background: #efb868 }
 .stuff-lost { background: #a8a098 }
 
 .key {

@@ -8,12 +8,17 @@
 
 svg { display: block; width: 100%; height: auto; max-height: 8rem }
 
-figcaption {
+figcaption, small {
   margin: 0.25rem 0 0;
   color: #f1e8d8;
   font-size: 0.8rem;
   text-align: center;
 }
+
+.shared { display: grid; gap: 0.35rem }
+.shared figure { margin: 0 }
+.shared svg { max-height: none }
+.shared :is(figcaption, small) { display: block; margin: 0 0.1rem; text-align: start; overflow-wrap: anywhere }
 
 .crust { fill: #a5560f }
 .crumb { fill: #dc9433 }
