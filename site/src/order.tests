@@ -1,4 +1,5 @@
-import test_tabs { BrowserTab, css, open_tab }
+import test_tabs { BrowserTab, css, open_tab, role }
+import ./page_helpers { add_file }
 import ./page_helpers { account, enter, in_brioche, made, open_saturday, toasts, type_saturday }
 
 with test_tabs
@@ -105,4 +106,57 @@ test "the tray has each product that's made, apart from the others" {
 
   enter(tab, "Bread flour, whole dough, grams", "10")
   expect tab.texts(css(".tray figcaption")) == ["There isn't dough for one piece."]
+}
+
+// The formula's figures and products, and then its cards, apart from its name.
+fn everything(tab: BrowserTab) -> List<Text> {
+  figures = in_brioche(tab, "Bread flour") + tab.texts(css(".grid td, .batch :is(dt, dd), .tray"))
+  tab.click("Weighing cards")
+  cards = tab.texts(css(".weighing-card :is(h2, .load, li, p)"))
+  tab.click(role(:tab, "Formula"))
+  figures + cards
+}
+
+test "products are saved, copied and downloaded with their formula" {
+  set_time_limit(120s)
+  tab = open_tab("/")
+  type_saturday(tab)
+  typed = everything(tab)
+  expect typed.has("Dividing")
+  tab.reload()
+  expect everything(tab) == typed
+
+  for target in ["Formula book", "Download the book", "Copy House brioche"] { tab.click(target) }
+  expect tab.value("Formula's name") == "House brioche 2" and everything(tab) == typed
+
+  other = open_tab("/", browser: "bakery")
+  other.click("Formula book")
+  add_file(other, tab.downloads()[0].body)
+  other.click("House brioche 2")
+  expect everything(other) == typed
+}
+
+test "with one product left it's a plain formula again, and Undo brings the others back" {
+  set_time_limit(120s)
+  fresh = open_tab("/", browser: "bakery")
+  enter(fresh, "Pieces", "40")
+
+  tab = open_saturday()
+  before = everything(tab)
+  for name in ["Loaves", "Sliders"] { tab.click("Remove {name}") }
+  expect tab.is_focused("Add a product") and tab.value(css(".typed[aria-label='Pieces']")) == "40"
+  expect everything(tab) == everything(fresh) and not everything(tab).has("Dividing")
+
+  for _ in 0..2 { tab.click("Undo") }
+  expect everything(tab) == before
+}
+
+test "another tab follows the order, and a figure being typed there stays with its product" {
+  first = open_saturday()
+  second = open_tab("/")
+  second.type("Sliders, wanted", "30")
+  first.click("Remove Loaves")
+  second.press("enter")
+  expect made(first).starts_with("Buns, 40 × 80 g; Sliders, 30 × 35 g;")
+    and made(second) == made(first)
 }

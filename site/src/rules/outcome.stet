@@ -27,7 +27,10 @@ pub fn work_out(formula: Formula, scale: Scale) -> Outcome {
   }
 
   // No larger batch would fit what's scarce, and there is only too little of it if none would.
-  claim if result is :ready(plan) { allows_no_more_than(plan.sheet.basis, formula, scale) or own == plan.sheet }
+  claim if result is :ready(plan) {
+    allows_no_more_than(plan.sheet.basis, formula, scale) or own == plan.sheet
+  }
+
   claim if result is :no_batch(:too_scarce(_)) { allows_no_more_than(0, formula, scale) }
 
   // When the order sets the batch, exactly the order is made.

@@ -3,16 +3,20 @@
 import ./all_of_it { follow_totals }
 import ./cards { cards_for }
 import ./causes { cause_of, rounded_away }
-import ./entries { Column, clear, enter, fix_batch, release_batch, set_hydration }
+import ./entries { Column, clear, enter, fix_batch, set_hydration }
 import ./entries { typed_hydration, typed_in }
 import ./figures { Declined }
 import ./formula { Amount, Ingredient }
+import ./helpers { saturday, with_order }
 import ./layers { layers_of }
 import ./layout { add_ingredient, add_stage, describe_ingredient, remove_ingredient, remove_stage }
 import ./layout { swap_ingredients }
 import ./model { final_of, flour_for_batch, grows_with_flour, has_size, left_for_final, room_in }
 import ./pantry { Stock }
+import ./products { add_product, end_shortage, move_product, remove_product }
+import ./products { set_product_weight, set_wanted }
 import ./samples
+import ./shortfall { need_of }
 import ./units { Content, Weight, gram, percent }
 
 type Sample = brioche | country_loaf | blank
@@ -65,9 +69,13 @@ fn make(edit formula: Formula, change: Change, scale: Scale) fails Declined {
     }
     :empty(row, column) => clear(edit formula, row % rows, column_of(column, stages), shown)
     :hydrate(share) => set_hydration(edit formula, Int(share) * percent)
-    :fix_pieces(count) => fix_batch(edit formula, :pieces(Int(count) + 1), shown)
+    :fix_pieces(count) => if formula.has_products() {
+      set_wanted(edit formula, 0, Int(count) + 1, shown)
+    } else {
+      fix_batch(edit formula, :pieces(Int(count) + 1), shown)
+    }
     :run_short(row, grams) => fix_batch(edit formula, :scarce(row % rows, Int(grams) * gram), shown)
-    :release => release_batch(edit formula, shown)
+    :release => end_shortage(edit formula, shown)
     :keep_back(grams) => formula.kept_back = Int(grams) * gram
     :lose(tenths) => formula.bowl_loss = Int(tenths) * percent / 10
     :add_row(stock) => add_ingredient(edit formula, stock.ingredient())
@@ -101,6 +109,53 @@ test "the brief's rules hold after any run of changes" (
   var formula = sample.formula()
   for change in changes {
     make(edit formula, change, scale) catch _ { continue }
+    expect has_size(formula)
+    check_all_of_it(formula, scale)
+    check(formula, scale)
+  }
+}
+
+type Reorder =
+  | add
+  | remove(at: u8)
+  | to_top(at: u8)
+  | want(at: u8, count: u8)
+  | weigh(at: u8, grams: u8)
+  | short_of(row: u8, percentage: u8)  // That's of what the batch uses, from 85% to 105%.
+  | other(Change)
+
+fn reorder(edit formula: Formula, change: Reorder, scale: Scale) fails Declined {
+  (shown, count) = (work_out(formula, scale).sheet(), formula.products.size)
+  match change {
+    :other(other) => return make(edit formula, other, scale)
+    :short_of(number, percentage) => {
+      row = number % formula.ingredients.size
+      used = shown?.rows[row].to_weigh() else 0
+      on_hand = Weight.of(used * (85 + Int(percentage) % 21) / 100) else return
+      fix_batch(edit formula, :scarce(row, on_hand), shown)
+    }
+    :add => add_product(edit formula, shown?.pieces())
+    _ if count == 0 => add_product(edit formula, shown?.pieces())
+    :remove(at) => remove_product(edit formula, at % count, shown)
+    :to_top(at) => move_product(edit formula, at % count, 0)
+    :want(at, wanted) => set_wanted(edit formula, at % count, wanted, shown)
+    :weigh(at, grams) =>
+      set_product_weight(edit formula, at % count, (Int(grams) + 1) * gram, shown)
+  }
+
+  follow_totals(edit formula, scale)
+}
+
+test "the same rules and an order's own hold after any run of changes to its products" (
+  is_brioche: Bool,
+  scale: Scale,
+  changes: List<Reorder>,
+) {
+  set_time_limit(120s)
+  loaves = with_order(samples.country_loaf(), [("Loaves", 900, 8), ("Rolls", 70, 30)])
+  var formula = if is_brioche { saturday() } else { loaves }
+  for change in changes {
+    reorder(edit formula, change, scale) catch _ { continue }
     expect has_size(formula)
     check_all_of_it(formula, scale)
     check(formula, scale)
@@ -157,7 +212,51 @@ fn check(formula: Formula, scale: Scale) {
   check_warnings(plan.sheet)
   check_hydration(plan.sheet)
   check_cards(plan)
+  if formula.has_products() { check_order(plan.sheet, scale) }
   for layer in layers_of(plan) { expect layer.bands.sum(band => band.weight) == layer.weight }
+}
+
+// The three things that must hold of several products.
+fn check_order(sheet: Sheet, scale: Scale) {
+  (formula, made) = (sheet.formula, sheet.portions().map(it => it.made()))
+  var left = sheet.rows.sum(row => row.stages.sum()) - sheet.lost_in_bowl(), cut = 0
+  var is_short = false
+  for at, product in formula.products {
+    cut += made[at] * product.each
+    left -= min(made[at], product.wanted) * product.each
+    if made[at] < product.wanted {
+      is_short = true
+      expect left < product.each
+    }
+  }
+
+  expect cut + sheet.lost_in_bowl() + sheet.spare() == sheet.rows.sum(row => row.stages.sum())
+  expect sheet.spare() >= 0 and sheet.pieces() == made.sum()
+  if formula.batch == :order { expect made == formula.products.map(it => Int(it.wanted)) }
+
+  :scarce(row, on_hand) = formula.batch else return
+  expect sheet.rows[row].stages.sum() + sheet.rows[row].kept <= on_hand
+  if work_out(Formula { ..formula, batch: :order }, scale) is :ready(own) {
+    expect own.sheet.rows[row].to_weigh() > on_hand or not is_short
+  }
+
+  need = need_of(formula, scale, work_out(formula, scale))
+  expect (need is not none) == is_short
+  if not is_short { return }
+
+  // The amount is what the order's own batch would weigh, and typing it leaves nothing short.
+  var ended = copy formula, typed = copy formula
+  make(edit ended, :release, scale)
+  usual = if work_out(ended, scale) is :ready(own) { own.sheet.rows[row].to_weigh() } else { -1 }
+  some(:takes(weight, _)) = need else {
+    expect Weight.of(usual) is none
+    return
+  }
+
+  expect weight == usual or usual < 0
+  fix_batch(edit typed, :scarce(row, weight), sheet)
+  follow_totals(edit typed, scale)
+  expect work_out(typed, scale) is :ready(plan) and plan.sheet.portions().all(it => it.short() == 0)
 }
 
 // "All of it" excuses only what rounding adds, and never a weight whose total has since shrunk. A
