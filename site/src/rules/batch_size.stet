@@ -1,5 +1,5 @@
 // What it means for a weight of flour to be the size of the batch. This is only for the claims.
-import ./exact { billion, exact_final }
+import ./exact { billion, exact_final, exact_order }
 import ./formula { Formula, Ingredient, Scale }
 import ./rounded { asked_of, dough_of, early_weight, kept_of, settled_asked, settled_dough_of }
 import ./rounded { settled_total_of, to_step, total_of }
@@ -22,8 +22,10 @@ pub spec fn reaches(formula: Formula, scale: Scale, unrounded: Unrounded, steps:
   flour = steps * step
   match formula.batch {
     :pieces(_) => fills_pieces(formula, scale, unrounded, flour)
-    :order => fills_pieces(formula, scale, unrounded, flour)
-      and covers(settled_dough_of(formula, scale, unrounded, formula.ingredients.size, flour), formula)
+    :order => {
+      dough = settled_dough_of(formula, scale, unrounded, formula.ingredients.size, flour)
+      fills_pieces(formula, scale, unrounded, flour) and covers(dough, formula)
+    }
     :scarce(row, on_hand) => needs_more(formula, scale, unrounded, flour, row, on_hand)
     :flour_in_total(weight) =>
       main_weight(formula, scale, unrounded, flour) >= to_step(weight, step)
@@ -35,12 +37,7 @@ pub spec fn reaches(formula: Formula, scale: Scale, unrounded: Unrounded, steps:
 
 // Leaving rows out of the final mix adds to the dough. That only counts if the figures fit this
 // size.
-spec fn fills_pieces(
-  formula: Formula,
-  scale: Scale,
-  unrounded: Unrounded,
-  flour: Int,
-) -> Bool {
+spec fn fills_pieces(formula: Formula, scale: Scale, unrounded: Unrounded, flour: Int) -> Bool {
   rows = formula.ingredients.size
   covers(counted_dough_of(formula, scale, unrounded, rows, flour), formula)
     and (covers(dough_of(formula, scale, rows, flour), formula)
@@ -73,13 +70,12 @@ pub spec fn counted_dough_of(
 }
 
 // The bowl's loss is rounded up to a gram.
-spec fn covers(dough: Int, formula: Formula) -> Bool {
+pub spec fn covers(dough: Int, formula: Formula) -> Bool {
   claim if result {
-    dough * (whole - formula.bowl_loss) >= formula.ordered_weight() * whole
+    dough * (whole - formula.bowl_loss) >= exact_order(formula) * whole
   }
 
-  dough - (dough * formula.bowl_loss).ceil_div(whole).ceil_div(gram) * gram
-    >= formula.ordered_weight()
+  dough - (dough * formula.bowl_loss).ceil_div(whole).ceil_div(gram) * gram >= exact_order(formula)
 }
 
 // What's asked for counts before it's rounded down, and only whole steps of what's on hand are of

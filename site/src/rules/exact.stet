@@ -65,12 +65,18 @@ pub spec fn exact_kept(formula: Formula, row: Int, flour: Int) -> Int {
   if starter <= 0 { 0 } else { (part * formula.kept_back * billion).floor_div(starter) }
 }
 
+// What the fixed pieces weigh together, in milligrams.
+pub spec fn exact_order(formula: Formula) -> Int {
+  if formula.batch is :pieces(count) { return count * formula.piece_weight }
+  formula.products.sum(it => it.wanted * it.each)
+}
+
 // Whether this much flour is enough for the batch or, if something is scarce, too much.
 pub spec fn is_exactly_enough(formula: Formula, flour: Int) -> Bool {
   match formula.batch {
     :pieces(_) | :order => {
       dough = range_list(0, formula.ingredients.size).sum(row => exact_total(formula, row, flour))
-      dough * (whole - formula.bowl_loss) >= formula.ordered_weight() * billion * whole
+      dough * (whole - formula.bowl_loss) >= exact_order(formula) * billion * whole
     }
     :scarce(row, on_hand) =>
       exact_total(formula, row, flour) + exact_kept(formula, row, flour) > on_hand * billion

@@ -1,4 +1,5 @@
 // A formula as the chef typed it. Nothing that follows from it is stored here.
+import ./exact { exact_order }
 import ./order { Product, is_order, weight_wanted }
 import ./rounded { milligrams }
 import ./steps { nearest }
@@ -105,7 +106,7 @@ pub type Batch =
   | scarce(row: Size, on_hand: Weight)
   | flour_in_total(Weight)  // A weight that was typed for the main flour.
   | flour_in_final(Weight)
-  | order                   // With several products, this takes the place of the pieces.
+  | order  // With several products, this takes the place of the pieces.
 
 // The first ingredient is the main flour. It makes the flour up to 100%, so its closing is unused.
 // The first stage is the starter, if there is any stage before the final mix.
@@ -153,12 +154,10 @@ pub fn Formula.has_fixed_pieces(self) -> Bool { @batch is :pieces(_) | :order }
 
 // What those pieces weigh together.
 pub fn Formula.ordered_weight(self) -> Int {
-  claim if @batch is :pieces(count) {
-    result == count * @piece_weight
-  } else {
-    result == @products.sum(it => it.wanted * it.each)
-  }
+  claim result == exact_order(self)
+  claim if @has_fixed_pieces() or @has_products() { result > 0 }
 
+  proof sum_le(@products, it => it.wanted, it => it.wanted * it.each)
   if @batch is :pieces(count) { count * @piece_weight } else { weight_wanted(@products) }
 }
 

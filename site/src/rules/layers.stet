@@ -49,12 +49,18 @@ fn bands_of(sheet: Sheet, stage: Size) -> List<Band> {
 }
 
 fn on_the_bench(sheet: Sheet) -> Layer {
-  var bands = sheet.portions().map(it => Band { stuff: :pieces, label: it.product.name, weight: it.weight() })
+  var bands =
+    sheet.portions().map(it => Band { stuff: :pieces, label: it.product.name, weight: it.weight() })
   if not sheet.formula.has_products() {
     label = sheet.pieces().with_noun("piece", "pieces")
     bands.push(Band { stuff: :pieces, label, weight: sheet.pieces() * sheet.formula.piece_weight })
   }
 
-  bands.push(Band { stuff: :lost, label: "Lost or spare", weight: sheet.lost_in_bowl() + sheet.spare() })
+  bands.push(Band {
+    stuff: :lost,
+    label: "Lost or spare",
+    weight: sheet.lost_in_bowl() + sheet.spare(),
+  })
+
   Layer { name: "On the bench", start: 0, weight: sheet.dough().weight, bands }
 }

@@ -52,12 +52,27 @@ pub fn share_out(products: [Product], dough: Size, makes_extra: Bool = true) -> 
     if it.made() < it.product.wanted { dough - filled_weight(result[..at + 1]) < it.product.each }
   }
 
-  claim if dough >= weight_wanted(products) {
+  claim if dough >= whole_order(products) {
     every it in result { it.filled == it.product.wanted }
   }
 
   var portions = List<Portion>(), left = dough
-  for product in products {
+  for at, product in products {
+    invariant portions.size == at and left == dough - filled_weight(portions) and left >= 0
+    invariant every done, it in portions {
+      it.product == products[done]
+        and it.extra == 0
+        and it.filled
+          == min(it.product.wanted, (dough - filled_weight(portions[..done])) / it.product.each)
+    }
+
+    invariant if dough >= whole_order(products) {
+      left >= whole_order(products[at..])
+        and every it in portions { it.filled == it.product.wanted }
+    }
+
+    invariant portions.sum(it => it.weight()) == dough - left
+
     filled = min(product.wanted, left / product.each)
     portions.push(Portion { product, filled })
     left -= filled * product.each
@@ -73,3 +88,5 @@ pub fn share_out(products: [Product], dough: Size, makes_extra: Bool = true) -> 
 spec fn filled_weight(portions: [Portion]) -> Int {
   portions.sum(it => it.filled * it.product.each)
 }
+
+spec fn whole_order(products: [Product]) -> Int { products.sum(it => it.wanted * it.each) }

@@ -253,7 +253,9 @@ fn check_order(sheet: Sheet, scale: Scale) {
     return
   }
 
-  expect weight == usual or usual < 0
+  // While typed weights stay as they are it may be short with that much, and then it's a step more.
+  step = sheet.rows[row].step()
+  expect weight == max(usual, on_hand / step * step + step) or usual < 0
   fix_batch(edit typed, :scarce(row, weight), sheet)
   follow_totals(edit typed, scale)
   expect work_out(typed, scale) is :ready(plan) and plan.sheet.portions().all(it => it.short() == 0)

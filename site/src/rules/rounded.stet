@@ -95,7 +95,8 @@ pub spec fn is_left_out(
 }
 
 pub spec fn has_no_final_flour(formula: Formula, unrounded: Unrounded) -> Bool {
-  unrounded.leaves_no_flour and (formula.batch is not :pieces(_) | :order or not unrounded.rests_on_weights)
+  unrounded.leaves_no_flour
+    and (formula.batch is not :pieces(_) | :order or not unrounded.rests_on_weights)
 }
 
 // A row that's left out of the final mix is just its earlier stages.

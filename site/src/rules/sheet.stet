@@ -1,5 +1,6 @@
 // A formula worked out for a given weight of flour. A sheet may have a negative addition in it, so
 // that the page can show what is wrong. Only a Plan is fit to weigh from.
+import ./batch_size { covers }
 import ./formula { Formula, Ingredient, Scale, one_liquid_follows }
 import ./order { Portion, share_out }
 import ./rounded { asked_of, early_weight, flour_weighed, kept_of, milligrams, own_asked }
@@ -316,7 +317,14 @@ pub fn Sheet.portions(self) -> List<Portion> {
   share_out(@formula.products, @to_divide(), makes_extra: @formula.batch != :order)
 }
 
-pub fn Sheet.makes_order(self) -> Bool { @to_divide() >= @formula.ordered_weight() }
+// Whether there's dough for all that's ordered.
+pub fn Sheet.makes_order(self) -> Bool {
+  claim if @formula.has_fixed_pieces() or @formula.has_products() {
+    result == covers(@rows.sum(row => row.total), @formula)
+  }
+
+  @to_divide() >= @formula.ordered_weight()
+}
 
 pub fn Sheet.spare(self) -> Int {
   if @formula.has_products() { return @to_divide() - @portions().sum(it => it.weight()) }
@@ -326,10 +334,14 @@ pub fn Sheet.spare(self) -> Int {
 // The pieces of each product, the bowl's loss and the spare are all of the dough, and no more.
 pub proof fn products_account_for_the_dough(sheet: Sheet) {
   spec dough = sheet.rows.sum(row => row.total)
+
   require sheet.formula.has_products() and dough >= 0
 
   spec in_pieces = sheet.portions().sum(it => (it.filled + it.extra) * it.product.each)
-  claim in_pieces + sheet.lost_in_bowl() + sheet.spare() == dough and sheet.spare() >= 0
+  claim if sheet.spare() returns spare {
+    in_pieces + sheet.lost_in_bowl() + spare == dough and spare >= 0
+  }
+
   claim sheet.lost_in_bowl()
     == min(dough, (dough * sheet.formula.bowl_loss).ceil_div(whole).ceil_div(gram) * gram)
 }

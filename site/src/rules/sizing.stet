@@ -1,7 +1,7 @@
 // Finds how much flour the batch calls for. Rounding makes the dough grow in uneven jumps, so this
 // searches among sheets that are already rounded, and what it promises holds for the real weights.
 import ./batch_size { allows_no_more_than, has_batch_size, has_weight_over, is_batch_size }
-import ./batch_size { counted_dough_of, is_beyond_reach, is_true_of, most_steps, reaches }
+import ./batch_size { counted_dough_of, covers, is_beyond_reach, is_true_of, most_steps, reaches }
 import ./formula { Formula, Scale }
 import ./rounded { dough_of, kept_of, rounds_within, settled_dough_of }
 import ./row { Row }
@@ -24,7 +24,10 @@ pub fn size_batch(formula: Formula, scale: Scale) -> Sheet fails NoBatch {
     result.formula == formula and result.is_settled(Unrounded.of(formula))
   }
 
-  claim if succeeds { result.is_worked_out(scale, Unrounded.of(formula)) }
+  claim if succeeds {
+    result.is_worked_out(scale, Unrounded.of(formula)) and result.basis > 0
+  }
+
   claim if succeeds and result.negative_row() is none { keeps_to_batch(result) }
 
   claim if succeeds {
@@ -34,7 +37,7 @@ pub fn size_batch(formula: Formula, scale: Scale) -> Sheet fails NoBatch {
   }
 
   claim if fails cause { is_true_of(cause, formula, scale) }
-  claim if succeeds and not is_beyond_reach(formula, scale) {
+  claim if succeeds and (result.negative_row() is none or not is_beyond_reach(formula, scale)) {
     allows_no_more_than(result.basis, formula, scale) or covered_order(formula, scale) == result
   }
 
@@ -56,10 +59,18 @@ pub fn covered_order(formula: Formula, scale: Scale) -> Sheet? {
     formula.has_products()
       and formula.batch is :scarce(_, _)
       and own.formula == formula
+      and own.basis > 0
       and own.is_settled(Unrounded.of(formula))
       and own.is_worked_out(scale, Unrounded.of(formula))
       and keeps_to_batch(own)
       and own.makes_order()
+  }
+
+  claim if result is some(own) and formula.has_products() {
+    (ordered, step) = (Formula { ..formula, batch: :order }, formula.ingredients[0].step(scale))
+    if Unrounded.of(ordered) returns unrounded {
+      is_batch_size(ordered, scale, unrounded, own.basis / step) or is_beyond_reach(ordered, scale)
+    }
   }
 
   :scarce(row, on_hand) = formula.batch else return none
@@ -76,7 +87,10 @@ fn search(formula: Formula, scale: Scale) -> Sheet fails NoBatch {
     result.formula == formula and result.is_settled(Unrounded.of(formula))
   }
 
-  claim if succeeds { result.is_worked_out(scale, Unrounded.of(formula)) }
+  claim if succeeds {
+    result.is_worked_out(scale, Unrounded.of(formula)) and result.basis > 0
+  }
+
   claim if succeeds and result.negative_row() is none { keeps_to_batch(result) }
 
   claim if succeeds {
@@ -85,7 +99,7 @@ fn search(formula: Formula, scale: Scale) -> Sheet fails NoBatch {
   }
 
   claim if fails cause { is_true_of(cause, formula, scale) }
-  claim if succeeds and not is_beyond_reach(formula, scale) {
+  claim if succeeds and (result.negative_row() is none or not is_beyond_reach(formula, scale)) {
     allows_no_more_than(result.basis, formula, scale)
   }
 
@@ -152,7 +166,7 @@ pub spec fn keeps_to_batch(sheet: Sheet) -> Bool {
   match sheet.formula.batch {
     :pieces(count) => sheet.rows.sum(row => row.total) * (whole - sheet.formula.bowl_loss)
       >= count * sheet.formula.piece_weight * whole
-    :order => sheet.to_divide() >= sheet.formula.products.sum(it => it.wanted * it.each)
+    :order => covers(sheet.rows.sum(row => row.total), sheet.formula)
     :scarce(row, on_hand) => sheet.rows[row].stages.sum() + sheet.rows[row].kept <= on_hand
     :flour_in_total(_) | :flour_in_final(_) => true
   }
@@ -181,10 +195,12 @@ fn has_reached(sheet: Sheet, unrounded: Unrounded) -> Bool {
   match sheet.formula.batch {
     :pieces(_) | :order => {
       // A tenth of a gram more dough can lose a gram more, so an order checks the real dough too.
-      needed = sheet.formula.ordered_weight()
-      after_loss(counted_dough(sheet, settled, unrounded), sheet.formula) >= needed
-        and (sheet.to_divide() >= needed or fits_in(sheet.formula, sheet.basis))
-        and (sheet.formula.batch != :order or settled.to_divide() >= needed)
+      counted = counted_dough(sheet, settled, unrounded)
+      is_enough = after_loss(counted, sheet.formula) >= sheet.formula.ordered_weight()
+      prove is_enough == covers(counted, sheet.formula)
+      is_enough
+        and (sheet.makes_order() or fits_in(sheet.formula, sheet.basis))
+        and (sheet.formula.batch != :order or settled.makes_order())
     }
     :scarce(row, on_hand) =>
       runs_out(settled.rows[row], on_hand) or (row == 0 and runs_out(flour, on_hand))
@@ -225,6 +241,7 @@ fn runs_out(row: Row, on_hand: Weight) -> Bool {
 fn explain_reach(most: Sheet, scale: Scale, unrounded: Unrounded) -> Sheet fails NoBatch {
   claim if succeeds {
     result.formula == most.formula
+      and result.basis > 0
       and result.negative_row() is not none
       and result.is_settled(unrounded)
       and result.is_worked_out(scale, unrounded)

@@ -11,7 +11,11 @@ pub view Tray(pieces: Int) {
   live columns = max(5, (@drawn * 5 / 2).isqrt())
 
   <figure class="tray">
-    <Buns count={@drawn} columns={@columns} label="A tray of {pieces.with_noun("piece", "pieces")}"/>
+    <Buns
+      count={@drawn}
+      columns={@columns}
+      label="A tray of {pieces.with_noun("piece", "pieces")}"
+    />
     if pieces > @drawn {
       <figcaption>"and {(pieces - @drawn).with_commas()} more"</figcaption>
     }
