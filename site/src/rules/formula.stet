@@ -157,7 +157,6 @@ pub fn Formula.ordered_weight(self) -> Int {
   claim result == exact_order(self)
   claim if @has_fixed_pieces() or @has_products() { result > 0 }
 
-  proof sum_le(@products, it => it.wanted, it => it.wanted * it.each)
   if @batch is :pieces(count) { count * @piece_weight } else { weight_wanted(@products) }
 }
 
