@@ -114,7 +114,8 @@ fn no_batch(formula: Formula, reason: NoBatch) -> Cause {
     }
     (:out_of_reach, :scarce(row, _)) => Cause {
       title: "{formula.ingredients[row].name} can't set the batch",
-      detail: "Even 1,000 kg of flour wouldn't use it up. Give it a percentage, or type the pieces.",
+      detail: "Even 1,000 kg of flour wouldn't use it up. Give it a percentage, or "
+        + if formula.has_products() { "choose “nothing” under “Short of”." } else { "type the pieces." },
     }
     (:out_of_reach, :pieces(_) | :order) => Cause {
       title: "This batch is too large",

@@ -162,6 +162,50 @@ test "the same rules and an order's own hold after any run of changes to its pro
   }
 }
 
+test "a second product changes no weight, whatever was done to the formula first" (
+  sample: Sample,
+  scale: Scale,
+  changes: List<Change>,
+) {
+  set_time_limit(120s)
+  var formula = sample.formula()
+  for change in changes {
+    make(edit formula, change, scale) catch _ { continue }
+    check_second_product(formula, scale)
+  }
+}
+
+test "a second product only moves a scarce batch up to the order's own, on the finest scale" {
+  for tenths in 10_000..10_500 {
+    scarce = Formula { ..samples.brioche(), batch: :scarce(0, tenths * 100), piece_weight: gram }
+    check_second_product(scarce, :tenth)
+  }
+}
+
+fn check_second_product(formula: Formula, scale: Scale) {
+  :ready(before) = work_out(formula, scale) else return
+
+  // The first product wants at least one piece, and gets it if there's what that takes.
+  if before.sheet.pieces() == 0 { return }
+
+  var shared = copy formula
+  reorder(edit shared, :add, scale)
+  :ready(after) = work_out(shared, scale) else panic("it was refused")
+
+  // A scarce batch is at least the order's own. That can only be the larger where typed weights
+  // made up the pieces, or where a tenth of a gram more flour loses a gram more in the bowl.
+  has_weights = formula.ingredients.any(row => row.amounts().any(it => it is :weight(1..)))
+  if formula.batch is :scarce(_, _)
+      and (has_weights or scale.step < gram)
+      and after.sheet.basis > before.sheet.basis {
+    expect after.sheet.basis == size_batch(Formula { ..shared, batch: :order }, scale).basis
+    return
+  }
+
+  expect after.sheet.rows.map(it => it.stages) == before.sheet.rows.map(it => it.stages)
+  expect after.sheet.pieces() == before.sheet.pieces()
+}
+
 test "what's scarce sets the batch for as long as it can, unless another figure is typed for that" (
   sample: Sample,
   which: u8,
