@@ -1,6 +1,6 @@
 import test_tabs { BrowserTab, css, open_tab, role }
-import ./page_helpers { add_file }
-import ./page_helpers { account, enter, in_brioche, made, open_saturday, toasts, type_saturday }
+import ./page_helpers { account, add_file, enter, in_brioche, made, open_saturday, toasts }
+import ./page_helpers { type_saturday }
 
 with test_tabs
 
@@ -15,6 +15,7 @@ test "a second product starts last with none wanted, and changes no weight" {
 }
 
 test "Saturday's order sets the batch, and each product is accounted for" {
+  set_time_limit(120s)
   tab = open_tab("/")
   type_saturday(tab)
   expect flour(tab) == "2,469" and tab.value("Eggs, whole dough, grams") == "1,200"

@@ -115,7 +115,11 @@ fn no_batch(formula: Formula, reason: NoBatch) -> Cause {
     (:out_of_reach, :scarce(row, _)) => Cause {
       title: "{formula.ingredients[row].name} can't set the batch",
       detail: "Even 1,000 kg of flour wouldn't use it up. Give it a percentage, or "
-        + if formula.has_products() { "choose “nothing” under “Short of”." } else { "type the pieces." },
+        + if formula.has_products() {
+          "choose “nothing” under “Short of”."
+        } else {
+          "type the pieces."
+        },
     }
     (:out_of_reach, :pieces(_) | :order) => Cause {
       title: "This batch is too large",
