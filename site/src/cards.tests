@@ -1,5 +1,5 @@
 import test_tabs { BrowserTab, css, open_tab }
-import ./page_helpers { easy_brioche, enter, open_saturday, open_with, run_short }
+import ./page_helpers { dividing, easy_brioche, enter, open_saturday, open_with, run_short }
 import ./rules/formula { Formula }
 import ./rules/helpers { g }
 
@@ -7,7 +7,7 @@ with test_tabs
 
 // The words of the card that has this number, line by line.
 fn card(tab: BrowserTab, number: Int) -> List<Text> {
-  parts = "h2, .load, li :is(.what, small:not(:empty), b), .in-bowl b, .next"
+  parts = "h2, .load, li :is(.what, small:not(:empty), b), .in-bowl b, p.next, .next p"
   tab.texts(css(".weighing-card:nth-child({number}) :is({parts})"))
 }
 
@@ -40,7 +40,7 @@ test "a smaller mixer divides the final mix into loads of whole eggs" {
   expect card(tab, 3).join(" | ")
     == "Final mix | Load 1 of 3 | Sponge | 137 g | Flour | 172 g"
       + " | Water | 12 g | Milk | 12 g | Eggs | 2 eggs | 100 g | Butter | 125 g | 558 g"
-      + " | Put the 3 loads together. Divide into 22 pieces of 100 g."
+      + " | Cut 5 pieces of 100 g. | Keep what's left, to cut with the next load."
   expect card(tab, 5)[2..5] == ["Sponge", "the rest", "207 g"]
 
   enter(tab, "The mixer takes", "800")
@@ -133,23 +133,17 @@ test "the ticks outlast a reload, and a new tab starts with none" {
   expect other.count(css(".weighing-card")) == 3 and ticked(other) == []
 }
 
-// The dividing card's lines, its spare dough and any shortfall.
-fn dividing(tab: BrowserTab) -> Text {
-  tab.texts(css(".dividing :is(.what, b, .spare span, .shortfall)")).join(" | ")
-}
-
-test "a dividing card follows the final mix's loads, which point to it" {
+test "a dividing card follows the final mix's loads, and a single load points to it" {
   tab = open_saturday()
   tab.click("Weighing cards")
   expect tab.texts(css(".weighing-card h2"))
     == ["Starter", "Overnight sponge", "Final mix", "Final mix", "Dividing"]
   expect tab.texts(css(".load")) == ["Load 1 of 2", "Load 2 of 2"]
-  for number in [3, 4] {
-    expect card(tab, number).last() == "Put the 2 loads together. Divide as the Dividing card says."
-  }
+  whole_bake = "Buns | 40 × 80 g | Loaves | 3 × 550 g | Sliders | 24 × 35 g | Spare dough | 0.9 g"
+  expect dividing(tab) == whole_bake
 
-  expect dividing(tab)
-    == "Buns | 40 × 80 g | Loaves | 3 × 550 g | Sliders | 24 × 35 g | Spare dough | 0.9 g"
+  enter(tab, "The mixer takes", "6,000")
+  expect card(tab, 3).last() == "Divide as the Dividing card says." and dividing(tab) == whole_bake
 }
 
 test "the dividing card gives each shortfall, and has no line for what isn't made" {

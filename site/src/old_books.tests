@@ -1,6 +1,6 @@
 // The book and its figures here came from the page as it was before it had several products.
 import test_tabs { css, open_tab }
-import ./page_helpers { account, in_brioche }
+import ./page_helpers { account, enter, in_brioche }
 
 with test_tabs
 
@@ -36,6 +36,11 @@ test "a book from before there were products opens as it did, whatever sets its 
   tab.click("Weighing cards")
   expect tab.texts(css(".in-bowl b")).join(" ").replace(" g", "") == bowls
   expect tab.count(css(".weighing-card")) == tab.count(css(".in-bowl"))
+  cuts = tab.texts(css(".next p"))
+    .filter_map(it => it.strip_prefix("Cut ")?.strip_suffix(" pieces of 80 g."))
+  expect cuts.sum(it => it.to_int() else panic("not a count")) == pieces
+
+  enter(tab, "The mixer takes", "8 kg")
   expect tab.has_text(
     css(".weighing-card:last-child .next"),
     "Divide into {pieces} pieces of 80 g.",

@@ -92,3 +92,8 @@ pub fn made(tab: BrowserTab) -> Text {
   spare = lines.find("Spare dough") else panic("there is no account")
   "{lines.filter(it => it.contains("×")).join("; ")}; {lines[spare + 1]} spare"
 }
+
+// The dividing card's lines, its spare dough and any shortfall.
+pub fn dividing(tab: BrowserTab) -> Text {
+  tab.texts(css(".dividing :is(.what, b, .spare span, .shortfall)")).join(" | ")
+}

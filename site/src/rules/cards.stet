@@ -1,4 +1,5 @@
 // The weighing cards, with one for each load of each stage, in the order that they are mixed.
+import ./cuts { Cut, cut_loads, lots_made }
 import ./figures { grams }
 import ./formula { Formula }
 import ./loads { Item, Line, Loads, MixerTooSmall, are_whole, due_in, is_in_steps, weight_in }
@@ -13,6 +14,9 @@ part proofs/cards
 
 pub data CardLine { item: Item, name: Text, weight: Int, note: Text }
 
+// What becomes of a load once it's mixed.
+pub type Next = words(Text) | cut(Cut)
+
 pub data Card {
   stage: Size,
   // This counts from 1.
@@ -20,8 +24,7 @@ pub data Card {
   loads: Size,
   lines: List<CardLine>,
   weight: Int,
-  // What becomes of the stage once it's mixed.
-  next: Text,
+  next: Next,
 }
 
 // A stage with nothing in it has no card.
@@ -104,13 +107,14 @@ fn stage_cards(sheet: Sheet, stage: Size, loads: Loads) -> List<Card> {
     on_cards(item, stage, result) == weight_in(item, loads.lines)
   }
 
+  steps = next_steps(sheet, stage, List.filled_by(loads.count, load => Size(loads.weight_of(load))))
   var cards = List<Card>()
   for load in 0..loads.count {
     invariant every item: Item {
       on_cards(item, stage, cards) == dealt(item, load, loads.lines)
     }
 
-    card = card_for(sheet, stage, loads, load)
+    card = card_for(sheet, stage, loads, load, steps[load])
     prove every item: Item {
       dealt(item, load + 1, loads.lines)
         == dealt(item, load, loads.lines) + on_lines(item, card.lines)
@@ -124,7 +128,7 @@ fn stage_cards(sheet: Sheet, stage: Size, loads: Loads) -> List<Card> {
   cards
 }
 
-fn card_for(sheet: Sheet, stage: Size, loads: Loads, load: Size) -> Card {
+fn card_for(sheet: Sheet, stage: Size, loads: Loads, load: Size, next: Next) -> Card {
   require load < loads.count and stage < sheet.formula.stages.size
   proved require every line in loads.lines { is_in_steps(line.addition, sheet) }
   claim result.weight <= loads.capacity and result.stage == stage
@@ -142,7 +146,6 @@ fn card_for(sheet: Sheet, stage: Size, loads: Loads, load: Size) -> Card {
     if line.parts[load] > 0 { lines.push(card_line(sheet, line, load)) }
   }
 
-  next = next_step(sheet, stage, loads.count)
   Card { stage, load: load + 1, loads: loads.count, lines, weight: loads.weight_of(load), next }
 }
 
@@ -182,16 +185,25 @@ fn how_to_weigh(row: Row, parts: [Int], load: Size) -> Text {
   }
 }
 
-fn next_step(sheet: Sheet, stage: Size, loads: Size) -> Text {
-  formula = sheet.formula
-  opening = if loads > 1 { "Put the {loads} loads together. " } else { "" }
-  if stage == formula.final_stage() {
-    if formula.has_products() { return "{opening}Divide as the Dividing card says." }
-
-    pieces = sheet.pieces().with_noun("piece", "pieces")
-    return "{opening}Divide into {pieces} of {grams(formula.piece_weight)} g."
+// A final mix of several loads is cut as each is mixed. Any other stage is dealt with as a whole.
+fn next_steps(sheet: Sheet, stage: Size, loads: [Size]) -> List<Next> {
+  if stage == sheet.formula.final_stage() and loads.size > 1 {
+    return cut_loads(lots_made(sheet), loads, sheet.to_divide()).map(it => :cut(it))
   }
 
+  List.filled(loads.size, :words(next_for_stage(sheet, stage, loads.size)))
+}
+
+fn next_for_stage(sheet: Sheet, stage: Size, loads: Size) -> Text {
+  formula = sheet.formula
+  if stage == formula.final_stage() {
+    if formula.has_products() { return "Divide as the Dividing card says." }
+
+    pieces = sheet.pieces().with_noun("piece", "pieces")
+    return "Divide into {pieces} of {grams(formula.piece_weight)} g."
+  }
+
+  opening = if loads > 1 { "Put the {loads} loads together. " } else { "" }
   kept = sheet.kept_back()
   keeping = if stage == 0 and kept > 0 { "Keep back {grams(kept)} g. " } else { "" }
   target = formula.stages[formula.goes_into(stage)].name

@@ -1,6 +1,6 @@
 // Reads the figures that a chef types, and writes the ones that she reads.
 import ./formula { Amount, Ingredient, Loss, Pieces, Scale, max_pieces }
-import ./order { Portion, Wanted }
+import ./order { Wanted }
 import ./steps { nearest }
 import ./units { Content, Share, Step, Weight }
 import ./units { gram, kilogram, max_share, max_weight, percent, pure, whole }
@@ -133,9 +133,9 @@ pub fn plural(noun: Str) -> Text { "{noun}s" }
 // A weight in grams, with only the decimals that it needs.
 pub fn grams(weight: Int) -> Text { trimmed(weight, 3) }
 
-// The number that's made of a product and the weight of one, as in "40 × 80 g".
-pub fn count_and_weight(portion: Portion) -> Text {
-  "{portion.made().with_commas()} × {grams(portion.product.each)} g"
+// A number of pieces and the weight of one, as in "40 × 80 g".
+pub fn count_and_weight(count: Int, each: Step) -> Text {
+  "{count.with_commas()} × {grams(each)} g"
 }
 
 // The flour or the water in a dough, to the nearest gram.

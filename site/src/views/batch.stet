@@ -176,7 +176,8 @@ view Account(sheet: Sheet) {
     for portion in sheet.portions() key portion.product.id {
       if portion.made() == 0 { continue }
 
-      <Entry label="{portion.product.name}, {count_and_weight(portion)}" weight={portion.weight()}/>
+      amount = count_and_weight(portion.made(), portion.product.each)
+      <Entry label="{portion.product.name}, {amount}" weight={portion.weight()}/>
     }
     if sheet.kept_back() > 0 { <Entry label="Kept back" weight={sheet.kept_back()}/> }
     if sheet.lost_in_bowl() > 0 {

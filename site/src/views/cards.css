@@ -65,6 +65,11 @@ footer { display: grid; gap: 0.4rem; margin-top: auto }
 footer p { margin: 0 }
 .method { font: italic 1rem var(--font-heading); white-space: pre-line }
 .next { padding: 0.45rem 0.6rem; background: var(--shaded); border-radius: 0.4rem; font-weight: 600 }
+.next dl { display: block; margin: 0; padding-inline-start: 0.6rem }
+.next dl div { display: flex; gap: 0.5rem; justify-content: space-between; align-items: baseline; padding-top: 0.2rem }
+.next :is(dt, dd) { margin: 0; color: inherit; font: inherit }
+.next dd { white-space: nowrap }
+.next .keep { margin-top: 0.3rem; font-weight: 400 }
 
 /* The border still marks a shortfall on paper, with no color. */
 .dividing footer { margin-top: 0 }

@@ -3,6 +3,7 @@ import icons { Icon }
 import json { Json }
 import storage
 import ../rules/cards { Card, cards_for }
+import ../rules/cuts { Cut }
 import ../rules/figures { count_and_weight, grams, read_some_weight }
 import ../rules/loads { max_loads }
 import ../rules/plan { Plan }
@@ -101,9 +102,32 @@ view WeighingCard(card: Card, number: Int) {
       if @stage is some(named) and not named.notes.is_blank() {
         <p class="method">{named.notes}</p>
       }
-      <p class="next">{card.next}</p>
+      match card.next {
+        :words(words) => <p class="next">{words}</p>
+        :cut(cut) => <ToCut cut={cut}/>
+      }
     </footer>
   </article>
+}
+
+view ToCut(cut: Cut) {
+  live lots = cut.lots.filter(lot => lot.count > 0)
+
+  <div class="next">
+    if @lots.is_empty() {
+      <p>"Nothing to cut from this load."</p>
+    } else if cut.lots is [only] {
+      <p>"Cut {only.count.with_noun("piece", "pieces")} of {grams(only.each)} g."</p>
+    } else {
+      <p>"Cut:"</p>
+      <dl>
+        for at, lot in @lots key at {
+          <div><dt>{lot.name}</dt><dd>{count_and_weight(lot.count, lot.each)}</dd></div>
+        }
+      </dl>
+    }
+    if cut.keeps_rest { <p class="keep">"Keep what's left, to cut with the next load."</p> }
+  </div>
 }
 
 view DividingCard(sheet: Sheet, number: Int) {
@@ -124,7 +148,7 @@ view DividingCard(sheet: Sheet, number: Int) {
           weight: portion.product.each,
           pieces: portion.made(),
         }
-        <Line tick={tick} note="" amount={count_and_weight(portion)}/>
+        <Line tick={tick} note="" amount={count_and_weight(portion.made(), portion.product.each)}/>
       }
     </ul>
     <p class="spare"><span>"Spare dough"</span><b>"{grams(sheet.spare())} g"</b></p>
