@@ -1,7 +1,7 @@
 // Makes any run of changes that the page offers, and checks every result against the brief. The
 // checks do their own sums, in floating point, and share no arithmetic with the rules.
 import ./all_of_it { follow_totals }
-import ./cards { cards_for }
+import ./cards { Card, cards_for }
 import ./causes { cause_of, rounded_away }
 import ./entries { Column, clear, enter, fix_batch, set_hydration }
 import ./entries { typed_hydration, typed_in }
@@ -442,6 +442,8 @@ fn check_cards(plan: Plan) {
 
   final = cards.filter(card => card.stage == sheet.formula.final_stage())
   expect final.sum(card => card.weight) == sheet.rows.sum(row => row.stages.sum())
+  expect cards.filter(card => card.next is :cut(_)) == if final.size > 1 { final } else { [] }
+  if final.size > 1 { check_cuts(final, sheet) }
 
   names = sheet.formula.stages.map(stage => stage.name) + sheet.rows.map(row => row.ingredient.name)
   lines = cards.flat_map(card => card.lines)
@@ -450,4 +452,32 @@ fn check_cards(plan: Plan) {
     weighed = lines.filter(line => line.name == row.ingredient.name).sum(line => line.weight)
     expect weighed == row.total + row.kept
   }
+}
+
+// Follows the cards at the bench. There's dough for every piece, no load leaves enough for the next
+// one on the list, and in the end all that's made has been cut.
+fn check_cuts(final: [Card], sheet: Sheet) {
+  var to_cut = sheet.portions().map(it => (it.product.name, it.made(), Int(it.product.each)))
+  if to_cut.is_empty() {
+    to_cut.push(("", sheet.pieces(), sheet.formula.piece_weight))
+  }
+
+  lost = F64(sheet.lost_in_bowl()) / F64(final.sum(card => card.weight))
+  var bench = 0.0
+  for card in final {
+    :cut(cut) = card.next else panic("a final load isn't cut")
+    bench += F64(card.weight) * (1.0 - lost)
+    for at, lot in cut.lots {
+      expect (lot.name, lot.each) == (to_cut[at].0, to_cut[at].2)
+      expect lot.count == 0 or to_cut[..at].all(it => it.1 == 0)
+      to_cut[at].1 -= lot.count
+      bench -= F64(lot.count * lot.each)
+    }
+
+    // A microgram allows for the floating point.
+    expect bench > -0.001
+    if to_cut.first_where(it => it.1 > 0) is some(next) { expect bench < F64(next.2) + 0.001 }
+  }
+
+  expect to_cut.all(it => it.1 == 0)
 }
