@@ -1,5 +1,5 @@
 // The weighing cards, with one for each load of each stage, in the order that they are mixed.
-import ./cuts { Cut, cut_loads, lots_made }
+import ./cuts { Cut, cut_loads, is_covered, lots_made }
 import ./figures { grams }
 import ./formula { Formula }
 import ./loads { Item, Line, Loads, MixerTooSmall, are_whole, due_in, is_in_steps, weight_in }
@@ -42,8 +42,13 @@ pub fn cards_for(plan: Plan, mixer: Weight) -> List<Card> fails MixerTooSmall {
     }
   }
 
+  // No card has her cut dough that she doesn't have.
+  claim if succeeds { cut_only_what_is_there(result, plan.sheet) }
+
   var cards = List<Card>()
   for stage in 0..plan.sheet.formula.stages.size {
+    invariant cut_only_what_is_there(cards, plan.sheet)
+    invariant stage > plan.sheet.formula.final_stage() or are_early(cards, plan.sheet)
     invariant every card in cards { card.stage < stage }
     invariant every done in 0..stage {
       every item: Item {
@@ -55,6 +60,31 @@ pub fn cards_for(plan: Plan, mixer: Weight) -> List<Card> fails MixerTooSmall {
   }
 
   cards
+}
+
+// The cards up to any load never cut more than the final loads so far, less their part of the loss.
+spec fn cut_only_what_is_there(cards: [Card], sheet: Sheet) -> Bool {
+  all = in_final(cards, sheet)
+  every load: Size {
+    is_covered(cut_by(load, cards), mixed_by(load, cards, sheet), all, sheet.lost_in_bowl())
+  }
+}
+
+spec fn cut_by(load: Int, cards: [Card]) -> Int {
+  cards.sum(card => if card.load <= load { weight_to_cut(card.next) } else { 0 })
+}
+
+spec fn weight_to_cut(next: Next) -> Int {
+  if next is :cut(cut) { cut.lots.sum(lot => lot.count * lot.each) } else { 0 }
+}
+
+spec fn in_final(cards: [Card], sheet: Sheet) -> Int {
+  cards.sum(card => if card.stage == sheet.formula.final_stage() { card.weight } else { 0 })
+}
+
+spec fn mixed_by(load: Int, cards: [Card], sheet: Sheet) -> Int {
+  final = sheet.formula.final_stage()
+  cards.sum(card => if card.stage == final and card.load <= load { card.weight } else { 0 })
 }
 
 // The lines come to the weight that's in the bowl, and each has the right name and some weight.
@@ -107,9 +137,19 @@ fn stage_cards(sheet: Sheet, stage: Size, loads: Loads) -> List<Card> {
     on_cards(item, stage, result) == weight_in(item, loads.lines)
   }
 
-  steps = next_steps(sheet, stage, List.filled_by(loads.count, load => Size(loads.weight_of(load))))
+  claim cut_only_what_is_there(result, sheet)
+  claim stage == sheet.formula.final_stage() or are_early(result, sheet)
+
+  weights = List.filled_by(loads.count, load => Size(loads.weight_of(load)))
+  steps = next_steps(sheet, stage, weights)
   var cards = List<Card>()
   for load in 0..loads.count {
+    invariant if stage == sheet.formula.final_stage() {
+      follow(cards, steps[..load], weights[..load], sheet)
+    } else {
+      are_early(cards, sheet)
+    }
+
     invariant every item: Item {
       on_cards(item, stage, cards) == dealt(item, load, loads.lines)
     }
@@ -132,6 +172,7 @@ fn card_for(sheet: Sheet, stage: Size, loads: Loads, load: Size, next: Next) -> 
   require load < loads.count and stage < sheet.formula.stages.size
   proved require every line in loads.lines { is_in_steps(line.addition, sheet) }
   claim result.weight <= loads.capacity and result.stage == stage
+  claim (result.load, result.weight, result.next) == (load + 1, loads.weight_of(load), next)
   claim is_fit_to_weigh(result, sheet)
   claim every item: Item {
     on_lines(item, result.lines) == in_load(item, load, loads.lines)
@@ -187,8 +228,19 @@ fn how_to_weigh(row: Row, parts: [Int], load: Size) -> Text {
 
 // A final mix of several loads is cut as each is mixed. Any other stage is dealt with as a whole.
 fn next_steps(sheet: Sheet, stage: Size, loads: [Size]) -> List<Next> {
+  claim result.size == loads.size
+  claim stage == sheet.formula.final_stage() or every next in result { next is :words(_) }
+  claim every mixed in 0..=loads.size {
+    is_covered(
+      result[..mixed].sum(weight_to_cut),
+      loads[..mixed].sum(),
+      loads.sum(),
+      sheet.lost_in_bowl(),
+    )
+  }
+
   if stage == sheet.formula.final_stage() and loads.size > 1 {
-    return cut_loads(lots_made(sheet), loads, sheet.to_divide()).map(it => :cut(it))
+    return cut_loads(lots_made(sheet), loads, sheet.lost_in_bowl()).map(it => :cut(it))
   }
 
   List.filled(loads.size, :words(next_for_stage(sheet, stage, loads.size)))

@@ -3,7 +3,7 @@ import ./units { gram, max_weight }
 // Each product is the number that's made and the weight of one.
 fn cut(made: [(Int, Int)], loads: [Size], lost: Int = 0) -> List<Cut> {
   lots = made.map(((count, each)) => Lot { name: "", count, each })
-  cut_loads(lots, loads, loads.sum() - lost)
+  cut_loads(lots, loads, lost)
 }
 
 fn counts(cuts: [Cut]) -> List<List<Int>> { cuts.map(it => it.lots.map(lot => Int(lot.count))) }

@@ -126,7 +126,9 @@ view ToCut(cut: Cut) {
         }
       </dl>
     }
-    if cut.keeps_rest { <p class="keep">"Keep what's left, to cut with the next load."</p> }
+    if cut.keeps_rest {
+      <p class="keep">"Keep what's left, to cut with the next load."</p>
+    }
   </div>
 }
 

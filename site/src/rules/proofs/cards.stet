@@ -15,3 +15,18 @@ proof fn deals_one_more(item: Item, load: Size, lines: [Line]) {
 
   if lines.size > 0 { deals_one_more(item, load, lines[..lines.size - 1]) }
 }
+
+// None of these cards is for the final mix, or cuts anything.
+spec fn are_early(cards: [Card], sheet: Sheet) -> Bool {
+  in_final(cards, sheet) == 0 and every load: Size {
+    cut_by(load, cards) == 0 and mixed_by(load, cards, sheet) == 0
+  }
+}
+
+// The cards are for these final loads. One that's empty has no card, and so cuts nothing.
+spec fn follow(cards: [Card], steps: [Next], weights: [Size], sheet: Sheet) -> Bool {
+  in_final(cards, sheet) == weights.sum() and every load: Size {
+    cut_by(load, cards) <= steps[..min(load, steps.size)].sum(weight_to_cut)
+      and mixed_by(load, cards, sheet) == weights[..min(load, weights.size)].sum()
+  }
+}
