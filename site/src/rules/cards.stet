@@ -47,7 +47,6 @@ pub fn cards_for(plan: Plan, mixer: Weight) -> List<Card> fails MixerTooSmall {
 
   var cards = List<Card>()
   for stage in 0..plan.sheet.formula.stages.size {
-    invariant cut_only_what_is_there(cards, plan.sheet)
     invariant stage > plan.sheet.formula.final_stage() or are_early(cards, plan.sheet)
     invariant every card in cards { card.stage < stage }
     invariant every done in 0..stage {

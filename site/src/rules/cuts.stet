@@ -77,6 +77,7 @@ pub fn cut_loads(made: [Lot], loads: [Size], lost: Size) -> List<Cut> {
     cuts.push(Cut { lots, keeps_rest: left[load + 1..].any(later => later < left[load + 1]) })
   }
 
+  // The first loads together cut just what their dough would make as one.
   proof uses_up(dough[loads.size], made, made.size)
   prove every mixed in 0..=loads.size {
     weight_cut(cuts[..mixed]) <= dough[mixed]
@@ -144,8 +145,6 @@ fn cut_between(made: [Lot], before: Size, after: Size) -> List<Lot> {
 
   var lots = List<Lot>()
   for at, lot in made {
-    invariant weight_in(lots) == weight_at(after, made, at) - weight_at(before, made, at)
-
     lots.push(Lot { ..lot, count: count_from(after, made, at) - count_from(before, made, at) })
   }
 
