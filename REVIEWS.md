@@ -57,3 +57,60 @@ had a row moved by "all of it" and their scale changed.
 - **Should having just the eggs that a batch uses still make it?** House brioche makes 60 pieces from
   20 eggs. Choose Eggs under "Short of", and the same 20 make 59. An order of several products is
   spared this.
+
+## 2027-01-09, a second review, at 1c2bd8a
+
+This looked where the first didn't. Tried in Chromium: adding each of the pantry's ingredients by
+name; a hydration with no water or milk; editing a scarce row; printing the grid; storage that's
+full or cut short; a tab that comes back by Back, or from being frozen, after another tab's change;
+and a downloaded book added on another scale. About 2,000 random steps through the controls raised
+no error, and after each of those 31 runs a reload showed the same figures. In a test that isn't
+committed, 33,000 edited formulas had their pieces retyped, their batch or hydration let go, an
+ingredient chosen as scarce and a stage added. None of those got one refused.
+
+### Bugs
+
+**1. Typing "Butter" adds Buttermilk.**
+
+- Input: New formula. In "Add an ingredient", type Butter and press Enter. Type 45 in the cell that
+  gets the focus, and then a hydration of 65.
+- Right answer: a row of Butter, which is the pantry's exact name for it, and 578 g of Water.
+- What it did: the list has Buttermilk first and Butter second, and Enter adds Buttermilk, at 90%
+  water. The card has 450 g of Buttermilk and 245 g of Water. Only the row's heading gives it away.
+  The pantry's other 24 names each add the right thing.
+
+**2. A typed hydration can be made up with yeast.**
+
+- Input: New formula. Remove Water, and add Cream at 90% and Fresh yeast at 3%. The hydration reads
+  54.3. Type 60 there.
+- Right answer: the cream makes it up, or the entry is declined. README.md says that the wettest
+  liquid does, and no baker would wet a dough with yeast.
+- What it did: the typed 3% of yeast is replaced, and the card has 111.4 g of Fresh yeast in place
+  of 30 g. The cream stays at 900 g, and there's no notice. It takes a dough with no water, milk or
+  whole eggs, so it's rare.
+
+**3. A grid of five stages prints without the final mix's weights.**
+
+- Input: House brioche. Add a stage twice, and print the Formula screen from the browser, on upright
+  Letter paper.
+- Right answer: the whole grid, as with four stages. The page has a layout for printing it, and
+  allows six stages. It's a small bug, since only the cards are promised on paper.
+- What it did: the grid is cut off in Final mix's grams, so 1,456 g of flour reads "1," and the
+  butter is blank. "To weigh" is missing, and a scroll bar is printed.
+
+### For the owner to decide
+
+- **Should the page say when it forgets a shortage?** House brioche, short of Butter with 500 g. Type
+  550 in Butter's grams for Final mix. "Short of" goes back to "nothing" with no notice, and the
+  formula is accepted with 550 g. The page's own button does it too: with 14 eggs, type "16 eggs"
+  for the sponge, and press "Raise the total to fit". It then uses 16. That's README.md's rule.
+- **Should typing the final mix of what's scarce resize the batch from the sponge alone?** House
+  brioche, short of Eggs with 14, makes 41 pieces. Type "10 eggs" for Final mix. The batch grows
+  until the sponge's 5% takes the other four, so it makes 99 pieces, at 43.4% hydration and not 66.2%.
+- **Should her own starter be described by its hydration?** Add "Levain" as "Flour and water, like a
+  ripe starter", and type 100 for "Water in it", as a baker quotes an equal mix. It's taken as pure
+  water, with no warning, so 400 g of it adds nothing to "All the flour". The page expects 50.
+- **Should the cards warn of a formula that has drifted far?** You've ruled that it stays accepted,
+  and this is how far it goes. In House brioche, type 5% for all the Eggs, be short of them with
+  "140 g", and type 2,600 g of Bread flour for the sponge. The salt is then 1.47% and the butter
+  33.1%, for 2% and 45%. Only the grid's small "asked" notes say so.
