@@ -1,5 +1,6 @@
 import test_tabs { BrowserTab, css, open_tab, role }
 import ./page_helpers { across, easy_brioche, enter, open_with }
+import ./rules/samples
 
 with test_tabs
 
@@ -20,6 +21,33 @@ test "a second flour from the pantry is a share of all the flour" {
   expect across(tab, "Rye flour") == ["250", "", "", "250"]
   expect across(tab, "Flour", "percent") == ["79.0", "5.0", "25.0", "49.0"]
   expect tab.texts(css("tbody td small")) == ["asked 40.0", "10 eggs", "10 eggs"]
+}
+
+// The list under "Add an ingredient", without the water that follows each name.
+fn offered(tab: BrowserTab) -> List<Text> {
+  tab.texts(css("[role=option]"))
+    .map(it => it[..it.bytes.find_where(c => c.is_digit()) else it.size])
+}
+
+test "typing Butter adds butter, and buttermilk comes second" {
+  tab = open_with(samples.blank())
+  tab.type("Add an ingredient", each("Butter", "butter"))
+  expect offered(tab) == ["Butter", "Buttermilk"]
+
+  tab.press("enter")
+  enter(tab, "Butter, whole dough, percent", "45")
+  enter(tab, "Hydration, percent", "65")
+  expect across(tab, "Butter")[0] == "450" and across(tab, "Water")[0] == "578"
+}
+
+test "part of a name is offered in the pantry's order, until its last letter is typed" {
+  tab = open_with(samples.blank())
+  tab.type("Add an ingredient", "Butte")
+  expect offered(tab) == ["Buttermilk", "Butter", "Add “Butte”"]
+
+  tab.press("r")
+  tab.press("enter")
+  expect names(tab).last() == "Butter"
 }
 
 test "an ingredient of her own is asked about, and its water counts" {
