@@ -1,5 +1,7 @@
 import test_tabs { BrowserTab, css, open_tab, role }
 import ./page_helpers { across, easy_brioche, enter, open_with }
+import ./rules/formula { Formula, Ingredient }
+import ./rules/pantry { Stock }
 import ./rules/samples
 
 with test_tabs
@@ -48,6 +50,26 @@ test "part of a name is offered in the pantry's order, until its last letter is 
   tab.press("r")
   tab.press("enter")
   expect names(tab).last() == "Butter"
+}
+
+test "every whole name in the pantry comes first and adds just that, in capitals or not" {
+  set_time_limit(120s)
+  blank = samples.blank()
+  tab = open_with(Formula {
+    ..blank,
+    ingredients: [Ingredient { ..blank.ingredients[0], name: "T65" }],
+  })
+
+  for stock in Stock.all {
+    for typed in [stock.label.lower_ascii(), " {stock.label.upper_ascii()} "] {
+      tab.type("Add an ingredient", typed)
+      expect offered(tab)[0] == stock.label
+
+      tab.press("enter")
+      expect names(tab) == ["T65", stock.label]
+      tab.click("Undo")
+    }
+  }
 }
 
 test "an ingredient of her own is asked about, and its water counts" {
