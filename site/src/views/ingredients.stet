@@ -71,12 +71,14 @@ pub view AddIngredient() {
   </Combobox>
 }
 
-// Names that begin with what was typed come first, and a name of her own comes last.
+// Enter adds the first. That's the name that was typed, if the pantry has it. Names that begin with
+// what was typed come next, and a name of her own comes last.
 fn offers_for(typed: Str) -> List<Offer> {
   folded = text_search.fold(typed)
-  found = Stock.all
-    .filter(stock => text_search.contains(stock.label, typed))
-    .sorted_by(stock => not text_search.fold(stock.label).starts_with(folded))
+  found = Stock.all.filter(stock => text_search.contains(stock.label, typed)).sorted_by(stock => {
+    name = text_search.fold(stock.label)
+    (name != folded, not name.starts_with(folded))
+  })
 
   var offers = found.map(stock => Offer.stock(stock))
   if not typed.is_empty() and not found.any(stock => text_search.fold(stock.label) == folded) {
