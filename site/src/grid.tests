@@ -1,6 +1,7 @@
-import test_tabs { css }
+import test_tabs { BrowserTab, css }
 import ./page_helpers { across, easy_brioche, enter, open_with, toasts }
 import ./rules/formula { Formula }
+import ./rules/samples
 
 with test_tabs
 
@@ -93,4 +94,31 @@ test "a typed hydration sets the water, until it's emptied" {
   enter(tab, "Milk, whole dough, grams", "300")
   expect across(tab, "Water") == ["150", "50", "30", "70"]
   expect tab.value("Hydration, percent") == "81.0"
+}
+
+// A new formula with no Water, and with each of these at its percentage.
+fn open_without_water(rows: [(Str, Str)]) -> BrowserTab {
+  tab = open_with(samples.blank())
+  for target in ["Water, options", "Remove"] { tab.click(target) }
+  for (name, percentage) in rows {
+    enter(tab, "Add an ingredient", name)
+    enter(tab, "{name}, whole dough, percent", percentage)
+  }
+
+  tab
+}
+
+test "cream makes up a typed hydration, though fresh yeast is wetter" {
+  tab = open_without_water([("Cream", "90"), ("Fresh yeast", "3")])
+  expect tab.value("Hydration, percent") == "54.3"
+
+  enter(tab, "Hydration, percent", "60")
+  expect across(tab, "Cream")[0] == "998" and across(tab, "Fresh yeast")[0] == "30"
+}
+
+test "a hydration is declined if only fresh yeast could make it up" {
+  tab = open_without_water([("Fresh yeast", "3")])
+  enter(tab, "Hydration, percent", "60")
+  expect across(tab, "Fresh yeast")[0] == "30" and tab.value("Hydration, percent") == "2.10"
+  expect toasts(tab).contains("Add water or milk first")
 }
