@@ -164,6 +164,24 @@ pub fn typed_hydration(formula: Formula) -> (Size, Share)? {
 
 // The liquid that already follows the hydration goes on doing so. Otherwise the wettest one does.
 pub fn set_hydration(edit formula: Formula, hydration: Share) {
+  // Nothing that's weighed on the fine scale makes it up, unless that's at least 80% water.
+  claim if succeeds {
+    every it in formula.ingredients {
+      if it.closing is :hydration(_) and it.weighing == :fine_scale { it.water >= 800 }
+    }
+  }
+
+  // Some liquid does make it up, and it's only declined if there's none that may.
+  claim if succeeds {
+    formula.ingredients.any(it => it.closing == :hydration(hydration))
+  }
+
+  claim if fails {
+    formula == old formula and every it in formula.ingredients {
+      not it.is_liquid() or (it.weighing == :fine_scale and it.water < 800)
+    }
+  }
+
   row = typed_hydration(formula)?.0
     else wettest_liquid(formula.ingredients)
     else fail Declined { reason: "Add water or milk first, so that there is something to adjust." }
