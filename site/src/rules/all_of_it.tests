@@ -73,7 +73,7 @@ type Sample = brioche | wet_brioche | country_loaf
 
 fn Sample.formula(self) -> Formula {
   var formula = if self == :country_loaf { samples.country_loaf() } else { samples.brioche() }
-  if self == :wet_brioche { set_hydration(edit formula, 72 * percent) }
+  if self == :wet_brioche { set_hydration(edit formula, 72 * percent, none) }
   formula
 }
 

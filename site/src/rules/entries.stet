@@ -6,7 +6,7 @@ import ./formula { Amount, Batch, Cell, Closing, Formula, Ingredient, nothing }
 import ./scaling { to_share, weights_to_shares }
 import ./sheet { Sheet }
 import ./unrounded { Unrounded, has_flour_weights, main_flour }
-import ./units { Share, Step, Weight, kilogram }
+import ./units { Share, Step, Weight, kilogram, pure }
 
 pub type Column = total | stage(Size)
 
@@ -162,8 +162,9 @@ pub fn typed_hydration(formula: Formula) -> (Size, Share)? {
   none
 }
 
-// The liquid that already follows the hydration goes on doing so. Otherwise the wettest one does.
-pub fn set_hydration(edit formula: Formula, hydration: Share) {
+// Of the liquids that may make up a hydration, one that already does goes on doing so. Otherwise
+// the wettest does.
+pub fn set_hydration(edit formula: Formula, hydration: Share, shown: Sheet?) {
   // Nothing that's weighed on the fine scale makes it up, unless that's at least 80% water.
   claim if succeeds {
     every it in formula.ingredients {
@@ -182,16 +183,24 @@ pub fn set_hydration(edit formula: Formula, hydration: Share) {
     }
   }
 
-  row = typed_hydration(formula)?.0
+  following = formula.ingredients.find_where(it => it.closing is :hydration(_) and may_wet(it))
+  row = following
     else wettest_liquid(formula.ingredients)
     else fail Declined { reason: "Add water or milk first, so that there is something to adjust." }
 
+  if following is none { release_hydration(edit formula, shown) }
   formula.ingredients[row].set_closing(:hydration(hydration))
 }
 
+// What goes on the fine scale is used by the pinch, as fresh yeast is, unless it's mostly water.
+fn may_wet(ingredient: Ingredient) -> Bool {
+  ingredient.is_liquid()
+    and (ingredient.weighing != :fine_scale or ingredient.water >= pure * 4 / 5)
+}
+
 fn wettest_liquid(ingredients: [Ingredient]) -> Size? {
-  most = try ingredients.filter(it => it.is_liquid()).map(it => it.water).max()
-  ingredients.find_where(it => it.is_liquid() and it.water == most)
+  most = try ingredients.filter(may_wet).map(it => it.water).max()
+  ingredients.find_where(it => may_wet(it) and it.water == most)
 }
 
 // Lets the hydration follow again. Its liquid stays at the percentage that it has now.

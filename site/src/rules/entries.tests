@@ -79,14 +79,14 @@ test "the hydration is taken up by the wettest liquid, and can be let go" {
   release_hydration(edit formula, shown(formula))
   expect typed_in(formula, water_row, :total) == pct(13) and typed_hydration(formula) is none
 
-  set_hydration(edit formula, 75 * percent)
+  set_hydration(edit formula, 75 * percent, shown(formula))
   expect shown_totals(formula)[water_row] == 180.0
 }
 
 test "letting the hydration go doesn't leave a rounded total below the earlier stages" {
   // With 1,080 g of flour the stages ask for 86.4 g, and the total that is shown is 86 g.
   var formula = brioche(:flour_in_total(1069 * gram))
-  set_hydration(edit formula, 65 * percent)
+  set_hydration(edit formula, 65 * percent, shown(formula))
   expect shown(formula)?.rows[water_row].stages == [54 * gram, 32 * gram, 0]
 
   release_hydration(edit formula, shown(formula))
@@ -105,7 +105,28 @@ test "handing the batch to the flour doesn't round it below its earlier stages" 
 
 test "a hydration needs a liquid" {
   var formula = Formula { ..written(), ingredients: written().ingredients[..2] }
-  expect set_hydration(edit formula, 70 * percent) fails Declined { .. }
+  expect set_hydration(edit formula, 70 * percent, shown(formula)) fails Declined { .. }
+}
+
+test "what's on the fine scale only makes up a hydration from 80% water, even if it did before" {
+  (water, chosen) = each((799, egg_row), (800, water_row))
+  var formula = written()
+  formula.ingredients[milk_row].water = 500
+  formula.ingredients[water_row].water = water
+  formula.ingredients[water_row].weighing = :fine_scale
+  if each(true, false) { release_hydration(edit formula, shown(formula)) }
+
+  before = shown_totals(formula)[water_row]
+  set_hydration(edit formula, 80 * percent, shown(formula))
+  expect typed_hydration(formula)?.0 == chosen
+  expect (shown_totals(formula)[water_row] == before) == (chosen != water_row)
+}
+
+test "a liquid that follows the hydration goes on doing so, though a wetter one has come" {
+  var formula = written()
+  formula.ingredients[water_row].water = 600
+  set_hydration(edit formula, 80 * percent, shown(formula))
+  expect typed_hydration(formula)?.0 == water_row
 }
 
 test "a total typed for what is scarce is what reaches the dough" {

@@ -68,7 +68,7 @@ fn make(edit formula: Formula, change: Change, scale: Scale) fails Declined {
       enter(edit formula, row % rows, :stage(at), :weight(weight), shown)
     }
     :empty(row, column) => clear(edit formula, row % rows, column_of(column, stages), shown)
-    :hydrate(share) => set_hydration(edit formula, Int(share) * percent)
+    :hydrate(share) => set_hydration(edit formula, Int(share) * percent, shown)
     :fix_pieces(count) => if formula.has_products() {
       set_wanted(edit formula, 0, Int(count) + 1, shown)
     } else {

@@ -70,6 +70,6 @@ view Hydration(worked_out: Str) {
 fn type_hydration(text: Str) {
   state.change((formula, shown) => {
     if text.is_blank() { return release_hydration(edit formula, shown) }
-    set_hydration(edit formula, read_share(text))
+    set_hydration(edit formula, read_share(text), shown)
   })
 }
