@@ -1,6 +1,8 @@
 // Typing the total that the grid shows into an earlier stage means all of it.
 import test_tabs { css, open_tab }
-import ./page_helpers { across, easy_brioche, enter, in_brioche, in_loaf, open_country_loaf }
+import ./page_helpers {
+  account, across, easy_brioche, enter, in_brioche, in_loaf, open_country_loaf,
+}
 import ./page_helpers { open_with, refusal }
 
 with test_tabs
@@ -45,6 +47,26 @@ test "all the water goes in the autolyse, and still follows the hydration" {
 
   enter(tab, "Pieces", "200")
   expect refusal(tab) == [] and tab.value(hydration) == "76.0"
+}
+
+test "all the water in the autolyse still makes every piece, on a finer scale" {
+  (pieces, grams, loss, water) = each((66, 900, "1", "21898"), (16, 380, "5", "2336"))
+  tab = open_country_loaf()
+  enter(tab, "Each piece", "{grams}")
+  enter(tab, "Pieces", "{pieces}")
+  enter(tab, "Lost in the bowl", loss)
+  enter(tab, "Water, Autolyse, grams", water)
+  tab.type("Scale reads to", "0.5 g")
+  expect account(tab)[0] == "{pieces} pieces of {grams} g" and in_loaf(tab, "Water")[3] == ""
+
+  weights = tab.texts(css(".sum-dough td")) + in_loaf(tab, "Bread flour") + in_loaf(tab, "Water")
+  tab.click("Weighing cards")
+  cuts = tab.texts(css(".next p")).filter_map(it => it.strip_prefix("Cut ")?.cut(' ').0.to_int())
+  expect cuts.sum() == pieces
+
+  for target in ["Formula", "Add a product"] { tab.click(target) }
+  expect tab.texts(css(".sum-dough td")) + in_loaf(tab, "Bread flour") + in_loaf(tab, "Water")
+    == weights
 }
 
 test "a gram more than the total that's shown is refused, before all of it is typed or after" {
