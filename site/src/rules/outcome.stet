@@ -33,6 +33,11 @@ pub fn work_out(formula: Formula, scale: Scale) -> Outcome {
 
   claim if result is :no_batch(:too_scarce(_)) { allows_no_more_than(0, formula, scale) }
 
+  // The number of pieces that's shown, and that the cards cut, is the number that was fixed.
+  claim if result is :ready(plan) and formula.batch is :pieces(count) {
+    if plan.sheet.pieces() returns made { made == count }
+  }
+
   // When the order sets the batch, exactly the order is made.
   claim if result is :ready(plan) and formula.batch == :order {
     every it in plan.sheet.portions() { it.made() == it.product.wanted }

@@ -306,6 +306,10 @@ pub fn Sheet.to_divide(self) -> Int {
 
 // Rounding may leave dough for more pieces than were asked for, and that counts as spare.
 pub fn Sheet.pieces(self) -> Int {
+  claim if @formula.batch is :pieces(count) {
+    (result == count) == covers(@rows.sum(row => row.total), @formula)
+  }
+
   if @formula.has_products() { return @portions().sum(it => it.made()) }
 
   possible = @to_divide() / @formula.piece_weight

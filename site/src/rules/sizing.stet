@@ -9,7 +9,7 @@ import ./scarcity { Span, narrow }
 import ./sheet { Sheet, after_loss, keeps_as_specified }
 import ./steps { nearest }
 import ./unrounded { Unrounded, fits_in }
-import ./units { Weight, kilogram, max_share, max_weight, share_of, whole }
+import ./units { Weight, kilogram, max_share, max_weight, share_of }
 
 part proofs/sizing
 
@@ -164,9 +164,7 @@ spec fn brackets(
 // There is dough for every piece after the bowl has had its share, and nothing scarce runs out.
 pub spec fn keeps_to_batch(sheet: Sheet) -> Bool {
   match sheet.formula.batch {
-    :pieces(count) => sheet.rows.sum(row => row.total) * (whole - sheet.formula.bowl_loss)
-      >= count * sheet.formula.piece_weight * whole
-    :order => covers(sheet.rows.sum(row => row.total), sheet.formula)
+    :pieces(_) | :order => covers(sheet.rows.sum(row => row.total), sheet.formula)
     :scarce(row, on_hand) => sheet.rows[row].stages.sum() + sheet.rows[row].kept <= on_hand
     :flour_in_total(_) | :flour_in_final(_) => true
   }
