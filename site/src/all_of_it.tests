@@ -1,9 +1,14 @@
 // Typing the total that the grid shows into an earlier stage means all of it.
+import json
 import test_tabs { css, open_tab }
 import ./page_helpers {
   account, across, easy_brioche, enter, in_brioche, in_loaf, open_country_loaf,
 }
 import ./page_helpers { open_with, refusal }
+import ./rules/book { Book }
+import ./rules/formula { Formula }
+import ./rules/helpers { g }
+import ./rules/samples
 
 with test_tabs
 
@@ -67,6 +72,38 @@ test "all the water in the autolyse still makes every piece, on a finer scale" {
   for target in ["Formula", "Add a product"] { tab.click(target) }
   expect tab.texts(css(".sum-dough td")) + in_loaf(tab, "Bread flour") + in_loaf(tab, "Water")
     == weights
+}
+
+test "a book that was saved with such a weight opens with every piece" {
+  var formula = Formula { ..samples.country_loaf(), batch: :pieces(66) }
+  formula.ingredients[4].early[1] = g(21_898)
+  formula.ingredients[4].all_in = 1
+  tab = open_tab("/")
+  tab.store(:local, "book", json.encode(Book { formulas: [formula], scale: :half }))
+  tab.reload()
+  expect account(tab)[0] == "66 pieces of 900 g" and in_loaf(tab, "Water")[2..] == ["21,898", ""]
+}
+
+// With 254.9 g of flour in all, it would also just make them.
+test "a batch that makes its pieces keeps its weights, though a little more flour wouldn't" {
+  tab = open_country_loaf()
+  tab.type("Scale reads to", "0.5 g")
+  for (field, text) in [("Each piece", "77"), ("Pieces", "5"), ("Lost in the bowl", "15")] {
+    enter(tab, field, text)
+  }
+
+  enter(tab, "Water, Autolyse, grams", "165.5")
+  tab.type("Scale reads to", "0.1 g")
+  expect account(tab)[0] == "5 pieces of 77 g" and tab.texts(css(".sum-dough td"))[1] == "453.2"
+}
+
+test "a weight for all of it doesn't grow the batch, where a percentage makes the pieces" {
+  tab = open_country_loaf()
+  tab.type("Scale reads to", "0.5 g")
+  for (field, text) in [("Each piece", "55"), ("Pieces", "18")] { enter(tab, field, text) }
+  enter(tab, "Water, Autolyse, grams", "365.5")
+  tab.type("Scale reads to", "0.1 g")
+  expect account(tab)[0] == "18 pieces of 55 g" and tab.texts(css(".sum-dough td"))[1] == "1,000"
 }
 
 test "a gram more than the total that's shown is refused, before all of it is typed or after" {

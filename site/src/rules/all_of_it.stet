@@ -5,7 +5,7 @@ import ./entries { release_batch, typed_in }
 import ./formula { Amount, Cell, Formula, Ingredient, Scale, nothing }
 import ./scaling { weights_to_shares, with_shares_left }
 import ./sheet { Sheet }
-import ./sizing { size_batch }
+import ./sizing { costs_a_piece, size_batch }
 import ./unrounded { Unrounded }
 import ./units { Share, Weight }
 
@@ -139,7 +139,8 @@ fn is_count(formula: Formula, cell: Cell) -> Bool {
 }
 
 // Those of the cells that leave some for the final mix, or take more than the figures leave. Only
-// rounding may account for that, so a weight can't stand for a total that has since shrunk.
+// rounding may account for that, so a weight can't stand for a total that has since shrunk. Nor
+// can it if that would cost a piece.
 fn out_of_step(formula: Formula, cells: List<Cell>, scale: Scale) -> List<Cell> {
   if cells.is_empty() { return [] }
 
@@ -159,5 +160,6 @@ fn out_of_step(formula: Formula, cells: List<Cell>, scale: Scale) -> List<Cell> 
     sheet.rows[cell.row].in_final() != 0
       or is_negative[cell.row]
       or (needs_mark[cell.row] and row.in_final() < -slack)
+      or (row.ingredient.all_in_weight() > 0 and costs_a_piece(formula, scale))
   })
 }

@@ -21,8 +21,7 @@ pub spec fn reaches(formula: Formula, scale: Scale, unrounded: Unrounded, steps:
   step = formula.ingredients[0].step(scale)
   flour = steps * step
   match formula.batch {
-    :pieces(_) => fills_pieces(formula, scale, unrounded, flour)
-    :order => {
+    :pieces(_) | :order => {
       dough = settled_dough_of(formula, scale, unrounded, formula.ingredients.size, flour)
       fills_pieces(formula, scale, unrounded, flour) and covers(dough, formula)
     }

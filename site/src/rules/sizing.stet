@@ -111,7 +111,8 @@ fn search(formula: Formula, scale: Scale) -> Sheet fails NoBatch {
   if not has_reached(most, unrounded) { return explain_reach(most, scale, unrounded) }
 
   prove reaches(formula, scale, unrounded, most_steps(formula, scale))
-  (low, high) = find_edge(formula, scale, unrounded, narrow(formula, scale, unrounded))
+  span = rough_size(formula, scale, unrounded) else narrow(formula, scale, unrounded)
+  (low, high) = find_edge(formula, scale, unrounded, span)
   if formula.batch is :scarce(row, _) and low == 0 { fail :too_scarce(row) }
 
   steps = if formula.batch is :scarce(_, _) { low } else { high }
@@ -125,21 +126,53 @@ fn search(formula: Formula, scale: Scale) -> Sheet fails NoBatch {
   settled
 }
 
-// Returns two numbers of steps that are next to each other. The batch is reached with `high`, and
-// not with `low`, which may be none at all.
-fn find_edge(formula: Formula, scale: Scale, unrounded: Unrounded, span: Span) -> (Int, Int) {
+// Several sizes within a gram may each just make the pieces, and a saved formula has to go on
+// getting the same one. For one product that's what the counted dough alone finds, if it will do.
+fn rough_size(formula: Formula, scale: Scale, unrounded: Unrounded) -> Span? {
   require unrounded.is_negative.size == formula.ingredients.size
-  proved require brackets(formula, scale, unrounded, span.low, span.high)
-  claim span.low <= result.0 and result.1 <= span.high
-  claim result.1 == result.0 + 1 and brackets(formula, scale, unrounded, result.0, result.1)
+  claim if result is some(span) {
+    formula.batch is :pieces(_) and brackets(formula, scale, unrounded, span.low, span.high, false)
+  }
+
+  if formula.batch is not :pieces(_) { return none }
+
+  step = formula.ingredients[0].step(scale)
+  all = Span { low: 0, high: max_weight / step }
+  (low, high) = find_edge(formula, scale, unrounded, all, is_rough: true)
+  if has_reached(Sheet.at(formula, scale, high * step), unrounded) {
+    Span { low, high }
+  } else {
+    none
+  }
+}
+
+// Whether that size won't do. The little that a weight for "all of it" has over its total can lose
+// a gram more in the bowl, and that costs a piece.
+pub fn costs_a_piece(formula: Formula, scale: Scale) -> Bool {
+  formula.batch is :pieces(_) and rough_size(formula, scale, Unrounded.of(formula)) is none
+}
+
+// Returns two numbers of steps that are next to each other. The batch is reached with `high`, and
+// not with `low`, which may be none at all. If `is_rough`, `high` may only seem to reach it.
+fn find_edge(
+  formula: Formula,
+  scale: Scale,
+  unrounded: Unrounded,
+  span: Span,
+  is_rough: Bool = false,
+) -> (Int, Int) {
+  require unrounded.is_negative.size == formula.ingredients.size
+  proved require brackets(formula, scale, unrounded, span.low, span.high, is_rough)
+  claim span.low <= result.0 and result.1 <= span.high and result.1 == result.0 + 1
+  claim brackets(formula, scale, unrounded, result.0, result.1, is_rough)
 
   step = formula.ingredients[0].step(scale)
   var low = span.low, high = span.high
   while high - low > 1 {
-    invariant brackets(formula, scale, unrounded, low, high)
+    invariant brackets(formula, scale, unrounded, low, high, is_rough)
 
     middle = (low + high) / 2
-    if has_reached(Sheet.at(formula, scale, middle * step), unrounded) {
+    if has_reached(Sheet.at(formula, scale, middle * step), unrounded, is_rough: is_rough) {
       high = middle
     } else {
       low = middle
@@ -155,10 +188,11 @@ spec fn brackets(
   unrounded: Unrounded,
   low: Int,
   high: Int,
+  is_rough: Bool,
 ) -> Bool {
   0 <= low < high <= most_steps(formula, scale)
     and (low == 0 or not reaches(formula, scale, unrounded, low))
-    and reaches(formula, scale, unrounded, high)
+    and (is_rough or reaches(formula, scale, unrounded, high))
 }
 
 // There is dough for every piece after the bowl has had its share, and nothing scarce runs out.
@@ -173,11 +207,12 @@ pub spec fn keeps_to_batch(sheet: Sheet) -> Bool {
 // Whether this much flour is enough or, if something is scarce, too much. The settled weights are
 // what count. But settling would pass off earlier stages that were typed in grams as a batch of any
 // size, so where there are such stages, the weights from before it count too.
-fn has_reached(sheet: Sheet, unrounded: Unrounded) -> Bool {
+fn has_reached(sheet: Sheet, unrounded: Unrounded, is_rough: Bool = false) -> Bool {
   spec scale = sheet.rows[0].scale
   spec step = sheet.formula.ingredients[0].step(scale)
   proved require sheet.is_as_asked(scale) and sheet.basis % step == 0
   claim result == reaches(sheet.formula, scale, unrounded, sheet.basis / step)
+    or (is_rough and result)
 
   settled = sheet.settled(unrounded)
   prove sheet.basis / step * step == sheet.basis and settled.is_worked_out(scale, unrounded)
@@ -192,13 +227,13 @@ fn has_reached(sheet: Sheet, unrounded: Unrounded) -> Bool {
   flour = if unrounded.rests_on_weights { sheet.rows[0] } else { settled.rows[0] }
   match sheet.formula.batch {
     :pieces(_) | :order => {
-      // A tenth of a gram more dough can lose a gram more, so an order checks the real dough too.
+      // A tenth of a gram more dough can lose a gram more, so the real dough is checked too.
       counted = counted_dough(sheet, settled, unrounded)
       is_enough = after_loss(counted, sheet.formula) >= sheet.formula.ordered_weight()
       prove is_enough == covers(counted, sheet.formula)
       is_enough
         and (sheet.makes_order() or fits_in(sheet.formula, sheet.basis))
-        and (sheet.formula.batch != :order or settled.makes_order())
+        and (is_rough or settled.makes_order())
     }
     :scarce(row, on_hand) =>
       runs_out(settled.rows[row], on_hand) or (row == 0 and runs_out(flour, on_hand))
