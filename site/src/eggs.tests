@@ -15,6 +15,47 @@ fn counts(tab: BrowserTab, name: Str) -> List<Text> {
   tab.texts(css("td:has([aria-label^='{name}, '][aria-label$=grams]) small"))
 }
 
+fn say_one_weighs(tab: BrowserTab, name: Str, grams: Str) {
+  tab.click("{name}, options")
+  tab.click("Name, water and weighing…")
+  tab.type("One weighs, g", grams)
+  tab.click("Save")
+}
+
+test "18 eggs are still 18 when one weighs 60 g, even after a reload" {
+  tab = open_tab("/")
+  enter(tab, "Eggs, whole dough, grams", "18 eggs")
+  tab.reload()
+  say_one_weighs(tab, "Eggs", "60")
+  expect counts(tab, "Eggs") == ["18 eggs", "2 eggs", "16 eggs"]
+  expect in_brioche(tab, "Eggs") == ["1,080", "", "120", "960"]
+  expect tab.value("Pieces") == "60" and tab.value("Hydration, percent") == "69.4"
+}
+
+test "900 g of eggs is still 900 g, even if it was typed over a count" {
+  tab = open_tab("/")
+  for text in each<List<Text>>(["900"], ["18 eggs", "900"]) {
+    enter(tab, "Eggs, whole dough, grams", text)
+  }
+
+  tab.reload()
+  say_one_weighs(tab, "Eggs", "60")
+  expect in_brioche(tab, "Eggs")[0] == "900" and counts(tab, "Eggs")[0] == "15 eggs"
+}
+
+test "12 yolks in the final mix are still 12, and one Undo gives them their old weight" {
+  tab = open_tab("/")
+  enter(tab, "Add an ingredient", "Egg yolks")
+  enter(tab, "Egg yolks, Final mix, grams", "12 yolks")
+  say_one_weighs(tab, "Egg yolks", "20")
+  expect counts(tab, "Egg yolks") == ["12 yolks", "12 yolks"]
+  expect in_brioche(tab, "Egg yolks") == ["240", "", "", "240"]
+
+  tab.click("Undo")
+  expect counts(tab, "Egg yolks") == ["12 yolks", "12 yolks"]
+  expect in_brioche(tab, "Egg yolks") == ["216", "", "", "216"]
+}
+
 test "yolks weigh 18 g each on the 5 g scale, and a typed count outlasts the scale" {
   tab = open_on_five_grams()
   enter(tab, "Add an ingredient", "Egg yolks")
@@ -35,10 +76,7 @@ test "yolks weigh 18 g each on the 5 g scale, and a typed count outlasts the sca
 
 test "eggs of 53 g are counted into the loads, or else beaten and weighed in steps" {
   tab = open_on_five_grams()
-  tab.click("Eggs, options")
-  tab.click("Name, water and weighing…")
-  tab.type("One weighs, g", "53")
-  tab.click("Save")
+  say_one_weighs(tab, "Eggs", "53")
   expect in_brioche(tab, "Eggs") == ["1,007", "", "106", "901"]
   expect counts(tab, "Eggs") == ["19 eggs", "2 eggs", "17 eggs"]
   expect tab.value("Eggs, whole dough, percent") == "47.7"
