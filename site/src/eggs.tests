@@ -1,6 +1,6 @@
 // What's counted out weighs what the chef said, whatever the main scale reads to.
 import test_tabs { BrowserTab, css, open_tab, role }
-import ./page_helpers { add_file, enter, in_brioche }
+import ./page_helpers { add_file, enter, in_brioche, run_short, toasts }
 
 with test_tabs
 
@@ -54,6 +54,50 @@ test "12 yolks in the final mix are still 12, and one Undo gives them their old 
   tab.click("Undo")
   expect counts(tab, "Egg yolks") == ["12 yolks", "12 yolks"]
   expect in_brioche(tab, "Egg yolks") == ["216", "", "", "216"]
+}
+
+test "a count becomes a percentage when the pieces are typed, and grams if it's no longer counted" {
+  tab = open_tab("/")
+  enter(tab, "Eggs, whole dough, grams", "18 eggs")
+  if each(true, false) {
+    enter(tab, "Pieces", "60")
+  } else {
+    for method in ["On the main scale", "Counted out whole, like eggs"] {
+      for target in ["Eggs, options", "Name, water and weighing…"] { tab.click(target) }
+      tab.type("Weighed", method)
+      tab.click("Save")
+    }
+  }
+
+  say_one_weighs(tab, "Eggs", "60")
+  expect counts(tab, "Eggs")[0] == "15 eggs"
+}
+
+test "a count that means all of it follows its row, however the total was typed" {
+  (total, typed, after) = each(
+    ("48%", "20 eggs", "17 eggs"),
+    ("900", "18 eggs", "15 eggs"),
+    ("18 eggs", "18 eggs", "18 eggs"),
+  )
+  tab = open_tab("/")
+  enter(tab, "Eggs, whole dough, grams", total)
+  enter(tab, "Eggs, Overnight sponge, grams", typed)
+  say_one_weighs(tab, "Eggs", "60")
+  expect counts(tab, "Eggs") == [after, after] and tab.count(css(".refusal")) == 0
+}
+
+test "a weight of one is declined if the count would then be over the limit" {
+  tab = open_tab("/")
+  is_on_hand = each(true, false)
+  if is_on_hand {
+    run_short(tab, "Eggs", "18")
+  } else {
+    enter(tab, "Eggs, whole dough, grams", "18 eggs")
+  }
+
+  say_one_weighs(tab, "Eggs", "60 kg")
+  expect toasts(tab).contains("That many would then weigh over 1,000 kg.")
+  expect counts(tab, "Eggs")[0] == "18 eggs" and in_brioche(tab, "Eggs")[0] == "900"
 }
 
 test "yolks weigh 18 g each on the 5 g scale, and a typed count outlasts the scale" {

@@ -7,6 +7,18 @@ with test_tabs
 // House brioche, with 317 g typed for the sponge's milk.
 const saved: [u8] = embed "golden/book_before_products.json"
 
+test "a weight of eggs in a book from before counts were kept is taken as typed in grams" {
+  tab = open_tab("/")
+  tab.store(:local, "book", saved.utf8_lossy().replace(`"share":480000`, `"weight":900000`))
+  tab.reload()
+  expect in_brioche(tab, "Eggs") == ["900", "", "100", "800"]
+
+  for target in ["Eggs, options", "Name, water and weighing…"] { tab.click(target) }
+  tab.type("One weighs, g", "60")
+  tab.click("Save")
+  expect in_brioche(tab, "Eggs") == ["900", "", "120", "780"]
+}
+
 test "a book from before there were products opens as it did, whatever sets its batch" {
   (batch, flour, pieces, spare, bowls) = each(
     (`"pieces":60`, "2,089 106 527 1,456", 60, "1.1", "316 1,326.1 2,449.5 2,450.6"),

@@ -2,7 +2,7 @@
 // total is rounded, so the weight can't be taken at its word. Its cell is marked instead, and goes
 // on taking all that is left of the row, until something else is typed in that row.
 import ./entries { release_batch, typed_in }
-import ./formula { Amount, Cell, Formula, Ingredient, Scale, nothing }
+import ./formula { Amount, Cell, Formula, Ingredient, Scale, nothing, sum_of_weights }
 import ./scaling { weights_to_shares, with_shares_left }
 import ./sheet { Sheet }
 import ./sizing { costs_a_piece, size_batch }
@@ -12,18 +12,19 @@ import ./units { Share, Weight }
 // Whether typing this would bring the row's earlier stages to just the total that's shown.
 pub fn is_all_of_it(shown: Sheet, cell: Cell, amount: Amount) -> Bool {
   row = shown.rows[cell.row]
-  amount is :weight(weight) and row.total > 0 and weight == row.stages[cell.stage] + row.in_final()
+  row.total > 0 and amount.fixed() == row.stages[cell.stage] + row.in_final()
 }
 
-// Moves all that the final mix shows of a row into this cell.
-pub fn take_all(edit formula: Formula, cell: Cell, shown: Sheet?) {
+// Moves all that the final mix shows of a row into this cell, where it was typed in grams or as a
+// count.
+pub fn take_all(edit formula: Formula, cell: Cell, is_count: Bool, shown: Sheet?) {
   sheet = shown else return
 
   // A typed final mix is emptied, unless that would turn a row of percentages into a weight.
   final = typed_in(formula, cell.row, :stage(formula.final_stage())) else nothing
   is_all_shares =
     final is :share(1..) and sum_of(formula.ingredients[cell.row].amounts()) is not none
-  if not is_all_shares and take_as_shown(edit formula, cell, sheet) { return }
+  if not is_all_shares and take_as_shown(edit formula, cell, is_count, sheet) { return }
 
   // The main flour's final mix may be what sets the batch, and show as none. Then the mark only
   // comes into play once something else does.
@@ -33,9 +34,9 @@ pub fn take_all(edit formula: Formula, cell: Cell, shown: Sheet?) {
     return
   }
 
-  if final is :weight(1..) | :share(1..) {
+  if final.has_weight() or final is :share(1..) {
     type_total(edit formula, cell.row, shown)
-    if take_as_shown(edit formula, cell, sheet) { return }
+    if take_as_shown(edit formula, cell, is_count, sheet) { return }
   } else if is_there_already and not Unrounded.of(formula).is_negative[cell.row] {
     return
   }
@@ -48,7 +49,7 @@ pub fn take_all(edit formula: Formula, cell: Cell, shown: Sheet?) {
 // Looks for a figure with which the row reads as typed. That's nearly always the typed weight. But
 // a later stage may only round as it did if the cell keeps its old fraction of a step, and a row
 // that rounding has already left out of the final mix may have to stay as it is.
-fn take_as_shown(edit formula: Formula, cell: Cell, shown: Sheet) -> Bool {
+fn take_as_shown(edit formula: Formula, cell: Cell, is_count: Bool, shown: Sheet) -> Bool {
   row = shown.rows[cell.row]
   var wanted = row.stages
   wanted[cell.stage] += replace(edit wanted[formula.final_stage()], 0)
@@ -60,7 +61,7 @@ fn take_as_shown(edit formula: Formula, cell: Cell, shown: Sheet) -> Bool {
   // If nothing moves, a stage that has all of it already goes on doing so.
   marked = formula.all_in_cells().first_where(it => it.row == cell.row and row.in_final() == 0)
   (taker, before) = (marked else cell, Unrounded.of(formula))
-  for amount in weights.map(weight => Amount.weight(weight)) + [as_it_is] {
+  for amount in weights.map(weight => Amount.of_weight(weight, is_count)) + [as_it_is] {
     restated = with_all_in(formula, cell, amount, taker.stage)
     sheet = size_batch(restated, row.scale) catch _ { continue }
     stages = sheet.rows[cell.row].stages
@@ -104,16 +105,16 @@ fn type_total(edit formula: Formula, row: Size, shown: Sheet?) {
 }
 
 fn sum_of(amounts: [Amount]) -> Amount? {
-  weight = amounts.sum(it => if it is :weight(part) { part } else { 0 })
   share = amounts.sum(it => if it is :share(part) { part } else { 0 })
-  if share == 0 { return :weight(try Weight.of(weight)) }
-  if weight == 0 { :share(try Share.of(share)) } else { none }
+  if share == 0 { return sum_of_weights(amounts) }
+  if amounts.any(it => it.has_weight()) { none } else { :share(try Share.of(share)) }
 }
 
 // Any change may move a total, and then its "all of it" has to follow. That becomes a percentage,
 // unless rounding would leave a little of that for the final mix.
 pub fn follow_totals(edit formula: Formula, scale: Scale, keeps_counts: Bool = false) {
-  cells = formula.all_in_cells().filter(cell => not (keeps_counts and is_count(formula, cell)))
+  cells =
+    formula.all_in_cells().filter(cell => not (keeps_counts and is_counted_out(formula, cell)))
   stale = out_of_step(formula, cells, scale)
   if stale.is_empty() { return }
 
@@ -133,7 +134,7 @@ fn try_as_weight(edit formula: Formula, cell: Cell, cells: List<Cell>, scale: Sc
   }
 }
 
-fn is_count(formula: Formula, cell: Cell) -> Bool {
+fn is_counted_out(formula: Formula, cell: Cell) -> Bool {
   ingredient = formula.ingredients[cell.row]
   ingredient.noun() is not none and ingredient.all_in_weight() > 0
 }

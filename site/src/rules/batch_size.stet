@@ -1,6 +1,6 @@
 // What it means for a weight of flour to be the size of the batch. This is only for the claims.
 import ./exact { billion, exact_final, exact_order }
-import ./formula { Formula, Ingredient, Scale }
+import ./formula { Amount, Formula, Ingredient, Scale }
 import ./rounded { asked_of, dough_of, early_weight, kept_of, settled_asked, settled_dough_of }
 import ./rounded { settled_total_of, to_step, total_of }
 import ./scarcity { narrow }
@@ -165,6 +165,10 @@ pub spec fn is_true_of(cause: NoBatch, formula: Formula, scale: Scale) -> Bool {
 }
 
 pub spec fn has_weight_over(ingredient: Ingredient, limit: Int) -> Bool {
-  (ingredient.closing is :total(:weight(weight)) | :final(:weight(weight)) and weight > limit)
-    or any amount in ingredient.early { amount is :weight(early) and early > limit }
+  (ingredient.closing is :total(closing) | :final(closing) and is_over(closing, limit))
+    or any amount in ingredient.early { is_over(amount, limit) }
+}
+
+spec fn is_over(amount: Amount, limit: Int) -> Bool {
+  amount is :weight(weight) | :counted(weight) and weight > limit
 }

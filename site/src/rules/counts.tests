@@ -39,6 +39,10 @@ fn Typed.weight(self, each: Int) -> Int? {
 // `typed` has an entry for each column.
 data Bench { book: Book, typed: List<Typed> }
 
+fn fresh_bench() -> Bench {
+  Bench { book: Book { formulas: [samples.brioche()] }, typed: [:other, :grams(0), :other, :other] }
+}
+
 fn column_of(at: Size) -> Column {
   if at == 0 { :total } else { :stage(at - 1) }
 }
@@ -121,8 +125,29 @@ test "saying what one egg weighs keeps each typed count, and each typed weight" 
   last: EggTenths,
 ) {
   set_time_limit(120s)
-  book = Book { formulas: [samples.brioche()] }
-  var bench = Bench { book, typed: [:other, :grams(0), :other, :other] }
+  var bench = fresh_bench()
   for change in changes { bench.make(change) }
   bench.weigh(last)
+}
+
+test "until then, a count gives just the weights that its grams would" (changes: List<Change>) {
+  set_time_limit(120s)
+  var counting = fresh_bench(), weighing = fresh_bench()
+  for change in changes {
+    if change is :weigh(_) { continue }
+
+    counting.make(typed_as(change, true))
+    weighing.make(typed_as(change, false))
+    expect counting.shown()?.rows.map(it => it.stages)
+      == weighing.shown()?.rows.map(it => it.stages)
+    expect counting.book.formula().all_in_cells() == weighing.book.formula().all_in_cells()
+  }
+}
+
+fn typed_as(change: Change, is_count: Bool) -> Change {
+  match change {
+    :type_in(column, eggs, _) => :type_in(column, eggs, is_count)
+    :type_all(stage, _) => :type_all(stage, is_count)
+    else => change
+  }
 }

@@ -38,7 +38,7 @@ pub fn enter(edit formula: Formula, row: Size, column: Column, amount: Amount, s
   }
 
   if column == :total
-      and amount is :weight(weight)
+      and amount.fixed() is some(weight)
       and is_scarce(formula, row)
       and can_set_batch(formula, row) {
     // Typing over the total of what is scarce says that there is more of it, or less.
@@ -68,12 +68,14 @@ pub fn enter(edit formula: Formula, row: Size, column: Column, amount: Amount, s
 
 fn enter_early(edit formula: Formula, cell: Cell, amount: Amount, shown: Sheet?) {
   is_all = shown is some(seen) and is_all_of_it(seen, cell, amount)
-  if is_all and amount != nothing { return take_all(edit formula, cell, shown) }
+  if is_all and amount != nothing {
+    return take_all(edit formula, cell, amount is :counted(_), shown)
+  }
 
   // Emptying a stage may leave all of it in a weight that was typed for another.
   edit ingredient = formula.ingredients[cell.row]
   ingredient.early[cell.stage] = amount
-  last_weight = ingredient.early.find_last_where(it => it is :weight(weight) and weight > 0)
+  last_weight = ingredient.early.find_last_where(it => it.has_weight())
   ingredient.all_in = if not is_all {
     none
   } else if ingredient.all_in is none {
@@ -86,7 +88,7 @@ fn enter_early(edit formula: Formula, cell: Cell, amount: Amount, shown: Sheet?)
 // The main flour's total and final mix set the batch, and no flour can't say how large that is.
 fn may_empty_flour(formula: Formula, column: Column) -> Bool {
   (column is :stage(stage) and stage < formula.final_stage())
-    or formula.ingredients[0].early.any(amount => amount is :weight(weight) and weight > 0)
+    or formula.ingredients[0].early.any(amount => amount.has_weight())
 }
 
 // An emptied total is the sum of the earlier stages, and an emptied stage adds nothing.
@@ -96,7 +98,7 @@ pub fn clear(edit formula: Formula, row: Size, column: Column, shown: Sheet?) {
 }
 
 fn flour_batch(formula: Formula, column: Column, amount: Amount) -> Batch fails Declined {
-  :weight(weight) = amount else {
+  weight = amount.fixed() else {
     name = formula.ingredients[0].name
     fail Declined { reason: "{name} makes the flour up to 100%, so type a weight for it here." }
   }

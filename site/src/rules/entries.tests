@@ -42,6 +42,14 @@ test "a weight typed while the pieces are fixed holds, and so do the pieces" {
   expect (shown_totals(formula)[butter_row] - 1000.0).abs() < 10.0
 }
 
+test "retyping a total as a count leaves all of it where it is" {
+  var formula = written()
+  type_in(edit formula, egg_row, :total, g(400))
+  type_in(edit formula, egg_row, :stage(1), g(400))
+  type_in(edit formula, egg_row, :total, :counted(400 * gram))
+  expect formula.all_in_cells() == [Cell { row: egg_row, stage: 1 }]
+}
+
 test "a row of thirds that adds up still does once it's scaled" {
   var formula = brioche(:flour_in_total(2970 * gram))
   for stage in 0..2 { type_in(edit formula, milk_row, :stage(stage), g(100)) }

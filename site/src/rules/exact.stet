@@ -11,7 +11,7 @@ pub const billion = 1_000_000_000
 // These three are in millionths, so that the flour or the water in them comes out in billionths.
 pub spec fn exact_amount(amount: Amount, flour: Int) -> Int {
   match amount {
-    :weight(weight) => weight * whole
+    :weight(weight) | :counted(weight) => weight * whole
     :share(share) => flour * share
   }
 }

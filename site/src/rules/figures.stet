@@ -22,7 +22,7 @@ pub fn read_amount(text: Str, unit: Unit, noun: Str = "", each: Step = gram) -> 
     "" if unit == :percentage => :share(as_share(number, text))
     "" | "g" => :weight(as_weight(number, gram, text))
     "kg" => :weight(as_weight(number, kilogram, text))
-    _ if is_count => :weight(as_weight(number, each, text))
+    _ if is_count => Amount.of_weight(as_weight(number, each, text), true)
     else => fail not_a_number(text)
   }
 }
@@ -30,8 +30,7 @@ pub fn read_amount(text: Str, unit: Unit, noun: Str = "", each: Step = gram) -> 
 pub fn read_weight(text: Str) -> Weight fails Declined { as_grams(read_amount(text, :grams)) }
 
 fn as_grams(amount: Amount) -> Weight fails Declined {
-  :weight(weight) = amount else fail Declined { reason: "Type this in grams." }
-  weight
+  amount.fixed() else fail Declined { reason: "Type this in grams." }
 }
 
 // If `is_count`, a bare number is so many eggs, and otherwise it's in grams.

@@ -8,7 +8,7 @@ test "a cell reads its own unit, unless the text names another" {
 
 test "eggs can be typed by the egg" {
   text = each("6 eggs", "6egg", "6x")
-  expect read_amount(text, :grams, noun: "egg", each: 50_000) == :weight(300_000)
+  expect read_amount(text, :grams, noun: "egg", each: 50_000) == :counted(300_000)
   expect read_amount(text, :grams) fails Declined { .. }
 }
 

@@ -3,7 +3,7 @@ import ./exact { exact_order }
 import ./order { Product, is_order, weight_wanted }
 import ./rounded { milligrams }
 import ./steps { nearest }
-import ./units { Content, Share, Step, Weight, gram, max_weight, percent, pure, share_of }
+import ./units { Content, Share, Step, Weight, gram, percent, pure, share_of }
 
 pub const max_ingredients = 30
 pub const max_preferments = 5
@@ -12,16 +12,40 @@ pub const max_pieces = 10_000
 pub type Pieces = Int where 1 <= it <= max_pieces
 pub type Loss = Share where it <= 50 * percent
 
-// What was typed in a cell: a weight, or a percentage of all the flour in the dough.
-pub type Amount = weight(Weight) | share(Share)
+// What was typed in a cell.
+pub type Amount =
+  | weight(Weight)
+  | share(Share)     // A percentage of all the flour in the dough.
+  | counted(Weight)  // So many eggs, as what they weigh. That follows the weight of one.
 
 pub const nothing = Amount.weight(0)
+
+pub fn Amount.of_weight(weight: Weight, is_count: Bool) -> Amount {
+  if is_count and weight > 0 { :counted(weight) } else { :weight(weight) }
+}
+
+// What it weighs with any flour, unless it's a percentage. A count is a typed weight like any
+// other.
+pub fn Amount.fixed(self) -> Weight? {
+  match self {
+    :weight(weight) | :counted(weight) => weight
+    :share(_) => none
+  }
+}
+
+pub fn Amount.has_weight(self) -> Bool { self is :weight(1..) | :counted(1..) }
+
+// Adds up the weights among these. That's a count if none of it was typed in grams.
+pub fn sum_of_weights(amounts: [Amount]) -> Amount? {
+  sum = try Weight.of(amounts.sum(it => it.fixed() else 0))
+  Amount.of_weight(sum, amounts.all(it => it is not :weight(1..)))
+}
 
 pub fn Amount.weight_at(self, all_flour: Weight) -> Int {
   claim result == milligrams(self, all_flour)
 
   match self {
-    :weight(weight) => weight
+    :weight(weight) | :counted(weight) => weight
     :share(share) => share_of(all_flour, share)
   }
 }
@@ -85,13 +109,22 @@ pub fn Ingredient.amounts(self) -> List<Amount> {
 // The weight that stands for "all of it", if one does. It's rounded as the total was, so it may be
 // a little more than the figures leave.
 pub fn Ingredient.all_in_weight(self) -> Weight {
-  if @all_in is some(stage) and @early.get(stage) is some(:weight(weight)) { weight } else { 0 }
+  stage = @all_in else return 0
+  @early.get(stage)?.fixed() else 0
 }
 
 // A new total is for the final mix to make up, even if an earlier stage had all of the old one.
 pub fn Ingredient.set_closing(edit self, closing: Closing) {
-  if closing != @closing { @all_in = none }
+  if closing.in_grams() != @closing.in_grams() { @all_in = none }
   @closing = closing
+}
+
+fn Closing.in_grams(self) -> Closing {
+  match self {
+    :total(:counted(weight)) => :total(:weight(weight))
+    :final(:counted(weight)) => :final(:weight(weight))
+    else => self
+  }
 }
 
 // Whether this is wet enough to bring a dough up to a hydration, as water and milk are.
@@ -229,16 +262,6 @@ pub fn Formula.count_on_hand(self, scale: Scale) -> Int? {
   ingredient = @ingredients[row]
   if ingredient.noun() is none or on_hand % ingredient.step(scale) != 0 { return none }
   on_hand / ingredient.step(scale)
-}
-
-// Eggs on hand are saved as a weight. So whatever changes the weight of one has to call this with
-// the count from before, or there would be more of them, or fewer.
-pub fn Formula.keep_count(edit self, counted: Int?, scale: Scale) {
-  (some(count), :scarce(row, _)) = (counted, @batch) else return
-  if @ingredients[row].noun() is none { return }
-
-  each = @ingredients[row].step(scale)
-  @batch = :scarce(row, min(count, max_weight / each) * each)
 }
 
 test "an egg weighs what was given, to 0.1 g and at least that, on any scale" (scale: Scale) {

@@ -3,11 +3,11 @@ import unicode
 import ./entries { is_scarce, keep_batch_sized, release_batch, release_hydration }
 import ./figures { Declined, grams }
 import ./formula { Amount, Batch, Formula, Ingredient, Stage, max_ingredients, max_preferments }
-import ./formula { Kind, Scale, nothing }
+import ./formula { Closing, Kind, Scale, nothing, sum_of_weights }
 import ./scaling { to_share, weights_to_shares }
 import ./sheet { Sheet }
 import ./unrounded { Unrounded }
-import ./units { Share, Weight, kilogram }
+import ./units { Share, Weight, kilogram, max_weight }
 
 const max_name_length = 40
 
@@ -55,6 +55,21 @@ pub fn describe_ingredient(
   scale: Scale,
   shown: Sheet?,
 ) {
+  // In the grid, a count is the same count afterward, and grams and percentages are as they were.
+  spec was = old formula.ingredients[row]
+  claim if succeeds {
+    now = formula.ingredients[row]
+    now.early.size == was.early.size
+      and (every stage, amount in was.early {
+        is_as_typed(amount, was, now.early[stage], now, scale)
+      })
+      and match (was.closing, now.closing) {
+        (:total(before), :total(after)) | (:final(before), :final(after)) =>
+          is_as_typed(before, was, after, now, scale)
+        else => was.closing is :hydration(_)
+      }
+  }
+
   others = names_apart_from(row, formula.ingredients.map(it => it.name))
   name = distinct_name(read_name(details.name), others)
   if formula.ingredients[row].closing is :hydration(_) and not details.is_liquid() {
@@ -62,11 +77,66 @@ pub fn describe_ingredient(
   }
 
   kind: Kind = if row == 0 { :flour } else { details.kind }
-  count = formula.count_on_hand(scale)
-  Ingredient { early, closing, all_in, .. } = copy formula.ingredients[row]
-  formula.ingredients[row] = Ingredient { ..details, name, kind, early, closing, all_in }
-  formula.keep_count(count, scale)
+  before = copy formula.ingredients[row]
+  early = before.early.map(amount => recounted(amount, before, details, scale))
+  closing: Closing = match before.closing {
+    :total(amount) => :total(recounted(amount, before, details, scale))
+    :final(amount) => :final(recounted(amount, before, details, scale))
+    :hydration(share) => :hydration(share)
+  }
+
+  // Eggs on hand are saved as a weight too.
+  if formula.batch is :scarce(scarce, on_hand)
+      and scarce == row
+      and formula.count_on_hand(scale) is not none {
+    formula.batch = :scarce(row, reweighed(on_hand, before, details, scale) else on_hand)
+  }
+
+  formula.ingredients[row] = Ingredient {
+    ..details,
+    name,
+    kind,
+    early,
+    closing,
+    all_in: before.all_in,
+  }
+
   keep_batch_sized(edit formula, shown)
+}
+
+spec fn is_as_typed(
+  before: Amount,
+  was: Ingredient,
+  after: Amount,
+  now: Ingredient,
+  scale: Scale,
+) -> Bool {
+  :counted(weight) = before else return after == before
+  if weight == 0 { return after == nothing }
+  if was.weighing is not :whole_units(_, _) or now.weighing is not :whole_units(_, _) {
+    return after == :weight(weight)
+  }
+
+  weight % was.step(scale) != 0
+    or (after is :counted(new) and new == weight / was.step(scale) * now.step(scale))
+}
+
+// A count in a row that's no longer counted out becomes the grams that it weighed.
+fn recounted(amount: Amount, before: Ingredient, after: Ingredient, scale: Scale) -> Amount
+    fails Declined {
+  claim if succeeds { is_as_typed(amount, before, result, after, scale) }
+
+  :counted(weight) = amount else return amount
+  Amount.of_weight(reweighed(weight, before, after, scale) else return :weight(weight), true)
+}
+
+// What the eggs that came to `weight` now weigh, if the row is counted out both before and after.
+fn reweighed(weight: Weight, before: Ingredient, after: Ingredient, scale: Scale) -> Weight?
+    fails Declined {
+  if before.noun() is none or after.noun() is none { return none }
+
+  Weight.of(weight * after.step(scale) / before.step(scale))
+    else fail Declined { reason: "That many would then weigh over {grams(max_weight / 1000)} kg." }
 }
 
 // The main flour stays in the first row, so `row` can't be that.
@@ -180,10 +250,10 @@ fn merged(formula: Formula, at: Size, flour: Weight) -> Formula fails Declined {
   Formula { ..copy formula, stages, ingredients, kept_back }
 }
 
-// Two weights make a weight, and anything else makes a percentage.
+// Two weights make a weight, two counts a count, and anything else a percentage.
 fn combined(a: Amount, b: Amount, flour: Weight) -> Amount fails Declined {
   too_much = Declined { reason: "That would put too much of one ingredient in the final mix." }
-  if (a, b) is (:weight(x), :weight(y)) { return :weight(Weight.of(x + y) else fail too_much) }
+  if a is not :share(_) and b is not :share(_) { return sum_of_weights([a, b]) else fail too_much }
 
   var sum = 0
   for amount in [a, b] {

@@ -17,7 +17,11 @@ pub fn left_for_final(formula: Formula, row: Size, excused: F64 = 0.0) -> F64 {
 pub fn room_in(formula: Formula, row: Size) -> F64 {
   ingredient = formula.ingredients[row]
   amount = ingredient.early.get(ingredient.all_in else ingredient.early.size)
-  left_for_final(formula, row, excused: if amount is some(:weight(all)) { F64(all) } else { 0.0 })
+  left_for_final(
+    formula,
+    row,
+    excused: if amount is some(:weight(all) | :counted(all)) { F64(all) } else { 0.0 },
+  )
 }
 
 // The weight of all the flour that makes just the batch, in milligrams.
@@ -68,7 +72,7 @@ fn on_the_bench(formula: Formula, flour: F64) -> F64 {
 
 fn weight_of(amount: Amount, flour: F64) -> F64 {
   match amount {
-    :weight(weight) => F64(weight)
+    :weight(weight) | :counted(weight) => F64(weight)
     :share(share) => flour * F64(share) / 1e6
   }
 }

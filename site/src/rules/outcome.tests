@@ -194,7 +194,8 @@ fn check_second_product(formula: Formula, scale: Scale) {
 
   // A scarce batch is at least the order's own. That can only be the larger where typed weights
   // made up the pieces, or where a tenth of a gram more flour loses a gram more in the bowl.
-  has_weights = formula.ingredients.any(row => row.amounts().any(it => it is :weight(1..)))
+  has_weights =
+    formula.ingredients.any(row => row.amounts().any(it => it is :weight(1..) | :counted(_)))
   if formula.batch is :scarce(_, _)
       and (has_weights or scale.step < gram)
       and after.sheet.basis > before.sheet.basis {
@@ -369,7 +370,7 @@ fn check_cells(sheet: Sheet) {
       weight = if column is :stage(stage) { row.stages[stage] } else { row.total }
       amount = typed_in(sheet.formula, at, column) else continue
       asked = match amount {
-        :weight(typed) => F64(typed)
+        :weight(typed) | :counted(typed) => F64(typed)
         :share(share) => F64(sheet.basis) * F64(share) / 1e6
       }
 

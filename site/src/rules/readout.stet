@@ -154,7 +154,10 @@ fn is_nothing(typed: Amount?) -> Bool { typed is none | some(:weight(0)) | some(
 
 fn as_typed(typed: Amount?) -> Readout {
   match typed {
-    some(:weight(weight)) if weight > 0 => Readout { weight: grams(weight), typed: :grams }
+    some(:weight(weight) | :counted(weight)) if weight > 0 => Readout {
+      weight: grams(weight),
+      typed: :grams,
+    }
     some(:share(share)) if share > 0 => Readout {
       share: exact_percentage(share),
       typed: :percentage,
@@ -166,7 +169,7 @@ fn as_typed(typed: Amount?) -> Readout {
 // A gram either way isn't worth a note, but part of an egg is, and so is a fiftieth of anything.
 fn asked_note(ingredient: Ingredient, typed: Amount?, share: Int, weight: Int) -> Text {
   match typed {
-    some(:weight(asked)) if asked != weight => "asked {grams(asked)}"
+    some(:weight(asked) | :counted(asked)) if asked != weight => "asked {grams(asked)}"
     some(:share(asked)) if percentage(share) != percentage(asked) => {
       is_notable = ingredient.noun() is not none or (share - asked).abs() * 50 > asked
       if is_notable { "asked {percentage(asked)}" } else { "" }

@@ -39,7 +39,7 @@ pub fn with_shares_left(formula: Formula, cells: [Cell]) -> Formula {
 }
 
 pub fn to_share(amount: Amount, flour: Weight, rounding: Round) -> Amount {
-  :weight(weight) = amount else return amount
+  weight = amount.fixed() else return amount
   if weight == 0 { return nothing }
 
   share = weight.mul_div(whole, flour, rounding) else return amount

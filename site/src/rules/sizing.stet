@@ -294,5 +294,5 @@ fn outweighs(row: Row, flour: Weight) -> Bool {
   claim result == has_weight_over(row.ingredient, 10 * flour)
 
   limit = share_of(flour, max_share)
-  row.ingredient.amounts().any(amount => amount is :weight(weight) and weight > limit)
+  row.ingredient.amounts().any(amount => amount.fixed() is some(weight) and weight > limit)
 }

@@ -100,9 +100,9 @@ pub proof fn plain_row_is_negative_if_overfilled(formula: Formula, row: Size) {
   spec ingredient = formula.ingredients[row]
   spec is_negative = Unrounded.of(formula).is_negative[row]
   claim if ingredient.closing is :final(_) { not is_negative }
-  claim if ingredient.closing is :total(:weight(total))
-      and ingredient.early.all(it => it is :weight(_)) {
-    early = ingredient.early.sum(it => if it is :weight(weight) { weight } else { 0 })
+  claim if ingredient.closing is :total(:weight(total) | :counted(total))
+      and ingredient.early.all(it => it is not :share(_)) {
+    early = ingredient.early.sum(it => it.fixed() else 0)
     is_negative == (early - ingredient.all_in_weight() > total)
   }
 
@@ -115,7 +115,7 @@ pub proof fn plain_row_is_negative_if_overfilled(formula: Formula, row: Size) {
   early_is_plain(ingredient.early, just_under(formula, flour))
   early_is_plain(ingredient.early, flour)
   if ingredient.closing is :total(:share(total)) and is_in_percentages(ingredient) {
-    sum_bounds(ingredient.early, it => if it is :weight(weight) { weight } else { 0 }, 0, 0)
+    sum_bounds(ingredient.early, it => it.fixed() else 0, 0, 0)
   }
 }
 
@@ -213,7 +213,7 @@ fn exact(amount: Amount, flour: Weight) -> i128 {
   claim result == exact_amount(amount, flour) * pure
 
   match amount {
-    :weight(weight) => i128(weight) * milligram
+    :weight(weight) | :counted(weight) => i128(weight) * milligram
     :share(share) => i128(flour) * share * pure
   }
 }
