@@ -1,5 +1,6 @@
 // The weighing cards, with one for each load of each stage, in the order that they are mixed.
 import ./cuts { Cut, cut_loads, is_covered, lots_made }
+import ./evenness { Uneven, are_due }
 import ./figures { grams }
 import ./formula { Formula }
 import ./loads { Item, Line, Loads, MixerTooSmall, are_whole, due_in, is_in_steps, weight_in }
@@ -25,6 +26,7 @@ pub data Card {
   lines: List<CardLine>,
   weight: Int,
   next: Next,
+  warnings: List<Uneven> = [],
 }
 
 // A stage with nothing in it has no card.
@@ -45,6 +47,11 @@ pub fn cards_for(plan: Plan, mixer: Weight) -> List<Card> fails MixerTooSmall {
   // No card has her cut dough that she doesn't have.
   claim if succeeds { cut_only_what_is_there(result, plan.sheet) }
 
+  // A final load that's over a third from its share of anything says so, and no other card does.
+  claim if succeeds {
+    every card in result { warns_as_due(card, plan.sheet) }
+  }
+
   var cards = List<Card>()
   for stage in 0..plan.sheet.formula.stages.size {
     invariant stage > plan.sheet.formula.final_stage() or are_early(cards, plan.sheet)
@@ -59,6 +66,11 @@ pub fn cards_for(plan: Plan, mixer: Weight) -> List<Card> fails MixerTooSmall {
   }
 
   cards
+}
+
+spec fn warns_as_due(card: Card, sheet: Sheet) -> Bool {
+  if card.stage != sheet.formula.final_stage() { return card.warnings.is_empty() }
+  are_due(card.warnings, card.lines, sheet)
 }
 
 // The cards up to any load never cut more than the final loads so far, less their part of the loss.

@@ -5,6 +5,7 @@ import ./cards { Card, cards_for }
 import ./causes { cause_of, rounded_away }
 import ./entries { Column, clear, enter, fix_batch, set_hydration }
 import ./entries { typed_hydration, typed_in }
+import ./evenness { check_evenness }
 import ./figures { Declined }
 import ./formula { Amount, Ingredient }
 import ./helpers { saturday, with_order }
@@ -445,6 +446,7 @@ fn check_cards(plan: Plan) {
   expect final.sum(card => card.weight) == sheet.rows.sum(row => row.stages.sum())
   expect cards.filter(card => card.next is :cut(_)) == if final.size > 1 { final } else { [] }
   if final.size > 1 { check_cuts(final, sheet) }
+  check_evenness(cards, sheet)
 
   names = sheet.formula.stages.map(stage => stage.name) + sheet.rows.map(row => row.ingredient.name)
   lines = cards.flat_map(card => card.lines)
