@@ -78,3 +78,28 @@ test "what the sponge brings into a load counts" {
   enter(tab, "Whole milk, Overnight sponge, grams", "316")
   expect loads(tab, "Whole milk") == ["0 g", "1 g"]
 }
+
+test "a warning says what to do, on a phone and on paper" {
+  tab = open_lean_dough("0.05")
+  tab.click("Weighing cards")
+  tab.resize(360, 740)
+  expect not tab.overflows_horizontally(css("html"))
+
+  tab.set_printing(true)
+  remedy = css(".weighing-card:first-child .uneven p:last-child")
+  expect tab.is_visible("This load has no Dried yeast.") and tab.is_visible(remedy)
+  expect tab.texts(remedy) == [
+    "To even it out, weigh Dried yeast on the fine scale, or make a batch that fits in one load.",
+  ]
+}
+
+test "the warnings follow an Undo that takes their ingredient away" {
+  tab = open_tab("/")
+  enter(tab, "Add an ingredient", "Honey")
+  enter(tab, "Honey, whole dough, grams", "1")
+  expect loads(tab, "Honey")
+    == ["0 g | This load has no Honey.", "1 g | This load has too much Honey."]
+
+  for _ in 0..2 { tab.click("Undo") }
+  expect loads(tab, "Honey") == ["0 g", "0 g"]
+}

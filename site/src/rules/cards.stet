@@ -1,6 +1,6 @@
 // The weighing cards, with one for each load of each stage, in the order that they are mixed.
 import ./cuts { Cut, cut_loads, is_covered, lots_made }
-import ./evenness { Uneven, are_due }
+import ./evenness { Uneven, are_due, warnings_for }
 import ./figures { grams }
 import ./formula { Formula }
 import ./loads { Item, Line, Loads, MixerTooSmall, are_whole, due_in, is_in_steps, weight_in }
@@ -26,7 +26,8 @@ pub data Card {
   lines: List<CardLine>,
   weight: Int,
   next: Next,
-  warnings: List<Uneven> = [],
+  // An earlier stage's loads are put together, so only a final load has any.
+  warnings: List<Uneven>,
 }
 
 // A stage with nothing in it has no card.
@@ -148,6 +149,7 @@ fn stage_cards(sheet: Sheet, stage: Size, loads: Loads) -> List<Card> {
     on_cards(item, stage, result) == weight_in(item, loads.lines)
   }
 
+  claim every card in result { warns_as_due(card, sheet) }
   claim cut_only_what_is_there(result, sheet)
   claim stage == sheet.formula.final_stage() or are_early(result, sheet)
 
@@ -184,7 +186,7 @@ fn card_for(sheet: Sheet, stage: Size, loads: Loads, load: Size, next: Next) -> 
   proved require every line in loads.lines { is_in_steps(line.addition, sheet) }
   claim result.weight <= loads.capacity and result.stage == stage
   claim (result.load, result.weight, result.next) == (load + 1, loads.weight_of(load), next)
-  claim is_fit_to_weigh(result, sheet)
+  claim is_fit_to_weigh(result, sheet) and warns_as_due(result, sheet)
   claim every item: Item {
     on_lines(item, result.lines) == in_load(item, load, loads.lines)
   }
@@ -198,7 +200,9 @@ fn card_for(sheet: Sheet, stage: Size, loads: Loads, load: Size, next: Next) -> 
     if line.parts[load] > 0 { lines.push(card_line(sheet, line, load)) }
   }
 
-  Card { stage, load: load + 1, loads: loads.count, lines, weight: loads.weight_of(load), next }
+  warnings = if stage == sheet.formula.final_stage() { warnings_for(lines, sheet) } else { [] }
+  weight = loads.weight_of(load)
+  Card { stage, load: load + 1, loads: loads.count, lines, weight, next, warnings }
 }
 
 fn card_line(sheet: Sheet, line: Line, load: Size) -> CardLine {

@@ -1,6 +1,7 @@
 // Follows the cards at the bench, in floating point, to see what really ends up in each final load.
 import ./cards { Card, cards_for }
-import ./formula { Amount, Formula, Scale }
+import ./formula { Amount, Formula, Ingredient, Scale, Stage, Weighing }
+import ./helpers { g }
 import ./outcome { work_out }
 import ./samples
 import ./units { gram }
@@ -79,4 +80,55 @@ test "a final load is within a third of its share of everything, or its card say
 
   :ready(plan) = work_out(formula, scale) else panic("a sample was refused")
   check_evenness(cards_for(plan, grams * gram) catch _ { return }, plan.sheet)
+}
+
+// The sponge is 300 g, with this much of the yeast, and the final mix adds the flour to make 900 g.
+fn with_yeast(in_sponge: Int, in_final: Int, weighing: Weighing = :main_scale) -> Formula {
+  Formula {
+    name: "Yeasted",
+    stages: [Stage { name: "Sponge" }, Stage { name: "Final mix" }],
+    ingredients: [
+      Ingredient { name: "Flour", kind: :flour, early: [g(300 - in_sponge)] },
+      Ingredient { name: "Yeast", weighing, early: [g(in_sponge)], closing: :final(g(in_final)) },
+    ],
+    batch: :flour_in_final((600 - in_final) * gram),
+  }
+}
+
+test "a load that's just a third off has no warning, and one that's a hair more has" {
+  // The whole dough has 3 g of yeast, so the share of a load of 300 g is 1 g.
+  sheet = work_out(with_yeast(1, 2), :one).sheet() else panic("there is no batch")
+  (of_sponge, of_yeast, faults) = each<(Int, Int, List<Fault>)>(
+    (200_000, 0, []),
+    (199_999, 0, [:too_little]),
+    (100_000, 1000, []),
+    (100_001, 1000, [:too_much]),
+    (1, 0, [:too_little]),
+    (0, 0, [:missing]),
+  )
+  weights: List<(Item, Int)> = [
+    (:earlier_stage(0), of_sponge),
+    (:ingredient(0), 300 * gram - of_sponge - of_yeast),
+    (:ingredient(1), of_yeast),
+  ]
+
+  lines = weights.map(((item, weight)) => CardLine { item, name: "", weight, note: "" })
+  expect warnings_for(lines, sheet).map(it => it.fault) == faults
+}
+
+test "a finer scale is only advised where there is one that would help" {
+  (formula, scale, ways) = each(
+    (with_yeast(0, 2), Scale.one, "weigh Yeast on the fine scale, or "),
+    (with_yeast(0, 2), Scale.tenth, ""),
+    (with_yeast(0, 2, weighing: :fine_scale), Scale.one, ""),
+    (with_yeast(2, 0), Scale.one, "use a finer main scale, or "),
+    (
+      with_yeast(0, 18, weighing: :whole_units("cube", 18 * gram)),
+      Scale.ten,
+      "use a finer main scale, or ",
+    ),
+  )
+  sheet = work_out(formula, scale).sheet() else panic("there is no batch")
+  expect remedy_for([Uneven { row: 1, fault: :missing }], sheet)
+    == "To even it out, {ways}make a batch that fits in one load."
 }

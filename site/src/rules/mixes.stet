@@ -31,6 +31,14 @@ fn carry_forward(added: [Int], formula: Formula) -> List<Int> {
   held
 }
 
+// How much of one ingredient a stage holds once it's mixed, apart from any that is kept back.
+pub fn held_after(sheet: Sheet, stage: Size, row: Size) -> Int {
+  require stage < sheet.formula.stages.size and row < sheet.rows.size
+  claim result == held_in(stage, sheet.rows[row].stages, sheet.formula)
+
+  carry_forward(sheet.rows[row].stages, sheet.formula)[stage]
+}
+
 // What a stage comes to once it's mixed, apart from any starter that is kept back.
 pub fn dough_after(sheet: Sheet, stage: Size) -> Dough {
   require stage < sheet.formula.stages.size

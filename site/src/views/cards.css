@@ -71,9 +71,12 @@ footer p { margin: 0 }
 .next dd { white-space: nowrap }
 .next .keep { margin-top: 0.3rem; font-weight: 400 }
 
-/* The border still marks a shortfall on paper, with no color. */
+/* The border still marks a shortfall or an uneven load on paper, with no color. */
+.shortfall, .uneven { padding: 0.45rem 0.6rem; color: var(--alarm); background: var(--alarm-wash); border: 1px solid; border-radius: 0.4rem }
 .dividing footer { margin-top: 0 }
-.shortfall { padding: 0.45rem 0.6rem; color: var(--alarm); background: var(--alarm-wash); border: 1px solid; border-radius: 0.4rem; font-weight: 700 }
+.shortfall { font-weight: 700 }
+.uneven { margin: 0.6rem 0 0.2rem }
+.uneven p { margin: 0 }
 
 @media screen {
   label:has(:checked) :is(.what, b) { color: var(--muted-foreground); text-decoration: line-through }

@@ -4,6 +4,7 @@ import json { Json }
 import storage
 import ../rules/cards { Card, cards_for }
 import ../rules/cuts { Cut }
+import ../rules/evenness { Uneven, remedy_for }
 import ../rules/figures { count_and_weight, grams, read_some_weight }
 import ../rules/loads { max_loads }
 import ../rules/plan { Plan }
@@ -84,6 +85,9 @@ view WeighingCard(card: Card, number: Int) {
     <Heading title={@stage?.name else ""} number={number}>
       if card.loads > 1 { <span class="load">"Load {card.load} of {card.loads}"</span> }
     </Heading>
+    if not card.warnings.is_empty() and state.sheet is some(sheet) {
+      <Warnings warnings={card.warnings} sheet={sheet}/>
+    }
     <ul>
       for at, line in card.lines key at {
         tick = Tick {
@@ -108,6 +112,16 @@ view WeighingCard(card: Card, number: Int) {
       }
     </footer>
   </article>
+}
+
+view Warnings(warnings: [Uneven], sheet: Sheet) {
+  <div class="uneven">
+    for warning in warnings key warning.row {
+      name = sheet.rows[warning.row].ingredient.name
+      <p><strong>"This load has {warning.fault.words} {name}."</strong></p>
+    }
+    <p>{remedy_for(warnings, sheet)}</p>
+  </div>
 }
 
 view ToCut(cut: Cut) {
