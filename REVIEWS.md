@@ -1,5 +1,8 @@
 # Reviews
 
+Nothing below is still open. The bugs have been fixed, apart from printing a wide grid. README.md
+gives that as a limit, and has the owner's answer to each question.
+
 ## 2027-01-09, at 2980c0b
 
 Tried in Chromium: typing a figure and at once clicking Print, another screen or "Add a product", by
