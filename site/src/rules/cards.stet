@@ -186,13 +186,16 @@ fn card_for(sheet: Sheet, stage: Size, loads: Loads, load: Size, next: Next) -> 
   proved require every line in loads.lines { is_in_steps(line.addition, sheet) }
   claim result.weight <= loads.capacity and result.stage == stage
   claim (result.load, result.weight, result.next) == (load + 1, loads.weight_of(load), next)
-  claim is_fit_to_weigh(result, sheet) and warns_as_due(result, sheet)
+  claim is_fit_to_weigh(result, sheet)
+  claim warns_as_due(result, sheet)
   claim every item: Item {
     on_lines(item, result.lines) == in_load(item, load, loads.lines)
   }
 
   var lines = List<CardLine>()
   for at, line in loads.lines {
+    invariant every it in lines { is_weighable(it, sheet, load + 1 == loads.count) }
+    invariant lines.sum(it => it.weight) == loads.lines[..at].sum(it => it.parts[load])
     invariant every item: Item {
       on_lines(item, lines) == in_load(item, load, loads.lines[..at])
     }
