@@ -1,13 +1,11 @@
 // Typing the total that the grid shows into an earlier stage means all of it.
 import json
 import test_tabs { css, open_tab }
-import ./page_helpers {
-  account, across, easy_brioche, enter, in_brioche, in_loaf, open_country_loaf,
-}
-import ./page_helpers { open_with, refusal }
+import ./page_helpers { account, across, enter, in_brioche, in_loaf, open_country_loaf, open_with }
+import ./page_helpers { refusal }
 import ./rules/book { Book }
 import ./rules/formula { Formula }
-import ./rules/helpers { g }
+import ./rules/helpers { easy_brioche, g }
 import ./rules/samples
 
 with test_tabs

@@ -1,7 +1,7 @@
 import test_tabs { css, open_tab }
-import ./page_helpers { account, across, easy_brioche, enter, open_with, toasts }
+import ./page_helpers { account, across, enter, open_with, toasts }
 import ./rules/formula { nothing }
-import ./rules/helpers { water_row }
+import ./rules/helpers { easy_brioche, water_row }
 
 with test_tabs
 

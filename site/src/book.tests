@@ -1,5 +1,6 @@
 import test_tabs { BrowserTab, css, open_tab, role }
-import ./page_helpers { across, add_file, easy_brioche, enter, open_with, toasts }
+import ./page_helpers { across, add_file, enter, open_with, toasts }
+import ./rules/helpers { easy_brioche }
 
 with test_tabs
 

@@ -1,7 +1,7 @@
 import test_tabs { BrowserTab, css, open_tab }
-import ./page_helpers { dividing, easy_brioche, enter, open_saturday, open_with, run_short }
+import ./page_helpers { dividing, enter, open_saturday, open_with, run_short }
 import ./rules/formula { Formula }
-import ./rules/helpers { g }
+import ./rules/helpers { easy_brioche, g }
 
 with test_tabs
 

@@ -1,8 +1,8 @@
 // What the cards of a final mix say to cut, when it has several loads.
 import test_tabs { BrowserTab, css, open_tab, role }
-import ./page_helpers { dividing, easy_brioche, enter, open_country_loaf, open_with, run_short }
+import ./page_helpers { cards_of, dividing, enter, open_country_loaf, open_with, run_short }
 import ./rules/formula { Formula }
-import ./rules/helpers { with_order }
+import ./rules/helpers { easy_brioche, with_order }
 import ./rules/samples
 import ./rules/units { gram }
 
@@ -10,16 +10,8 @@ with test_tabs
 
 // What's in the bowl and what becomes of it, for each of a stage's cards.
 fn loads(tab: BrowserTab, stage: Str = "Final mix") -> List<Text> {
-  tab.click("Weighing cards")
-  var found = List<Text>()
-  for at, title in tab.texts(css(".weighing-card h2")) {
-    if title != stage { continue }
-
-    parts = ".in-bowl b, p.next, .next :is(p, dt, dd)"
-    found.push(tab.texts(css(".weighing-card:nth-child({at + 1}) :is({parts})")).join(" | "))
-  }
-
-  found
+  parts = ".in-bowl b, p.next, .next :is(p, dt, dd)"
+  cards_of(tab, stage).map(card => tab.texts(css("{card} :is({parts})")).join(" | "))
 }
 
 fn set_mixer(tab: BrowserTab, grams: Str) {

@@ -1,6 +1,6 @@
 // What's counted out weighs what the chef said, whatever the main scale reads to.
 import test_tabs { BrowserTab, css, open_tab, role }
-import ./page_helpers { add_file, enter, in_brioche, run_short, toasts }
+import ./page_helpers { add_file, describe, enter, in_brioche, run_short, toasts }
 
 with test_tabs
 
@@ -15,18 +15,11 @@ fn counts(tab: BrowserTab, name: Str) -> List<Text> {
   tab.texts(css("td:has([aria-label^='{name}, '][aria-label$=grams]) small"))
 }
 
-fn say_one_weighs(tab: BrowserTab, name: Str, grams: Str) {
-  tab.click("{name}, options")
-  tab.click("Name, water and weighing…")
-  tab.type("One weighs, g", grams)
-  tab.click("Save")
-}
-
 test "18 eggs are still 18 when one weighs 60 g, even after a reload" {
   tab = open_tab("/")
   enter(tab, "Eggs, whole dough, grams", "18 eggs")
   tab.reload()
-  say_one_weighs(tab, "Eggs", "60")
+  describe(tab, "Eggs", "One weighs, g", "60")
   expect counts(tab, "Eggs") == ["18 eggs", "2 eggs", "16 eggs"]
   expect in_brioche(tab, "Eggs") == ["1,080", "", "120", "960"]
   expect tab.value("Pieces") == "60" and tab.value("Hydration, percent") == "69.4"
@@ -39,7 +32,7 @@ test "900 g of eggs is still 900 g, even if it was typed over a count" {
   }
 
   tab.reload()
-  say_one_weighs(tab, "Eggs", "60")
+  describe(tab, "Eggs", "One weighs, g", "60")
   expect in_brioche(tab, "Eggs")[0] == "900" and counts(tab, "Eggs")[0] == "15 eggs"
 }
 
@@ -47,7 +40,7 @@ test "12 yolks in the final mix are still 12, and one Undo gives them their old 
   tab = open_tab("/")
   enter(tab, "Add an ingredient", "Egg yolks")
   enter(tab, "Egg yolks, Final mix, grams", "12 yolks")
-  say_one_weighs(tab, "Egg yolks", "20")
+  describe(tab, "Egg yolks", "One weighs, g", "20")
   expect counts(tab, "Egg yolks") == ["12 yolks", "12 yolks"]
   expect in_brioche(tab, "Egg yolks") == ["240", "", "", "240"]
 
@@ -63,13 +56,11 @@ test "a count becomes a percentage when the pieces are typed, and grams if it's 
     enter(tab, "Pieces", "60")
   } else {
     for method in ["On the main scale", "Counted out whole, like eggs"] {
-      for target in ["Eggs, options", "Name, water and weighing…"] { tab.click(target) }
-      tab.type("Weighed", method)
-      tab.click("Save")
+      describe(tab, "Eggs", "Weighed", method)
     }
   }
 
-  say_one_weighs(tab, "Eggs", "60")
+  describe(tab, "Eggs", "One weighs, g", "60")
   expect counts(tab, "Eggs")[0] == "15 eggs"
 }
 
@@ -82,7 +73,7 @@ test "a count that means all of it follows its row, however the total was typed"
   tab = open_tab("/")
   enter(tab, "Eggs, whole dough, grams", total)
   enter(tab, "Eggs, Overnight sponge, grams", typed)
-  say_one_weighs(tab, "Eggs", "60")
+  describe(tab, "Eggs", "One weighs, g", "60")
   expect counts(tab, "Eggs") == [after, after] and tab.count(css(".refusal")) == 0
 }
 
@@ -95,7 +86,7 @@ test "a weight of one is declined if the count would then be over the limit" {
     enter(tab, "Eggs, whole dough, grams", "18 eggs")
   }
 
-  say_one_weighs(tab, "Eggs", "60 kg")
+  describe(tab, "Eggs", "One weighs, g", "60 kg")
   expect toasts(tab).contains("That many would then weigh over 1,000 kg.")
   expect counts(tab, "Eggs")[0] == "18 eggs" and in_brioche(tab, "Eggs")[0] == "900"
 }
@@ -120,7 +111,7 @@ test "yolks weigh 18 g each on the 5 g scale, and a typed count outlasts the sca
 
 test "eggs of 53 g are counted into the loads, or else beaten and weighed in steps" {
   tab = open_on_five_grams()
-  say_one_weighs(tab, "Eggs", "53")
+  describe(tab, "Eggs", "One weighs, g", "53")
   expect in_brioche(tab, "Eggs") == ["1,007", "", "106", "901"]
   expect counts(tab, "Eggs") == ["19 eggs", "2 eggs", "17 eggs"]
   expect tab.value("Eggs, whole dough, percent") == "47.7"

@@ -1,6 +1,7 @@
 import test_tabs { BrowserTab, css }
-import ./page_helpers { across, easy_brioche, enter, open_with, toasts }
+import ./page_helpers { across, enter, open_with, toasts }
 import ./rules/formula { Formula }
+import ./rules/helpers { easy_brioche }
 import ./rules/samples
 
 with test_tabs

@@ -1,17 +1,13 @@
 import test_tabs { BrowserTab, css, open_tab, role }
-import ./page_helpers { across, easy_brioche, enter, open_with }
+import ./page_helpers { across, describe, enter, open_row_dialog, open_with }
 import ./rules/formula { Formula, Ingredient }
+import ./rules/helpers { easy_brioche }
 import ./rules/pantry { Stock }
 import ./rules/samples
 
 with test_tabs
 
 fn names(tab: BrowserTab) -> List<Text> { tab.texts(css("tbody .words")) }
-
-fn describe(tab: BrowserTab, name: Str) {
-  tab.click("{name}, options")
-  tab.click("Name, water and weighing…")
-}
 
 test "a second flour from the pantry is a share of all the flour" {
   tab = open_with(easy_brioche())
@@ -83,9 +79,7 @@ test "an ingredient of her own is asked about, and its water counts" {
 
 test "larger eggs round differently" {
   tab = open_with(easy_brioche())
-  describe(tab, "Eggs")
-  tab.type("One weighs, g", "60")
-  tab.click("Save")
+  describe(tab, "Eggs", "One weighs, g", "60")
   expect across(tab, "Eggs") == ["420", "", "", "420"]
   expect tab.value("Eggs, whole dough, percent") == "42.0"
 }
@@ -94,9 +88,7 @@ test "twelve eggs on hand are still twelve if they are lighter, or the scale is 
   tab = open_with(easy_brioche())
   tab.type("Short of", "Eggs")
   enter(tab, "All I have is", "12")
-  describe(tab, "Eggs")
-  tab.type("One weighs, g", "44")
-  tab.click("Save")
+  describe(tab, "Eggs", "One weighs, g", "44")
   for scale in ["1 g", "10 g", "5 g"] {
     tab.type("Scale reads to", scale)
     expect tab.texts(css("tbody td.total:not(.share) small")) == ["12 eggs"]
@@ -106,14 +98,14 @@ test "twelve eggs on hand are still twelve if they are lighter, or the scale is 
 
 test "a mistake keeps the dialog open, and canceling forgets it" {
   tab = open_with(easy_brioche())
-  describe(tab, "Milk")
+  open_row_dialog(tab, "Milk")
   tab.type("Name", "Cream")
   tab.type("Water in it, %", "120")
   tab.click("Save")
   expect tab.is_visible("Nothing is more than 100% water.")
 
   tab.click("Cancel")
-  describe(tab, "Milk")
+  open_row_dialog(tab, "Milk")
   expect tab.value("Name") == "Milk" and tab.value("Water in it, %") == "90"
 }
 
@@ -133,7 +125,7 @@ test "rows can be moved and removed, but not the main flour" {
 test "the dialog closes if another tab changes the rows" {
   first = open_with(easy_brioche())
   second = open_tab("/")
-  describe(first, "Butter")
+  open_row_dialog(first, "Butter")
   expect first.count(css("dialog[open]")) == 1
 
   second.click("Milk, options")
@@ -146,9 +138,7 @@ test "what is weighed on the fine scale keeps its tenths, and its card says so" 
   enter(tab, "Butter, whole dough, grams", "12.3")
   expect across(tab, "Butter")[0] == "12"
 
-  describe(tab, "Butter")
-  tab.type("Weighed", "On a fine scale, to 0.1 g")
-  tab.click("Save")
+  describe(tab, "Butter", "Weighed", "On a fine scale, to 0.1 g")
   tab.click("Weighing cards")
   expect tab.texts(css(".weighing-card:last-child li:last-child :is(small, b)"))
     == ["fine scale", "12.3 g"]

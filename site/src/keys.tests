@@ -1,5 +1,6 @@
 import test_tabs { BrowserTab, css, open_tab, wait }
-import ./page_helpers { across, easy_brioche, enter, open_with }
+import ./page_helpers { across, enter, open_with }
+import ./rules/helpers { easy_brioche }
 
 with test_tabs
 

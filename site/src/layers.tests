@@ -1,5 +1,6 @@
 import test_tabs { css, role, wait }
-import ./page_helpers { easy_brioche, open_saturday, open_with }
+import ./page_helpers { open_saturday, open_with }
+import ./rules/helpers { easy_brioche }
 
 with test_tabs
 

@@ -1,6 +1,7 @@
 import test_tabs { css }
-import ./page_helpers { across, easy_brioche, enter, open_with, refusal }
+import ./page_helpers { across, enter, open_with, refusal }
 import ./rules/formula { Formula }
+import ./rules/helpers { easy_brioche }
 
 with test_tabs
 

@@ -1,6 +1,6 @@
 // The book and its figures here came from the page as it was before it had several products.
 import test_tabs { css, open_tab }
-import ./page_helpers { account, enter, in_brioche }
+import ./page_helpers { account, describe, enter, in_brioche }
 
 with test_tabs
 
@@ -13,9 +13,7 @@ test "a weight of eggs in a book from before counts were kept is taken as typed 
   tab.reload()
   expect in_brioche(tab, "Eggs") == ["900", "", "100", "800"]
 
-  for target in ["Eggs, options", "Name, water and weighing…"] { tab.click(target) }
-  tab.type("One weighs, g", "60")
-  tab.click("Save")
+  describe(tab, "Eggs", "One weighs, g", "60")
   expect in_brioche(tab, "Eggs") == ["900", "", "120", "780"]
 }
 

@@ -1,10 +1,8 @@
 import test_tabs { BrowserTab, css, open_tab, role }
-import ./page_helpers { account, add_file, enter, in_brioche, made, open_saturday, toasts }
+import ./page_helpers { account, add_file, enter, flour, in_brioche, made, open_saturday, toasts }
 import ./page_helpers { type_saturday }
 
 with test_tabs
-
-fn flour(tab: BrowserTab) -> Text { tab.value("Bread flour, whole dough, grams") }
 
 test "a second product starts last with none wanted, and changes no weight" {
   tab = open_tab("/")

@@ -4,7 +4,6 @@ import test_tabs { BrowserTab, css, open_blank_tab, open_tab }
 import ./rules/book { Book }
 import ./rules/formula { Formula }
 import ./rules/helpers { brioche, saturday }
-import ./rules/units { gram }
 
 pub fn open_with(formula: Formula) -> BrowserTab {
   tab = open_blank_tab()
@@ -14,22 +13,9 @@ pub fn open_with(formula: Formula) -> BrowserTab {
   tab
 }
 
-// The brioche of rules/helpers.tests, with 1,000 g of flour in all.
-pub fn easy_brioche() -> Formula { brioche(:flour_in_total(990 * gram)) }
-
 pub fn enter(tab: BrowserTab, field: Str, text: Str) {
   tab.type(field, text)
   tab.press("enter")
-}
-
-// An ingredient's figures in one unit, for the whole dough and then for each stage.
-pub fn across(tab: BrowserTab, name: Str, unit: Str = "grams") -> List<Text> {
-  var figures = List<Text>()
-  for column in ["whole dough", "Starter", "Sponge", "Final mix"] {
-    figures.push(tab.value("{name}, {column}, {unit}"))
-  }
-
-  figures
 }
 
 pub fn open_country_loaf() -> BrowserTab {
@@ -39,18 +25,49 @@ pub fn open_country_loaf() -> BrowserTab {
   tab
 }
 
-// An ingredient's grams, for the whole dough and then for each stage, whatever they are called.
-fn weights(tab: BrowserTab, name: Str, stages: [Str]) -> List<Text> {
-  columns = ["whole dough", stages[0], stages[1], "Final mix"]
-  columns.map(column => tab.value("{name}, {column}, grams"))
+// An ingredient's figures in one unit, for the whole dough and then for each of three stages. The
+// easy brioche and a new formula have the `early` stages that this expects.
+pub fn across(
+  tab: BrowserTab,
+  name: Str,
+  unit: Str = "grams",
+  early: (Str, Str) = ("Starter", "Sponge"),
+) -> List<Text> {
+  columns = ["whole dough", early.0, early.1, "Final mix"]
+  columns.map(column => tab.value("{name}, {column}, {unit}"))
 }
 
 pub fn in_loaf(tab: BrowserTab, name: Str) -> List<Text> {
-  weights(tab, name, ["Levain", "Autolyse"])
+  across(tab, name, early: ("Levain", "Autolyse"))
 }
 
 pub fn in_brioche(tab: BrowserTab, name: Str) -> List<Text> {
-  weights(tab, name, ["Starter", "Overnight sponge"])
+  across(tab, name, early: ("Starter", "Overnight sponge"))
+}
+
+pub fn flour(tab: BrowserTab) -> Text { tab.value("Bread flour, whole dough, grams") }
+
+pub fn open_row_dialog(tab: BrowserTab, name: Str) {
+  tab.click("{name}, options")
+  tab.click("Name, water and weighing…")
+}
+
+// Changes one field in a row's dialog, and saves it.
+pub fn describe(tab: BrowserTab, name: Str, field: Str, text: Str) {
+  open_row_dialog(tab, name)
+  tab.type(field, text)
+  tab.click("Save")
+}
+
+// Turns to the cards, and returns a selector for each of this stage's.
+pub fn cards_of(tab: BrowserTab, stage: Str) -> List<Text> {
+  tab.click("Weighing cards")
+  var cards = List<Text>()
+  for at, title in tab.texts(css(".weighing-card h2")) {
+    if title == stage { cards.push(".weighing-card:nth-child({at + 1})") }
+  }
+
+  cards
 }
 
 pub fn add_file(tab: BrowserTab, contents: [u8]) {
@@ -65,9 +82,10 @@ pub fn refusal(tab: BrowserTab) -> List<Text> { tab.texts(css(".refusal :is(stro
 // "Where it all goes", as a label and a weight for each line.
 pub fn account(tab: BrowserTab) -> List<Text> { tab.texts(css(".account :is(dt, dd)")) }
 
-// Types an order as the chef would. Each product is a name, a number wanted and the grams for one.
-pub fn type_order(tab: BrowserTab, order: [(Str, Int, Int)]) {
-  for at, (name, wanted, grams) in order {
+// Types an order as the chef would. As for with_order, each product is a name, the grams for one
+// piece, and the number wanted.
+fn type_order(tab: BrowserTab, order: [(Str, Int, Int)]) {
+  for at, (name, grams, wanted) in order {
     if at != 1 { tab.click("Add a product") }
     enter(tab, if at == 0 { "Pieces, name" } else { "New product, name" }, name)
     enter(tab, "{name}, each piece", "{grams}")
@@ -76,7 +94,7 @@ pub fn type_order(tab: BrowserTab, order: [(Str, Int, Int)]) {
 }
 
 pub fn type_saturday(tab: BrowserTab) {
-  type_order(tab, [("Buns", 40, 80), ("Loaves", 3, 550), ("Sliders", 24, 35)])
+  type_order(tab, [("Buns", 80, 40), ("Loaves", 550, 3), ("Sliders", 35, 24)])
 }
 
 pub fn open_saturday() -> BrowserTab { open_with(saturday()) }

@@ -1,7 +1,7 @@
 // Formulas that leave the final mix little or none of something, so that rounding could tip it.
 import test_tabs { BrowserTab, css, open_tab }
-import ./page_helpers { across, easy_brioche, enter, in_brioche, in_loaf, open_country_loaf }
-import ./page_helpers { open_with, refusal }
+import ./page_helpers { across, enter, in_brioche, in_loaf, open_country_loaf, open_with, refusal }
+import ./rules/helpers { easy_brioche }
 
 with test_tabs
 

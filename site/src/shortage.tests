@@ -1,12 +1,10 @@
 // An order while something is scarce.
 import test_tabs { BrowserTab, css }
-import ./page_helpers { enter, made, open_saturday, open_with, run_short }
+import ./page_helpers { enter, flour, made, open_saturday, open_with, run_short }
 import ./rules/helpers { saturday, with_order }
 import ./rules/samples
 
 with test_tabs
-
-fn flour(tab: BrowserTab) -> Text { tab.value("Bread flour, whole dough, grams") }
 
 fn eggs(tab: BrowserTab) -> Text { tab.texts(css("tbody td.total:not(.share) small")).join(" ") }
 

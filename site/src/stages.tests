@@ -1,6 +1,7 @@
 import test_tabs { BrowserTab, css, open_tab, role, wait }
-import ./page_helpers { across, easy_brioche, enter, open_with, refusal, toasts }
+import ./page_helpers { across, enter, open_with, refusal, toasts }
 import ./rules/formula { Formula }
+import ./rules/helpers { easy_brioche }
 
 with test_tabs
 

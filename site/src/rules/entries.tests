@@ -1,10 +1,7 @@
-import ./helpers { brioche, butter_row, egg_row, flour_row, g, milk_row, pct }
-import ./helpers { shown, shown_totals, water_row }
+import ./helpers { brioche, butter_row, easy_brioche, egg_row, flour_row, g, milk_row, pct, shown }
+import ./helpers { shown_totals, water_row }
 import ./sizing { size_batch }
 import ./units { gram, percent }
-
-// This has 1,000 g of flour in all.
-fn written() -> Formula { brioche(:flour_in_total(990 * gram)) }
 
 fn type_in(edit formula: Formula, row: Size, column: Column, amount: Amount) {
   enter(edit formula, row, column, amount, shown(formula))
@@ -13,7 +10,7 @@ fn type_in(edit formula: Formula, row: Size, column: Column, amount: Amount) {
 fn fix(edit formula: Formula, batch: Batch) { fix_batch(edit formula, batch, shown(formula)) }
 
 test "typing the final mix lets the total follow, and typing the total does the reverse" {
-  var formula = written()
+  var formula = easy_brioche()
   type_in(edit formula, milk_row, :stage(2), g(20))
   expect shown_totals(formula)[milk_row] == 170.0 and typed_in(formula, milk_row, :total) is none
 
@@ -23,7 +20,7 @@ test "typing the final mix lets the total follow, and typing the total does the 
 }
 
 test "correcting the flour leaves typed weights alone, but fixing the batch scales them" {
-  var formula = written()
+  var formula = easy_brioche()
   type_in(edit formula, butter_row, :total, g(300))
   type_in(edit formula, flour_row, :total, g(1188))
   expect shown_totals(formula)[butter_row] == 300.0
@@ -43,7 +40,7 @@ test "a weight typed while the pieces are fixed holds, and so do the pieces" {
 }
 
 test "retyping a total as a count leaves all of it where it is" {
-  var formula = written()
+  var formula = easy_brioche()
   type_in(edit formula, egg_row, :total, g(400))
   type_in(edit formula, egg_row, :stage(1), g(400))
   type_in(edit formula, egg_row, :total, :counted(400 * gram))
@@ -59,9 +56,9 @@ test "a row of thirds that adds up still does once it's scaled" {
 }
 
 test "the main flour takes no percentage for its total" {
-  var formula = written()
+  var formula = easy_brioche()
   expect type_in(edit formula, flour_row, :total, pct(80)) fails Declined { .. }
-  expect formula == written()
+  expect formula == easy_brioche()
 }
 
 test "typing over what is scarce changes how much there is" {
@@ -77,13 +74,13 @@ test "a weight in the final mix of what is scarce hands the batch to the flour" 
 }
 
 test "an emptied total is the sum of the earlier stages" {
-  var formula = written()
+  var formula = easy_brioche()
   clear(edit formula, milk_row, :total, shown(formula))
   expect shown_totals(formula)[milk_row] == 150.0
 }
 
 test "the hydration is taken up by the wettest liquid, and can be let go" {
-  var formula = written()
+  var formula = easy_brioche()
   release_hydration(edit formula, shown(formula))
   expect typed_in(formula, water_row, :total) == pct(13) and typed_hydration(formula) is none
 
@@ -112,13 +109,13 @@ test "handing the batch to the flour doesn't round it below its earlier stages" 
 }
 
 test "a hydration needs a liquid" {
-  var formula = Formula { ..written(), ingredients: written().ingredients[..2] }
+  var formula = Formula { ..easy_brioche(), ingredients: easy_brioche().ingredients[..2] }
   expect set_hydration(edit formula, 70 * percent, shown(formula)) fails Declined { .. }
 }
 
 test "what's on the fine scale only makes up a hydration from 80% water, even if it did before" {
   (water, chosen) = each((799, egg_row), (800, water_row))
-  var formula = written()
+  var formula = easy_brioche()
   formula.ingredients[milk_row].water = 500
   formula.ingredients[water_row].water = water
   formula.ingredients[water_row].weighing = :fine_scale
@@ -131,7 +128,7 @@ test "what's on the fine scale only makes up a hydration from 80% water, even if
 }
 
 test "a liquid that follows the hydration goes on doing so, though a wetter one has come" {
-  var formula = written()
+  var formula = easy_brioche()
   formula.ingredients[water_row].water = 600
   set_hydration(edit formula, 80 * percent, shown(formula))
   expect typed_hydration(formula)?.0 == water_row

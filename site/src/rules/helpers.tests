@@ -56,6 +56,9 @@ pub fn brioche(batch: Batch) -> Formula {
   }
 }
 
+// It has 1,000 g of flour in all, counting the 10 g in the seed.
+pub fn easy_brioche() -> Formula { brioche(:flour_in_total(990 * gram)) }
+
 pub fn kilo_brioche() -> Formula { brioche(:flour_in_total(1000 * gram)) }
 
 // Each product is a name, the grams for one piece, and the number wanted.

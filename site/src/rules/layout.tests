@@ -1,18 +1,17 @@
 import ./entries { typed_hydration }
-import ./helpers { brioche, butter_row, egg_row, g, milk_row, pct, shown, shown_totals, water_row }
+import ./helpers { brioche, butter_row, easy_brioche, egg_row, g, milk_row, pct, shown }
+import ./helpers { shown_totals, water_row }
 import ./units { gram }
 
-fn written() -> Formula { brioche(:flour_in_total(990 * gram)) }
-
 test "a new ingredient starts empty, and a second of the same name gets a number" {
-  var formula = written()
+  var formula = easy_brioche()
   add_ingredient(edit formula, Ingredient { name: " water ", water: 1000 })
   expect formula.ingredients[6].name == "water 2" and shown_totals(formula)[6] == 0.0
   expect add_ingredient(edit formula, Ingredient { name: " " }) fails Declined { .. }
 }
 
 test "there is a limit to the rows and the columns" {
-  var formula = written()
+  var formula = easy_brioche()
   for _ in 6..30 { add_ingredient(edit formula, Ingredient { name: "Spice" }) }
   expect add_ingredient(edit formula, Ingredient { name: "Spice" }) fails Declined { .. }
   for _ in 3..6 { add_stage(edit formula, 1) }
@@ -30,7 +29,7 @@ test "what is scarce stays scarce as rows move and go" {
 }
 
 test "a liquid that is no longer wet stops following the hydration" {
-  var formula = written()
+  var formula = easy_brioche()
   describe_ingredient(edit formula, water_row, Ingredient { name: "Oil" }, :one, shown(formula))
   expect typed_hydration(formula) is none and shown_totals(formula)[water_row] == 130.0
 }
@@ -63,7 +62,7 @@ test "the batch keeps its flour when the last row with a weight of flour goes" {
 }
 
 test "a new stage is empty, and only a new starter resets what is kept back" {
-  var formula = Formula { ..written(), kept_back: 60 * gram }
+  var formula = Formula { ..easy_brioche(), kept_back: 60 * gram }
   add_stage(edit formula, 1)
   expect shown(formula)?.rows[0].stages == [50 * gram, 0, 250 * gram, 690 * gram]
   expect formula.kept_back == 60 * gram
@@ -73,7 +72,7 @@ test "a new stage is empty, and only a new starter resets what is kept back" {
 }
 
 test "a stage whose next stage is merged still ends up where that one went" {
-  var formula = written()
+  var formula = easy_brioche()
   add_stage(edit formula, 2)
   formula.stages[1].skips_to_final = true
   remove_stage(edit formula, 1, shown(formula))
