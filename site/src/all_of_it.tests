@@ -1,8 +1,8 @@
 // Typing the total that the grid shows into an earlier stage means all of it.
 import json
 import test_tabs { css, open_tab }
-import ./page_helpers { account, across, enter, in_brioche, in_loaf, open_country_loaf, open_with }
-import ./page_helpers { refusal }
+import ./page_helpers { account, across, enter, flour, in_brioche, in_loaf, made }
+import ./page_helpers { open_country_loaf, open_new_formula, open_with, refusal, spare }
 import ./rules/book { Book }
 import ./rules/formula { Formula }
 import ./rules/helpers { easy_brioche, g }
@@ -93,6 +93,12 @@ test "a batch that makes its pieces keeps its weights, though a little more flou
   enter(tab, "Water, Autolyse, grams", "165.5")
   tab.type("Scale reads to", "0.1 g")
   expect account(tab)[0] == "5 pieces of 77 g" and tab.texts(css(".sum-dough td"))[1] == "453.2"
+  expect (flour(tab), in_loaf(tab, "Water")[0], spare(tab)) == ("201", "190.9", "0.2 g")
+
+  // As an order it has another size that just makes them.
+  tab.click("Add a product")
+  expect made(tab) == "Pieces, 5 × 77 g; 0.1 g spare" and flour(tab) == "201"
+  expect in_loaf(tab, "Water")[0] == "190.8" and in_loaf(tab, "Water")[2..] == ["165.4", ""]
 }
 
 test "a weight for all of it doesn't grow the batch, where a percentage makes the pieces" {
@@ -156,6 +162,21 @@ test "a new total is for the final mix to make up" {
   enter(tab, "Milk, Sponge, grams", "200")
   enter(tab, "Milk, whole dough, grams", "230")
   expect across(tab, "Milk") == ["230", "", "200", "30"]
+}
+
+test "all of the main flour follows a new total for it" {
+  tab = open_new_formula()
+  for (column, grams) in [("Starter", "200"), ("Sponge", "800"), ("whole dough", "4,000")] {
+    enter(tab, "Bread flour, {column}, grams", grams)
+  }
+
+  expect across(tab, "Bread flour") == ["4,000", "200", "3,800", ""]
+}
+
+test "a stage that only happens to match the final mix takes all of it" {
+  tab = open_new_formula()
+  for stage in ["Final mix", "Sponge"] { enter(tab, "Water, {stage}, grams", "300") }
+  expect across(tab, "Water") == ["300", "", "300", ""]
 }
 
 test "all of it empties a final mix that was typed" {

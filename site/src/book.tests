@@ -163,3 +163,18 @@ test "a formula keeps its name if the field is emptied" {
   enter(tab, "Formula's name", " ")
   expect tab.value("Formula's name") == "House brioche" and toasts(tab).contains("needs a name")
 }
+
+test "a formula's name gets a number if another has it, but not if it's only its own" {
+  (typed, name) =
+    each(("country SOURDOUGH", "country SOURDOUGH 2"), ("house brioche", "house brioche"))
+  tab = open_tab("/")
+  enter(tab, "Formula's name", typed)
+  expect tab.value("Formula's name") == name
+}
+
+test "a name of 41 letters is declined" {
+  tab = open_tab("/")
+  enter(tab, "Formula's name", "a".repeat(41))
+  expect toasts(tab).contains("A name can have at most 40 characters.")
+  expect tab.value("Formula's name") == "House brioche"
+}

@@ -1,6 +1,6 @@
 // What's counted out weighs what the chef said, whatever the main scale reads to.
 import test_tabs { BrowserTab, css, open_tab, role }
-import ./page_helpers { add_file, describe, enter, in_brioche, run_short, toasts }
+import ./page_helpers { add_file, choose, counts, describe, enter, in_brioche, run_short, toasts }
 
 with test_tabs
 
@@ -8,11 +8,6 @@ fn open_on_five_grams() -> BrowserTab {
   tab = open_tab("/")
   tab.type("Scale reads to", "5 g")
   tab
-}
-
-// The counts that stand under a row's weights.
-fn counts(tab: BrowserTab, name: Str) -> List<Text> {
-  tab.texts(css("td:has([aria-label^='{name}, '][aria-label$=grams]) small"))
 }
 
 test "18 eggs are still 18 when one weighs 60 g, even after a reload" {
@@ -62,6 +57,16 @@ test "a count becomes a percentage when the pieces are typed, and grams if it's 
 
   describe(tab, "Eggs", "One weighs, g", "60")
   expect counts(tab, "Eggs")[0] == "15 eggs"
+}
+
+test "merging adds two counts to make a count, and a count and grams to make grams" {
+  (in_sponge, count, grams) = each(("2 eggs", "17 eggs", "1,020"), ("100", "14 eggs", "840"))
+  tab = open_tab("/")
+  enter(tab, "Eggs, Overnight sponge, grams", in_sponge)
+  enter(tab, "Eggs, Final mix, grams", "15 eggs")
+  choose(tab, "Overnight sponge", "Merge into the final mix")
+  describe(tab, "Eggs", "One weighs, g", "60")
+  expect counts(tab, "Eggs")[0] == count and tab.value("Eggs, whole dough, grams") == grams
 }
 
 test "a count that means all of it follows its row, however the total was typed" {

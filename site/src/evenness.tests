@@ -1,6 +1,6 @@
 // What a final load's card says when that load is far from its share of something.
 import test_tabs { BrowserTab, css, open_tab, role }
-import ./page_helpers { cards_of, describe, enter, open_with }
+import ./page_helpers { cards_of, describe, enter, open_new_formula, open_with }
 import ./rules/samples
 
 with test_tabs
@@ -16,7 +16,7 @@ fn weighed_and_warned(tab: BrowserTab, name: Str) -> List<Text> {
 
 // Thirty pieces of 250 g, in three loads.
 fn open_lean_dough(yeast: Str) -> BrowserTab {
-  tab = open_with(samples.blank())
+  tab = open_new_formula()
   enter(tab, "Water, whole dough, percent", "62")
   enter(tab, "Salt, whole dough, percent", "2.8")
   enter(tab, "Add an ingredient", "Dried yeast")
@@ -64,6 +64,25 @@ test "what the sponge brings into a load counts" {
   tab = open_tab("/")
   enter(tab, "Whole milk, Overnight sponge, grams", "316")
   expect weighed_and_warned(tab, "Whole milk") == ["0 g", "1 g"]
+}
+
+test "a card names each thing that's uneven, and says once what to do about them all" {
+  tab = open_new_formula()
+  enter(tab, "Water, whole dough, percent", "65")
+  for name in ["Honey", "Sugar"] {
+    enter(tab, "Add an ingredient", name)
+    enter(tab, "{name}, whole dough, grams", "1")
+  }
+
+  tab.click("Weighing cards")
+  enter(tab, "The mixer takes", "1,000")
+  advice = "To even it out, weigh Honey and Sugar on the fine scale, "
+    + "or make a batch that fits in one load."
+  expect tab.texts(css(".in-bowl b")) == ["825 g", "827 g"]
+  expect cards_of(tab, "Final mix").map(card => tab.texts(css("{card} .uneven p")).join(" ")) == [
+    "This load has no Honey. This load has no Sugar. {advice}",
+    "This load has too much Honey. This load has too much Sugar. {advice}",
+  ]
 }
 
 test "a warning says what to do, on a phone and on paper" {

@@ -1,5 +1,5 @@
 import test_tabs { BrowserTab, css }
-import ./page_helpers { across, enter, open_with, toasts }
+import ./page_helpers { across, enter, open_new_formula, open_with, toasts }
 import ./rules/formula { Formula }
 import ./rules/helpers { easy_brioche }
 import ./rules/samples
@@ -99,7 +99,7 @@ test "a typed hydration sets the water, until it's emptied" {
 
 // A new formula with no Water, and with each of these at its percentage.
 fn open_without_water(rows: [(Str, Str)]) -> BrowserTab {
-  tab = open_with(samples.blank())
+  tab = open_new_formula()
   for target in ["Water, options", "Remove"] { tab.click(target) }
   for (name, percentage) in rows {
     enter(tab, "Add an ingredient", name)

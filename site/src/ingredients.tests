@@ -1,5 +1,5 @@
 import test_tabs { BrowserTab, css, open_tab, role }
-import ./page_helpers { across, describe, enter, open_row_dialog, open_with }
+import ./page_helpers { across, describe, enter, open_new_formula, open_row_dialog, open_with }
 import ./rules/formula { Formula, Ingredient }
 import ./rules/helpers { easy_brioche }
 import ./rules/pantry { Stock }
@@ -28,7 +28,7 @@ fn offered(tab: BrowserTab) -> List<Text> {
 }
 
 test "typing Butter adds butter, and buttermilk comes second" {
-  tab = open_with(samples.blank())
+  tab = open_new_formula()
   tab.type("Add an ingredient", each("Butter", "butter"))
   expect offered(tab) == ["Butter", "Buttermilk"]
 
@@ -39,7 +39,7 @@ test "typing Butter adds butter, and buttermilk comes second" {
 }
 
 test "part of a name is offered in the pantry's order, until its last letter is typed" {
-  tab = open_with(samples.blank())
+  tab = open_new_formula()
   tab.type("Add an ingredient", "Butte")
   expect offered(tab) == ["Buttermilk", "Butter", "Add “Butte”"]
 

@@ -1,6 +1,6 @@
 import test_tabs { BrowserTab, css, open_tab, role }
-import ./page_helpers { account, add_file, enter, flour, in_brioche, made, open_saturday, toasts }
-import ./page_helpers { type_saturday }
+import ./page_helpers { account, add_file, dividing, enter, flour, in_brioche, made }
+import ./page_helpers { open_new_formula, open_saturday, toasts, type_saturday }
 
 with test_tabs
 
@@ -10,6 +10,21 @@ test "a second product starts last with none wanted, and changes no weight" {
   expect flour(tab) == "2,089" and made(tab) == "Pieces, 60 × 80 g; 1.1 g spare"
   expect (tab.value("Pieces, wanted"), tab.value("New product, wanted")) == ("60", "0")
   expect tab.is_focused("New product, name") and not tab.is_visible("Each piece")
+}
+
+test "with no dough for a piece, only a formula's one product has a line in the account" {
+  tab = open_new_formula()
+  enter(tab, "Water, whole dough, percent", "65")
+  enter(tab, "Each piece", "2 kg")
+  rest: List<Text> = ["Spare dough", "1,650 g", "Weighed in all", "1,650 g"]
+  expect account(tab)[..2] == ["0 pieces of 2,000 g", "0 g"] and account(tab)[2..] == rest
+  tab.click("Weighing cards")
+  expect tab.texts(css(".next")) == ["Divide into 0 pieces of 2,000 g."]
+
+  for target in ["Formula", "Add a product"] { tab.click(target) }
+  expect account(tab) == rest
+  tab.click("Weighing cards")
+  expect dividing(tab) == "Spare dough | 1,650 g | Pieces: 1 short of the 1 wanted."
 }
 
 test "Saturday's order sets the batch, and each product is accounted for" {

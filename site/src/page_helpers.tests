@@ -3,7 +3,8 @@ import json
 import test_tabs { BrowserTab, css, open_blank_tab, open_tab }
 import ./rules/book { Book }
 import ./rules/formula { Formula }
-import ./rules/helpers { brioche, saturday }
+import ./rules/helpers { saturday }
+import ./rules/samples
 
 pub fn open_with(formula: Formula) -> BrowserTab {
   tab = open_blank_tab()
@@ -17,6 +18,8 @@ pub fn enter(tab: BrowserTab, field: Str, text: Str) {
   tab.type(field, text)
   tab.press("enter")
 }
+
+pub fn open_new_formula() -> BrowserTab { open_with(samples.blank()) }
 
 pub fn open_country_loaf() -> BrowserTab {
   tab = open_tab("/")
@@ -47,6 +50,11 @@ pub fn in_brioche(tab: BrowserTab, name: Str) -> List<Text> {
 
 pub fn flour(tab: BrowserTab) -> Text { tab.value("Bread flour, whole dough, grams") }
 
+// The counts that stand under a row's weights.
+pub fn counts(tab: BrowserTab, name: Str) -> List<Text> {
+  tab.texts(css("td:has([aria-label^='{name}, '][aria-label$=grams]) small"))
+}
+
 pub fn open_row_dialog(tab: BrowserTab, name: Str) {
   tab.click("{name}, options")
   tab.click("Name, water and weighing…")
@@ -57,6 +65,12 @@ pub fn describe(tab: BrowserTab, name: Str, field: Str, text: Str) {
   open_row_dialog(tab, name)
   tab.type(field, text)
   tab.click("Save")
+}
+
+// Picks an item from a stage's menu.
+pub fn choose(tab: BrowserTab, stage: Str, item: Str) {
+  tab.click("{stage}, stage options")
+  tab.click(item)
 }
 
 // Turns to the cards, and returns a selector for each of this stage's.
@@ -104,11 +118,14 @@ pub fn run_short(tab: BrowserTab, name: Str, on_hand: Str) {
   enter(tab, "All I have is", on_hand)
 }
 
+pub fn spare(tab: BrowserTab) -> Text {
+  lines = account(tab)
+  lines[(lines.find("Spare dough") else panic("there is no account")) + 1]
+}
+
 // The products that are made, and then the spare dough, as "Where it all goes" has them.
 pub fn made(tab: BrowserTab) -> Text {
-  lines = account(tab)
-  spare = lines.find("Spare dough") else panic("there is no account")
-  "{lines.filter(it => it.contains("×")).join("; ")}; {lines[spare + 1]} spare"
+  "{account(tab).filter(it => it.contains("×")).join("; ")}; {spare(tab)} spare"
 }
 
 // The dividing card's lines, its spare dough and any shortfall.

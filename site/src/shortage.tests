@@ -1,6 +1,6 @@
-// An order while something is scarce.
-import test_tabs { BrowserTab, css }
-import ./page_helpers { enter, flour, made, open_saturday, open_with, run_short }
+// The pieces and an order while something is scarce.
+import test_tabs { BrowserTab, css, open_tab }
+import ./page_helpers { account, counts, enter, flour, made, open_saturday, open_with, run_short }
 import ./rules/helpers { saturday, with_order }
 import ./rules/samples
 
@@ -46,6 +46,25 @@ test "the eggs that an order was rounded down to are enough for it" {
   enter(tab, "All I have is", "18")
   expect tab.texts(css(".made.short")) == ["15 made, 9 short"]
   expect tab.texts(css(".need")) == ["The whole order takes 19 eggs."]
+}
+
+test "the brioche's own 20 eggs make a piece less, unless its pieces are an order" {
+  tab = open_tab("/")
+  is_order = each(false, true)
+  if is_order { tab.click("Add a product") }
+  tab.type("Short of", "Eggs")
+  expect tab.value("All I have is") == "20"
+  expect (account(tab)[0], flour(tab))
+    == if is_order { ("Pieces, 60 × 80 g", "2,089") } else { ("59 pieces of 80 g", "2,062") }
+}
+
+test "a count for the final mix of scarce eggs leaves the sponge to size the batch" {
+  tab = open_tab("/")
+  run_short(tab, "Eggs", "14")
+  expect tab.value("Pieces") == "41"
+
+  enter(tab, "Eggs, Final mix, grams", "10 eggs")
+  expect tab.value("Pieces") == "99" and counts(tab, "Eggs") == ["14 eggs", "4 eggs", "10 eggs"]
 }
 
 test "scarce rye has to cover the levain that's kept back" {

@@ -1,5 +1,5 @@
 import test_tabs { BrowserTab, css, open_tab, role, wait }
-import ./page_helpers { across, enter, open_with, refusal, toasts }
+import ./page_helpers { across, choose, enter, open_new_formula, open_with, refusal, toasts }
 import ./rules/formula { Formula }
 import ./rules/helpers { easy_brioche }
 
@@ -67,6 +67,24 @@ test "merging a weight into a percentage doesn't tip a formula that has no flour
   expect refusal(tab) == [] and across(tab, "Flour") == before
 }
 
+test "merging a weight into a percentage may round its total anew" {
+  tab = open_new_formula()
+  enter(tab, "Add an ingredient", "Rye flour")
+  for (cell, text) in [
+    ("Bread flour, Sponge, grams", "777"),
+    ("Water, Sponge, grams", "600"),
+    ("Rye flour, Starter, grams", "111"),
+    ("Rye flour, Final mix, percent", "10"),
+    ("Bread flour, Final mix, grams", "0"),
+  ] {
+    enter(tab, cell, text)
+  }
+
+  expect tab.value("Rye flour, whole dough, grams") == "210"
+  choose(tab, "Starter", "Merge into the final mix")
+  expect tab.value("Rye flour, whole dough, grams") == "209"
+}
+
 test "a stage needs a name, and Escape leaves it as it was" {
   tab = open_with(easy_brioche())
   tab.click("Sponge, stage options")
@@ -90,11 +108,6 @@ test "a stray click outside a dialog doesn't throw away what was typed in it" {
   tab.pointer_down()
   tab.pointer_up()
   expect tab.count(css("dialog[open]")) == 1 and tab.value(field) == "Scalded"
-}
-
-fn choose(tab: BrowserTab, stage: Str, item: Str) {
-  tab.click("{stage}, stage options")
-  tab.click(item)
 }
 
 test "a stage before the starter says what is no longer kept back, and one Undo restores that" {
