@@ -131,53 +131,3 @@ test "eggs of 53 g are counted into the loads, or else beaten and weighed in ste
 fn eggs_in_loads(tab: BrowserTab) -> List<Text> {
   tab.texts(css(".weighing-card:has(.load) li:nth-child(4) :is(small, b)"))
 }
-
-// The brioche with 10% of yolks, and twelve on hand, as it was saved when one counted as 20 g.
-const old_book = `
-  {"formulas":[{"name":"Yolk brioche",
-  "stages":[{"name":"Starter"},{"name":"Overnight sponge"},{"name":"Final mix"}],
-  "ingredients":[
-    {"name":"Bread flour","kind":"flour","water":0,"weighing":"main_scale",
-      "early":[{"share":50000},{"share":250000}],"closing":{"final":{"weight":0}}},
-    {"name":"Ripe starter","kind":"culture","water":500,"weighing":"main_scale",
-      "early":[{"share":20000},{"weight":0}],"closing":{"final":{"weight":0}}},
-    {"name":"Water","kind":"other","water":1000,"weighing":"main_scale",
-      "early":[{"share":50000},{"share":40000}],"closing":{"final":{"weight":0}}},
-    {"name":"Whole milk","kind":"other","water":870,"weighing":"main_scale",
-      "early":[{"weight":0},{"share":120000}],"closing":{"total":{"share":150000}}},
-    {"name":"Eggs","kind":"other","water":750,"weighing":{"whole_units":["egg",50000]},
-      "early":[{"weight":0},{"share":50000}],"closing":{"total":{"share":480000}}},
-    {"name":"Sugar","kind":"other","water":0,"weighing":"main_scale",
-      "early":[{"weight":0},{"share":20000}],"closing":{"total":{"share":120000}}},
-    {"name":"Salt","kind":"other","water":0,"weighing":"fine_scale",
-      "early":[{"weight":0},{"weight":0}],"closing":{"total":{"share":20000}}},
-    {"name":"Instant yeast","kind":"other","water":0,"weighing":"fine_scale",
-      "early":[{"weight":0},{"share":1000}],"closing":{"total":{"share":8000}}},
-    {"name":"Butter","kind":"other","water":160,"weighing":"main_scale",
-      "early":[{"weight":0},{"weight":0}],"closing":{"total":{"share":450000}}},
-    {"name":"Egg yolks","kind":"other","water":500,"weighing":{"whole_units":["yolk",18000]},
-      "early":[{"weight":0},{"weight":0}],"closing":{"total":{"share":100000}}}],
-  "batch":{"scarce":[9,240000]},"piece_weight":80000,"kept_back":60000,"bowl_loss":20000}],
-  "open":0,"scale":"five","mixer":3000000}
-  `
-
-test "a book that was saved when eggs were whole scale steps keeps its twelve yolks" {
-  tab = open_on_five_grams()
-  if each(true, false) {
-    tab.store(:local, "book", old_book)
-    tab.reload()
-  } else {
-    tab.click("Formula book")
-    add_file(tab, old_book.bytes)
-    tab.click(role(:tab, "Formula"))
-  }
-
-  // An edit saves the book afresh, which mustn't be taken for an old one.
-  for name in ["Yolk brioche", "Renamed", "Renamed again"] {
-    enter(tab, "Formula's name", name)
-    expect tab.value("All I have is") == "12" and tab.value("Pieces") == "64"
-    expect counts(tab, "Egg yolks") == ["12 yolks", "12 yolks"]
-    expect in_brioche(tab, "Egg yolks")[0] == "216" and in_brioche(tab, "Bread flour")[0] == "2,140"
-    tab.reload()
-  }
-}

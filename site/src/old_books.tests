@@ -1,15 +1,22 @@
-// The book and its figures here came from the page as it was before it had several products.
-import test_tabs { css, open_tab }
-import ./page_helpers { account, describe, enter, in_brioche }
+// The books and their figures here came from earlier versions of the page.
+import test_tabs { css, open_tab, role }
+import ./page_helpers { account, add_file, counts, describe, enter, in_brioche }
 
 with test_tabs
 
 // House brioche, with 317 g typed for the sponge's milk.
-const saved: [u8] = embed "golden/book_before_products.json"
+const before_products: [u8] = embed "golden/book_before_products.json"
+
+// The brioche with 10% of yolks, and twelve on hand, as it was saved when one counted as 20 g.
+const before_real_eggs: [u8] = embed "golden/book_before_real_eggs.json"
 
 test "a weight of eggs in a book from before counts were kept is taken as typed in grams" {
   tab = open_tab("/")
-  tab.store(:local, "book", saved.utf8_lossy().replace(`"share":480000`, `"weight":900000`))
+  tab.store(
+    :local,
+    "book",
+    before_products.utf8_lossy().replace(`"share":480000`, `"weight":900000`),
+  )
   tab.reload()
   expect in_brioche(tab, "Eggs") == ["900", "", "100", "800"]
 
@@ -37,7 +44,7 @@ test "a book from before there were products opens as it did, whatever sets its 
     ),
   )
   tab = open_tab("/")
-  tab.store(:local, "book", saved.utf8_lossy().replace(`"pieces":60`, batch))
+  tab.store(:local, "book", before_products.utf8_lossy().replace(`"pieces":60`, batch))
   tab.reload()
   expect in_brioche(tab, "Bread flour").join(" ") == flour
   expect tab.value("Pieces") == "{pieces}" and tab.value("Each piece") == "80"
@@ -55,4 +62,26 @@ test "a book from before there were products opens as it did, whatever sets its 
     css(".weighing-card:last-child .next"),
     "Divide into {pieces} pieces of 80 g.",
   )
+}
+
+test "a book that was saved when eggs were whole scale steps keeps its twelve yolks" {
+  tab = open_tab("/")
+  tab.type("Scale reads to", "5 g")
+  if each(true, false) {
+    tab.store(:local, "book", before_real_eggs.utf8_lossy())
+    tab.reload()
+  } else {
+    tab.click("Formula book")
+    add_file(tab, before_real_eggs)
+    tab.click(role(:tab, "Formula"))
+  }
+
+  // An edit saves the book afresh, which mustn't be taken for an old one.
+  for name in ["Yolk brioche", "Renamed", "Renamed again"] {
+    enter(tab, "Formula's name", name)
+    expect tab.value("All I have is") == "12" and tab.value("Pieces") == "64"
+    expect counts(tab, "Egg yolks") == ["12 yolks", "12 yolks"]
+    expect in_brioche(tab, "Egg yolks")[0] == "216" and in_brioche(tab, "Bread flour")[0] == "2,140"
+    tab.reload()
+  }
 }
