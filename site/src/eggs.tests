@@ -1,6 +1,6 @@
 // What's counted out weighs what the chef said, whatever the main scale reads to.
-import test_tabs { BrowserTab, css, open_tab, role }
-import ./page_helpers { add_file, choose, counts, describe, enter, in_brioche, run_short, toasts }
+import test_tabs { BrowserTab, css, open_tab }
+import ./page_helpers { choose, counts, describe, enter, in_brioche, run_short, toasts }
 
 with test_tabs
 

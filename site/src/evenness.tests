@@ -1,7 +1,6 @@
 // What a final load's card says when that load is far from its share of something.
 import test_tabs { BrowserTab, css, open_tab, role }
-import ./page_helpers { cards_of, describe, enter, open_new_formula, open_with }
-import ./rules/samples
+import ./page_helpers { cards_of, describe, enter, open_new_formula }
 
 with test_tabs
 

@@ -2,7 +2,6 @@ import test_tabs { BrowserTab, css }
 import ./page_helpers { across, enter, open_new_formula, open_with, toasts }
 import ./rules/formula { Formula }
 import ./rules/helpers { easy_brioche }
-import ./rules/samples
 
 with test_tabs
 

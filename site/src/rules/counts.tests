@@ -2,10 +2,10 @@
 // still stand. Saying what one egg weighs has to leave each of those as it was typed.
 import json
 import ./book { Book }
-import ./entries { Column, enter, fix_batch, typed_in }
+import ./entries { enter, fix_batch, typed_in }
 import ./figures { Declined, read_amount }
 import ./formula { Cell, Formula, Ingredient, Scale }
-import ./helpers { egg_row }
+import ./helpers { column_of, egg_row }
 import ./layout { add_stage, describe_ingredient, remove_stage }
 import ./outcome { work_out }
 import ./samples
@@ -41,10 +41,6 @@ data Bench { book: Book, typed: List<Typed> }
 
 fn fresh_bench() -> Bench {
   Bench { book: Book { formulas: [samples.brioche()] }, typed: [:other, :grams(0), :other, :other] }
-}
-
-fn column_of(at: Size) -> Column {
-  if at == 0 { :total } else { :stage(at - 1) }
 }
 
 fn Bench.each(self) -> Int { @book.formula().ingredients[egg_row].step(@book.scale) }

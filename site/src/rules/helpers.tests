@@ -1,4 +1,5 @@
 // Short ways to write the formulas that the rules' tests use.
+import ./entries { Column }
 import ./formula { Amount, Batch, Formula, Ingredient, Stage, nothing }
 import ./order { Product }
 import ./row { Row }
@@ -21,6 +22,11 @@ pub const water_row = 2
 pub const milk_row = 3
 pub const egg_row = 4
 pub const butter_row = 5
+
+// Columns are numbered as they stand in the grid, so 0 is the whole dough.
+pub fn column_of(at: Size) -> Column {
+  if at == 0 { :total } else { :stage(at - 1) }
+}
 
 // A brioche whose figures are easy to work out by hand. For 1,000 g of flour, the water that comes
 // from elsewhere is 10 + 180 + 300 + 80 = 570 g, so 130 g more makes 70%.

@@ -1,5 +1,5 @@
 import ./formula { Batch }
-import ./helpers { brioche, egg_row, flour_row, g, milk_row, pct, water_row }
+import ./helpers { brioche, egg_row, flour_row, g, milk_row, water_row }
 import ./units { gram, percent }
 
 test "the batch's flour is found with no rounding, however the batch is set" {
