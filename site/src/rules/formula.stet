@@ -1,7 +1,7 @@
 // A formula as the chef typed it. Nothing that follows from it is stored here.
-import ./exact { exact_order }
 import ./order { Product, is_order, weight_wanted }
-import ./rounded { milligrams }
+import ./specs/exact { exact_order }
+import ./specs/rounded { milligrams }
 import ./steps { nearest }
 import ./units { Content, Share, Step, Weight, gram, percent, pure, share_of }
 

@@ -1,11 +1,11 @@
 // All that can come of working a formula out.
-import ./batch_size { allows_no_more_than, has_batch_size, is_beyond_reach, is_true_of }
-import ./drift { has_flour_as_typed, has_totals_as_typed, has_water_as_typed, stays_near }
-import ./exact { exact_final, is_in_percentages }
 import ./formula { Formula, Scale }
 import ./plan { Plan, Refusal }
 import ./sheet { Sheet }
 import ./sizing { NoBatch, covered_order, keeps_to_batch, size_batch }
+import ./specs/batch_size { allows_no_more_than, has_batch_size, is_beyond_reach, is_true_of }
+import ./specs/drift { has_flour_as_typed, has_totals_as_typed, has_water_as_typed, stays_near }
+import ./specs/exact { exact_final, is_in_percentages }
 import ./unrounded { Unrounded, needs_negative }
 
 part proofs/outcome

@@ -1,6 +1,6 @@
 // The gate between a worked-out sheet and the scale.
-import ./exact { exact_final }
 import ./sheet { Sheet }
+import ./specs/exact { exact_final }
 import ./unrounded { Unrounded, shortages }
 
 // A sheet that can be weighed out. Weighing cards are made from nothing else.

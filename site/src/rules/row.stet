@@ -1,6 +1,6 @@
 // One ingredient's line of the grid, in weights that a scale can show.
 import ./formula { Ingredient, Scale, fine_step }
-import ./rounded { to_step }
+import ./specs/rounded { to_step }
 import ./steps { in_steps, nearest }
 import ./units { Step }
 

@@ -1,12 +1,11 @@
 // Finds the largest batch that what's scarce allows. More flour doesn't always take more of it: one
 // more egg leaves less for the water to make up, and rounding moves the proportions of the starter
 // that is kept back. So halving could stop short, and this rules out sizes from the top down.
-import ./batch_size { most_steps, needs_more, reaches }
 import ./formula { Formula, Ingredient, Scale }
-import ./rounded {
-  early_weight, flour_weighed, own_weight, starter_of, starter_part, water_weighed,
-}
 import ./sheet { typed_total }
+import ./specs/batch_size { most_steps, needs_more, reaches }
+import ./specs/rounded { early_weight, flour_weighed, own_weight, starter_of, starter_part }
+import ./specs/rounded { water_weighed }
 import ./steps { nearest }
 import ./unrounded { Unrounded }
 import ./units { Weight, max_weight, pure, share_of }

@@ -1,11 +1,11 @@
 // A formula worked out for a given weight of flour. A sheet may have a negative addition in it, so
 // that the page can show what is wrong. Only a Plan is fit to weigh from.
-import ./batch_size { covers }
 import ./formula { Formula, Ingredient, Scale, one_liquid_follows }
 import ./order { Portion, share_out }
-import ./rounded { asked_of, early_weight, flour_weighed, kept_of, milligrams, own_asked }
-import ./rounded { settled_asked, starter_of, starter_part, water_weighed }
 import ./row { Row }
+import ./specs/batch_size { covers }
+import ./specs/rounded { asked_of, early_weight, flour_weighed, kept_of, milligrams, own_asked }
+import ./specs/rounded { settled_asked, starter_of, starter_part, water_weighed }
 import ./unrounded { Unrounded }
 import ./units { Weight, gram, pure, share_of, whole }
 

@@ -1,12 +1,13 @@
 // Finds how much flour the batch calls for. Rounding makes the dough grow in uneven jumps, so this
 // searches among sheets that are already rounded, and what it promises holds for the real weights.
-import ./batch_size { allows_no_more_than, has_batch_size, has_weight_over, is_batch_size }
-import ./batch_size { counted_dough_of, covers, is_beyond_reach, is_true_of, most_steps, reaches }
 import ./formula { Formula, Scale }
-import ./rounded { dough_of, kept_of, rounds_within, settled_dough_of }
 import ./row { Row }
 import ./scarcity { Span, narrow }
 import ./sheet { Sheet, after_loss, keeps_as_specified }
+import ./specs/batch_size { allows_no_more_than, counted_dough_of, covers, has_batch_size }
+import ./specs/batch_size { has_weight_over, is_batch_size, is_beyond_reach, is_true_of }
+import ./specs/batch_size { most_steps, reaches }
+import ./specs/rounded { dough_of, kept_of, rounds_within, settled_dough_of }
 import ./steps { nearest }
 import ./unrounded { Unrounded, fits_in }
 import ./units { Weight, kilogram, max_share, max_weight, share_of }

@@ -1,5 +1,5 @@
 // Rounding to the steps of a scale, so that the parts still add up to the whole.
-import ./rounded { to_step }
+import ./specs/rounded { to_step }
 import ./units { Step }
 
 // Returns the nearest whole number of steps. A half goes up.

@@ -1,9 +1,10 @@
 // What the typed figures leave for the final mix when nothing is rounded. That, and not the weights
-// on the scale, says whether a formula needs a negative addition.
-import ./exact { billion, exact_amount, exact_final, exact_kept, exact_total }
-import ./exact { flour_from, is_exactly_enough, is_in_percentages, own_total }
-import ./exact { main_flour_is_linear, size_makes_no_difference, water_from }
+// on the scale, says whether a formula needs a negative addition. The page runs this code, and
+// its claims hold it to specs/exact.stet.
 import ./formula { Amount, Formula, Ingredient }
+import ./specs/exact { billion, exact_amount, exact_final, exact_kept, exact_total }
+import ./specs/exact { flour_from, is_exactly_enough, is_in_percentages, own_total }
+import ./specs/exact { main_flour_is_linear, size_makes_no_difference, water_from }
 import ./units { Weight, max_weight, pure, whole }
 
 part proofs/unrounded

@@ -1,7 +1,8 @@
 part of scarcity
 
 import ../formula { Amount, one_liquid_follows }
-import ../rounded { asked_of, early_asked, kept_of, milligrams, own_asked, rounds_within, to_step }
+import ../specs/rounded { asked_of, early_asked, kept_of, milligrams, own_asked, rounds_within }
+import ../specs/rounded { to_step }
 import ../units { Step }
 
 // These three are rounded.stet's, with one weight of flour for the row and another for the rest.

@@ -1,7 +1,7 @@
 // What the typed figures mean when nothing is rounded, for any weight of all the flour. This is
 // only for the claims, and shares no arithmetic with the code that they check.
-import ./formula { Amount, Formula, Ingredient }
-import ./units { pure, whole }
+import ../formula { Amount, Formula, Ingredient }
+import ../units { pure, whole }
 
 part proofs/exact
 

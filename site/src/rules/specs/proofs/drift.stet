@@ -1,10 +1,10 @@
 part of drift
 
+import ../../formula { Amount, one_liquid_follows }
+import ../../row { Row }
 import ../exact { exact_amount, flour_from, water_from }
-import ../formula { Amount, one_liquid_follows }
 import ../rounded { early_asked, early_weight, flour_weighed, milligrams, own_asked }
 import ../rounded { own_weight, to_step, total_of, water_weighed }
-import ../row { Row }
 
 pub proof fn stays_near(sheet: Sheet, scale: Scale, unrounded: Unrounded) {
   require sheet.is_worked_out(scale, unrounded)

@@ -1,13 +1,13 @@
 // What it means for a weight of flour to be the size of the batch. This is only for the claims.
+import ../formula { Amount, Formula, Ingredient, Scale }
+import ../scarcity { narrow }
+import ../sheet { Sheet }
+import ../sizing { NoBatch }
+import ../unrounded { Unrounded }
+import ../units { Weight, gram, max_weight, whole }
 import ./exact { billion, exact_final, exact_order }
-import ./formula { Amount, Formula, Ingredient, Scale }
 import ./rounded { asked_of, dough_of, early_weight, kept_of, settled_asked, settled_dough_of }
 import ./rounded { settled_total_of, to_step, total_of }
-import ./scarcity { narrow }
-import ./sheet { Sheet }
-import ./sizing { NoBatch }
-import ./unrounded { Unrounded }
-import ./units { Weight, gram, max_weight, whole }
 
 // Batches are tried in whole steps of the main flour, up to this many.
 pub spec fn most_steps(formula: Formula, scale: Scale) -> Int {

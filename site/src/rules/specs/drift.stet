@@ -1,13 +1,13 @@
 // How far rounding can take a settled sheet from the typed figures. This is only for the claims.
 // As in exact.stet, a row's weights are in millionths of a milligram, and the flour and the water
 // in them are in billionths.
+import ../formula { Formula, Ingredient, Scale }
+import ../sheet { Sheet }
+import ../unrounded { Unrounded }
+import ../units { Share, pure, whole }
 import ./exact { billion, exact_early, exact_final, is_in_percentages, own_total }
 import ./exact { size_makes_no_difference }
-import ./formula { Formula, Ingredient, Scale }
 import ./rounded { has_no_final_flour, is_left_out }
-import ./sheet { Sheet }
-import ./unrounded { Unrounded }
-import ./units { Share, pure, whole }
 
 part proofs/drift
 

@@ -1,9 +1,9 @@
 // What each row weighs once it's rounded, for any weight of all the flour. Like exact.stet this is
 // only for the claims, which can use it to speak of sizes that the code never tried.
+import ../formula { Amount, Formula, Ingredient, Scale }
+import ../unrounded { Unrounded }
+import ../units { Step, pure, whole }
 import ./exact { exact_amount }
-import ./formula { Amount, Formula, Ingredient, Scale }
-import ./unrounded { Unrounded }
-import ./units { Step, pure, whole }
 
 // The nearest whole number of steps. A half goes up.
 pub spec fn to_step(weight: Int, step: Step) -> Int {

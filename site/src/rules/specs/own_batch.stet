@@ -1,13 +1,13 @@
 // Ties "what the order takes" to the batch that the order sets when nothing is scarce. This is only
 // for the claims.
+import ../formula { Formula, Scale }
+import ../sheet { Sheet, keeps_as_specified }
+import ../sizing { covered_order, size_batch }
+import ../unrounded { Unrounded, percentages_are_negative_at_any_size }
+import ../units { Weight, pure }
 import ./batch_size { covers }
 import ./exact { exact_final, is_in_percentages, size_makes_no_difference }
-import ./formula { Formula, Scale }
 import ./rounded { kept_of, settled_asked }
-import ./sheet { Sheet, keeps_as_specified }
-import ./sizing { covered_order, size_batch }
-import ./unrounded { Unrounded, percentages_are_negative_at_any_size }
-import ./units { Weight, pure }
 
 // In a formula of percentages, having what the order's own batch weighs makes the whole order.
 pub proof fn what_it_weighs_is_enough(formula: Formula, scale: Scale, row: Size, on_hand: Weight) {
