@@ -114,7 +114,7 @@ fn sum_of(amounts: [Amount]) -> Amount? {
 // unless rounding would leave a little of that for the final mix.
 pub fn follow_totals(edit formula: Formula, scale: Scale, keeps_counts: Bool = false) {
   cells =
-    formula.all_in_cells().filter(cell => not (keeps_counts and is_counted_out(formula, cell)))
+    formula.all_in_cells().filter(cell => not (keeps_counts and holds_all_as_count(formula, cell)))
   stale = out_of_step(formula, cells, scale)
   if stale.is_empty() { return }
 
@@ -134,7 +134,8 @@ fn try_as_weight(edit formula: Formula, cell: Cell, cells: List<Cell>, scale: Sc
   }
 }
 
-fn is_counted_out(formula: Formula, cell: Cell) -> Bool {
+// Whether "all of it" is a number of eggs or the like, and not a percentage.
+fn holds_all_as_count(formula: Formula, cell: Cell) -> Bool {
   ingredient = formula.ingredients[cell.row]
   ingredient.noun() is not none and ingredient.all_in_weight() > 0
 }

@@ -3,7 +3,7 @@ import ./cuts { Cut, cut_loads, is_covered, lots_made }
 import ./evenness { Uneven, are_due, warnings_for }
 import ./figures { grams }
 import ./formula { Formula }
-import ./loads { Item, Line, Loads, MixerTooSmall, are_whole, due_in, is_in_steps, weight_in }
+import ./loads { Item, Line, Loads, MixerTooSmall, are_whole, due_in, is_in_steps, item_weight }
 import ./mixes { dough_after }
 import ./plan { Plan }
 import ./readout { count_of }
@@ -146,7 +146,7 @@ fn stage_cards(sheet: Sheet, stage: Size, loads: Loads) -> List<Card> {
   }
 
   claim every item: Item {
-    on_cards(item, stage, result) == weight_in(item, loads.lines)
+    on_cards(item, stage, result) == item_weight(item, loads.lines)
   }
 
   claim every card in result { warns_as_due(card, sheet) }

@@ -16,7 +16,7 @@ pub data Cut {
 
 // All that's made, in the order that it's cut.
 pub fn lots_made(sheet: Sheet) -> List<Lot> {
-  claim weight_in(result) <= sheet.to_divide()
+  claim lots_weight(result) <= sheet.to_divide()
 
   if not sheet.formula.has_products() {
     return [Lot { name: "", count: sheet.pieces(), each: sheet.formula.piece_weight }]
@@ -25,7 +25,7 @@ pub fn lots_made(sheet: Sheet) -> List<Lot> {
   portions = sheet.portions()
   var lots = List<Lot>()
   for at, portion in portions {
-    invariant weight_in(lots) == portions[..at].sum(it => it.weight())
+    invariant lots_weight(lots) == portions[..at].sum(it => it.weight())
 
     lots.push(Lot { name: portion.product.name, count: portion.made(), each: portion.product.each })
   }
@@ -61,7 +61,7 @@ pub fn cut_loads(made: [Lot], loads: [Size], lost: Size) -> List<Cut> {
   }
 
   // If there's dough for all that's made, then dividing it into loads costs no piece.
-  claim if weight_in(made) <= loads.sum() - lost {
+  claim if lots_weight(made) <= loads.sum() - lost {
     every at, lot in made { count_cut(at, result) == lot.count }
   }
 
@@ -120,9 +120,9 @@ spec fn is_next(at: Size, made: [Lot], cuts: [Cut]) -> Bool {
 
 spec fn count_cut(at: Int, cuts: [Cut]) -> Int { cuts.sum(cut => cut.lots.get(at)?.count else 0) }
 
-pub spec fn weight_cut(cuts: [Cut]) -> Int { cuts.sum(cut => weight_in(cut.lots)) }
+pub spec fn weight_cut(cuts: [Cut]) -> Int { cuts.sum(cut => lots_weight(cut.lots)) }
 
-pub spec fn weight_in(lots: [Lot]) -> Int { lots.sum(lot => lot.count * lot.each) }
+pub spec fn lots_weight(lots: [Lot]) -> Int { lots.sum(lot => lot.count * lot.each) }
 
 // What the first loads come to, once each has lost its part. It's rounded down to a milligram.
 fn on_bench(loads: [Size], mixed: Size, lost: Size) -> Size {
@@ -141,7 +141,8 @@ fn cut_between(made: [Lot], before: Size, after: Size) -> List<Lot> {
     lot.count == count_at(after, made, at) - count_at(before, made, at)
   }
 
-  claim weight_in(result) == weight_at(after, made, made.size) - weight_at(before, made, made.size)
+  claim lots_weight(result)
+    == weight_at(after, made, made.size) - weight_at(before, made, made.size)
 
   var lots = List<Lot>()
   for at, lot in made {

@@ -64,7 +64,7 @@ fn held_exactly(lines: [CardLine], row: Size, sheet: Sheet) -> (Integer, Integer
 }
 
 // What the chef can do about a card's warnings. A single load is always even.
-pub fn remedy_for(warnings: [Uneven], sheet: Sheet) -> Text {
+pub fn advice_for(warnings: [Uneven], sheet: Sheet) -> Text {
   rows = warnings.map(it => sheet.rows[it.row]).filter(row => row.scale != :tenth)
   for_fine_scale = rows.filter(suits_fine_scale).map(row => row.ingredient.name)
 

@@ -129,6 +129,6 @@ test "a finer scale is only advised where there is one that would help" {
     ),
   )
   sheet = work_out(formula, scale).sheet() else panic("there is no batch")
-  expect remedy_for([Uneven { row: 1, fault: :missing }], sheet)
+  expect advice_for([Uneven { row: 1, fault: :missing }], sheet)
     == "To even it out, {ways}make a batch that fits in one load."
 }

@@ -18,11 +18,11 @@ pub fn read_amount(text: Str, unit: Unit, noun: Str = "", each: Step = gram) -> 
   is_count = not noun.is_empty()
     and (suffix == "x" or suffix == noun.lower_ascii() or suffix == plural(noun.lower_ascii()))
   match suffix {
-    "%" => :share(as_share(number, text))
-    "" if unit == :percentage => :share(as_share(number, text))
-    "" | "g" => :weight(as_weight(number, gram, text))
-    "kg" => :weight(as_weight(number, kilogram, text))
-    _ if is_count => Amount.of_weight(as_weight(number, each, text), true)
+    "%" => :share(parse_share(number, text))
+    "" if unit == :percentage => :share(parse_share(number, text))
+    "" | "g" => :weight(parse_weight(number, gram, text))
+    "kg" => :weight(parse_weight(number, kilogram, text))
+    _ if is_count => Amount.of_weight(parse_weight(number, each, text), true)
     else => fail not_a_number(text)
   }
 }
@@ -87,12 +87,12 @@ fn split_suffix(text: Str) -> (Text, Text) {
 
 const number_characters = ascii_set("0123456789.,-")
 
-fn as_weight(number: Str, unit: Step, text: Str) -> Weight fails Declined {
+fn parse_weight(number: Str, unit: Step, text: Str) -> Weight fails Declined {
   Weight.of(times(number, unit, text))
     else fail Declined { reason: "A weight can be at most {grams(max_weight / 1000)} kg." }
 }
 
-fn as_share(number: Str, text: Str) -> Share fails Declined {
+fn parse_share(number: Str, text: Str) -> Share fails Declined {
   Share.of(times(number, percent, text))
     else fail Declined { reason: "A percentage can be at most {exact_percentage(max_share)}%." }
 }

@@ -186,7 +186,8 @@ pub fn describe_stage(edit formula: Formula, at: Size, details: Stage) {
   formula.stages[at] = Stage { ..details, name: distinct_name(read_name(details.name), others) }
 }
 
-// What the stage added goes into the final mix instead, so the whole dough stays the same.
+// What the stage added goes into the final mix instead. The totals may move all the same, since
+// what's added up is rounded anew, and a starter that's kept back goes with its stage.
 pub fn remove_stage(edit formula: Formula, at: Size, shown: Sheet?) {
   require at < formula.final_stage()
 

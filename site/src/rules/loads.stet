@@ -50,7 +50,7 @@ pub fn Loads.of(plan: Plan, stage: Size, capacity: Weight) -> Loads fails MixerT
 
   claim if succeeds {
     every item: Item {
-      weight_in(item, result.lines) == due_in(stage, item, plan.sheet)
+      item_weight(item, result.lines) == due_in(stage, item, plan.sheet)
     }
   }
 
@@ -99,7 +99,7 @@ pub spec fn due_in(stage: Size, item: Item, sheet: Sheet) -> Int {
   }
 }
 
-pub spec fn weight_in(item: Item, lines: [Line]) -> Int {
+pub spec fn item_weight(item: Item, lines: [Line]) -> Int {
   lines.sum(line => if line.addition.item == item { line.addition.weight } else { 0 })
 }
 

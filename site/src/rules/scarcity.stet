@@ -89,16 +89,16 @@ fn least_asked(formula: Formula, scale: Scale, row: Size, low: Weight, high: Wei
 
   (ingredient, others) = (formula.ingredients[row], formula.ingredients[1..])
   if row == 0 {
-    flour = others.sum(it => own_total(it, scale, high) * it.flour_content())
+    flour = others.sum(it => weighed_total(it, scale, high) * it.flour_content())
     return (low * pure - flour).floor_div(pure)
   }
 
   :hydration(hydration) = ingredient.closing else return typed_total(ingredient, low)
-  water = others.sum(it => own_total(it, scale, high) * it.water_content())
+  water = others.sum(it => weighed_total(it, scale, high) * it.water_content())
   (share_of(low, hydration) * pure - water).floor_div(ingredient.water)
 }
 
-fn own_total(ingredient: Ingredient, scale: Scale, flour: Weight) -> Int {
+fn weighed_total(ingredient: Ingredient, scale: Scale, flour: Weight) -> Int {
   claim result == own_weight(ingredient, scale, flour)
 
   nearest(typed_total(ingredient, flour), ingredient.step(scale))

@@ -2,8 +2,8 @@
 // on the scale, says whether a formula needs a negative addition. The page runs this code, and
 // its claims hold it to specs/exact.stet.
 import ./formula { Amount, Formula, Ingredient }
-import ./specs/exact { billion, exact_amount, exact_final, exact_kept, exact_total }
-import ./specs/exact { flour_from, is_exactly_enough, is_in_percentages, own_total }
+import ./specs/exact { billion, exact_amount, exact_final, exact_kept, exact_own_total }
+import ./specs/exact { exact_total, flour_from, is_exactly_enough, is_in_percentages }
 import ./specs/exact { main_flour_is_linear, size_makes_no_difference, water_from }
 import ./units { Weight, max_weight, pure, whole }
 
@@ -234,7 +234,7 @@ fn totals(formula: Formula, flour: Weight) -> List<i128> {
   var found = List<i128>(), other_flour: i128 = 0, other_water: i128 = 0
   for row, ingredient in formula.ingredients {
     invariant every done in 1..row {
-      found[done] == own_total(formula.ingredients[done], flour) * pure
+      found[done] == exact_own_total(formula.ingredients[done], flour) * pure
     }
 
     invariant other_flour == flour_from(formula.ingredients[1..max(row, 1)], flour)

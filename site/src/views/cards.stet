@@ -4,7 +4,7 @@ import json { Json }
 import storage
 import ../rules/cards { Card, cards_for }
 import ../rules/cuts { Cut }
-import ../rules/evenness { Uneven, remedy_for }
+import ../rules/evenness { Uneven, advice_for }
 import ../rules/figures { count_and_weight, grams, read_some_weight }
 import ../rules/loads { max_loads }
 import ../rules/plan { Plan }
@@ -120,7 +120,7 @@ view Warnings(warnings: [Uneven], sheet: Sheet) {
       name = sheet.rows[warning.row].ingredient.name
       <p><strong>"This load has {warning.fault.words} {name}."</strong></p>
     }
-    <p>{remedy_for(warnings, sheet)}</p>
+    <p>{advice_for(warnings, sheet)}</p>
   </div>
 }
 

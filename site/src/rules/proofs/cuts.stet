@@ -4,7 +4,7 @@ part of cuts
 spec fn count_at(dough: Int, made: [Lot], at: Int) -> Int {
   require 0 <= at < made.size
 
-  min(made[at].count, max(0, dough - weight_in(made[..at])) / made[at].each)
+  min(made[at].count, max(0, dough - lots_weight(made[..at])) / made[at].each)
 }
 
 // What the pieces that it makes of the first `count` products weigh.
@@ -23,15 +23,15 @@ spec fn is_cut_from(dough: Int, made: [Lot], cuts: [Cut]) -> Bool {
 proof fn uses_up(dough: Size, made: [Lot], count: Size) {
   require count <= made.size
   claim 0 <= weight_at(dough, made, count) <= dough
-  claim if weight_in(made[..count]) <= dough {
-    weight_at(dough, made, count) == weight_in(made[..count])
+  claim if lots_weight(made[..count]) <= dough {
+    weight_at(dough, made, count) == lots_weight(made[..count])
       and every at in 0..count { count_at(dough, made, at) == made[at].count }
   } else {
     any at in 0..count { count_at(dough, made, at) < made[at].count }
   }
 
   claim every at in 0..count {
-    if count_at(dough, made, at) < made[at].count and weight_in(made[..at]) <= dough {
+    if count_at(dough, made, at) < made[at].count and lots_weight(made[..at]) <= dough {
       weight_at(dough, made, count) + made[at].each > dough
     }
   }
@@ -48,7 +48,7 @@ proof fn cuts_all_it_can(dough: Size, made: [Lot], cuts: [Cut]) {
 
   uses_up(dough, made, made.size)
   prove every at in 0..made.size {
-    (weight_in(made[..at]) <= dough)
+    (lots_weight(made[..at]) <= dough)
       == every above in 0..at { count_at(dough, made, above) == made[above].count }
   } by {
     uses_up(dough, made, at)

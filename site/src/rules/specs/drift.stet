@@ -5,7 +5,7 @@ import ../formula { Formula, Ingredient, Scale }
 import ../sheet { Sheet }
 import ../unrounded { Unrounded }
 import ../units { Share, pure, whole }
-import ./exact { billion, exact_early, exact_final, is_in_percentages, own_total }
+import ./exact { billion, exact_early, exact_final, exact_own_total, is_in_percentages }
 import ./exact { size_makes_no_difference }
 import ./rounded { has_no_final_flour, is_left_out }
 
@@ -21,7 +21,7 @@ spec fn half_step(ingredient: Ingredient, scale: Scale) -> Int {
 pub spec fn has_totals_as_typed(sheet: Sheet, scale: Scale) -> Bool {
   every row in sheet.rows[1..] {
     half = half_step(row.ingredient, scale)
-    typed = own_total(row.ingredient, sheet.basis)
+    typed = exact_own_total(row.ingredient, sheet.basis)
     most = if row.in_final() == 0 {
       max(typed, exact_early(row.ingredient, sheet.basis))
     } else {
@@ -132,6 +132,6 @@ spec fn overfills(others: [Ingredient], scale: Scale, flour: Int, brought: Broug
 }
 
 spec fn overfill(ingredient: Ingredient, scale: Scale, flour: Int) -> Int {
-  over = exact_early(ingredient, flour) - own_total(ingredient, flour)
+  over = exact_early(ingredient, flour) - exact_own_total(ingredient, flour)
   if over > 0 { over + 2 * half_step(ingredient, scale) } else { 0 }
 }

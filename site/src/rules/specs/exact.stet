@@ -21,7 +21,7 @@ pub spec fn exact_early(ingredient: Ingredient, flour: Int) -> Int {
 }
 
 // The total of a row that doesn't make up the flour or the water.
-pub spec fn own_total(ingredient: Ingredient, flour: Int) -> Int {
+pub spec fn exact_own_total(ingredient: Ingredient, flour: Int) -> Int {
   match ingredient.closing {
     :total(amount) => exact_amount(amount, flour)
     :final(amount) => exact_amount(amount, flour) + exact_early(ingredient, flour)
@@ -30,11 +30,11 @@ pub spec fn own_total(ingredient: Ingredient, flour: Int) -> Int {
 }
 
 pub spec fn flour_from(others: [Ingredient], flour: Int) -> Int {
-  others.sum(it => own_total(it, flour) * it.flour_content())
+  others.sum(it => exact_own_total(it, flour) * it.flour_content())
 }
 
 pub spec fn water_from(others: [Ingredient], flour: Int) -> Int {
-  others.sum(it => own_total(it, flour) * it.water_content())
+  others.sum(it => exact_own_total(it, flour) * it.water_content())
 }
 
 // The main flour makes the flour up to 100%, and a liquid makes the water up to the hydration.
@@ -44,7 +44,7 @@ pub spec fn exact_total(formula: Formula, row: Int, flour: Int) -> Int {
   (ingredient, others) = (formula.ingredients[row], formula.ingredients[1..])
   if row == 0 { return flour * billion - flour_from(others, flour) }
 
-  :hydration(hydration) = ingredient.closing else return own_total(ingredient, flour) * pure
+  :hydration(hydration) = ingredient.closing else return exact_own_total(ingredient, flour) * pure
   ((flour * hydration * pure - water_from(others, flour)) * pure).floor_div(ingredient.water)
 }
 

@@ -35,9 +35,9 @@ proof fn loses_under_a_milligram_each(amounts: [Amount], flour: Int) {
 
 spec fn rounds_near(ingredient: Ingredient, scale: Scale, flour: Int) -> Bool {
   (total, early) = (own_weight(ingredient, scale, flour), early_weight(ingredient, scale, flour))
-  (total * whole - own_total(ingredient, flour)).abs() <= half_step(ingredient, scale)
+  (total * whole - exact_own_total(ingredient, flour)).abs() <= half_step(ingredient, scale)
     and (early * whole - exact_early(ingredient, flour)).abs() <= half_step(ingredient, scale)
-    and (early <= total or exact_early(ingredient, flour) > own_total(ingredient, flour))
+    and (early <= total or exact_early(ingredient, flour) > exact_own_total(ingredient, flour))
 }
 
 proof fn rounding_is_near(ingredient: Ingredient, scale: Scale, flour: Int) {
@@ -46,7 +46,7 @@ proof fn rounding_is_near(ingredient: Ingredient, scale: Scale, flour: Int) {
 
   loses_under_a_milligram_each(ingredient.early, flour)
   prove early_asked(ingredient, flour) <= own_asked(ingredient, flour)
-    or exact_early(ingredient, flour) > own_total(ingredient, flour)
+    or exact_early(ingredient, flour) > exact_own_total(ingredient, flour)
 }
 
 // The row has its own total, or else has been left out of the final mix.
@@ -102,7 +102,7 @@ proof fn one_row_is_near(row: Row, scale: Scale, flour: Int, brought: Brought) {
 
   spec part = content(row.ingredient, brought)
   spec own = own_weight(row.ingredient, scale, flour) * part
-  spec exact = own_total(row.ingredient, flour) * part
+  spec exact = exact_own_total(row.ingredient, flour) * part
   spec half = half_step(row.ingredient, scale) * part
   spec over = overfill(row.ingredient, scale, flour) * part
   claim 0 <= (row.total * part - own) * whole <= over
@@ -116,7 +116,7 @@ proof fn one_row_is_near(row: Row, scale: Scale, flour: Int, brought: Brought) {
       }
 
   claim exact
-    == own_total(row.ingredient, flour)
+    == exact_own_total(row.ingredient, flour)
       * if brought == :flour {
         row.ingredient.flour_content()
       } else {

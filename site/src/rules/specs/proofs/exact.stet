@@ -27,7 +27,7 @@ pub proof fn size_makes_no_difference(formula: Formula, row: Size, flour: Int) {
 proof fn row_grows(ingredient: Ingredient, flour: Int) {
   require is_in_percentages(ingredient)
   claim exact_early(ingredient, flour) == flour * exact_early(ingredient, 1)
-  claim own_total(ingredient, flour) == flour * own_total(ingredient, 1)
+  claim exact_own_total(ingredient, flour) == flour * exact_own_total(ingredient, 1)
 
   sum_scaled(ingredient.early, flour, it => exact_amount(it, 1), it => exact_amount(it, flour))
 }
@@ -67,6 +67,6 @@ proof fn other_flour_is_linear(others: [Ingredient], flour: Int) {
   last = others.last() else return
   other_flour_is_linear(others[..others.size - 1], flour)
   amounts_are_linear(last.early, flour)
-  prove own_total(last, flour)
-    == own_total(last, 0) + flour * (own_total(last, 1) - own_total(last, 0))
+  prove exact_own_total(last, flour)
+    == exact_own_total(last, 0) + flour * (exact_own_total(last, 1) - exact_own_total(last, 0))
 }
