@@ -3,6 +3,7 @@
 // that is kept back. So halving could stop short, and this rules out sizes from the top down.
 import ./formula { Formula, Ingredient, Scale }
 import ./sheet { typed_total }
+import ./span { Span }
 import ./specs/batch_size { most_steps, needs_more, reaches }
 import ./specs/rounded { early_weight, flour_weighed, own_weight, starter_of, starter_part }
 import ./specs/rounded { water_weighed }
@@ -16,11 +17,9 @@ part proofs/scarcity
 // take millions, and would hold up the page.
 const max_tries = 20_000
 
-// The largest batch has at least `low` steps of flour, and fewer than `high`.
-pub data Span { low: Int, high: Int }
-
-// It's for the caller to see that the most flour is too much. Unless this runs out of tries, the
-// two ends are next to each other.
+// The largest batch has at least `low` steps of flour, and fewer than `high`. It's for the caller
+// to see that the most flour is too much. Unless this runs out of tries, the two ends are next to
+// each other. If nothing is scarce, it rules nothing out.
 pub fn narrow(formula: Formula, scale: Scale, unrounded: Unrounded) -> Span {
   require unrounded.is_negative.size == formula.ingredients.size
   claim 0 <= result.low < result.high <= most_steps(formula, scale)

@@ -1,12 +1,14 @@
 // Finds how much flour the batch calls for. Rounding makes the dough grow in uneven jumps, so this
 // searches among sheets that are already rounded, and what it promises holds for the real weights.
+// The rule for the size is is_batch_size, in specs/batch_size.stet.
 import ./formula { Formula, Scale }
 import ./row { Row }
-import ./scarcity { Span, narrow }
+import ./scarcity { narrow }
 import ./sheet { Sheet, after_loss, keeps_as_specified }
-import ./specs/batch_size { allows_no_more_than, counted_dough_of, covers, has_batch_size }
-import ./specs/batch_size { has_weight_over, is_batch_size, is_beyond_reach, is_true_of }
-import ./specs/batch_size { most_steps, reaches }
+import ./span { Span }
+import ./specs/batch_size { allows_no_more_than, counted_dough_of, covers, fills_pieces }
+import ./specs/batch_size { has_batch_size, has_weight_over, is_batch_size, is_beyond_reach }
+import ./specs/batch_size { is_true_of, most_steps, reaches }
 import ./specs/rounded { dough_of, kept_of, rounds_within, settled_dough_of }
 import ./steps { nearest }
 import ./unrounded { Unrounded, fits_in }
@@ -107,17 +109,15 @@ fn search(formula: Formula, scale: Scale) -> Sheet fails NoBatch {
   claim if fails :too_scarce(_) { allows_no_more_than(0, formula, scale) }
 
   unrounded = Unrounded.of(formula)
-  step = formula.ingredients[0].step(scale)
-  most = Sheet.at(formula, scale, max_weight / step * step)
+  most = with_steps(formula, scale, max_weight / formula.ingredients[0].step(scale))
   if not has_reached(most, unrounded) { return explain_reach(most, scale, unrounded) }
 
   prove reaches(formula, scale, unrounded, most_steps(formula, scale))
-  span = rough_size(formula, scale, unrounded) else narrow(formula, scale, unrounded)
-  (low, high) = find_edge(formula, scale, unrounded, span)
-  if formula.batch is :scarce(row, _) and low == 0 { fail :too_scarce(row) }
+  edge = find_edge(formula, scale, unrounded, narrow(formula, scale, unrounded))
+  if formula.batch is :scarce(row, _) and edge.low == 0 { fail :too_scarce(row) }
 
-  steps = if formula.batch is :scarce(_, _) { low } else { high }
-  found = Sheet.at(formula, scale, steps * step)
+  steps = if formula.batch is :scarce(_, _) { edge.low } else { edge.high }
+  found = with_steps(formula, scale, steps)
   if found.rows.find_where(row => outweighs(row, found.basis)) is some(row) {
     fail :outweighs_flour(row)
   }
@@ -127,73 +127,63 @@ fn search(formula: Formula, scale: Scale) -> Sheet fails NoBatch {
   settled
 }
 
-// Several sizes within a gram may each just make the pieces, and a saved formula has to go on
-// getting the same one. For one product that's what the counted dough alone finds, if it will do.
-fn rough_size(formula: Formula, scale: Scale, unrounded: Unrounded) -> Span? {
+// Returns two sizes a step apart. The batch is reached with `high`, and not with `low`, which may
+// be no flour at all.
+//
+// A tenth of a gram more dough can lose a gram more in the bowl, so fixed pieces may have several
+// such edges, close together. Each meets the rule, but a saved formula has to go on getting the
+// same one. An order has always been searched for with has_reached. One product has been searched
+// for by its counted dough alone, in which "all of it" weighs no more than its row's total, and it
+// keeps that edge unless a piece would be short there. So "Add a product" may move the batch.
+fn find_edge(formula: Formula, scale: Scale, unrounded: Unrounded, span: Span) -> Span {
   require unrounded.is_negative.size == formula.ingredients.size
-  claim if result is some(span) {
-    formula.batch is :pieces(_) and brackets(formula, scale, unrounded, span.low, span.high, false)
+  proved require brackets(formula, scale, unrounded, span)
+  claim brackets(formula, scale, unrounded, result) and result.high == result.low + 1
+  claim formula.batch is :pieces(_) or (span.low <= result.low and result.high <= span.high)
+
+  if formula.batch is :pieces(_) {
+    edge = counted_edge(formula, scale, unrounded)
+    if has_reached(with_steps(formula, scale, edge.high), unrounded) { return edge }
   }
 
-  if formula.batch is not :pieces(_) { return none }
-
-  step = formula.ingredients[0].step(scale)
-  all = Span { low: 0, high: max_weight / step }
-  (low, high) = find_edge(formula, scale, unrounded, all, is_rough: true)
-  if has_reached(Sheet.at(formula, scale, high * step), unrounded) {
-    Span { low, high }
-  } else {
-    none
-  }
+  span.halved(steps => has_reached(with_steps(formula, scale, steps), unrounded))
 }
 
-// Whether that size won't do. The little that a weight for "all of it" has over its total can lose
-// a gram more in the bowl, and that costs a piece.
+spec fn brackets(formula: Formula, scale: Scale, unrounded: Unrounded, span: Span) -> Bool {
+  0 <= span.low < span.high <= most_steps(formula, scale)
+    and (span.low == 0 or not reaches(formula, scale, unrounded, span.low))
+    and reaches(formula, scale, unrounded, span.high)
+}
+
+// Where the counted dough comes to fill the pieces. The real dough nearly always does there too.
+fn counted_edge(formula: Formula, scale: Scale, unrounded: Unrounded) -> Span {
+  require formula.has_fixed_pieces() and unrounded.is_negative.size == formula.ingredients.size
+  claim 0 <= result.low and result.high == result.low + 1 <= most_steps(formula, scale)
+  claim result.low == 0 or not reaches(formula, scale, unrounded, result.low)
+
+  Span { low: 0, high: max_weight / formula.ingredients[0].step(scale) }.halved(steps => {
+    sheet = with_steps(formula, scale, steps)
+    fills_as_counted(sheet, sheet.settled(unrounded), unrounded)
+  })
+}
+
+// Whether one product is a piece short at the size that its counted dough calls for. The little
+// that a weight for "all of it" has over its total can lose a gram more in the bowl.
 pub fn costs_a_piece(formula: Formula, scale: Scale) -> Bool {
-  formula.batch is :pieces(_) and rough_size(formula, scale, Unrounded.of(formula)) is none
+  if formula.batch is not :pieces(_) { return false }
+
+  unrounded = Unrounded.of(formula)
+  edge = counted_edge(formula, scale, unrounded)
+  not has_reached(with_steps(formula, scale, edge.high), unrounded)
 }
 
-// Returns two numbers of steps that are next to each other. The batch is reached with `high`, and
-// not with `low`, which may be none at all. If `is_rough`, `high` may only seem to reach it.
-fn find_edge(
-  formula: Formula,
-  scale: Scale,
-  unrounded: Unrounded,
-  span: Span,
-  is_rough: Bool = false,
-) -> (Int, Int) {
-  require unrounded.is_negative.size == formula.ingredients.size
-  proved require brackets(formula, scale, unrounded, span.low, span.high, is_rough)
-  claim span.low <= result.0 and result.1 <= span.high and result.1 == result.0 + 1
-  claim brackets(formula, scale, unrounded, result.0, result.1, is_rough)
+// The sheet for so many steps of flour, before it's settled.
+fn with_steps(formula: Formula, scale: Scale, steps: Int) -> Sheet {
+  spec step = formula.ingredients[0].step(scale)
+  claim result.formula == formula and result.is_as_asked(scale) and result.rows[0].scale == scale
+  claim result.basis == steps * step and result.basis % step == 0 and result.basis / step == steps
 
-  step = formula.ingredients[0].step(scale)
-  var low = span.low, high = span.high
-  while high - low > 1 {
-    invariant brackets(formula, scale, unrounded, low, high, is_rough)
-
-    middle = (low + high) / 2
-    if has_reached(Sheet.at(formula, scale, middle * step), unrounded, is_rough: is_rough) {
-      high = middle
-    } else {
-      low = middle
-    }
-  }
-
-  (low, high)
-}
-
-spec fn brackets(
-  formula: Formula,
-  scale: Scale,
-  unrounded: Unrounded,
-  low: Int,
-  high: Int,
-  is_rough: Bool,
-) -> Bool {
-  0 <= low < high <= most_steps(formula, scale)
-    and (low == 0 or not reaches(formula, scale, unrounded, low))
-    and (is_rough or reaches(formula, scale, unrounded, high))
+  Sheet.at(formula, scale, steps * formula.ingredients[0].step(scale))
 }
 
 // There is dough for every piece after the bowl has had its share, and nothing scarce runs out.
@@ -208,16 +198,14 @@ pub spec fn keeps_to_batch(sheet: Sheet) -> Bool {
 // Whether this much flour is enough or, if something is scarce, too much. The settled weights are
 // what count. But settling would pass off earlier stages that were typed in grams as a batch of any
 // size, so where there are such stages, the weights from before it count too.
-fn has_reached(sheet: Sheet, unrounded: Unrounded, is_rough: Bool = false) -> Bool {
+fn has_reached(sheet: Sheet, unrounded: Unrounded) -> Bool {
   spec scale = sheet.rows[0].scale
   spec step = sheet.formula.ingredients[0].step(scale)
   proved require sheet.is_as_asked(scale) and sheet.basis % step == 0
   claim result == reaches(sheet.formula, scale, unrounded, sheet.basis / step)
-    or (is_rough and result)
 
   settled = sheet.settled(unrounded)
   prove sheet.basis / step * step == sheet.basis and settled.is_worked_out(scale, unrounded)
-  proof totals_add_up(sheet, scale, unrounded, sheet.rows.size)
   proof totals_add_up(settled, scale, unrounded, sheet.rows.size)
   prove every at, it in settled.rows {
     it.kept == kept_of(sheet.formula, scale, at, sheet.basis) and it.kept == sheet.rows[at].kept
@@ -227,20 +215,27 @@ fn has_reached(sheet: Sheet, unrounded: Unrounded, is_rough: Bool = false) -> Bo
 
   flour = if unrounded.rests_on_weights { sheet.rows[0] } else { settled.rows[0] }
   match sheet.formula.batch {
-    :pieces(_) | :order => {
-      // A tenth of a gram more dough can lose a gram more, so the real dough is checked too.
-      counted = counted_dough(sheet, settled, unrounded)
-      is_enough = after_loss(counted, sheet.formula) >= sheet.formula.ordered_weight()
-      prove is_enough == covers(counted, sheet.formula)
-      is_enough
-        and (sheet.makes_order() or fits_in(sheet.formula, sheet.basis))
-        and (is_rough or settled.makes_order())
-    }
+    :pieces(_) | :order => fills_as_counted(sheet, settled, unrounded) and settled.makes_order()
     :scarce(row, on_hand) =>
       runs_out(settled.rows[row], on_hand) or (row == 0 and runs_out(flour, on_hand))
     :flour_in_total(weight) => flour.total >= nearest(weight, flour.step())
     :flour_in_final(weight) => flour.in_final() >= nearest(weight, flour.step())
   }
+}
+
+// Whether the counted dough is enough for the pieces. The real dough may still not be.
+fn fills_as_counted(sheet: Sheet, settled: Sheet, unrounded: Unrounded) -> Bool {
+  spec scale = sheet.rows[0].scale
+  proved require sheet.is_as_asked(scale) and settled.is_worked_out(scale, unrounded)
+  proved require settled.formula == sheet.formula and settled.basis == sheet.basis
+  claim if sheet.formula.has_fixed_pieces() {
+    result == fills_pieces(sheet.formula, scale, unrounded, sheet.basis)
+  }
+
+  proof totals_add_up(sheet, scale, unrounded, sheet.rows.size)
+  counted = counted_dough(sheet, settled, unrounded)
+  after_loss(counted, sheet.formula) >= sheet.formula.ordered_weight()
+    and (sheet.makes_order() or fits_in(sheet.formula, sheet.basis))
 }
 
 // The settled dough, apart from what a weight for "all of it" has over its row's total.

@@ -36,7 +36,7 @@ pub spec fn reaches(formula: Formula, scale: Scale, unrounded: Unrounded, steps:
 
 // Leaving rows out of the final mix adds to the dough. That only counts if the figures fit this
 // size.
-spec fn fills_pieces(formula: Formula, scale: Scale, unrounded: Unrounded, flour: Int) -> Bool {
+pub spec fn fills_pieces(formula: Formula, scale: Scale, unrounded: Unrounded, flour: Int) -> Bool {
   rows = formula.ingredients.size
   covers(counted_dough_of(formula, scale, unrounded, rows, flour), formula)
     and (covers(dough_of(formula, scale, rows, flour), formula)
