@@ -1,7 +1,7 @@
 // The weighing cards, with one for each load of each stage, in the order that they are mixed.
 import ./cuts { Cut, cut_loads, is_covered, lots_made }
 import ./evenness { Uneven, are_due, warnings_for }
-import ./figures { grams }
+import ./figures { grams, pieces_of }
 import ./formula { Formula }
 import ./loads { Item, Line, Loads, MixerTooSmall, are_whole, due_in, is_in_steps, item_weight }
 import ./mixes { dough_after }
@@ -267,10 +267,8 @@ fn next_steps(sheet: Sheet, stage: Size, loads: [Size]) -> List<Next> {
 fn next_for_stage(sheet: Sheet, stage: Size, loads: Size) -> Text {
   formula = sheet.formula
   if stage == formula.final_stage() {
-    if formula.has_products() { return "Divide as the Dividing card says." }
-
-    pieces = sheet.pieces().with_noun("piece", "pieces")
-    return "Divide into {pieces} of {grams(formula.piece_weight)} g."
+    [only] = sheet.portions() else return "Divide as the Dividing card says."
+    return "Divide into {pieces_of(only.made(), only.product.each)}."
   }
 
   opening = if loads > 1 { "Put the {loads} loads together. " } else { "" }

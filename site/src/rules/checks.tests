@@ -238,8 +238,8 @@ fn check_cards(plan: Plan) {
 // one on the list, and in the end all that's made has been cut.
 fn check_cuts(final: [Card], sheet: Sheet) {
   var to_cut = sheet.portions().map(it => (it.product.name, it.made(), Int(it.product.each)))
-  if to_cut.is_empty() {
-    to_cut.push(("", sheet.pieces(), sheet.formula.piece_weight))
+  if not sheet.formula.has_products() {
+    expect to_cut == [("", sheet.pieces(), sheet.formula.piece_weight)]
   }
 
   lost = F64(sheet.lost_in_bowl()) / F64(final.sum(card => card.weight))

@@ -18,10 +18,6 @@ pub data Cut {
 pub fn lots_made(sheet: Sheet) -> List<Lot> {
   claim lots_weight(result) <= sheet.to_divide()
 
-  if not sheet.formula.has_products() {
-    return [Lot { name: "", count: sheet.pieces(), each: sheet.formula.piece_weight }]
-  }
-
   portions = sheet.portions()
   var lots = List<Lot>()
   for at, portion in portions {

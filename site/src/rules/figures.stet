@@ -137,6 +137,11 @@ pub fn count_and_weight(count: Int, each: Step) -> Text {
   "{count.with_commas()} × {grams(each)} g"
 }
 
+// The same for a formula's only product, as in "40 pieces of 80 g".
+pub fn pieces_of(count: Int, each: Step) -> Text {
+  "{count.with_noun("piece", "pieces")} of {grams(each)} g"
+}
+
 // The flour or the water in a dough, to the nearest gram.
 pub fn whole_grams(micrograms: Int) -> Text { grams(nearest(micrograms / pure, gram)) }
 

@@ -182,6 +182,15 @@ pub fn Formula.final_stage(self) -> Size { @stages.size - 1 }
 
 pub fn Formula.has_products(self) -> Bool { not @products.is_empty() }
 
+// What's cut from the dough. A formula's only product has no name, and wants its fixed pieces. If
+// they aren't fixed it wants one, so that all the rest are extra pieces of it.
+pub fn Formula.all_products(self) -> List<Product> {
+  if @has_products() { return @products }
+
+  wanted: Pieces = if @batch is :pieces(count) { count } else { 1 }
+  [Product { id: 0, name: "", each: @piece_weight, wanted }]
+}
+
 // Whether the batch is sized to make the pieces that were typed, of one product or of several.
 pub fn Formula.has_fixed_pieces(self) -> Bool { @batch is :pieces(_) | :order }
 

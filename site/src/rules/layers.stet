@@ -1,6 +1,8 @@
 // The picture of how the dough is layered. Each stage is a bar, and all of them are to one scale,
 // so a stage lies directly above the part of the later one that it becomes.
+import ./formula { Formula }
 import ./mixes { dough_after, sources }
+import ./order { Portion }
 import ./plan { Plan }
 import ./sheet { Sheet }
 import ./units { pure }
@@ -49,12 +51,8 @@ fn bands_of(sheet: Sheet, stage: Size) -> List<Band> {
 }
 
 fn on_the_bench(sheet: Sheet) -> Layer {
-  var bands =
-    sheet.portions().map(it => Band { stuff: :pieces, label: it.product.name, weight: it.weight() })
-  if not sheet.formula.has_products() {
-    label = sheet.pieces().with_noun("piece", "pieces")
-    bands.push(Band { stuff: :pieces, label, weight: sheet.pieces() * sheet.formula.piece_weight })
-  }
+  var bands = sheet.portions()
+    .map(it => Band { stuff: :pieces, label: label_of(it, sheet.formula), weight: it.weight() })
 
   bands.push(Band {
     stuff: :lost,
@@ -63,4 +61,9 @@ fn on_the_bench(sheet: Sheet) -> Layer {
   })
 
   Layer { name: "On the bench", start: 0, weight: sheet.dough().weight, bands }
+}
+
+fn label_of(portion: Portion, formula: Formula) -> Text {
+  if formula.has_products() { return portion.product.name }
+  portion.made().with_noun("piece", "pieces")
 }

@@ -1,4 +1,4 @@
-// Several products that are cut from one dough, with the most important first.
+// The products that are cut from one dough, with the most important first.
 import ./formula { max_pieces }
 import ./units { Step, gram }
 

@@ -1,8 +1,10 @@
-// What each cell of the grid reads.
+// What each cell of the grid reads, and each product's line in "Where it all goes".
 import ./entries { Column, typed_hydration, typed_in }
-import ./figures { Unit, exact_percentage, grams, percentage, plural, whole_grams }
+import ./figures { Unit, count_and_weight, exact_percentage, grams, percentage, pieces_of, plural }
+import ./figures { whole_grams }
 import ./formula { Amount, Cell, Formula, Ingredient }
 import ./mixes { dough_after, sources }
+import ./order { Portion }
 import ./sheet { Dough, Sheet }
 import ./units { Step, as_share, has_no_share, is_share, pure }
 
@@ -140,6 +142,13 @@ pub fn hydration_note(sheet: Sheet) -> Text {
   dough = sheet.dough()
   share = as_share(dough.water, dough.flour) else return ""
   if percentage(share) == percentage(asked) { "" } else { "asked {percentage(asked)}" }
+}
+
+// One of several products has no line if none of it is made.
+pub fn account_label(portion: Portion, formula: Formula) -> Text? {
+  (made, product) = (portion.made(), portion.product)
+  if not formula.has_products() { return pieces_of(made, product.each) }
+  if made == 0 { none } else { "{product.name}, {count_and_weight(made, product.each)}" }
 }
 
 // Returns "3 eggs", or nothing if this isn't counted out or the weight isn't a whole number of

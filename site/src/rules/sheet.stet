@@ -304,21 +304,18 @@ pub fn Sheet.to_divide(self) -> Int {
   after_loss(@dough().weight, @formula)
 }
 
-// Rounding may leave dough for more pieces than were asked for, and that counts as spare.
+// What's made of each product, even if there's only one. Rounding may leave dough for more pieces
+// than were fixed, and that counts as spare.
+pub fn Sheet.portions(self) -> List<Portion> {
+  share_out(@formula.all_products(), @to_divide(), makes_extra: not @formula.has_fixed_pieces())
+}
+
 pub fn Sheet.pieces(self) -> Int {
   claim if @formula.batch is :pieces(count) {
     (result == count) == covers(@rows.sum(row => row.total), @formula)
   }
 
-  if @formula.has_products() { return @portions().sum(it => it.made()) }
-
-  possible = @to_divide() / @formula.piece_weight
-  if @formula.batch is :pieces(count) { min(count, possible) } else { possible }
-}
-
-// What's made of each product, if there are several.
-pub fn Sheet.portions(self) -> List<Portion> {
-  share_out(@formula.products, @to_divide(), makes_extra: @formula.batch != :order)
+  @portions().sum(it => it.made())
 }
 
 // Whether there's dough for all that's ordered.
@@ -330,16 +327,13 @@ pub fn Sheet.makes_order(self) -> Bool {
   @to_divide() >= @formula.ordered_weight()
 }
 
-pub fn Sheet.spare(self) -> Int {
-  if @formula.has_products() { return @to_divide() - @portions().sum(it => it.weight()) }
-  @to_divide() - @pieces() * @formula.piece_weight
-}
+pub fn Sheet.spare(self) -> Int { @to_divide() - @portions().sum(it => it.weight()) }
 
 // The pieces of each product, the bowl's loss and the spare are all of the dough, and no more.
 pub proof fn products_account_for_the_dough(sheet: Sheet) {
   spec dough = sheet.rows.sum(row => row.total)
 
-  require sheet.formula.has_products() and dough >= 0
+  require dough >= 0
 
   spec in_pieces = sheet.portions().sum(it => (it.filled + it.extra) * it.product.each)
   claim if sheet.spare() returns spare {

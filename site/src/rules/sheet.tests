@@ -39,6 +39,13 @@ test "what is lost in the bowl isn't divided" {
   expect (sheet.lost_in_bowl(), sheet.pieces(), sheet.spare()) == (112 * gram, 21, 28 * gram)
 }
 
+test "one product is one portion, which only has extra pieces while its number isn't fixed" {
+  (batch, made, spare) = each((kilo_brioche().batch, 22, 40), (:pieces(20), 20, 240))
+  sheet = Sheet.at(Formula { ..kilo_brioche(), batch }, :one, kilogram)
+  expect sheet.portions().map(it => (it.made(), it.weight())) == [(made, made * 100 * gram)]
+  expect sheet.spare() == spare * gram
+}
+
 test "the bowl can't lose more dough than there is" {
   formula = Formula { ..kilo_brioche(), bowl_loss: percent }
   sheet = Sheet.at(formula, :tenth, 100)

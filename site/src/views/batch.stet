@@ -1,9 +1,10 @@
 // The panel that sets how much is made, and accounts for all of the dough.
 import ../rules/entries { fix_batch, release_batch, set_piece_weight }
-import ../rules/figures { exact_percentage, grams, plural, read_loss, read_on_hand }
-import ../rules/figures { count_and_weight, read_pieces, read_some_weight, read_weight }
+import ../rules/figures { exact_percentage, grams, plural, read_loss, read_on_hand, read_pieces }
+import ../rules/figures { read_some_weight, read_weight }
 import ../rules/formula { Scale }
 import ../rules/products { end_shortage }
+import ../rules/readout { account_label }
 import ../rules/sheet { Sheet }
 import ../rules/shortfall { need_of }
 import ../rules/units { Weight, kilogram }
@@ -167,17 +168,9 @@ fn or_zero(text: Str) -> Text {
 
 view Account(sheet: Sheet) {
   <dl class="account">
-    if not sheet.formula.has_products() {
-      <Entry
-        label="{sheet.pieces().with_noun("piece", "pieces")} of {grams(sheet.formula.piece_weight)} g"
-        weight={sheet.pieces() * sheet.formula.piece_weight}
-      />
-    }
     for portion in sheet.portions() key portion.product.id {
-      if portion.made() == 0 { continue }
-
-      amount = count_and_weight(portion.made(), portion.product.each)
-      <Entry label="{portion.product.name}, {amount}" weight={portion.weight()}/>
+      label = account_label(portion, sheet.formula) else continue
+      <Entry label={label} weight={portion.weight()}/>
     }
     if sheet.kept_back() > 0 { <Entry label="Kept back" weight={sheet.kept_back()}/> }
     if sheet.lost_in_bowl() > 0 {

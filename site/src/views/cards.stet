@@ -5,7 +5,7 @@ import storage
 import ../rules/cards { Card, cards_for }
 import ../rules/cuts { Cut }
 import ../rules/evenness { Uneven, advice_for }
-import ../rules/figures { count_and_weight, grams, read_some_weight }
+import ../rules/figures { count_and_weight, grams, pieces_of, read_some_weight }
 import ../rules/loads { max_loads }
 import ../rules/plan { Plan }
 import ../rules/sheet { Sheet }
@@ -131,7 +131,7 @@ view ToCut(cut: Cut) {
     if @lots.is_empty() {
       <p>"Nothing to cut from this load."</p>
     } else if cut.lots is [only] {
-      <p>"Cut {only.count.with_noun("piece", "pieces")} of {grams(only.each)} g."</p>
+      <p>"Cut {pieces_of(only.count, only.each)}."</p>
     } else {
       <p>"Cut:"</p>
       <dl>
