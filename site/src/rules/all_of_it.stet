@@ -2,12 +2,12 @@
 // total is rounded, so the weight can't be taken at its word. Its cell is marked instead, and goes
 // on taking all that is left of the row, until something else is typed in that row.
 import ./entries { release_batch, typed_in }
-import ./formula { Amount, Cell, Formula, Ingredient, Scale, nothing, sum_of_weights }
+import ./formula { Amount, Cell, Formula, Ingredient, Scale, add_up, nothing }
 import ./scaling { weights_to_shares, with_shares_left }
 import ./sheet { Sheet }
 import ./sizing { costs_a_piece, size_batch }
 import ./unrounded { Unrounded }
-import ./units { Share, Weight }
+import ./units { Weight }
 
 // Whether typing this would bring the row's earlier stages to just the total that's shown.
 pub fn is_all_of_it(shown: Sheet, cell: Cell, amount: Amount) -> Bool {
@@ -22,8 +22,7 @@ pub fn take_all(edit formula: Formula, cell: Cell, is_count: Bool, shown: Sheet?
 
   // A typed final mix is emptied, unless that would turn a row of percentages into a weight.
   final = typed_in(formula, cell.row, :stage(formula.final_stage())) else nothing
-  is_all_shares =
-    final is :share(1..) and sum_of(formula.ingredients[cell.row].amounts()) is not none
+  is_all_shares = final is :share(1..) and sum_of_stages(formula.ingredients[cell.row]) is not none
   if not is_all_shares and take_as_shown(edit formula, cell, is_count, sheet) { return }
 
   // The main flour's final mix may be what sets the batch, and show as none. Then the mark only
@@ -96,18 +95,17 @@ fn with_all_in(take formula: Formula, cell: Cell, amount: Amount, taker: Size) -
 fn type_total(edit formula: Formula, row: Size, shown: Sheet?) {
   if row == 0 { return release_batch(edit formula, shown) }
 
-  if sum_of(formula.ingredients[row].amounts()) is none and shown is some(sheet) {
+  if sum_of_stages(formula.ingredients[row]) is none and shown is some(sheet) {
     weights_to_shares(edit formula, sheet.basis)
   }
 
-  total = sum_of(formula.ingredients[row].amounts()) else return
+  total = sum_of_stages(formula.ingredients[row]) else return
   formula.ingredients[row].closing = :total(total)
 }
 
-fn sum_of(amounts: [Amount]) -> Amount? {
-  share = amounts.sum(it => if it is :share(part) { part } else { 0 })
-  if share == 0 { return sum_of_weights(amounts) }
-  if amounts.any(it => it.has_weight()) { none } else { :share(try Share.of(share)) }
+// A row's stages as one figure. A cell of 0% is as good as empty here.
+fn sum_of_stages(ingredient: Ingredient) -> Amount? {
+  add_up(ingredient.amounts().filter(it => it != :share(0)))
 }
 
 // Any change may move a total, and then its "all of it" has to follow. That becomes a percentage,

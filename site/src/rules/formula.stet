@@ -35,10 +35,17 @@ pub fn Amount.fixed(self) -> Weight? {
 
 pub fn Amount.has_weight(self) -> Bool { self is :weight(1..) | :counted(1..) }
 
-// Adds up the weights among these. That's a count if none of it was typed in grams.
-pub fn sum_of_weights(amounts: [Amount]) -> Amount? {
-  sum = try Weight.of(amounts.sum(it => it.fixed() else 0))
-  Amount.of_weight(sum, amounts.all(it => it is not :weight(1..)))
+// Percentages make a percentage, and weights make a weight, which is a count if none of it was
+// typed in grams. It's none if the sum is too large, or has both, since those can't be added
+// exactly.
+pub fn add_up(amounts: [Amount]) -> Amount? {
+  if amounts.all(it => it is not :share(_)) {
+    weight = try Weight.of(amounts.sum(it => it.fixed() else 0))
+    return Amount.of_weight(weight, amounts.all(it => it is not :weight(1..)))
+  }
+
+  if amounts.any(it => it.has_weight()) { return none }
+  :share(try Share.of(amounts.sum(it => if it is :share(share) { share } else { 0 })))
 }
 
 pub fn Amount.weight_at(self, all_flour: Weight) -> Int {
@@ -276,6 +283,20 @@ pub fn Formula.count_on_hand(self, scale: Scale) -> Int? {
 test "an egg weighs what was given, to 0.1 g and at least that, on any scale" (scale: Scale) {
   (given, step) = each((53_000, 53_000), (17_640, 17_600), (17_650, 17_700), (1, 100))
   expect Ingredient { name: "Eggs", weighing: :whole_units("egg", given) }.step(scale) == step
+}
+
+test "amounts only add up if they're of one kind, and an empty cell is of any" {
+  (a, b, sum) = each<(Amount, Amount, Amount?)>(
+    (:counted(2), :counted(3), :counted(5)),
+    (:counted(2), nothing, :counted(2)),
+    (:counted(2), :weight(3), :weight(5)),
+    (:share(2), :share(3), :share(5)),
+    (:share(2), nothing, :share(2)),
+    (:share(2), :weight(3), none),
+    (:share(0), :weight(3), none),
+    (:weight(1_000_000 * gram), :weight(1), none),
+  )
+  expect add_up([a, b]) == sum and add_up([b, a]) == sum
 }
 
 test "a culture is flour and water, and flour is dry" {

@@ -2,12 +2,12 @@
 import unicode
 import ./entries { is_scarce, keep_batch_sized, release_batch, release_hydration }
 import ./figures { Declined, grams }
-import ./formula { Amount, Batch, Formula, Ingredient, Stage, max_ingredients, max_preferments }
-import ./formula { Closing, Kind, Scale, nothing, sum_of_weights }
+import ./formula { Amount, Batch, Closing, Formula, Ingredient, Kind, Scale, Stage, add_up }
+import ./formula { max_ingredients, max_preferments, nothing }
 import ./scaling { to_share, weights_to_shares }
 import ./sheet { Sheet }
 import ./unrounded { Unrounded }
-import ./units { Share, Weight, kilogram, max_weight }
+import ./units { Weight, kilogram, max_weight }
 
 const max_name_length = 40
 
@@ -251,17 +251,9 @@ fn merged(formula: Formula, at: Size, flour: Weight) -> Formula fails Declined {
   Formula { ..copy formula, stages, ingredients, kept_back }
 }
 
-// Two weights make a weight, two counts a count, and anything else a percentage.
+// If either is a percentage, the other becomes one, of the flour that's shown.
 fn combined(a: Amount, b: Amount, flour: Weight) -> Amount fails Declined {
-  too_much = Declined { reason: "That would put too much of one ingredient in the final mix." }
-  if a is not :share(_) and b is not :share(_) { return sum_of_weights([a, b]) else fail too_much }
-
-  var sum = 0
-  for amount in [a, b] {
-    if amount == nothing { continue }
-    :share(share) = to_share(amount, flour, :half_up) else fail too_much
-    sum += share
-  }
-
-  :share(Share.of(sum) else fail too_much)
+  has_share = a is :share(_) or b is :share(_)
+  add_up([a, b].map(it => if has_share { to_share(it, flour, :half_up) } else { it }))
+    else fail Declined { reason: "That would put too much of one ingredient in the final mix." }
 }
