@@ -1,54 +1,92 @@
 // A weight that brings a row's earlier stages to the total that's shown means "all of it". That
 // total is rounded, so the weight can't be taken at its word. Its cell is marked instead, and goes
-// on taking all that is left of the row, until something else is typed in that row.
+// on taking all that is left of the row.
+//
+// Only this file sets, moves or clears that mark, which is Ingredient.all_in. It goes when:
+// - an earlier stage of its row is typed, and that isn't all of it (set_early);
+// - the row's final mix is typed, or a new total or hydration is (set_closing);
+// - the main flour's final mix is typed, or its total is typed as none (set_main_flour);
+// - its own stage is merged, or another that has some of its row (remove_early).
 import ./entries { release_batch, typed_in }
-import ./formula { Amount, Cell, Formula, Ingredient, Scale, add_up, nothing }
+import ./formula { Amount, Batch, Cell, Closing, Formula, Ingredient, Scale, add_up, nothing }
 import ./scaling { weights_to_shares, with_shares_left }
 import ./sheet { Sheet }
 import ./sizing { costs_a_piece, size_batch }
 import ./unrounded { Unrounded }
 import ./units { Weight }
 
+pub fn set_early(edit formula: Formula, cell: Cell, amount: Amount, shown: Sheet?) {
+  is_all = shown is some(seen) and is_all_of_it(seen, cell, amount)
+  if is_all and amount != nothing and shown is some(sheet) {
+    formula = with_all_of_it(formula, cell, amount is :counted(_), sheet)
+    return
+  }
+
+  edit ingredient = formula.ingredients[cell.row]
+  ingredient.early[cell.stage] = amount
+  if not is_all {
+    ingredient.all_in = none
+  } else if ingredient.all_in is none {
+    // Emptying this stage has left all of it in a weight that was typed for another.
+    ingredient.all_in = ingredient.early.find_last_where(it => it.has_weight())
+  }
+}
+
 // Whether typing this would bring the row's earlier stages to just the total that's shown.
-pub fn is_all_of_it(shown: Sheet, cell: Cell, amount: Amount) -> Bool {
+fn is_all_of_it(shown: Sheet, cell: Cell, amount: Amount) -> Bool {
   row = shown.rows[cell.row]
   row.total > 0 and amount.fixed() == row.stages[cell.stage] + row.in_final()
 }
 
+// A new total is for the final mix to make up, even if an earlier stage had all of the old one.
+pub fn set_closing(edit ingredient: Ingredient, closing: Closing) {
+  is_new = in_grams(closing) != in_grams(ingredient.closing)
+  if is_new or closing is :final(_) | :total(:weight(0)) { ingredient.all_in = none }
+  ingredient.closing = closing
+}
+
+fn in_grams(closing: Closing) -> Closing {
+  if closing is :total(:counted(weight)) { :total(:weight(weight)) } else { closing }
+}
+
+// The main flour's total only sizes the batch, so all of it follows a new one.
+pub fn set_main_flour(edit formula: Formula, batch: Batch) {
+  if batch is :flour_in_final(_) | :flour_in_total(0) { formula.ingredients[0].all_in = none }
+  formula.batch = batch
+}
+
+// Gives a row an empty cell for a new stage.
+pub fn insert_early(edit ingredient: Ingredient, at: Size) {
+  ingredient.early.insert(at, nothing)
+  if ingredient.all_in is some(stage) and stage >= at { ingredient.all_in = stage + 1 }
+}
+
+// Takes out a row's cell for a stage that's merged, and returns what was in it.
+pub fn remove_early(edit ingredient: Ingredient, at: Size, flour: Weight) -> Amount {
+  removed = ingredient.early.remove(at)
+  if ingredient.all_in == at or removed.weight_at(flour) > 0 { ingredient.all_in = none }
+  if ingredient.all_in is some(stage) and stage > at { ingredient.all_in = stage - 1 }
+  removed
+}
+
 // Moves all that the final mix shows of a row into this cell, where it was typed in grams or as a
-// count.
-pub fn take_all(edit formula: Formula, cell: Cell, is_count: Bool, shown: Sheet?) {
-  sheet = shown else return
-
-  // A typed final mix is emptied, unless that would turn a row of percentages into a weight.
-  final = typed_in(formula, cell.row, :stage(formula.final_stage())) else nothing
-  is_all_shares = final is :share(1..) and sum_of_stages(formula.ingredients[cell.row]) is not none
-  if not is_all_shares and take_as_shown(edit formula, cell, is_count, sheet) { return }
-
-  // The main flour's final mix may be what sets the batch, and show as none. Then the mark only
-  // comes into play once something else does.
-  is_there_already = sheet.rows[cell.row].in_final() == 0
-  if cell.row == 0 and is_there_already and formula.has_typed_final(0) {
-    formula.ingredients[0].all_in = cell.stage
-    return
-  }
-
-  if final.has_weight() or final is :share(1..) {
-    type_total(edit formula, cell.row, shown)
-    if take_as_shown(edit formula, cell, is_count, sheet) { return }
-  } else if is_there_already and not Unrounded.of(formula).is_negative[cell.row] {
-    return
-  }
-
-  // The move itself changes the batch or the total, so the cell takes all of the new one.
-  formula.ingredients[cell.row].all_in = cell.stage
-  formula = with_shares_left(formula, [cell])
+// count. Of these three ways, it takes the first that works.
+fn with_all_of_it(formula: Formula, cell: Cell, is_count: Bool, shown: Sheet) -> Formula {
+  moved_as_shown(formula, cell, is_count, shown)
+    else already_moved(formula, cell, shown)
+    else moved_anew(copy formula, cell, is_count, shown)
 }
 
 // Looks for a figure with which the row reads as typed. That's nearly always the typed weight. But
 // a later stage may only round as it did if the cell keeps its old fraction of a step, and a row
 // that rounding has already left out of the final mix may have to stay as it is.
-fn take_as_shown(edit formula: Formula, cell: Cell, is_count: Bool, shown: Sheet) -> Bool {
+fn moved_as_shown(formula: Formula, cell: Cell, is_count: Bool, shown: Sheet) -> Formula? {
+  // A typed final mix is emptied, which mustn't turn a row of percentages into a weight.
+  if typed_final(formula, cell.row) is :share(1..)
+      and sum_of_stages(formula.ingredients[cell.row]) is not none {
+    return none
+  }
+
   row = shown.rows[cell.row]
   var wanted = row.stages
   wanted[cell.stage] += replace(edit wanted[formula.final_stage()], 0)
@@ -58,22 +96,58 @@ fn take_as_shown(edit formula: Formula, cell: Cell, is_count: Bool, shown: Sheet
   weights = [wanted[cell.stage], with_fraction].filter_map(weight => Weight.of(weight))
 
   // If nothing moves, a stage that has all of it already goes on doing so.
-  marked = formula.all_in_cells().first_where(it => it.row == cell.row and row.in_final() == 0)
-  (taker, before) = (marked else cell, Unrounded.of(formula))
+  holder = formula.all_in_cells().first_where(it => it.row == cell.row and row.in_final() == 0)
+  (taker, before) = (holder else cell, Unrounded.of(formula))
   for amount in weights.map(weight => Amount.of_weight(weight, is_count)) + [as_it_is] {
-    restated = with_all_in(formula, cell, amount, taker.stage)
+    restated = with_all_in(copy formula, cell, amount, taker.stage)
     sheet = size_batch(restated, row.scale) catch _ { continue }
     stages = sheet.rows[cell.row].stages
     if stages[cell.stage] == wanted[cell.stage]
         and (stages == wanted or sheet.basis != shown.basis)
         and out_of_step(restated, [taker], row.scale).is_empty()
         and not before.is_tipped_in(restated, may_add_flour: cell.row == 0) {
-      formula = restated
-      return true
+      return restated
     }
   }
 
-  false
+  none
+}
+
+// If the final mix shows none of the row, the figures may do as they are.
+fn already_moved(formula: Formula, cell: Cell, shown: Sheet) -> Formula? {
+  if shown.rows[cell.row].in_final() != 0 { return none }
+
+  // The main flour's final mix may be what sets the batch. Then the mark only comes into play once
+  // something else does.
+  if cell.row == 0 and formula.has_typed_final(0) { return marked(copy formula, cell) }
+
+  is_fine =
+    not asks_for_final(formula, cell.row) and not Unrounded.of(formula).is_negative[cell.row]
+  if is_fine { copy formula } else { none }
+}
+
+// A typed final mix gives way to a typed total, which may let the row read as shown. Otherwise the
+// move itself changes the batch or the total, so the cell takes all of the new one.
+fn moved_anew(take formula: Formula, cell: Cell, is_count: Bool, shown: Sheet) -> Formula {
+  if asks_for_final(formula, cell.row) {
+    type_total(edit formula, cell.row, shown)
+    if moved_as_shown(formula, cell, is_count, shown) is some(moved) { return moved }
+  }
+
+  with_shares_left(marked(formula, cell), [cell])
+}
+
+fn typed_final(formula: Formula, row: Size) -> Amount {
+  typed_in(formula, row, :stage(formula.final_stage())) else nothing
+}
+
+fn asks_for_final(formula: Formula, row: Size) -> Bool {
+  typed_final(formula, row) is :weight(1..) | :counted(1..) | :share(1..)
+}
+
+fn marked(take formula: Formula, cell: Cell) -> Formula {
+  formula.ingredients[cell.row].all_in = cell.stage
+  formula
 }
 
 fn with_all_in(take formula: Formula, cell: Cell, amount: Amount, taker: Size) -> Formula {
@@ -92,11 +166,11 @@ fn with_all_in(take formula: Formula, cell: Cell, amount: Amount, taker: Size) -
 
 // Types a row's total as it stands, in place of its final mix. Weights and percentages can't be
 // added exactly, so if it has both, the formula's weights become percentages first.
-fn type_total(edit formula: Formula, row: Size, shown: Sheet?) {
-  if row == 0 { return release_batch(edit formula, shown) }
+fn type_total(edit formula: Formula, row: Size, shown: Sheet) {
+  if row == 0 { return release_batch(edit formula, copy shown) }
 
-  if sum_of_stages(formula.ingredients[row]) is none and shown is some(sheet) {
-    weights_to_shares(edit formula, sheet.basis)
+  if sum_of_stages(formula.ingredients[row]) is none {
+    weights_to_shares(edit formula, shown.basis)
   }
 
   total = sum_of_stages(formula.ingredients[row]) else return

@@ -1,6 +1,6 @@
 // What happens to a formula when a figure is typed. A weight that is typed in the grid is used as
 // it is, and it's only scaled when the batch is fixed again, unless it means "all of it".
-import ./all_of_it { is_all_of_it, take_all }
+import ./all_of_it { set_closing, set_early, set_main_flour }
 import ./figures { Declined }
 import ./formula { Amount, Batch, Cell, Closing, Formula, Ingredient, nothing }
 import ./scaling { to_share, weights_to_shares }
@@ -48,15 +48,10 @@ pub fn enter(edit formula: Formula, row: Size, column: Column, amount: Amount, s
 
   match column {
     :stage(stage) if stage < formula.final_stage() =>
-      enter_early(edit formula, Cell { row, stage }, amount, shown)
-    _ if row == 0 => formula.batch = flour_batch(formula, column, amount)
-    :stage(_) => formula.ingredients[row].set_closing(:final(amount))
-    :total => formula.ingredients[row].set_closing(:total(amount))
-  }
-
-  // No stage has all of it once the final mix is typed, or the total is nothing.
-  if column == :stage(formula.final_stage()) or (column == :total and amount == nothing) {
-    formula.ingredients[row].all_in = none
+      set_early(edit formula, Cell { row, stage }, amount, shown)
+    _ if row == 0 => set_main_flour(edit formula, flour_batch(formula, column, amount))
+    :stage(_) => set_closing(edit formula.ingredients[row], :final(amount))
+    :total => set_closing(edit formula.ingredients[row], :total(amount))
   }
 
   if is_scarce(formula, row) and not can_set_batch(formula, row) {
@@ -64,25 +59,6 @@ pub fn enter(edit formula: Formula, row: Size, column: Column, amount: Amount, s
   }
 
   keep_batch_sized(edit formula, shown)
-}
-
-fn enter_early(edit formula: Formula, cell: Cell, amount: Amount, shown: Sheet?) {
-  is_all = shown is some(seen) and is_all_of_it(seen, cell, amount)
-  if is_all and amount != nothing {
-    return take_all(edit formula, cell, amount is :counted(_), shown)
-  }
-
-  // Emptying a stage may leave all of it in a weight that was typed for another.
-  edit ingredient = formula.ingredients[cell.row]
-  ingredient.early[cell.stage] = amount
-  last_weight = ingredient.early.find_last_where(it => it.has_weight())
-  ingredient.all_in = if not is_all {
-    none
-  } else if ingredient.all_in is none {
-    last_weight
-  } else {
-    ingredient.all_in
-  }
 }
 
 // The main flour's total and final mix set the batch, and no flour can't say how large that is.
@@ -191,7 +167,7 @@ pub fn set_hydration(edit formula: Formula, hydration: Share, shown: Sheet?) {
     else fail Declined { reason: "Add water or milk first, so that there is something to adjust." }
 
   if following is none { release_hydration(edit formula, shown) }
-  formula.ingredients[row].set_closing(:hydration(hydration))
+  set_closing(edit formula.ingredients[row], :hydration(hydration))
 }
 
 // What goes on the fine scale is used by the pinch, as fresh yeast is, unless it's mostly water.

@@ -77,7 +77,8 @@ pub data Ingredient {
   // What it adds to each of the stages before the final mix.
   early: List<Amount> = [],
   closing: Closing = :final(nothing),
-  // The earlier stage that was typed as "all of it", and so takes whatever the others leave.
+  // The earlier stage that was typed as "all of it", and so takes whatever the others leave. Only
+  // all_of_it.stet changes this.
   all_in: Size? = none,
 }
 
@@ -118,20 +119,6 @@ pub fn Ingredient.amounts(self) -> List<Amount> {
 pub fn Ingredient.all_in_weight(self) -> Weight {
   stage = @all_in else return 0
   @early.get(stage)?.fixed() else 0
-}
-
-// A new total is for the final mix to make up, even if an earlier stage had all of the old one.
-pub fn Ingredient.set_closing(edit self, closing: Closing) {
-  if closing.in_grams() != @closing.in_grams() { @all_in = none }
-  @closing = closing
-}
-
-fn Closing.in_grams(self) -> Closing {
-  match self {
-    :total(:counted(weight)) => :total(:weight(weight))
-    :final(:counted(weight)) => :final(:weight(weight))
-    else => self
-  }
 }
 
 // Whether this is wet enough to bring a dough up to a hydration, as water and milk are.

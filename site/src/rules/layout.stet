@@ -1,5 +1,6 @@
 // Adds, changes and removes the grid's rows and columns.
 import unicode
+import ./all_of_it { insert_early, remove_early }
 import ./entries { is_scarce, keep_batch_sized, release_batch, release_hydration }
 import ./figures { Declined, grams }
 import ./formula { Amount, Batch, Closing, Formula, Ingredient, Kind, Scale, Stage, add_up }
@@ -172,10 +173,7 @@ pub fn add_stage(edit formula: Formula, before: Size) {
 
   var stages = formula.stages, ingredients = formula.ingredients
   stages.insert(before, Stage { name: distinct_name("New stage", stages.map(it => it.name)) })
-  for edit ingredient in ingredients {
-    ingredient.early.insert(before, nothing)
-    if ingredient.all_in is some(stage) and stage >= before { ingredient.all_in = stage + 1 }
-  }
+  for edit ingredient in ingredients { insert_early(edit ingredient, before) }
 
   kept_back = if before == 0 { 0 } else { formula.kept_back }
   formula = Formula { ..formula, stages, ingredients, kept_back }
@@ -230,18 +228,7 @@ fn merged(formula: Formula, at: Size, flour: Weight) -> Formula fails Declined {
   if stages.remove(at).skips_to_final and at > 0 { stages[at - 1].skips_to_final = true }
 
   for row, edit ingredient in ingredients {
-    moved = ingredient.early.remove(at)
-    if ingredient.all_in is some(stage) {
-      stays_all_in = stage != at and moved.weight_at(flour) == 0
-      ingredient.all_in = if not stays_all_in {
-        none
-      } else if stage > at {
-        stage - 1
-      } else {
-        stage
-      }
-    }
-
+    moved = remove_early(edit ingredient, at, flour)
     if row > 0 and ingredient.closing is :final(amount) {
       ingredient.closing = :final(combined(amount, moved, flour))
     }
