@@ -3,7 +3,7 @@ import json { Json }
 import ./all_of_it { follow_totals }
 import ./figures { Declined }
 import ./formula { Formula, Scale }
-import ./layout { distinct_name, read_name }
+import ./names { distinct_name, new_name }
 import ./old_book { BookV1, with_real_eggs }
 import ./samples
 import ./units { Step, kilogram }
@@ -69,9 +69,7 @@ pub fn Book.set_scale(edit self, scale: Scale) {
 }
 
 pub fn Book.rename(edit self, text: Str) {
-  var others = @formulas.map(it => it.name)
-  _ = others.remove(@open)
-  @formulas[@open].name = distinct_name(read_name(text), others)
+  @formulas[@open].name = new_name(text, @open, @formulas.map(it => it.name))
 }
 
 // Adds the formulas of a book that was downloaded, apart from those that are here already. The

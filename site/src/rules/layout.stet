@@ -1,42 +1,14 @@
 // Adds, changes and removes the grid's rows and columns.
-import unicode
 import ./all_of_it { insert_early, remove_early }
 import ./entries { is_scarce, keep_batch_sized, release_batch, release_hydration }
 import ./figures { Declined, grams }
 import ./formula { Amount, Batch, Closing, Formula, Ingredient, Kind, Scale, Stage, add_up }
 import ./formula { max_ingredients, max_preferments, nothing }
+import ./names { distinct_name, new_name, read_name }
 import ./scaling { to_share, weights_to_shares }
 import ./sheet { Sheet }
 import ./unrounded { Unrounded }
 import ./units { Weight, kilogram, max_weight }
-
-const max_name_length = 40
-
-pub fn read_name(text: Str) -> Text fails Declined {
-  name = unicode.trim(text)
-  if name.is_empty() { fail Declined { reason: "It needs a name." } }
-  if name.char_count() > max_name_length {
-    fail Declined { reason: "A name can have at most {max_name_length} characters." }
-  }
-
-  name
-}
-
-// Two lines with the same name couldn't be told apart on a card, so a second gets a number.
-pub fn distinct_name(name: Str, taken: [Text]) -> Text {
-  var candidate: Text = name, number = 1
-  while taken.any(other => unicode.name_key(other) == unicode.name_key(candidate)) {
-    number += 1
-    candidate = "{name} {number}"
-  }
-
-  candidate
-}
-
-pub fn names_apart_from(at: Size, take names: List<Text>) -> List<Text> {
-  _ = names.remove(at)
-  names
-}
 
 pub fn add_ingredient(edit formula: Formula, ingredient: Ingredient) {
   if formula.ingredients.size == max_ingredients {
@@ -71,8 +43,7 @@ pub fn describe_ingredient(
       }
   }
 
-  others = names_apart_from(row, formula.ingredients.map(it => it.name))
-  name = distinct_name(read_name(details.name), others)
+  name = new_name(details.name, row, formula.ingredients.map(it => it.name))
   if formula.ingredients[row].closing is :hydration(_) and not details.is_liquid() {
     release_hydration(edit formula, shown)
   }
@@ -180,8 +151,8 @@ pub fn add_stage(edit formula: Formula, before: Size) {
 }
 
 pub fn describe_stage(edit formula: Formula, at: Size, details: Stage) {
-  others = names_apart_from(at, formula.stages.map(it => it.name))
-  formula.stages[at] = Stage { ..details, name: distinct_name(read_name(details.name), others) }
+  name = new_name(details.name, at, formula.stages.map(it => it.name))
+  formula.stages[at] = Stage { ..details, name }
 }
 
 // What the stage added goes into the final mix instead. The totals may move all the same, since

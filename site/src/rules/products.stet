@@ -2,7 +2,7 @@
 import ./entries { fix_batch, release_batch }
 import ./figures { Declined }
 import ./formula { Batch, Formula, max_pieces }
-import ./layout { distinct_name, names_apart_from, read_name }
+import ./names { distinct_name, new_name }
 import ./order { Product, Wanted, max_products, pieces_wanted, weight_wanted }
 import ./sheet { Sheet }
 import ./units { Step }
@@ -28,8 +28,7 @@ pub fn add_product(edit formula: Formula, shown_pieces: Int?) {
 }
 
 pub fn rename_product(edit formula: Formula, at: Size, text: Str) {
-  others = names_apart_from(at, formula.products.map(it => it.name))
-  formula.products[at].name = distinct_name(read_name(text), others)
+  formula.products[at].name = new_name(text, at, formula.products.map(it => it.name))
 }
 
 pub fn move_product(edit formula: Formula, from: Size, to: Size) {
