@@ -114,6 +114,17 @@ pub fn Ingredient.amounts(self) -> List<Amount> {
   }
 }
 
+// Replaces each of those. The closure is also told whether it's in an earlier stage.
+pub inline fn Ingredient.change_amounts<E>(edit self, change: fn(Amount, Bool) -> Amount fails E)
+    fails E {
+  @early = @early.map(amount => change(amount, true))
+  @closing = match @closing {
+    :total(amount) => :total(change(amount, false))
+    :final(amount) => :final(change(amount, false))
+    :hydration(share) => :hydration(share)
+  }
+}
+
 // The weight that stands for "all of it", if one does. It's rounded as the total was, so it may be
 // a little more than the figures leave.
 pub fn Ingredient.all_in_weight(self) -> Weight {

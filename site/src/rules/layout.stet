@@ -1,14 +1,15 @@
 // Adds, changes and removes the grid's rows and columns.
 import ./all_of_it { insert_early, remove_early }
+import ./counts { keeps_counts, set_weighing }
 import ./entries { is_scarce, keep_batch_sized, release_batch, release_hydration }
 import ./figures { Declined, grams }
-import ./formula { Amount, Batch, Closing, Formula, Ingredient, Kind, Scale, Stage, add_up }
-import ./formula { max_ingredients, max_preferments, nothing }
+import ./formula { Amount, Batch, Formula, Ingredient, Scale, Stage, add_up, max_ingredients }
+import ./formula { max_preferments, nothing }
 import ./names { distinct_name, new_name, read_name }
 import ./scaling { to_share, weights_to_shares }
 import ./sheet { Sheet }
 import ./unrounded { Unrounded }
-import ./units { Weight, kilogram, max_weight }
+import ./units { Weight, kilogram }
 
 pub fn add_ingredient(edit formula: Formula, ingredient: Ingredient) {
   if formula.ingredients.size == max_ingredients {
@@ -28,19 +29,8 @@ pub fn describe_ingredient(
   scale: Scale,
   shown: Sheet?,
 ) {
-  // In the grid, a count is the same count afterward, and grams and percentages are as they were.
-  spec was = old formula.ingredients[row]
   claim if succeeds {
-    now = formula.ingredients[row]
-    now.early.size == was.early.size
-      and (every stage, amount in was.early {
-        is_as_typed(amount, was, now.early[stage], now, scale)
-      })
-      and match (was.closing, now.closing) {
-        (:total(before), :total(after)) | (:final(before), :final(after)) =>
-          is_as_typed(before, was, after, now, scale)
-        else => was.closing is :hydration(_)
-      }
+    keeps_counts(old formula.ingredients[row], formula.ingredients[row], scale)
   }
 
   name = new_name(details.name, row, formula.ingredients.map(it => it.name))
@@ -48,67 +38,12 @@ pub fn describe_ingredient(
     release_hydration(edit formula, shown)
   }
 
-  kind: Kind = if row == 0 { :flour } else { details.kind }
-  before = copy formula.ingredients[row]
-  early = before.early.map(amount => recounted(amount, before, details, scale))
-  closing: Closing = match before.closing {
-    :total(amount) => :total(recounted(amount, before, details, scale))
-    :final(amount) => :final(recounted(amount, before, details, scale))
-    :hydration(share) => :hydration(share)
-  }
-
-  // Eggs on hand are saved as a weight too.
-  if formula.batch is :scarce(scarce, on_hand)
-      and scarce == row
-      and formula.count_on_hand(scale) is not none {
-    formula.batch = :scarce(row, reweighed(on_hand, before, details, scale) else on_hand)
-  }
-
-  formula.ingredients[row] = Ingredient {
-    ..details,
-    name,
-    kind,
-    early,
-    closing,
-    all_in: before.all_in,
-  }
-
+  set_weighing(edit formula, row, details.weighing, scale)
+  edit ingredient = formula.ingredients[row]
+  ingredient.name = name
+  ingredient.kind = if row == 0 { :flour } else { details.kind }
+  ingredient.water = details.water
   keep_batch_sized(edit formula, shown)
-}
-
-spec fn is_as_typed(
-  before: Amount,
-  was: Ingredient,
-  after: Amount,
-  now: Ingredient,
-  scale: Scale,
-) -> Bool {
-  :counted(weight) = before else return after == before
-  if weight == 0 { return after == nothing }
-  if was.weighing is not :whole_units(_, _) or now.weighing is not :whole_units(_, _) {
-    return after == :weight(weight)
-  }
-
-  weight % was.step(scale) != 0
-    or (after is :counted(new) and new == weight / was.step(scale) * now.step(scale))
-}
-
-// A count in a row that's no longer counted out becomes the grams that it weighed.
-fn recounted(amount: Amount, before: Ingredient, after: Ingredient, scale: Scale) -> Amount
-    fails Declined {
-  claim if succeeds { is_as_typed(amount, before, result, after, scale) }
-
-  :counted(weight) = amount else return amount
-  Amount.of_weight(reweighed(weight, before, after, scale) else return :weight(weight), true)
-}
-
-// What the eggs that came to `weight` now weigh, if the row is counted out both before and after.
-fn reweighed(weight: Weight, before: Ingredient, after: Ingredient, scale: Scale) -> Weight?
-    fails Declined {
-  if before.noun() is none or after.noun() is none { return none }
-
-  Weight.of(weight * after.step(scale) / before.step(scale))
-    else fail Declined { reason: "That many would then weigh over {grams(max_weight / 1000)} kg." }
 }
 
 // The main flour stays in the first row, so `row` can't be that.

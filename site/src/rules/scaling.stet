@@ -15,12 +15,9 @@ pub fn weights_to_shares(edit formula: Formula, shown_flour: Weight) {
 fn in_shares(formula: Formula, flour: Weight, total_rounding: Round = :floor) -> Formula {
   var ingredients = copy formula.ingredients
   for edit ingredient in ingredients {
-    ingredient.early = ingredient.early.map(amount => to_share(amount, flour, :floor))
-    ingredient.closing = match ingredient.closing {
-      :total(amount) => :total(to_share(amount, flour, total_rounding))
-      :final(amount) => :final(to_share(amount, flour, total_rounding))
-      :hydration(share) => :hydration(share)
-    }
+    ingredient.change_amounts(
+      (amount, is_early) => to_share(amount, flour, if is_early { :floor } else { total_rounding })
+    )
   }
 
   with_shares_left(Formula { ..copy formula, ingredients }, formula.all_in_cells())
