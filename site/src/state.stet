@@ -3,9 +3,9 @@ import storage
 import extra/undo { History }
 import widgets/toasts
 import ./rules/book { Book, first_book }
+import ./rules/dropped { what_went }
 import ./rules/figures { Declined }
 import ./rules/formula { Formula }
-import ./rules/layout { what_went }
 import ./rules/outcome { work_out }
 import ./rules/plan { Plan }
 import ./rules/sheet { Sheet }

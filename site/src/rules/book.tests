@@ -1,7 +1,7 @@
 import ./figures { read_on_hand }
 import ./formula { Ingredient, Weighing }
 import ./helpers { brioche, egg_row, kilo_brioche }
-import ./layout { describe_ingredient }
+import ./ingredients { describe_ingredient }
 import ./outcome { work_out }
 import ./units { gram }
 

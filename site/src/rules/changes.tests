@@ -4,13 +4,13 @@ import ./entries { clear, enter, fix_batch, set_hydration }
 import ./figures { Declined }
 import ./formula { Formula, Scale }
 import ./helpers { column_of }
-import ./layout { add_ingredient, add_stage, describe_ingredient, remove_ingredient, remove_stage }
-import ./layout { swap_ingredients }
+import ./ingredients { add_ingredient, describe_ingredient, remove_ingredient, swap_ingredients }
 import ./outcome { work_out }
 import ./pantry { Stock }
 import ./products { add_product, end_shortage, move_product, remove_product }
 import ./products { set_product_weight, set_wanted }
 import ./samples
+import ./stages { add_stage, remove_stage }
 import ./units { Weight, gram, percent }
 
 pub type Sample = brioche | country_loaf | blank

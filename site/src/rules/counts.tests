@@ -6,10 +6,11 @@ import ./entries { enter, fix_batch, typed_in }
 import ./figures { Declined, read_amount }
 import ./formula { Cell, Formula, Ingredient, Scale }
 import ./helpers { column_of, egg_row }
-import ./layout { add_stage, describe_ingredient, remove_stage }
+import ./ingredients { describe_ingredient }
 import ./outcome { work_out }
 import ./samples
 import ./sheet { Sheet }
+import ./stages { add_stage, remove_stage }
 import ./units { gram }
 
 type Few = Int where 0 <= it <= 24

@@ -4,10 +4,10 @@ import ./all_of_it { accepted, change, check_none_is_left, move_all }
 import ./book { Book }
 import ./entries { fix_batch }
 import ./formula { Amount, Batch, Closing, Formula, Ingredient, Scale, Stage }
-import ./layout { add_stage, remove_stage }
 import ./outcome { work_out }
 import ./pantry { Stock }
 import ./sheet { Sheet }
+import ./stages { add_stage, remove_stage }
 import ./units { gram, pure, whole }
 
 table Extra | stock: Stock {

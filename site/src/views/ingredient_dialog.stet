@@ -2,7 +2,7 @@
 import widgets/dialog { AlertDialog }
 import ../rules/figures { Declined, exact_percentage, grams, read_content, read_some_weight }
 import ../rules/formula { Formula, Ingredient, Kind, Weighing }
-import ../rules/layout { describe_ingredient }
+import ../rules/ingredients { describe_ingredient }
 import ../rules/names { read_name }
 import ../rules/units { content_as_share }
 import ../state

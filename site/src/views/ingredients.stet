@@ -5,7 +5,7 @@ import widgets/combobox { Combobox }
 import widgets/menus { Menu, MenuItem }
 import ../rules/figures { exact_percentage }
 import ../rules/formula { Ingredient }
-import ../rules/layout { add_ingredient, remove_ingredient, swap_ingredients }
+import ../rules/ingredients { add_ingredient, remove_ingredient, swap_ingredients }
 import ../rules/pantry { Stock }
 import ../rules/units { content_as_share }
 import ../state

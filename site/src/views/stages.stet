@@ -3,8 +3,8 @@ import icons { Icon }
 import widgets/dialog { AlertDialog }
 import widgets/menus { Menu, MenuItem }
 import ../rules/formula { Formula, Stage }
-import ../rules/layout { add_stage, describe_stage, remove_stage }
 import ../rules/names { read_name }
+import ../rules/stages { add_stage, describe_stage, remove_stage }
 import ../state
 
 // The stage that is being described, and the formula as it was when the dialog opened.
