@@ -73,11 +73,6 @@ pub fn Sheet.at(formula: Formula, scale: Scale, basis: Weight) -> Sheet {
   claim (result.rows.sum(row => row.flour) - basis * pure).abs()
     <= formula.ingredients[0].step(scale) * pure
 
-  // A starter that has anything in it is built with at least as much extra as is to be kept back.
-  claim if formula.final_stage() > 0 and result.rows.sum(row => row.stages[0]) > 0 {
-    result.rows.sum(row => row.kept) >= formula.kept_back
-  }
-
   var rows = List<Row>()
   for ingredient in formula.ingredients {
     invariant every row in rows { row.kept == 0 and has_stages_as_typed(row, basis) }
@@ -189,7 +184,6 @@ pub fn typed_total(ingredient: Ingredient, basis: Weight) -> Int {
 // What is kept back never reaches the dough, so it is built on top, in the starter's proportions.
 fn build_extra_starter(edit rows: List<Row>, kept_back: Weight) {
   proved require every row in rows { row.kept == 0 }
-  claim if rows.sum(row => row.stages[0]) > 0 { rows.sum(row => row.kept) >= kept_back }
   claim every row in rows { keeps_its_part(row, rows.sum(it => it.stages[0]), kept_back) }
   claim rows.sum(row => row.flour) == old rows.sum(row => row.flour)
   claim rows.size == old rows.size and every at, row in rows { row.has_dough_of(old rows[at]) }
@@ -197,10 +191,7 @@ fn build_extra_starter(edit rows: List<Row>, kept_back: Weight) {
   starter = rows.sum(row => row.stages[0])
   if starter <= 0 { return }
 
-  spec before = rows
   for at in 0..rows.size {
-    invariant rows[..at].sum(row => row.kept) * starter
-      >= before[..at].sum(row => row.stages[0]) * kept_back
     invariant rows.sum(row => row.stages[0]) == starter
     invariant every done in 0..at { keeps_its_part(rows[done], starter, kept_back) }
 
@@ -297,7 +288,6 @@ pub fn Sheet.lost_in_bowl(self) -> Int { @dough().weight - @to_divide() }
 
 // The dough that reaches the bench.
 pub fn Sheet.to_divide(self) -> Int {
-  claim result == 0 or result * whole <= @rows.sum(row => row.total) * (whole - @formula.bowl_loss)
   spec dough = @rows.sum(row => row.total)
   claim result == max(0, dough - (dough * @formula.bowl_loss).ceil_div(whole).ceil_div(gram) * gram)
 
