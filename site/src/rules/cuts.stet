@@ -23,7 +23,9 @@ pub fn lots_made(sheet: Sheet) -> List<Lot> {
   for at, portion in portions {
     invariant lots_weight(lots) == portions[..at].sum(it => it.weight())
 
-    lots.push(Lot { name: portion.product.name, count: portion.made(), each: portion.product.each })
+    lot = Lot { name: portion.product.name, count: portion.made(), each: portion.product.each }
+    prove lot.count * lot.each == portion.weight()
+    lots.push(lot)
   }
 
   lots
