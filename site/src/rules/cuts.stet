@@ -19,13 +19,13 @@ pub fn lots_made(sheet: Sheet) -> List<Lot> {
   claim lots_weight(result) <= sheet.to_divide()
 
   portions = sheet.portions()
+  prove portions.sum(it => (it.filled + it.extra) * it.product.each) <= sheet.to_divide()
   var lots = List<Lot>()
   for at, portion in portions {
-    invariant lots_weight(lots) == portions[..at].sum(it => it.weight())
+    invariant lots_weight(lots)
+      == portions[..at].sum(it => (it.filled + it.extra) * it.product.each)
 
-    lot = Lot { name: portion.product.name, count: portion.made(), each: portion.product.each }
-    prove lot.count * lot.each == portion.weight()
-    lots.push(lot)
+    lots.push(Lot { name: portion.product.name, count: portion.made(), each: portion.product.each })
   }
 
   lots
